@@ -15,6 +15,9 @@ pub type Diary {
   claim every at, card in @entries { not includes(@entries[..at], card.id) }
   // The counts stand for exactly these entries.
   claim every id: CardId { includes(@entries, id) == covers(@counts, id) }
+  claim every card in @entries {
+    every club: Club { card.counts[club] <= @counts[club] }
+  }
 
 pub fn Diary.new() -> Diary {
   claim result.entries.is_empty()

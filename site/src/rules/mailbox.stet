@@ -59,7 +59,7 @@ pub fn Mailbox.receive(edit self, card: Card) -> List<Card> {
 
   claim every kept in @held { kept == card or (old @held).has(kept) }
   claim every opened in result { opened == card or (old @held).has(opened) }
-  claim @club == old @club
+  claim @club == old @club and @diary.counts[@club] == old @diary.counts[@club]
   claim terminates
 
   if @has_received(card.id) { return [] }
@@ -68,7 +68,7 @@ pub fn Mailbox.receive(edit self, card: Card) -> List<Card> {
   while @held.find_where(waiting => @diary.is_ready_for(waiting)) is some(at) {
     decreases @held.size
     invariant identical(@diary.entries, old @diary.entries + opened)
-    invariant are_distinct(@held)
+    invariant are_distinct(@held) and @diary.counts[@club] == old @diary.counts[@club]
     invariant every kept in @held { not @diary.has(kept.id) and is_possible(kept, @club, @diary) }
     invariant every kept in @held { kept == card or (old @held).has(kept) }
     invariant every done in opened { done == card or (old @held).has(done) }

@@ -1,0 +1,140 @@
+// The whole postal service: every club's mailbox, and the bags between them. Other modules choose
+// who writes, which way a bag goes and when it lands, and the rules hold whatever they choose.
+import ./bag { Bag, Signposts, is_on_its_way, pack }
+import ./card { Card, CardId, includes }
+import ./clubs { Club, club_count, others }
+import ./diary { Diary }
+import ./mailbox { Mailbox }
+
+// `ledger` has every card that any club has written, in the order that they were written.
+pub type Post {
+  pub readonly mailboxes: [Mailbox; club_count],
+  pub readonly bags: List<Bag> = [],
+  pub readonly ledger: Diary = Diary(),
+}
+  // No card is ever lost. For each club, it has either arrived or is in a bag that's bound there.
+  claim every card in @ledger.entries {
+    every club: Club {
+      @mailboxes[club].has_received(card.id) or is_on_its_way(@bags, card.id, club)
+    }
+  }
+  // No card is ever made up or altered.
+  claim every bag in @bags { @ledger.entries.has(bag.card) }
+  claim every club: Club { is_genuine(@mailboxes[club], club, @ledger) }
+  claim is_handed_down(@ledger.entries)
+
+spec fn is_genuine(mailbox: Mailbox, club: Club, ledger: Diary) -> Bool {
+  mailbox.club == club
+    and (every card in mailbox.held { ledger.entries.has(card) })
+    and (every card in mailbox.diary.entries { ledger.entries.has(card) })
+    and mailbox.diary.counts[club] == ledger.counts[club]
+}
+
+// A card's past takes in the past of each card that's in it.
+spec fn is_handed_down(cards: [Card]) -> Bool {
+  every later in cards {
+    every earlier in cards {
+      if later.past.has(earlier.id) {
+        every id in earlier.past { later.past.has(id) }
+      }
+    }
+  }
+}
+
+// What became of a bag's card at the club where it landed.
+pub type Outcome = opened(List<Card>) | held | duplicate | passed_on
+
+spec fn opened_by(outcome: Outcome) -> [Card] {
+  if outcome is :opened(cards) { cards } else { [] }
+}
+
+pub fn Post.new() -> Post {
+  Post { mailboxes: [Mailbox(0), Mailbox(1), Mailbox(2), Mailbox(3), Mailbox(4), Mailbox(5)] }
+}
+
+// A club writes a card, and addresses it to all the others.
+pub fn Post.write(edit self, writer: Club, signposts: Signposts) -> Card {
+  claim every id: CardId {
+    result.past.has(id) == includes(old @mailboxes[writer].diary.entries, id)
+  }
+
+  claim result.id.writer == writer
+  claim identical(@ledger.entries, old @ledger.entries + [result])
+
+  card = @mailboxes[writer].write()
+  @ledger.enter(card)
+  @bags.append(pack(card, others(writer), writer, signposts))
+  card
+}
+
+pub fn Post.carry(edit self, at: Size, distance: F32) {
+  require at < @bags.size
+
+  @bags[at].progress += distance
+}
+
+// A bag ends its leg. The club there takes its own copy, and sends on the rest.
+pub fn Post.land(edit self, at: Size, signposts: Signposts) -> Outcome {
+  require at < @bags.size
+  spec landing = old @bags[at]
+  claim if landing.addressees.has(landing.to) {
+    @mailboxes[landing.to].has_received(landing.card.id)
+  }
+
+  // The cards that it reports as opened are just those that went into the club's diary.
+  claim identical(
+    @mailboxes[landing.to].diary.entries,
+    (old @mailboxes)[landing.to].diary.entries + opened_by(result),
+  )
+
+  bag = @bags.remove(at)
+  @bags.append(pack(bag.card, bag.addressees.filter(club => club != bag.to), bag.to, signposts))
+  if not bag.addressees.has(bag.to) { return :passed_on }
+  if @mailboxes[bag.to].has_received(bag.card.id) { return :duplicate }
+  opened = @mailboxes[bag.to].receive(bag.card)
+  if opened.is_empty() { :held } else { :opened(opened) }
+}
+
+// Whether this bag has a card that the club has yet to receive, and that came before `card`.
+pub fn Post.is_awaited(self, bag: Bag, club: Club, card: Card) -> Bool {
+  bag.addressees.has(club)
+    and card.follows(bag.card.id)
+    and not @mailboxes[club].has_received(bag.card.id)
+}
+
+// Held cards never just wait for each other. Each one waits for a card that's still in a bag.
+pub proof fn every_held_card_awaits_a_bag(post: Post, club: Club, card: Card) {
+  require post.mailboxes[club].held.has(card)
+  claim any bag in post.bags { post.is_awaited(bag, club, card) }
+
+  if post.ledger.entries.find(card) is some(at) { trace_to_bag(post, club, at) }
+}
+
+// Once no bag is bound for a club, it has opened every card that anyone wrote.
+pub proof fn every_card_opens(post: Post, club: Club) {
+  require every bag in post.bags { not bag.addressees.has(club) }
+  claim every card in post.ledger.entries { post.mailboxes[club].diary.has(card.id) }
+
+  prove every card in post.mailboxes[club].held { false } by {
+    every_held_card_awaits_a_bag(post, club, card)
+  }
+}
+
+// A held card lacks an older one. If that's held too, ask the same of it.
+proof fn trace_to_bag(post: Post, club: Club, at: Int) {
+  require 0 <= at < post.ledger.entries.size
+  require post.mailboxes[club].held.has(post.ledger.entries[at])
+  claim any bag in post.bags { post.is_awaited(bag, club, post.ledger.entries[at]) }
+  decreases at
+
+  card = post.ledger.entries[at]
+  mailbox = post.mailboxes[club]
+  prove every before in 0..at {
+    older = post.ledger.entries[before]
+    if card.past.has(older.id) and not mailbox.diary.has(older.id) {
+      any bag in post.bags { post.is_awaited(bag, club, card) }
+    }
+  } by {
+    if mailbox.held.has(post.ledger.entries[before]) { trace_to_bag(post, club, before) }
+  }
+}

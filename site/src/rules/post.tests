@@ -1,0 +1,73 @@
+const direct: Signposts = [[0, 1, 2, 3, 4, 5]; club_count]
+
+// Everything goes round a ring, one club at a time.
+const ring: Signposts = [[1; 6], [2; 6], [3; 6], [4; 6], [5; 6], [0; 6]]
+
+// A slow model that has no counts. It keeps the whole past of each card, as a set of names.
+type Model {
+  pasts: Map<CardId, Set<CardId>> = Map(),
+  opened: List<Set<CardId>> = List.filled(club_count, Set()),
+  waiting: List<Set<CardId>> = List.filled(club_count, Set()),
+}
+
+fn Model.is_ready(self, club: Club, id: CardId) -> Bool {
+  for earlier in @pasts.get(id) else panic("nobody wrote that card") {
+    if not @opened[club].has(earlier) { return false }
+  }
+
+  true
+}
+
+fn write(edit post: Post, edit model: Model, writer: Club, signposts: Signposts) {
+  card = post.write(writer, signposts)
+  expect not model.pasts.has(card.id)
+  model.pasts[card.id] = model.opened[writer]
+  model.opened[writer].add(card.id)
+}
+
+fn land(edit post: Post, edit model: Model, at: Size, signposts: Signposts) {
+  (club, id, is_for_club) =
+    (post.bags[at].to, post.bags[at].card.id, post.bags[at].addressees.has(post.bags[at].to))
+  if is_for_club and not model.opened[club].has(id) { model.waiting[club].add(id) }
+  if post.land(at, signposts) is :opened(cards) {
+    for card in cards {
+      expect model.is_ready(club, card.id) and not model.opened[club].has(card.id)
+      expect model.waiting[club].has(card.id)
+      model.waiting[club].swap_remove(card.id)
+      model.opened[club].add(card.id)
+    }
+  }
+
+  expect post.mailboxes[club].held.size == model.waiting[club].size
+  for card in post.mailboxes[club].held { expect not model.is_ready(club, card.id) }
+}
+
+type Turn = write(Club) | land(u8) | land_newest
+
+test "in any order of writing and landing, the clubs do just what the model says" (
+  turns: List<Turn>,
+  is_ring: Bool,
+) {
+  signposts = if is_ring { ring } else { direct }
+  var post = Post(), model = Model {}
+  for turn in turns {
+    match turn {
+      :write(writer) => write(edit post, edit model, writer, signposts)
+      _ if post.bags.is_empty() => continue
+      :land(pick) => land(edit post, edit model, Int(pick) % post.bags.size, signposts)
+      :land_newest => land(edit post, edit model, post.bags.size - 1, signposts)
+    }
+  }
+
+  // Landing the newest first makes as many cards wait as possible.
+  while not post.bags.is_empty() { land(edit post, edit model, post.bags.size - 1, signposts) }
+  for opened in model.opened { expect opened.size == model.pasts.size }
+}
+
+test "clubs that share a leg share a bag, and each takes its own copy" {
+  var post = Post()
+  _ = post.write(0, ring)
+  expect post.bags.map(bag => bag.addressees) == [[1, 2, 3, 4, 5]]
+  expect post.land(0, ring) is :opened(_)
+  expect post.bags.map(bag => (bag.from, bag.to, bag.addressees)) == [(1, 2, [2, 3, 4, 5])]
+}
