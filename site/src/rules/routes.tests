@@ -1,0 +1,60 @@
+fn pair(low: Club, high: Club) -> Pair { Pair { low, high } }
+
+test "a direct route is used even when a way round is quicker" {
+  var network = Network()
+  network.stretch(pair(0, 2), vec2(0, longest_pull))
+  expect network.signposts()[0][2] == 2
+  expect network.close(pair(0, 2))
+  expect network.signposts()[0][2] == 1
+}
+
+test "of two ways with as many legs, the quicker is used" {
+  var network = Network()
+  expect network.signposts()[1][3] == 2
+  network.stretch(pair(2, 3), vec2(0, longest_pull))
+  expect network.signposts()[1][3] == 4
+}
+
+test "stretching slows a route, up to a limit" {
+  var network = Network()
+  for (pull, delay) in [(vec2(0, 0), 2.0), (vec2(66, -88), 7.5), (vec2(-900, 4000), 24.0)] {
+    network.stretch(pair(0, 1), pull)
+    expect ((network.route(pair(0, 1))?.delay() else 0) - F32(delay)).abs() < 0.001
+  }
+
+  expect (pull_for(7.5) - 110).abs() < 0.001
+}
+
+test "a club's last route can't be closed" {
+  var network = Network()
+  expect network.close(pair(0, 1)) and network.close(pair(0, 2))
+  expect not network.close(pair(0, 5)) and network.is_open(pair(0, 5))
+}
+
+type Change = open(Pair) | close(Pair) | stretch(Pair, i16)
+
+test "however the routes are changed, the signposts lead everywhere by open routes" (
+  changes: List<Change>,
+) {
+  var network = Network()
+  for change in changes {
+    match change {
+      :open(ends) => network.open(ends)
+      :close(ends) => _ = network.close(ends)
+      :stretch(ends, pull) => network.stretch(ends, vec2(0, F32(pull)))
+    }
+  }
+
+  signposts = network.signposts()
+  for from in all_clubs {
+    for to in all_clubs {
+      var here = from, legs = 0
+      while here != to {
+        next = signposts[here][to]
+        expect Pair.of_clubs(here, next) is some(ends) and network.is_open(ends)
+        (here, legs) = (next, legs + 1)
+        expect legs < club_count
+      }
+    }
+  }
+}
