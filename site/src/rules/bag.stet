@@ -5,13 +5,15 @@ import ./clubs { Club, all_clubs, club_count }
 // `signposts[here][addressee]` is the next stop for a card that's here and bound for there.
 pub type Signposts = [[Club; club_count]; club_count]
 
-// A card has at most one bag on a leg at a time, so these tell bags apart.
-pub data BagId { card: CardId, from: Club, to: Club }
-
 // `progress` runs from 0.0 at `from` to 1.0 at `to`. It's below 0.0 while the bag waits its turn.
-pub data Bag { card: Card, addressees: List<Club>, from: Club, to: Club, progress: F32 = 0.0 }
-
-pub fn Bag.id(self) -> BagId { BagId { card: @card.id, from: @from, to: @to } }
+pub data Bag {
+  card: Card,
+  addressees: List<Club>,
+  from: Club,
+  to: Club,
+  number: Int = 0,
+  progress: F32 = 0.0,
+}
 
 pub fn Bag.is_taking(self, id: CardId, club: Club) -> Bool {
   @card.id == id and @addressees.has(club)

@@ -11,6 +11,7 @@ pub type Post {
   pub readonly mailboxes: [Mailbox; club_count],
   pub readonly bags: List<Bag> = [],
   pub readonly ledger: Diary = Diary(),
+  bags_sent: Int = 0,
 }
   // No card is ever lost. For each club, it has either arrived or is in a bag that's bound there.
   claim every card in @ledger.entries {
@@ -63,7 +64,7 @@ pub fn Post.write(edit self, writer: Club, signposts: Signposts) -> Card {
 
   card = @mailboxes[writer].write()
   @ledger.enter(card)
-  @bags.append(pack(card, others(writer), writer, signposts))
+  send(edit @bags, edit @bags_sent, pack(card, others(writer), writer, signposts))
   card
 }
 
@@ -88,11 +89,68 @@ pub fn Post.land(edit self, at: Size, signposts: Signposts) -> Outcome {
   )
 
   bag = @bags.remove(at)
-  @bags.append(pack(bag.card, bag.addressees.filter(club => club != bag.to), bag.to, signposts))
+  onward = bag.addressees.filter(club => club != bag.to)
+  send(edit @bags, edit @bags_sent, pack(bag.card, onward, bag.to, signposts))
+
+  // Every other bag is still out, and this one's card goes on to the rest of its addressees.
+  prove every k, other in old @bags {
+    every club in other.addressees {
+      (k == at and club == bag.to) or is_on_its_way(@bags, other.card.id, club)
+    }
+  } by {
+    cases k == at
+  }
+
   if not bag.addressees.has(bag.to) { return :passed_on }
   if @mailboxes[bag.to].has_received(bag.card.id) { return :duplicate }
   opened = @mailboxes[bag.to].receive(bag.card)
   if opened.is_empty() { :held } else { :opened(opened) }
+}
+
+// Sends `to` a spare copy of each card that `from` has opened and that's still on its way there by
+// another route. They leave one after another, and whichever copy lands second is dropped.
+pub fn Post.send_spares(edit self, from: Club, to: Club) {
+  var spares = List<Bag>()
+  for bag in @bags {
+    invariant every spare in spares { @ledger.entries.has(spare.card) }
+
+    id = bag.card.id
+    if not @mailboxes[from].diary.has(id) or @mailboxes[to].has_received(id) { continue }
+    if @bags.any(other => other.from == from and other.to == to and other.is_taking(id, to)) {
+      continue
+    }
+
+    if spares.any(spare => spare.card.id == id) { continue }
+    spares.push(Bag {
+      card: bag.card,
+      addressees: [to],
+      from,
+      to,
+      progress: F32(spares.size) * -0.15,
+    })
+  }
+
+  send(edit @bags, edit @bags_sent, spares)
+}
+
+// Gives each new bag a number of its own, by which a hand can keep hold of it.
+fn send(edit bags: List<Bag>, edit bags_sent: Int, packed: [Bag]) {
+  claim has_loads_of(bags, old bags) and has_loads_of(bags, packed)
+  claim every bag in bags { (old bags + packed).any(source => source.card == bag.card) }
+
+  for at, bag in packed {
+    invariant has_loads_of(bags, old bags) and has_loads_of(bags, packed[..at])
+    invariant every sent in bags { (old bags + packed).any(source => source.card == sent.card) }
+
+    bags.push(Bag { ..bag, number: bags_sent })
+    bags_sent += 1
+  }
+}
+
+spec fn has_loads_of(bags: [Bag], sources: [Bag]) -> Bool {
+  every source in sources {
+    every club in source.addressees { is_on_its_way(bags, source.card.id, club) }
+  }
 }
 
 // Whether this bag has a card that the club has yet to receive, and that came before `card`.

@@ -42,7 +42,7 @@ fn land(edit post: Post, edit model: Model, at: Size, signposts: Signposts) {
   for card in post.mailboxes[club].held { expect not model.is_ready(club, card.id) }
 }
 
-type Turn = write(Club) | land(u8) | land_newest
+type Turn = write(Club) | land(u8) | land_newest | send_spares(Club, Club)
 
 test "in any order of writing and landing, the clubs do just what the model says" (
   turns: List<Turn>,
@@ -53,6 +53,7 @@ test "in any order of writing and landing, the clubs do just what the model says
   for turn in turns {
     match turn {
       :write(writer) => write(edit post, edit model, writer, signposts)
+      :send_spares(from, to) => post.send_spares(from, to)
       _ if post.bags.is_empty() => continue
       :land(pick) => land(edit post, edit model, Int(pick) % post.bags.size, signposts)
       :land_newest => land(edit post, edit model, post.bags.size - 1, signposts)
@@ -70,4 +71,19 @@ test "clubs that share a leg share a bag, and each takes its own copy" {
   expect post.bags.map(bag => bag.addressees) == [[1, 2, 3, 4, 5]]
   expect post.land(0, ring) is :opened(_)
   expect post.bags.map(bag => (bag.from, bag.to, bag.addressees)) == [(1, 2, [2, 3, 4, 5])]
+}
+
+test "a spare copy opens in place of a slow card, which is then dropped" {
+  var post = Post()
+  _ = post.write(0, direct)
+  expect post.bags[0].to == 1 and post.land(0, direct) is :opened(_)
+
+  // Club 3 hasn't got the card, so it has no copy to send. Club 1 sends one, and only once.
+  post.send_spares(3, 2)
+  post.send_spares(1, 2)
+  post.send_spares(1, 2)
+  expect post.bags.map(bag => (bag.from, bag.to)) == [(0, 2), (0, 3), (0, 4), (0, 5), (1, 2)]
+  expect Set.of(post.bags.map(bag => bag.number)).size == 5
+  expect post.land(4, direct) is :opened(_)
+  expect post.land(0, direct) is :duplicate
 }
