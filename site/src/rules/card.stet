@@ -1,5 +1,9 @@
 // A postcard, and the counts that say what has to be read before it.
 import ./clubs { Club, Counts }
+import ./game { Move }
+
+// A cheer is for the club that has just won a game.
+pub type Message = move(Move) | cheer(Club) | greeting
 
 // Each club numbers its own cards from 1.
 pub data CardId { writer: Club, number: Int } where number >= 1
@@ -11,6 +15,7 @@ pub fn covers(counts: Counts, id: CardId) -> Bool { id.number <= counts[id.write
 // proofs, and is never stored: the program goes by `counts` alone.
 pub type Card {
   pub readonly id: CardId,
+  pub readonly message: Message,
   pub readonly counts: Counts,
   pub readonly past: ProofOnly<List<CardId>>,
 }
@@ -18,10 +23,15 @@ pub type Card {
   // The counts stand for exactly that past.
   claim every id: CardId { @past.has(id) == covers(@counts, id) }
 
-pub fn Card.new(writer: Club, counts: Counts, past: ProofOnly<List<CardId>>) -> Card {
+pub fn Card.new(
+  writer: Club,
+  message: Message,
+  counts: Counts,
+  past: ProofOnly<List<CardId>>,
+) -> Card {
   proved require every id: CardId { past.has(id) == covers(counts, id) }
 
-  Card { id: CardId { writer, number: counts[writer] + 1 }, counts, past }
+  Card { id: CardId { writer, number: counts[writer] + 1 }, message, counts, past }
 }
 
 // Whether the writer had read or sent that card before writing this one.

@@ -1,5 +1,5 @@
 // What one club has opened or sent. The only way into a diary is in the right order.
-import ./card { Card, CardId, covers, includes }
+import ./card { Card, CardId, Message, covers, includes }
 import ./clubs { Club, Counts, all_clubs, club_count }
 
 // `entries` lists the cards in the order that they were opened or sent. Only the proofs read it.
@@ -55,12 +55,12 @@ pub fn Diary.enter(edit self, card: Card) {
 }
 
 // The next card from the club that keeps this diary.
-pub fn Diary.write(edit self, writer: Club) -> Card {
+pub fn Diary.write(edit self, writer: Club, message: Message) -> Card {
   claim every id: CardId { result.past.has(id) == includes(old @entries, id) }
   claim identical(@entries, old @entries + [result])
   claim result.id.writer == writer
 
-  card = Card(writer, @counts, proof_only(@entries.map(entry => entry.id)))
+  card = Card(writer, message, @counts, proof_only(@entries.map(entry => entry.id)))
   @enter(card)
   card
 }

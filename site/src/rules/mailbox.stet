@@ -1,6 +1,6 @@
 // A club's mailbox, which holds back each card that arrives too soon. It decides from the card and
 // its own diary, and knows nothing of other clubs or of the routes.
-import ./card { Card, CardId, includes }
+import ./card { Card, CardId, Message, includes }
 import ./clubs { Club }
 import ./diary { Diary }
 
@@ -38,13 +38,13 @@ pub fn Mailbox.has_received(self, id: CardId) -> Bool {
   @diary.has(id) or @held.any(card => card.id == id)
 }
 
-pub fn Mailbox.write(edit self) -> Card {
+pub fn Mailbox.write(edit self, message: Message) -> Card {
   // The card's past is just what this club had read or sent.
   claim every id: CardId { result.past.has(id) == includes(old @diary.entries, id) }
   claim identical(@diary.entries, old @diary.entries + [result])
   claim identical(@held, old @held) and @club == old @club and result.id.writer == @club
 
-  @diary.write(@club)
+  @diary.write(@club, message)
 }
 
 // Takes in a card, and returns all the cards that it opens, in order. A second copy is dropped.

@@ -1,7 +1,7 @@
 // The whole postal service: every club's mailbox, and the bags between them. Other modules choose
 // who writes, which way a bag goes and when it lands, and the rules hold whatever they choose.
 import ./bag { Bag, Signposts, is_on_its_way, pack }
-import ./card { Card, CardId, includes }
+import ./card { Card, CardId, Message, includes }
 import ./clubs { Club, club_count, others }
 import ./diary { Diary }
 import ./mailbox { Mailbox }
@@ -54,7 +54,7 @@ pub fn Post.new() -> Post {
 }
 
 // A club writes a card, and addresses it to all the others.
-pub fn Post.write(edit self, writer: Club, signposts: Signposts) -> Card {
+pub fn Post.write(edit self, writer: Club, message: Message, signposts: Signposts) -> Card {
   claim every id: CardId {
     result.past.has(id) == includes(old @mailboxes[writer].diary.entries, id)
   }
@@ -62,7 +62,7 @@ pub fn Post.write(edit self, writer: Club, signposts: Signposts) -> Card {
   claim result.id.writer == writer
   claim identical(@ledger.entries, old @ledger.entries + [result])
 
-  card = @mailboxes[writer].write()
+  card = @mailboxes[writer].write(message)
   @ledger.enter(card)
   send(edit @bags, edit @bags_sent, pack(card, others(writer), writer, signposts))
   card
@@ -193,6 +193,15 @@ proof fn trace_to_bag(post: Post, club: Club, at: Int) {
       any bag in post.bags { post.is_awaited(bag, club, card) }
     }
   } by {
-    if mailbox.held.has(post.ledger.entries[before]) { trace_to_bag(post, club, before) }
+    older = post.ledger.entries[before]
+    if mailbox.has_received(older.id) {
+      prove mailbox.held.has(older)
+      trace_to_bag(post, club, before)
+      prove every bag in post.bags {
+        if post.is_awaited(bag, club, older) { post.is_awaited(bag, club, card) }
+      }
+    } else {
+      prove is_on_its_way(post.bags, older.id, club)
+    }
   }
 }

@@ -19,7 +19,7 @@ fn Model.is_ready(self, club: Club, id: CardId) -> Bool {
 }
 
 fn write(edit post: Post, edit model: Model, writer: Club, signposts: Signposts) {
-  card = post.write(writer, signposts)
+  card = post.write(writer, :greeting, signposts)
   expect not model.pasts.has(card.id)
   model.pasts[card.id] = model.opened[writer]
   model.opened[writer].add(card.id)
@@ -67,7 +67,7 @@ test "in any order of writing and landing, the clubs do just what the model says
 
 test "clubs that share a leg share a bag, and each takes its own copy" {
   var post = Post()
-  _ = post.write(0, ring)
+  _ = post.write(0, :greeting, ring)
   expect post.bags.map(bag => bag.addressees) == [[1, 2, 3, 4, 5]]
   expect post.land(0, ring) is :opened(_)
   expect post.bags.map(bag => (bag.from, bag.to, bag.addressees)) == [(1, 2, [2, 3, 4, 5])]
@@ -75,7 +75,7 @@ test "clubs that share a leg share a bag, and each takes its own copy" {
 
 test "a spare copy opens in place of a slow card, which is then dropped" {
   var post = Post()
-  _ = post.write(0, direct)
+  _ = post.write(0, :greeting, direct)
   expect post.bags[0].to == 1 and post.land(0, direct) is :opened(_)
 
   // Club 3 hasn't got the card, so it has no copy to send. Club 1 sends one, and only once.
