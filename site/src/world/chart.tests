@@ -1,0 +1,23 @@
+import ../rules/clubs { all_clubs }
+
+test "in any window, the clubs are in view and clear of each other" {
+  for aspect in [0.3, 0.46, 0.84, 0.85, 1.0, 1.6, 2.2, 4.0] {
+    chart = Chart(F32(aspect))
+    expect (chart.size.x / chart.size.y - F32(aspect)).abs() < 0.001
+    for club in all_clubs {
+      margin = chart.size / 2 - chart.mailbox(club).abs()
+      expect margin.x > 120 and margin.y > 120
+      for other in 0..club {
+        expect (chart.mailbox(club) - chart.mailbox(other)).length() > 230
+      }
+    }
+  }
+}
+
+test "a route's arc joins its two mailboxes, and bows by its pull" {
+  chart = Chart(1.6)
+  arc = chart.arc(Route { ends: Pair { low: 1, high: 4 }, pull: vec2(0, 80) })
+  expect arc.at(0) == chart.mailbox(1) and (arc.at(1) - chart.mailbox(4)).length() < 0.01
+  expect ((arc.at(0.5) - arc.from.mix(arc.to, 0.5)).length() - 80).abs() < 0.01
+  expect (arc.reversed().at(0.2) - arc.at(0.8)).length() < 0.01
+}
