@@ -1,0 +1,80 @@
+// The archipelago: the post, the routes that it goes by, and the clubs that write to each other.
+import random { Rng }
+import ../rules/bag { Bag }
+import ../rules/clubs { Club, all_clubs }
+import ../rules/post { Post }
+import ../rules/routes { Network, Pair, Route }
+import ./chart { Arc, Chart }
+import ./clubhouse { Clubhouse }
+import ./events { Event }
+
+// Nobody writes while a mailbox holds this many cards, so a bag can be held up for ever.
+pub const full_mailbox = 26
+
+pub type World {
+  pub readonly post: Post = Post(),
+  pub readonly network: Network = Network(),
+  pub readonly clubhouses: List<Clubhouse>,
+  pub readonly chart: Chart = Chart(1.6),
+  pub readonly time: F64 = 0,
+  rng: Rng,
+}
+
+pub fn World.new(seed: Int) -> World {
+  World { clubhouses: all_clubs.map(club => Clubhouse(club)), rng: random.new(seed) }
+}
+
+// `aspect` is the window's width over its height.
+pub fn World.resize(edit self, aspect: F32) { @chart = Chart(aspect) }
+
+pub fn World.route_of(self, bag: Bag) -> Route {
+  ends = Pair.of_clubs(bag.from, bag.to) else panic("a bag goes from one club to another")
+  @network.route(ends) else panic("a bag is only sent by a route")
+}
+
+pub fn World.is_backed_up(self) -> Bool {
+  @post.mailboxes.any(mailbox => mailbox.held.size >= full_mailbox)
+}
+
+// Moves the world on by a short time, and returns what happened in it.
+pub fn World.step(edit self, seconds: F32) -> List<Event> {
+  var events = List<Event>()
+  @time += seconds
+  @carry_bags(seconds)
+  @land_bags(edit events)
+  for edit clubhouse in @clubhouses { clubhouse.step(seconds, edit events) }
+  if not @is_backed_up() { @write_cards(edit events) }
+  events
+}
+
+fn World.carry_bags(edit self, seconds: F32) {
+  for at in 0..@post.bags.size { @post.carry(at, seconds / @route_of(@post.bags[at]).delay()) }
+}
+
+fn World.land_bags(edit self, edit events: List<Event>) {
+  while @post.bags.find_where(bag => bag.progress >= 1) is some(at) {
+    (club, card) = (@post.bags[at].to, @post.bags[at].card)
+    match @post.land(at, @network.signposts()) {
+      :opened(cards) => {
+        @clubhouses[club].take_in(card, cards)
+        if cards.size > 1 {
+          events.push(Event { club, what: :straggler(card, cards.size - 1) })
+        }
+      }
+      :held => {
+        @clubhouses[club].take_in(card, [])
+        events.push(Event { club, what: :held(card) })
+      }
+      :duplicate => events.push(Event { club, what: :duplicate(card) })
+      :passed_on => continue
+    }
+  }
+}
+
+fn World.write_cards(edit self, edit events: List<Event>) {
+  for club in all_clubs {
+    message = @clubhouses[club].compose(edit @rng, edit events) else continue
+    card = @post.write(club, message, @network.signposts())
+    events.push(Event { club, what: :wrote(card) })
+  }
+}

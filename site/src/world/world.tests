@@ -1,0 +1,66 @@
+import ../rules/card { CardId }
+import ../rules/game { table_count }
+
+pub fn run_for(edit world: World, seconds: Int) -> List<Event> {
+  var events = List<Event>()
+  for _ in 0..seconds * 10 { events.append(world.step(0.1)) }
+  events
+}
+
+// Lets the bags land and the cascades finish, with nobody writing any more.
+fn settle(edit world: World) -> List<Event> {
+  var events = List<Event>()
+  for _ in 0..1500 {
+    world.carry_bags(0.1)
+    world.land_bags(edit events)
+    for edit clubhouse in world.clubhouses { clubhouse.step(0.1, edit events) }
+  }
+
+  events
+}
+
+// Checks the three rules against the events that a viewer sees, without looking at any counts.
+fn expect_rules_kept(world: World, events: [Event]) {
+  var seen = all_clubs.map(_ => List<CardId>()), pasts = Map<CardId, List<CardId>>()
+  for event in events {
+    if event.what is :wrote(card) {
+      pasts[card.id] = seen[event.club]
+      seen[event.club].push(card.id)
+    } else if event.what is :opened(opening) {
+      past = pasts.get(opening.card.id) else panic("nobody wrote that card")
+      expect past.all(id => seen[event.club].has(id)) and not seen[event.club].has(opening.card.id)
+      seen[event.club].push(opening.card.id)
+    }
+  }
+
+  for clubhouse in world.clubhouses {
+    expect seen[clubhouse.club].size == pasts.size and clubhouse.orbit.satellites.is_empty()
+    for table in 0..table_count {
+      expect clubhouse.tables[table].board == world.clubhouses[0].tables[table].board
+    }
+  }
+}
+
+test "left alone, replies overtake moves, games are won, and every club reads everything" {
+  var world = World(1)
+  events = run_for(edit world, 240) + settle(edit world)
+  expect_rules_kept(world, events)
+  expect events.count(event => event.what is :held(_)) > 50
+  expect events.any(event => event.what is :straggler(_, freed) and freed >= 3)
+  expect events.count(event => event.what is :won) >= 3
+  expect events.any(event => event.what is :wrote(card) and card.message is :cheer(_))
+}
+
+test "the cards in orbit are the held ones, and those that a cascade hasn't reached yet" {
+  var world = World(2)
+  for _ in 0..600 {
+    _ = world.step(0.1)
+    for clubhouse in world.clubhouses {
+      waiting = world.post.mailboxes[clubhouse.club].held + clubhouse.unread.map(next => next.card)
+      expect clubhouse.orbit.satellites.size == waiting.size
+      expect clubhouse.orbit.satellites.all(
+        satellite => waiting.any(card => card.id == satellite.card.id)
+      )
+    }
+  }
+}
