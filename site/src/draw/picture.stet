@@ -1,0 +1,16 @@
+// Draws one frame, from the sea upward.
+import browser
+import graphics { Frame }
+import shading { black }
+import ../world/world { World }
+import ./light { Light }
+import ./sea
+
+pub fn draw(canvas: HTMLCanvasElement, world: World) {
+  frame = Frame.new(canvas)
+  light = Light(world.time, world.chart.size.y / F32(frame.height))
+  frame.render_to_screen(black, (edit pass) => {
+    pass.camera = world.chart.camera()
+    sea.draw(edit pass, world.chart, light)
+  })
+}

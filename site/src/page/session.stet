@@ -1,0 +1,48 @@
+// The running world, which is stepped and drawn on each frame.
+import browser
+import gpu
+import graphics
+import ../draw/picture
+import ../world/world { World }
+
+// The world has been running for this long when the page opens, so the sky is already full of post.
+const head_start_seconds = 30
+
+pub var world = warmed_up()
+pub var has_gpu: Bool? = none
+
+fn warmed_up() -> World {
+  var fresh = World(1)
+  for _ in 0..head_start_seconds * 20 { _ = fresh.step(0.05) }
+  fresh
+}
+
+// A browser may take its GPU away, as after a long sleep. The world is kept on the CPU, so it goes
+// on from where it was when the GPU comes back.
+pub fn play(canvas: HTMLCanvasElement) {
+  var last_frame = await Window.next_frame()
+  loop {
+    now = await Window.next_frame()
+
+    // A hidden tab gets no frames, so the gap is limited.
+    seconds = F32((now - last_frame).clamp(0, 100) / 1000)
+    last_frame = now
+    if @has_gpu != true { continue }
+    graphics.resize_to_display(canvas)
+    @world.resize(F32(max(canvas.width, 1)) / F32(max(canvas.height, 1)))
+    _ = @world.step(seconds)
+    picture.draw(canvas, @world)
+  }
+}
+
+task find_gpu {
+  loop {
+    @has_gpu = await gpu.start()
+    if @has_gpu == true {
+      await gpu.lost()
+      @has_gpu = none
+    }
+
+    await sleep(2s)
+  }
+}
