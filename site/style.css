@@ -18,3 +18,9 @@ canvas { position: absolute; inset: 0; width: 100%; height: 100%; touch-action: 
 .masthead p { margin: 0.35rem 0 0; font-size: 0.8rem; line-height: 1.4; color: var(--faded); }
 
 .no-gpu { position: absolute; inset: 45% 1rem auto; text-align: center; font-size: 1.2rem; }
+
+/* Labels on the chart grow and shrink with it, within reason. */
+.club { position: absolute; translate: -50% 0; display: grid; justify-items: center; line-height: 1.15; white-space: nowrap; pointer-events: none; text-shadow: var(--halo); font-size: clamp(10px, 1.6vmin, 16px); }
+.club b { font: italic 400 1.35em/1.1 var(--font-heading); }
+.counts { font-variant-numeric: tabular-nums; font-weight: 600; font-size: 0.92em; word-spacing: 0.2em; }
+.delay { position: absolute; translate: -50% 0.7em; font-size: clamp(9px, 1.4vmin, 14px); color: var(--faded); white-space: nowrap; pointer-events: none; text-shadow: var(--halo); }

@@ -1,5 +1,6 @@
 // The page: a canvas that fills the window, with the words and controls that lie over it.
 import browser
+import ./page/labels { Labels }
 import ./page/session
 
 view Page() {
@@ -9,6 +10,7 @@ view Page() {
       aria-label="Six clubs on islands at night, with mailbags flying between them"
       on.mount={await session.play(element)}
     ></canvas>
+    if session.has_gpu == true { <Labels/> }
     <hgroup class="masthead">
       <h1>"The Reply Came First"</h1>
       <p>"Six clubs play by post. A card that outruns what it answers has to wait."</p>

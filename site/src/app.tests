@@ -1,7 +1,10 @@
-import shading { Vec2, vec2 }
+import shading { Vec2, vec2, vec3 }
 import test_tabs { BrowserTab, TestColor, css, open_blank_tab, open_tab, role, wait }
-import ./rules/clubs { all_clubs }
+import ./rules/bag { Bag }
+import ./rules/clubs { Club, all_clubs }
+import ./rules/game { Cell }
 import ./world/chart { Chart }
+import ./world/world { World }
 
 with test_tabs
 
@@ -29,17 +32,87 @@ fn color_at(tab: BrowserTab, place: Vec2) -> TestColor {
   tab.color_at(css("canvas"), F64(pixel.x), F64(pixel.y))
 }
 
-test "each club has a green island in a blue sea" {
+// The clubs' colors are written out again here, so that a mix-up in the page's own would show.
+const hues = [
+  (255, 190, 61), (75, 227, 155), (255, 106, 92), (95, 157, 255), (227, 131, 255), (180, 241, 255),
+]
+
+fn brightness(color: TestColor) -> Int { max(color.r, max(color.g, color.b)) }
+
+// The club whose color this is most like, however bright it is. It's none for anything dark.
+fn owner(color: TestColor) -> Club? {
+  if brightness(color) < 120 { return none }
+  seen = vec3(F32(color.r), F32(color.g), F32(color.b)).normalize_or_zero()
+  all_clubs.max_by(club => {
+    (r, g, b) = hues[club]
+    seen.dot(vec3(F32(r), F32(g), F32(b)).normalize_or_zero())
+  })
+}
+
+test "each club has a mailbox in its color, on a green island in a blue sea" {
   set_time_limit(2m)
   tab = open_world()
   draw(tab)
   for club in all_clubs {
+    expect owner(color_at(tab, layout.mailbox(club) + vec2(3, 10))) == club
     grass = color_at(tab, layout.mailbox(club) + vec2(22, 24))
     expect grass.g > grass.b and grass.g > grass.r
   }
 
   sea = color_at(tab, vec2(-560, 200))
   expect sea.b > sea.g > sea.r
+}
+
+// The page opens on the same world each time, so a twin of it says where to look.
+test "each club shows the moves that it has played on its boards, and its name and counts" {
+  set_time_limit(2m)
+  (tab, twin) = (open_world(), World.under_way())
+  draw(tab)
+  for club in [0, 3] {
+    for table in twin.clubhouses[club].tables {
+      for move in table.board.moves[..2] {
+        expect owner(color_at(tab, layout.cell(club, table.board.table, move.cell))) == move.player
+      }
+
+      expect owner(color_at(tab, layout.cell(club, table.board.table, Cell { column: 5, row: 4 })))
+        is none
+    }
+  }
+
+  expect tab.texts(css(".club b")) == ["Amber", "Beryl", "Coral", "Delft", "Erica", "Frost"]
+  expect tab.texts(css(".club .counts"))
+    == twin.post.mailboxes.map(mailbox => mailbox.diary.counts.map(count => "{count}").join(" "))
+}
+
+// The bags that are out in the open, with no other in front of them.
+fn clear_bags(world: World) -> List<Bag> {
+  world.post.bags.filter(bag => {
+    crowd =
+      world.post.bags.count(other => (world.place_of(other) - world.place_of(bag)).length() < 50)
+    0.2 < bag.progress < 0.8 and crowd == 1 and world.route_of(bag).delay() > 4
+  })
+}
+
+test "the routes have buoys and delays, and bags fly along them in their writers' colors" {
+  set_time_limit(2m)
+  (tab, twin) = (open_world(), World.under_way())
+  draw(tab)
+  expect tab.texts(css(".delay"))
+    == ["2 s", "2 s", "2 s", "6 s", "2 s", "3 s", "14 s", "18 s", "4 s"]
+  expect clear_bags(twin).size >= 2
+  for bag in clear_bags(twin) {
+    expect owner(color_at(tab, twin.place_of(bag) + vec2(7, 3))) == bag.card.id.writer
+    expect brightness(color_at(tab, twin.place_of(bag) - vec2(0, 29))) > 110
+  }
+
+  // This route is clear of bags, so what's bright on it is its buoy or its dashes.
+  arc = layout.arc(twin.network.routes[4])
+  expect brightness(color_at(tab, arc.at(0.5))) > 150
+  expect 4
+    < List
+      .filled_by(20, k => color_at(tab, arc.at(0.3 + F32(k) / 150)))
+      .count(color => brightness(color) > 110)
+    < 19
 }
 
 test "a browser without WebGPU is told so" {

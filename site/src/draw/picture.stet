@@ -3,8 +3,12 @@ import browser
 import graphics { Frame }
 import shading { black }
 import ../world/world { World }
+import ./bags
+import ./boards
 import ./light { Light }
+import ./routes
 import ./sea
+import ./villages
 
 pub fn draw(canvas: HTMLCanvasElement, world: World) {
   frame = Frame.new(canvas)
@@ -12,5 +16,9 @@ pub fn draw(canvas: HTMLCanvasElement, world: World) {
   frame.render_to_screen(black, (edit pass) => {
     pass.camera = world.chart.camera()
     sea.draw(edit pass, world.chart, light)
+    routes.draw(edit pass, world, light)
+    boards.draw(edit pass, world, light)
+    villages.draw(edit pass, world, light)
+    bags.draw(edit pass, world, light)
   })
 }

@@ -5,17 +5,8 @@ import graphics
 import ../draw/picture
 import ../world/world { World }
 
-// The world has been running for this long when the page opens, so the sky is already full of post.
-const head_start_seconds = 30
-
-pub var world = warmed_up()
+pub var world = World.under_way()
 pub var has_gpu: Bool? = none
-
-fn warmed_up() -> World {
-  var fresh = World(1)
-  for _ in 0..head_start_seconds * 20 { _ = fresh.step(0.05) }
-  fresh
-}
 
 // A browser may take its GPU away, as after a long sleep. The world is kept on the CPU, so it goes
 // on from where it was when the GPU comes back.

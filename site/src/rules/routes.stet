@@ -40,9 +40,9 @@ pub fn Network.new() -> Network {
       route(3, 4, pull: -90),
       route(4, 5, pull: -30),
       route(0, 5, pull: 45),
-      route(0, 2, pull: 120),
-      route(3, 5, pull: 150),
-      route(1, 4, pull: 60),
+      route(0, 2, pull: 165),
+      route(3, 5, pull: 185),
+      route(1, 4, pull: -70),
     ],
   }
 }

@@ -1,5 +1,7 @@
 // The archipelago: the post, the routes that it goes by, and the clubs that write to each other.
+import math { pi }
 import random { Rng }
+import shading { Vec2, saturate, sin }
 import ../rules/bag { Bag }
 import ../rules/clubs { Club, all_clubs }
 import ../rules/post { Post }
@@ -10,6 +12,8 @@ import ./events { Event }
 
 // Nobody writes while a mailbox holds this many cards, so a bag can be held up for ever.
 pub const full_mailbox = 26
+
+const lane_width: F32 = 14
 
 pub type World {
   pub readonly post: Post = Post(),
@@ -24,12 +28,31 @@ pub fn World.new(seed: Int) -> World {
   World { clubhouses: all_clubs.map(club => Clubhouse(club)), rng: random.new(seed) }
 }
 
+// The world that the page opens on, whose sky is already full of post.
+pub fn World.under_way() -> World {
+  var world = World(1)
+  for _ in 0..600 { _ = world.step(0.05) }
+  world
+}
+
 // `aspect` is the window's width over its height.
 pub fn World.resize(edit self, aspect: F32) { @chart = Chart(aspect) }
 
 pub fn World.route_of(self, bag: Bag) -> Route {
   ends = Pair.of_clubs(bag.from, bag.to) else panic("a bag goes from one club to another")
   @network.route(ends) else panic("a bag is only sent by a route")
+}
+
+// The bag's route, in the direction that it's going.
+pub fn World.leg_of(self, bag: Bag) -> Arc {
+  arc = @chart.arc(@route_of(bag))
+  if bag.from < bag.to { arc } else { arc.reversed() }
+}
+
+// Bags keep to the right, so that they pass each other.
+pub fn World.place_of(self, bag: Bag) -> Vec2 {
+  (leg, along) = (@leg_of(bag), saturate(bag.progress))
+  leg.at(along) + leg.heading(along).perpendicular() * (lane_width * sin(along * pi))
 }
 
 pub fn World.is_backed_up(self) -> Bool {

@@ -1,0 +1,44 @@
+// The words on the chart: each route's delay, and each club's name and counts.
+import shading { vec2 }
+import ../livery
+import ../rules/clubs { Club, Counts, all_clubs }
+import ../rules/routes { Route }
+import ./session
+
+pub view Labels() {
+  for route in session.world.network.routes key route.ends {
+    if route.is_open { <RouteLabel route={route}/> }
+  }
+  for club in all_clubs {
+    <ClubLabel club={club}/>
+  }
+}
+
+view RouteLabel(route: Route) {
+  live place = session.world.chart.to_window(session.world.chart.arc(route).at(0.5))
+
+  <div class="delay" style.left="{@place.x * 100}%" style.top="{@place.y * 100}%">
+    "{route.delay().to_fixed(0)} s"
+  </div>
+}
+
+view ClubLabel(club: Club) {
+  live place = session.world.chart.to_window(session.world.chart.mailbox(club) + vec2(0, 89))
+  live counts = session.world.post.mailboxes[club].diary.counts
+
+  <div class="club" style.left="{@place.x * 100}%" style.top="{@place.y * 100}%">
+    <b><InLivery club={club}>{livery.name(club)}</InLivery></b>
+    <span class="counts">
+      for writer in all_clubs {
+        <InLivery club={writer}>"{@counts[writer]} "</InLivery>
+      }
+    </span>
+  </div>
+}
+
+// Text in a club's color.
+pub view InLivery(club: Club, children: view()) {
+  (red, green, blue) = livery.channels(club)
+
+  <span style.color="rgb({red} {green} {blue})">children()</span>
+}
