@@ -3,7 +3,8 @@ import test_tabs { BrowserTab, TestColor, css, open_blank_tab, open_tab, role, w
 import ./rules/bag { Bag }
 import ./rules/clubs { Club, all_clubs }
 import ./rules/game { Cell }
-import ./world/chart { Chart }
+import ./world/chart { Arc, Chart }
+import ./world/threads
 import ./world/world { World }
 
 with test_tabs
@@ -113,6 +114,39 @@ test "the routes have buoys and delays, and bags fly along them in their writers
       .filled_by(20, k => color_at(tab, arc.at(0.3 + F32(k) / 150)))
       .count(color => brightness(color) > 110)
     < 19
+}
+
+// Whether the club's color is on the middle part of the arc, somewhere that no bag covers.
+fn shows_line(tab: BrowserTab, world: World, arc: Arc, club: Club) -> Bool {
+  places = List.filled_by(9, k => arc.at(0.3 + F32(k) * 0.05))
+  places.any(place => {
+    world.post.bags.all(bag => (world.place_of(bag) - vec2(0, 15) - place).length() > 35)
+      and [-1, 0, 1].any(k => owner(color_at(tab, place + vec2(0, F32(k)))) == club)
+  })
+}
+
+test "held cards orbit with their writers' stamps, and threads tie them to the missing bags" {
+  set_time_limit(2m)
+  (tab, twin) = (open_world(), World.under_way())
+  draw(tab)
+  var cards_seen = 0, threads_seen = 0
+  for club in all_clubs {
+    for satellite in twin.clubhouses[club].orbit.satellites.filter(one => one.radius > 60) {
+      place = layout.mailbox(club) + satellite.offset()
+      paper = color_at(tab, place + vec2(2, 3))
+      expect paper.r > 215 and paper.r > paper.g > paper.b > 170
+      expect owner(color_at(tab, place + vec2(8.4, -2.4))) == satellite.card.id.writer
+      cards_seen += 1
+    }
+
+    for thread in threads.at_club(twin, club) {
+      if (thread.arc.to - thread.arc.from).length() < 150 { continue }
+      expect shows_line(tab, twin, thread.arc, thread.missing.writer)
+      threads_seen += 1
+    }
+  }
+
+  expect cards_seen >= 3 and threads_seen >= 2
 }
 
 test "a browser without WebGPU is told so" {

@@ -6,6 +6,7 @@ import ../world/world { World }
 import ./bags
 import ./boards
 import ./light { Light }
+import ./postcards
 import ./routes
 import ./sea
 import ./villages
@@ -19,6 +20,7 @@ pub fn draw(canvas: HTMLCanvasElement, world: World) {
     routes.draw(edit pass, world, light)
     boards.draw(edit pass, world, light)
     villages.draw(edit pass, world, light)
+    postcards.draw(edit pass, world, light)
     bags.draw(edit pass, world, light)
   })
 }

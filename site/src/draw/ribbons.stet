@@ -52,8 +52,8 @@ fn Ribbon.color_at(self, along: F32, across: F32, light: Light) -> Rgba {
     :thread => {
       // Beads of light run down the thread toward the card that's waiting.
       bead = exp(fract(along * length / 110 + light.time * 0.8) * -9)
-      core = smoothstep(0.45 + light.pixel_size * 0.7, 0, abs(across))
-      paint.shine(@color * (core * (0.75 + bead * 2.5) + halo * (0.035 + bead * 0.2)))
+      paint.shine(@color * (halo * (0.04 + bead * 0.3)))
+      paint.fill(abs(across) - 0.4 - bead * 0.6, @color * (1 + bead * 1.6))
     }
   }
 

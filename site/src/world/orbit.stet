@@ -4,12 +4,12 @@ import shading { Vec2, direction, exp, modulo, vec2 }
 import ../rules/card { Card, CardId }
 
 // Each ring takes this many cards, and the last takes any that are left.
-const ring_sizes = [7, 11]
-const inner_radius: F32 = 56
-const ring_gap: F32 = 29
+const ring_sizes = [8, 12]
+const inner_radius: F32 = 66
+const ring_gap: F32 = 30
 
 // The rings are seen from a slant, so they look flattened.
-pub const flattening: F32 = 0.56
+pub const flattening: F32 = 0.6
 
 pub data Satellite { card: Card, angle: F32, radius: F32 = 0 }
 

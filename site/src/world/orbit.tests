@@ -7,7 +7,7 @@ test "however many cards wait, they settle into rings with room between them" {
     for _ in 0..40 { orbit.step(0.05, false) }
     places = orbit.satellites.map(satellite => satellite.offset())
     for at, place in places {
-      expect 30 < place.length() < 115
+      expect 38 < place.length() < 127
       for other in places[..at] { expect (place - other).length() > 15 }
     }
   }
