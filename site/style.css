@@ -6,6 +6,8 @@
   --paper: #f1e7d0;
   --faded: #a9b8d0;
   --night: #0a1226;
+  --glass: rgb(10 18 38 / 0.82);
+  --edge: rgb(169 184 208 / 0.2);
   --halo: 0 0 3px var(--night), 0 1px 8px var(--night);
 }
 
@@ -24,3 +26,6 @@ canvas { position: absolute; inset: 0; width: 100%; height: 100%; touch-action: 
 .club b { font: italic 400 1.35em/1.1 var(--font-heading); }
 .counts { font-variant-numeric: tabular-nums; font-weight: 600; font-size: 0.92em; word-spacing: 0.2em; }
 .delay { position: absolute; translate: -50% 0.7em; font-size: clamp(9px, 1.4vmin, 14px); color: var(--faded); white-space: nowrap; pointer-events: none; text-shadow: var(--halo); }
+
+.toolbar { position: absolute; top: 0.9rem; right: 1rem; display: flex; gap: 2px; padding: 3px; border-radius: 12px; background: var(--glass); border: 1px solid var(--edge); }
+.toolbar button { color: var(--paper); }

@@ -2,9 +2,10 @@
 import browser
 import ./page/labels { Labels }
 import ./page/session
+import ./page/toolbar { Toolbar }
 
 view Page() {
-  <main class="dark">
+  <main class="dark" on.keydown={toolbar.press(event)}>
     <canvas
       role="img"
       aria-label="Six clubs on islands at night, with mailbags flying between them"
@@ -15,6 +16,7 @@ view Page() {
       <h1>"The Reply Came First"</h1>
       <p>"Six clubs play by post. A card that outruns what it answers has to wait."</p>
     </hgroup>
+    <Toolbar/>
     if session.has_gpu == false { <p class="no-gpu" role="alert">"This page needs WebGPU."</p> }
   </main>
 }

@@ -12,6 +12,7 @@ with test_tabs
 const window_size = vec2(960, 600)
 const layout = Chart(1.6)
 
+// The page is paused before its first frame, so that it matches a twin of its world exactly.
 // Drawing is slow in software, so it's off except when a test looks.
 fn open_world() -> BrowserTab {
   tab = open_blank_tab()
@@ -19,6 +20,7 @@ fn open_world() -> BrowserTab {
   tab.resize(960, 600)
   tab.visit("/")
   tab.set_gpu_drawing(false)
+  tab.click("Pause")
   tab
 }
 
@@ -147,6 +149,28 @@ test "held cards orbit with their writers' stamps, and threads tie them to the m
   }
 
   expect cards_seen >= 3 and threads_seen >= 2
+}
+
+fn cards_read(tab: BrowserTab) -> Int {
+  tab.texts(css(".club .counts span")).sum(count => count.to_int() else panic("it's a number"))
+}
+
+test "the world can be paused, and run faster or slower" {
+  set_time_limit(2m)
+  (tab, start) = (open_world(), World.under_way())
+  wait(3s)
+  expect cards_read(tab) == start.post.mailboxes.sum(mailbox => mailbox.diary.counts.sum())
+
+  // At any speed, the same amount of the world's time gives much the same number of cards.
+  var twin = start
+  tab.press("p")
+  for (label, seconds) in [("1×", 6), ("2×", 3), ("½×", 12)] {
+    wait(1s * seconds)
+    for _ in 0..360 { _ = twin.step(1.0 / 60) }
+    expect (cards_read(tab) - twin.post.mailboxes.sum(mailbox => mailbox.diary.counts.sum())).abs()
+      <= 4
+    tab.click("Speed {label}")
+  }
 }
 
 test "a browser without WebGPU is told so" {

@@ -5,8 +5,20 @@ import graphics
 import ../draw/picture
 import ../world/world { World }
 
+pub table Pace | factor: F32 | label: Str {
+  usual        | 1           | "1×"
+  quick        | 2           | "2×"
+  slow         | 0.5         | "½×"
+}
+
 pub var world = World.under_way()
 pub var has_gpu: Bool? = none
+pub var is_paused = false
+pub var pace = Pace.usual
+
+pub fn toggle_pause() { @is_paused = not @is_paused }
+
+pub fn change_pace() { @pace = Pace.all[(Int(@pace) + 1) % Pace.all.size] }
 
 // A browser may take its GPU away, as after a long sleep. The world is kept on the CPU, so it goes
 // on from where it was when the GPU comes back.
@@ -21,7 +33,7 @@ pub fn play(canvas: HTMLCanvasElement) {
     if @has_gpu != true { continue }
     graphics.resize_to_display(canvas)
     @world.resize(F32(max(canvas.width, 1)) / F32(max(canvas.height, 1)))
-    _ = @world.step(seconds)
+    if not @is_paused { _ = @world.step(seconds * @pace.factor) }
     picture.draw(canvas, @world)
   }
 }
