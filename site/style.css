@@ -25,7 +25,7 @@ canvas { position: absolute; inset: 0; width: 100%; height: 100%; touch-action: 
 .club { position: absolute; translate: -50% 0; display: grid; justify-items: center; line-height: 1.15; white-space: nowrap; pointer-events: none; text-shadow: var(--halo); font-size: clamp(10px, 1.6vmin, 16px); }
 .club b { font: italic 400 1.35em/1.1 var(--font-heading); }
 .counts { font-variant-numeric: tabular-nums; font-weight: 600; font-size: 0.92em; word-spacing: 0.2em; }
-.delay { position: absolute; translate: -50% 0.7em; font-size: clamp(9px, 1.4vmin, 14px); color: var(--faded); white-space: nowrap; pointer-events: none; text-shadow: var(--halo); }
+.delay { position: absolute; translate: -50% -50%; font-size: clamp(9px, 1.4vmin, 14px); color: var(--faded); white-space: nowrap; pointer-events: none; text-shadow: var(--halo); }
 
 .toolbar { position: absolute; top: 0.9rem; right: 1rem; display: flex; gap: 2px; padding: 3px; border-radius: 12px; background: var(--glass); border: 1px solid var(--edge); }
 .toolbar button { color: var(--paper); }

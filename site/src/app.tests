@@ -66,22 +66,40 @@ test "each club has a mailbox in its color, on a green island in a blue sea" {
   expect sea.b > sea.g > sea.r
 }
 
+// Whether a bag, its carrier or a thread may be in front of this place.
+fn is_covered(world: World, place: Vec2) -> Bool {
+  is_behind(world.post.bags, world, place) or all_clubs.any(club => {
+    threads.at_club(world, club).any(thread => {
+      List.filled_by(100, k => thread.arc.at(F32(k) / 99)).any(at => (at - place).length() < 6)
+    })
+  })
+}
+
+fn is_behind(bags: [Bag], world: World, place: Vec2) -> Bool {
+  bags.any(bag => (world.place_of(bag) - vec2(0, 15) - place).length() < 35)
+}
+
 // The page opens on the same world each time, so a twin of it says where to look.
 test "each club shows the moves that it has played on its boards, and its name and counts" {
   set_time_limit(2m)
   (tab, twin) = (open_world(), World.under_way())
   draw(tab)
-  for club in [0, 3] {
-    for table in twin.clubhouses[club].tables {
-      for move in table.board.moves[..2] {
-        expect owner(color_at(tab, layout.cell(club, table.board.table, move.cell))) == move.player
+  var discs_seen = 0
+  for clubhouse in twin.clubhouses {
+    for table in clubhouse.tables {
+      for at, move in table.board.moves {
+        place = layout.cell(clubhouse.club, table.board.table, move.cell)
+        if table.ages[at] < 1 or is_covered(twin, place) { continue }
+        expect owner(color_at(tab, place)) == move.player
+        discs_seen += 1
       }
 
-      expect owner(color_at(tab, layout.cell(club, table.board.table, Cell { column: 5, row: 4 })))
-        is none
+      corner = layout.cell(clubhouse.club, table.board.table, Cell { column: 5, row: 4 })
+      expect is_covered(twin, corner) or owner(color_at(tab, corner)) is none
     }
   }
 
+  expect discs_seen >= 30
   expect tab.texts(css(".club b")) == ["Amber", "Beryl", "Coral", "Delft", "Erica", "Frost"]
   expect tab.texts(css(".club .counts"))
     == twin.post.mailboxes.map(mailbox => mailbox.diary.counts.map(count => "{count}").join(" "))
@@ -101,7 +119,7 @@ test "the routes have buoys and delays, and bags fly along them in their writers
   (tab, twin) = (open_world(), World.under_way())
   draw(tab)
   expect tab.texts(css(".delay"))
-    == ["2 s", "2 s", "2 s", "6 s", "2 s", "3 s", "14 s", "18 s", "4 s"]
+    == ["2 s", "3 s", "2 s", "3 s", "2 s", "3 s", "5 s", "9 s", "13 s"]
   expect clear_bags(twin).size >= 2
   for bag in clear_bags(twin) {
     expect owner(color_at(tab, twin.place_of(bag) + vec2(7, 3))) == bag.card.id.writer
@@ -118,12 +136,11 @@ test "the routes have buoys and delays, and bags fly along them in their writers
     < 19
 }
 
-// Whether the club's color is on the middle part of the arc, somewhere that no bag covers.
+// Whether the club's color is on the middle part of the arc, away from any bag of that color.
 fn shows_line(tab: BrowserTab, world: World, arc: Arc, club: Club) -> Bool {
-  places = List.filled_by(9, k => arc.at(0.3 + F32(k) * 0.05))
-  places.any(place => {
-    world.post.bags.all(bag => (world.place_of(bag) - vec2(0, 15) - place).length() > 35)
-      and [-1, 0, 1].any(k => owner(color_at(tab, place + vec2(0, F32(k)))) == club)
+  lookalikes = world.post.bags.filter(bag => bag.card.id.writer == club)
+  List.filled_by(9, k => arc.at(0.3 + F32(k) * 0.05)).any(place => {
+    not is_behind(lookalikes, world, place) and owner(color_at(tab, place)) == club
   })
 }
 
@@ -158,6 +175,7 @@ fn cards_read(tab: BrowserTab) -> Int {
 test "the world can be paused, and run faster or slower" {
   set_time_limit(2m)
   (tab, start) = (open_world(), World.under_way())
+  tab.set_frame_rate(10)
   wait(3s)
   expect cards_read(tab) == start.post.mailboxes.sum(mailbox => mailbox.diary.counts.sum())
 
@@ -166,7 +184,7 @@ test "the world can be paused, and run faster or slower" {
   tab.press("p")
   for (label, seconds) in [("1×", 6), ("2×", 3), ("½×", 12)] {
     wait(1s * seconds)
-    for _ in 0..360 { _ = twin.step(1.0 / 60) }
+    for _ in 0..60 { _ = twin.step(0.1) }
     expect (cards_read(tab) - twin.post.mailboxes.sum(mailbox => mailbox.diary.counts.sum())).abs()
       <= 4
     tab.click("Speed {label}")

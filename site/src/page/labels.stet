@@ -1,8 +1,9 @@
 // The words on the chart: each route's delay, and each club's name and counts.
-import shading { vec2 }
+import shading { Vec2, vec2 }
 import ../livery
 import ../rules/clubs { Club, Counts, all_clubs }
 import ../rules/routes { Route }
+import ../world/chart { Arc }
 import ./session
 
 pub view Labels() {
@@ -15,11 +16,17 @@ pub view Labels() {
 }
 
 view RouteLabel(route: Route) {
-  live place = session.world.chart.to_window(session.world.chart.arc(route).at(0.5))
+  live place = session.world.chart.to_window(beside_buoy(session.world.chart.arc(route)))
 
   <div class="delay" style.left="{@place.x * 100}%" style.top="{@place.y * 100}%">
     "{route.delay().to_fixed(0)} s"
   </div>
+}
+
+// A delay is written on the outside of its route's curve.
+fn beside_buoy(arc: Arc) -> Vec2 {
+  across = arc.heading(0.5).perpendicular()
+  arc.at(0.5) + across * vec2(27, 19) * (if across.dot(arc.bow) < 0 { -1 } else { 1 })
 }
 
 view ClubLabel(club: Club) {

@@ -30,19 +30,19 @@ pub fn pull_for(delay: F32) -> F32 {
 
 pub type Network { pub readonly routes: List<Route> }
 
-// A ring of routes, with three slow ones across it for replies to overtake.
+// A ring of quick routes, with three slower ones across it for replies to overtake.
 pub fn Network.new() -> Network {
   Network {
     routes: [
       route(0, 1, pull: -25),
-      route(1, 2, pull: -30),
+      route(1, 2, pull: -35),
       route(2, 3, pull: -25),
-      route(3, 4, pull: -90),
+      route(3, 4, pull: -40),
       route(4, 5, pull: -30),
-      route(0, 5, pull: 45),
-      route(0, 2, pull: 165),
-      route(3, 5, pull: 185),
-      route(1, 4, pull: -70),
+      route(0, 5, pull: 40),
+      route(0, 3, pull: 80),
+      route(1, 5, pull: -125),
+      route(2, 4, pull: 155),
     ],
   }
 }

@@ -2,17 +2,17 @@ fn pair(low: Club, high: Club) -> Pair { Pair { low, high } }
 
 test "a direct route is used even when a way round is quicker" {
   var network = Network()
-  network.stretch(pair(0, 2), vec2(0, longest_pull))
-  expect network.signposts()[0][2] == 2
-  expect network.close(pair(0, 2))
-  expect network.signposts()[0][2] == 1
+  network.stretch(pair(1, 5), vec2(0, longest_pull))
+  expect network.signposts()[1][5] == 5
+  expect network.close(pair(1, 5))
+  expect network.signposts()[1][5] == 0
 }
 
 test "of two ways with as many legs, the quicker is used" {
   var network = Network()
   expect network.signposts()[1][3] == 2
   network.stretch(pair(2, 3), vec2(0, longest_pull))
-  expect network.signposts()[1][3] == 4
+  expect network.signposts()[1][3] == 0
 }
 
 test "stretching slows a route, up to a limit" {
@@ -27,7 +27,7 @@ test "stretching slows a route, up to a limit" {
 
 test "a club's last route can't be closed" {
   var network = Network()
-  expect network.close(pair(0, 1)) and network.close(pair(0, 2))
+  expect network.close(pair(0, 1)) and network.close(pair(0, 3))
   expect not network.close(pair(0, 5)) and network.is_open(pair(0, 5))
 }
 

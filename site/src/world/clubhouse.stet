@@ -12,6 +12,9 @@ const seconds_per_card: F32 = 0.16
 // A finished game stays on the board for this much longer, to be admired.
 const seconds_between_games: F32 = 4
 
+// A club that has had nothing to write for this long sends a greeting, so the post never dries up.
+const patience_seconds: F32 = 7
+
 // `ages` says how long ago each of the board's moves was played here.
 pub data Table { board: Board, ages: List<F32> = [] }
 
@@ -27,6 +30,7 @@ pub type Clubhouse {
   note: Message? = none,
   reading_time: F32 = 0,
   thinking_time: F32,
+  silent_time: F32 = 0,
 }
 
 pub fn Clubhouse.new(club: Club) -> Clubhouse {
@@ -48,6 +52,8 @@ pub fn Clubhouse.step(edit self, seconds: F32, edit events: List<Event>) {
     for edit age in table.ages { age += seconds }
   }
 
+  @silent_time += seconds
+  if @silent_time > patience_seconds and @note is none and not @is_to_move() { @note = :greeting }
   if @note is not none or @is_to_move() { @thinking_time -= seconds }
   @reading_time -= seconds
   if @reading_time <= 0 and not @unread.is_empty() {
@@ -84,7 +90,7 @@ fn Clubhouse.play(edit self, move: Move) {
 pub fn Clubhouse.compose(edit self, edit rng: Rng, edit events: List<Event>) -> Message? {
   if @thinking_time > 0 or not @unread.is_empty() { return none }
   if @note is none and not @is_to_move() { return none }
-  @thinking_time = 0.5 + F32(rng.float()) * 0.9
+  (@thinking_time, @silent_time) = (0.4 + F32(rng.float()) * 0.8, F32(rng.float()) * -2)
   if @note.take() is some(note) { return note }
 
   move = @tables[table_of(@club)].board.choose_move(edit rng)

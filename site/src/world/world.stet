@@ -28,11 +28,19 @@ pub fn World.new(seed: Int) -> World {
   World { clubhouses: all_clubs.map(club => Clubhouse(club)), rng: random.new(seed) }
 }
 
-// The world that the page opens on, whose sky is already full of post.
+// The world that the page opens on, which has run until there's plenty to see.
 pub fn World.under_way() -> World {
   var world = World(1)
-  for _ in 0..600 { _ = world.step(0.05) }
+  while world.time < 30 or (world.time < 120 and world.cards_in_orbit() < 5) {
+    _ = world.step(0.05)
+  }
+
   world
+}
+
+// Only those that have had time to spiral out are counted.
+fn World.cards_in_orbit(self) -> Int {
+  @clubhouses.sum(clubhouse => clubhouse.orbit.satellites.count(satellite => satellite.radius > 62))
 }
 
 // `aspect` is the window's width over its height.

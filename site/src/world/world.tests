@@ -64,3 +64,10 @@ test "the cards in orbit are the held ones, and those that a cascade hasn't reac
     }
   }
 }
+
+test "a club that's kept waiting for a move sends a greeting, so none is silent for long" {
+  var world = World(4)
+  events = run_for(edit world, 60)
+  expect events.any(event => event.what is :wrote(card) and card.message is :greeting)
+  expect world.post.ledger.counts.all(count => count >= 5)
+}
