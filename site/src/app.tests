@@ -1,56 +1,15 @@
-import shading { Vec2, vec2, vec3 }
-import test_tabs { BrowserTab, TestColor, css, open_blank_tab, open_tab, role, wait }
-import ./rules/bag { Bag }
-import ./rules/clubs { Club, all_clubs }
+import shading { vec2 }
+import test_tabs { css, open_tab, role, wait }
+import ./looking {
+  brightness, cards_read, clear_bags, color_at, draw, is_covered, layout, open_world, owner, play,
+  shows_line,
+}
+import ./rules/clubs { all_clubs }
 import ./rules/game { Cell }
-import ./world/chart { Arc, Chart }
 import ./world/threads
 import ./world/world { World }
 
 with test_tabs
-
-const window_size = vec2(960, 600)
-const layout = Chart(1.6)
-
-// The page is paused before its first frame, so that it matches a twin of its world exactly.
-// Drawing is slow in software, so it's off except when a test looks.
-fn open_world() -> BrowserTab {
-  tab = open_blank_tab()
-  tab.add_gpu()
-  tab.resize(960, 600)
-  tab.visit("/")
-  tab.set_gpu_drawing(false)
-  tab.click("Pause")
-  tab
-}
-
-fn draw(tab: BrowserTab) {
-  tab.set_gpu_drawing(true)
-  wait(40ms)
-  tab.set_gpu_drawing(false)
-}
-
-fn color_at(tab: BrowserTab, place: Vec2) -> TestColor {
-  pixel = layout.to_window(place) * window_size
-  tab.color_at(css("canvas"), F64(pixel.x), F64(pixel.y))
-}
-
-// The clubs' colors are written out again here, so that a mix-up in the page's own would show.
-const hues = [
-  (255, 190, 61), (75, 227, 155), (255, 106, 92), (95, 157, 255), (227, 131, 255), (180, 241, 255),
-]
-
-fn brightness(color: TestColor) -> Int { max(color.r, max(color.g, color.b)) }
-
-// The club whose color this is most like, however bright it is. It's none for anything dark.
-fn owner(color: TestColor) -> Club? {
-  if brightness(color) < 120 { return none }
-  seen = vec3(F32(color.r), F32(color.g), F32(color.b)).normalize_or_zero()
-  all_clubs.max_by(club => {
-    (r, g, b) = hues[club]
-    seen.dot(vec3(F32(r), F32(g), F32(b)).normalize_or_zero())
-  })
-}
 
 test "each club has a mailbox in its color, on a green island in a blue sea" {
   set_time_limit(2m)
@@ -66,20 +25,6 @@ test "each club has a mailbox in its color, on a green island in a blue sea" {
   expect sea.b > sea.g > sea.r
 }
 
-// Whether a bag, its carrier or a thread may be in front of this place.
-fn is_covered(world: World, place: Vec2) -> Bool {
-  is_behind(world.post.bags, world, place) or all_clubs.any(club => {
-    threads.at_club(world, club).any(thread => {
-      List.filled_by(100, k => thread.arc.at(F32(k) / 99)).any(at => (at - place).length() < 6)
-    })
-  })
-}
-
-fn is_behind(bags: [Bag], world: World, place: Vec2) -> Bool {
-  bags.any(bag => (world.place_of(bag) - vec2(0, 15) - place).length() < 35)
-}
-
-// The page opens on the same world each time, so a twin of it says where to look.
 test "each club shows the moves that it has played on its boards, and its name and counts" {
   set_time_limit(2m)
   (tab, twin) = (open_world(), World.under_way())
@@ -105,15 +50,6 @@ test "each club shows the moves that it has played on its boards, and its name a
     == twin.post.mailboxes.map(mailbox => mailbox.diary.counts.map(count => "{count}").join(" "))
 }
 
-// The bags that are out in the open, with no other in front of them.
-fn clear_bags(world: World) -> List<Bag> {
-  world.post.bags.filter(bag => {
-    crowd =
-      world.post.bags.count(other => (world.place_of(other) - world.place_of(bag)).length() < 50)
-    0.2 < bag.progress < 0.8 and crowd == 1 and world.route_of(bag).delay() > 4
-  })
-}
-
 test "the routes have buoys and delays, and bags fly along them in their writers' colors" {
   set_time_limit(2m)
   (tab, twin) = (open_world(), World.under_way())
@@ -134,14 +70,6 @@ test "the routes have buoys and delays, and bags fly along them in their writers
       .filled_by(20, k => color_at(tab, arc.at(0.3 + F32(k) / 150)))
       .count(color => brightness(color) > 110)
     < 19
-}
-
-// Whether the club's color is on the middle part of the arc, away from any bag of that color.
-fn shows_line(tab: BrowserTab, world: World, arc: Arc, club: Club) -> Bool {
-  lookalikes = world.post.bags.filter(bag => bag.card.id.writer == club)
-  List.filled_by(9, k => arc.at(0.3 + F32(k) * 0.05)).any(place => {
-    not is_behind(lookalikes, world, place) and owner(color_at(tab, place)) == club
-  })
 }
 
 test "held cards orbit with their writers' stamps, and threads tie them to the missing bags" {
@@ -168,14 +96,36 @@ test "held cards orbit with their writers' stamps, and threads tie them to the m
   expect cards_seen >= 3 and threads_seen >= 2
 }
 
-fn cards_read(tab: BrowserTab) -> Int {
-  tab.texts(css(".club .counts span")).sum(count => count.to_int() else panic("it's a number"))
+test "when a straggler lands, the held card opens in a flash, and a ripple crosses the sea" {
+  set_time_limit(2m)
+  tab = open_world()
+  var twin = World.under_way()
+  while not twin.sparks.all.any(
+    spark => spark.shape == :leaf and spark.size > 15 and spark.age == 0
+  ) {
+    play(tab, edit twin, 1)
+  }
+
+  draw(tab)
+  leaf = twin.sparks.all.last_where(spark => spark.shape == :leaf and spark.size > 15)
+    else panic("it was there")
+  flash = color_at(tab, leaf.at + vec2(0, -17))
+  expect flash.r > 200 and flash.g > 180
+
+  play(tab, edit twin, 2)
+  draw(tab)
+  ripple =
+    twin.sparks.all.last_where(spark => spark.shape == :ripple) else panic("it lasts a second")
+  radius = ripple.size * (1 - (1 - ripple.age / ripple.life).powi(3))
+  for side in [vec2(-1, 0), vec2(1, 0)] {
+    crest = brightness(color_at(tab, ripple.at + side * radius))
+    expect crest > brightness(color_at(tab, ripple.at + side * (radius + 6))) + 15
+  }
 }
 
 test "the world can be paused, and run faster or slower" {
   set_time_limit(2m)
   (tab, start) = (open_world(), World.under_way())
-  tab.set_frame_rate(10)
   wait(3s)
   expect cards_read(tab) == start.post.mailboxes.sum(mailbox => mailbox.diary.counts.sum())
 

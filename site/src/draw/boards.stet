@@ -7,12 +7,10 @@ import ../livery
 import ../rules/game { Move, columns, rows, table_of }
 import ../world/chart { Chart, cell_size }
 import ../world/clubhouse { Clubhouse }
+import ../world/sparks { flight_seconds }
 import ../world/world { World }
 import ./light { Light, ink }
 import ./shapes { Paint, box, circle }
-
-// An opened card takes this long to fly to its place on the board.
-pub const flight_seconds: F32 = 0.4
 
 // A club's own game has a frame in its color.
 data Frame { at: Vec2, color: Rgb }

@@ -1,20 +1,22 @@
 // Draws one frame, from the sea upward.
 import browser
 import graphics { Frame }
-import shading { black }
+import shading { transparent }
 import ../world/world { World }
 import ./bags
+import ./bloom
 import ./boards
 import ./light { Light }
 import ./postcards
 import ./routes
 import ./sea
+import ./sparks
 import ./villages
 
 pub fn draw(canvas: HTMLCanvasElement, world: World) {
-  frame = Frame.new(canvas)
+  var frame = Frame.new(canvas)
   light = Light(world.time, world.chart.size.y / F32(frame.height))
-  frame.render_to_screen(black, (edit pass) => {
+  scene = frame.render_to_texture(frame.width, frame.height, transparent, (edit pass) => {
     pass.camera = world.chart.camera()
     sea.draw(edit pass, world.chart, light)
     routes.draw(edit pass, world, light)
@@ -22,5 +24,8 @@ pub fn draw(canvas: HTMLCanvasElement, world: World) {
     villages.draw(edit pass, world, light)
     postcards.draw(edit pass, world, light)
     bags.draw(edit pass, world, light)
+    sparks.draw(edit pass, world.sparks, light)
   })
+
+  bloom.finish(frame, scene)
 }

@@ -9,6 +9,7 @@ import ../rules/routes { Network, Pair, Route }
 import ./chart { Arc, Chart }
 import ./clubhouse { Clubhouse }
 import ./events { Event }
+import ./sparks { Sparks }
 
 // Nobody writes while a mailbox holds this many cards, so a bag can be held up for ever.
 pub const full_mailbox = 26
@@ -20,6 +21,7 @@ pub type World {
   pub readonly network: Network = Network(),
   pub readonly clubhouses: List<Clubhouse>,
   pub readonly chart: Chart = Chart(1.6),
+  pub readonly sparks: Sparks = Sparks(),
   pub readonly time: F64 = 0,
   rng: Rng,
 }
@@ -43,8 +45,11 @@ fn World.cards_in_orbit(self) -> Int {
   @clubhouses.sum(clubhouse => clubhouse.orbit.satellites.count(satellite => satellite.radius > 62))
 }
 
-// `aspect` is the window's width over its height.
-pub fn World.resize(edit self, aspect: F32) { @chart = Chart(aspect) }
+// `aspect` is the window's width over its height. Sparks don't follow the islands when those move,
+// so they're put out.
+pub fn World.resize(edit self, aspect: F32) {
+  if Chart(aspect) != @chart { (@chart, @sparks) = (Chart(aspect), Sparks()) }
+}
 
 pub fn World.route_of(self, bag: Bag) -> Route {
   ends = Pair.of_clubs(bag.from, bag.to) else panic("a bag goes from one club to another")
@@ -75,6 +80,8 @@ pub fn World.step(edit self, seconds: F32) -> List<Event> {
   @land_bags(edit events)
   for edit clubhouse in @clubhouses { clubhouse.step(seconds, edit events) }
   if not @is_backed_up() { @write_cards(edit events) }
+  @sparks.step(seconds)
+  for event in events { @sparks.show(event, @chart) }
   events
 }
 
