@@ -14,6 +14,8 @@
 html, body { margin: 0; height: 100%; overflow: hidden; background: var(--night); }
 main { position: fixed; inset: 0; color: var(--paper); user-select: none; }
 canvas { position: absolute; inset: 0; width: 100%; height: 100%; touch-action: none; }
+canvas.grabbable { cursor: grab; }
+canvas.grabbable:active { cursor: grabbing; }
 
 .masthead { position: absolute; top: 1rem; left: 1.25rem; width: 15rem; pointer-events: none; text-shadow: var(--halo); }
 .masthead h1 { margin: 0; font: italic 400 1.55rem/1.15 var(--font-heading); color: var(--paper); white-space: nowrap; }

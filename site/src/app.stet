@@ -9,6 +9,12 @@ view Page() {
     <canvas
       role="img"
       aria-label="Six clubs on islands at night, with mailbags flying between them"
+      class.grabbable={session.hand.target(session.world) != :nothing}
+      on.pointerdown={session.press(event)}
+      on.pointermove={session.move(event)}
+      on.pointerup={session.release(event)}
+      on.pointercancel={session.lose(event)}
+      on.pointerleave={session.lose(event)}
       on.mount={await session.play(element)}
     ></canvas>
     if session.has_gpu == true { <Labels/> }

@@ -1,8 +1,8 @@
 import shading { vec2 }
 import test_tabs { css, open_tab, role, wait }
 import ./looking {
-  brightness, cards_read, clear_bags, color_at, draw, is_covered, layout, open_world, owner, play,
-  shows_line,
+  brightness, cards_read, clear_bags, color_at, count_at, draw, is_covered, layout, open_world,
+  owner, play, point_at, shows_line,
 }
 import ./rules/clubs { all_clubs }
 import ./rules/game { Cell }
@@ -121,6 +121,28 @@ test "when a straggler lands, the held card opens in a flash, and a ripple cross
     crest = brightness(color_at(tab, ripple.at + side * radius))
     expect crest > brightness(color_at(tab, ripple.at + side * (radius + 6))) + 15
   }
+}
+
+test "a bag that's held stays in the hand, and its addressee reads nothing more from its writer" {
+  set_time_limit(2m)
+  tab = open_world()
+  var twin = World.under_way()
+  bag = clear_bags(twin).first() else panic("some bags are in the open")
+  (writer, corner) = (bag.card.id.writer, vec2(-520, -220))
+  point_at(tab, twin.place_of(bag))
+  tab.pointer_down()
+  point_at(tab, corner)
+  play(tab, edit twin, 150)
+  draw(tab)
+  expect owner(color_at(tab, corner + vec2(8, 3))) == writer
+  expect owner(color_at(tab, corner + vec2(-41, -16))) == writer
+  expect count_at(tab, bag.to, writer) == bag.card.id.number - 1
+
+  tab.pointer_up()
+  play(tab, edit twin, 130)
+  draw(tab)
+  expect owner(color_at(tab, corner + vec2(8, 3))) is none
+  expect count_at(tab, bag.to, writer) > bag.card.id.number
 }
 
 test "the world can be paused, and run faster or slower" {

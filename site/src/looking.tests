@@ -83,6 +83,11 @@ pub fn shows_line(tab: BrowserTab, world: World, arc: Arc, club: Club) -> Bool {
   })
 }
 
+// How many of the writer's cards the club's label says that it has read.
+pub fn count_at(tab: BrowserTab, club: Club, writer: Club) -> Int {
+  tab.texts(css(".club .counts span"))[club * 6 + writer].to_int() else panic("it's a number")
+}
+
 pub fn cards_read(tab: BrowserTab) -> Int {
   tab.texts(css(".club .counts span")).sum(count => count.to_int() else panic("it's a number"))
 }
@@ -93,4 +98,9 @@ pub fn play(tab: BrowserTab, edit twin: World, frames: Int) {
   wait(100ms * frames)
   tab.press("p")
   for _ in 0..frames { _ = twin.step(0.1) }
+}
+
+pub fn point_at(tab: BrowserTab, place: Vec2) {
+  pixel = layout.to_window(place) * window_size
+  tab.point_at(css("canvas"), F64(pixel.x), F64(pixel.y))
 }

@@ -5,9 +5,12 @@ import graphics { RenderPass }
 import shading { Quad, Rgb, Vec2, abs, direction, exp, fract, rgb, sin, smoothstep, vec2 }
 import ../livery
 import ../rules/bag { Bag }
+import ../world/chart { Arc }
+import ../world/targets { Target }
 import ../world/world { World }
 import ./light { Light, ink, lamplight, paper }
 import ./numerals { Numeral }
+import ./ribbons { Ribbon }
 import ./shapes { Paint, box, circle, ellipse, gable, line }
 
 type Carrier = pigeon | airship | balloon
@@ -27,18 +30,22 @@ data Sprite {
   color: Rgb,
   numeral: Numeral,
   carrier: Carrier,
+  is_marked: Bool,
+  is_stopped: Bool,
 }
 
-pub fn draw(edit pass: RenderPass, world: World, light: Light) {
-  sprites = world.post.bags.filter(bag => bag.progress > 0).map(bag => sprite_of(bag, world))
+pub fn draw(edit pass: RenderPass, world: World, target: Target, light: Light) {
+  draw_tethers(edit pass, world, light)
+  sprites = world.post.bags.filter(bag => bag.progress > 0).map(bag => sprite_of(bag, world, target))
   pass.draw_quads(
     gpu.Buffer.of(sprites.sorted_by(sprite => sprite.at.y)),
     :premultiplied,
-    sprite => Quad.rectangle(sprite.at - vec2(0, 8), vec2(60, 92), 0),
+    sprite => Quad.rectangle(sprite.at - vec2(0, 8), vec2(96, 108), 0),
     (pixel, sprite) => {
       var paint = Paint { pixel_size: light.pixel_size / sprite.scale }
       at = (pixel.position_2d() - sprite.at) / sprite.scale
       paint.fill(ellipse(at - vec2(0, 27), vec2(11, 3)), ink * 0.1, opacity: 0.35)
+      if sprite.is_marked { paint_mark(edit paint, at + vec2(0, 13), sprite, light) }
       mirrored = at * vec2(sprite.facing, 1)
       match sprite.carrier {
         :pigeon => paint_pigeon(edit paint, mirrored + vec2(0, 19), sprite, light)
@@ -52,18 +59,41 @@ pub fn draw(edit pass: RenderPass, world: World, light: Light) {
   )
 }
 
+// A bag that's been lifted off its route is tied to the place that it will go on from.
+fn draw_tethers(edit pass: RenderPass, world: World, light: Light) {
+  lifted = world.post.bags.filter(bag => world.holds.lift_of(bag.number).length() > 5)
+  tethers = lifted.map(bag => Ribbon {
+    arc: Arc { from: world.place_on_route(bag), to: world.place_of(bag), bow: Vec2.zero() },
+    stroke: :route,
+    color: paper,
+    slowness: 1,
+  })
+
+  ribbons.draw(edit pass, tethers, light)
+}
+
 // A bag grows as it leaves one mailbox, and shrinks into the next.
-fn sprite_of(bag: Bag, world: World) -> Sprite {
-  leg = world.leg_of(bag)
+fn sprite_of(bag: Bag, world: World, target: Target) -> Sprite {
+  (leg, is_stopped) = (world.leg_of(bag), world.holds.stops(bag.number))
   Sprite {
     at: world.place_of(bag),
-    scale: 0.3 + 0.8 * smoothstep(0, 0.12, min(bag.progress, 1 - bag.progress)),
+    scale: if is_stopped { 1.25 } else { 0.3 + 0.8 * smoothstep(0, 0.12, min(bag.progress, 1 - bag.progress)) },
     facing: if leg.to.x < leg.from.x { -1 } else { 1 },
     phase: F32(bag.number % 100) * 2.4,
     color: livery.color(bag.card.id.writer),
     numeral: Numeral(bag.card.id.number),
     carrier: carrier_for(world.route_of(bag).delay().to_int_clamped(0, 99)),
+    is_marked: is_stopped or target == :bag(bag.number),
+    is_stopped,
   }
+}
+
+// A faint ring shows which bag a press would take, and a bright one that a bag is being held up.
+fn paint_mark(edit paint: Paint, at: Vec2, sprite: Sprite, light: Light) {
+  ring = circle(at, 33)
+  if not sprite.is_stopped { return paint.fill(abs(ring) - 0.5, paper, opacity: 0.6) }
+  paint.fill(ring, ink, opacity: 0.55)
+  paint.fill(abs(ring) - 1.1, sprite.color * (1.7 + 0.4 * sin(light.time * 4)))
 }
 
 // The sack swings from its neck, where the corner of a postcard sticks out.

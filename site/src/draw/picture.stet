@@ -2,6 +2,7 @@
 import browser
 import graphics { Frame }
 import shading { transparent }
+import ../world/hand { Hand }
 import ../world/world { World }
 import ./bags
 import ./bloom
@@ -13,7 +14,7 @@ import ./sea
 import ./sparks
 import ./villages
 
-pub fn draw(canvas: HTMLCanvasElement, world: World) {
+pub fn draw(canvas: HTMLCanvasElement, world: World, hand: Hand) {
   var frame = Frame.new(canvas)
   light = Light(world.time, world.chart.size.y / F32(frame.height))
   scene = frame.render_to_texture(frame.width, frame.height, transparent, (edit pass) => {
@@ -23,7 +24,7 @@ pub fn draw(canvas: HTMLCanvasElement, world: World) {
     boards.draw(edit pass, world, light)
     villages.draw(edit pass, world, light)
     postcards.draw(edit pass, world, light)
-    bags.draw(edit pass, world, light)
+    bags.draw(edit pass, world, hand.target(world), light)
     sparks.draw(edit pass, world.sparks, light)
   })
 

@@ -41,7 +41,7 @@ fn Ribbon.color_at(self, along: F32, across: F32, light: Light) -> Rgba {
     :route => {
       (spacing, dash) = (mix(17, 8, @slowness), mix(5.5, 1.2, @slowness))
       in_dash = vec2((fract(along * length / spacing) - 0.5) * spacing, across)
-      offshore = smoothstep(30, 70, min(along, 1 - along) * length)
+      offshore = smoothstep(0.03, 0.15, min(along, 1 - along))
       paint.fill(
         box(in_dash, vec2(dash, mix(0.75, 1.2, @slowness)), 0.75),
         @color,

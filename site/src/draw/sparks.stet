@@ -16,7 +16,7 @@ pub fn draw(edit pass: RenderPass, shown: Sparks, light: Light) {
   )
 }
 
-fn tail_of(spark: Spark) -> Vec2 { spark.velocity * -0.05 - 0.01 }
+fn tail_of(spark: Spark) -> Vec2 { spark.velocity * -0.08 - 0.01 }
 
 fn quad_of(spark: Spark) -> Quad {
   match spark.shape {

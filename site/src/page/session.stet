@@ -2,7 +2,9 @@
 import browser
 import gpu
 import graphics
+import shading { Vec2, vec2 }
 import ../draw/picture
+import ../world/hand { Hand }
 import ../world/world { World }
 
 pub table Pace | factor: F32 | label: Str {
@@ -12,6 +14,7 @@ pub table Pace | factor: F32 | label: Str {
 }
 
 pub var world = World.under_way()
+pub var hand = Hand()
 pub var has_gpu: Bool? = none
 pub var is_paused = false
 pub var pace = Pace.usual
@@ -19,6 +22,38 @@ pub var pace = Pace.usual
 pub fn toggle_pause() { @is_paused = not @is_paused }
 
 pub fn change_pace() { @pace = Pace.all[(Int(@pace) + 1) % Pace.all.size] }
+
+// The hand follows the first finger that comes down, and no other until that one is lifted.
+var finger: Int? = none
+
+pub fn press(event: PointerEvent) {
+  if @finger is not none or event.button != 0 { return }
+  @finger = event.id
+  @hand.press(edit @world, place_of(event), reach: if event.touch { 1.6 } else { 1 })
+}
+
+pub fn move(event: PointerEvent) {
+  if @finger is none or @finger == event.id { @hand.move_to(edit @world, place_of(event)) }
+}
+
+pub fn release(event: PointerEvent) {
+  if @finger != event.id { return }
+  @finger = none
+  @hand.release(edit @world)
+}
+
+// The pointer has left the chart, or the browser has taken it over.
+pub fn lose(event: PointerEvent) {
+  if @finger is not none and @finger != event.id { return }
+  @finger = none
+  @hand.cancel(edit @world)
+}
+
+// A drag can leave the window, but what it's holding stays in view.
+fn place_of(event: PointerEvent) -> Vec2 {
+  (x, y) = (event.x / max(event.width, 1), event.y / max(event.height, 1))
+  @world.chart.from_window(vec2(F32(x.clamp(0.01, 0.99)), F32(y.clamp(0.01, 0.99))))
+}
 
 // A browser may take its GPU away, as after a long sleep. The world is kept on the CPU, so it goes
 // on from where it was when the GPU comes back.
@@ -34,7 +69,8 @@ pub fn play(canvas: HTMLCanvasElement) {
     graphics.resize_to_display(canvas)
     @world.resize(F32(max(canvas.width, 1)) / F32(max(canvas.height, 1)))
     if not @is_paused { _ = @world.step(seconds * @pace.factor) }
-    picture.draw(canvas, @world)
+    @hand.step(edit @world, seconds)
+    picture.draw(canvas, @world, @hand)
   }
 }
 

@@ -124,7 +124,7 @@ fn Sparks.open(edit self, opening: Opening, club: Club, chart: Chart) {
     drag: 2.5,
   })
 
-  @burst(at, color, count: 16 + min(opening.rank, 12) * 3, speed: 150 + fervor * 170)
+  @burst(at, color, count: 16 + min(opening.rank, 12) * 3, speed: 190 + fervor * 280)
 }
 
 // The move flies in an arc, and lands on its cell just as its time is up.
@@ -161,7 +161,7 @@ fn Sparks.burst(edit self, at: Vec2, color: Rgb, count: Int, speed: F32, delay: 
       shape: :streak,
       at,
       color: (if k % 3 == 0 { gold } else { color }) * 2.6,
-      size: 0.7 + more_luck * 0.8,
+      size: 0.45 + more_luck * 0.7,
       life: 0.7 + more_luck * 1.1,
       velocity: direction((F32(k) + more_luck) / F32(count) * tau) * (speed * (0.3 + luck * 0.7)),
       gravity: 55,

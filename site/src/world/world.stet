@@ -9,6 +9,7 @@ import ../rules/routes { Network, Pair, Route }
 import ./chart { Arc, Chart }
 import ./clubhouse { Clubhouse }
 import ./events { Event }
+import ./holds { Holds }
 import ./sparks { Sparks }
 
 // Nobody writes while a mailbox holds this many cards, so a bag can be held up for ever.
@@ -21,6 +22,7 @@ pub type World {
   pub readonly network: Network = Network(),
   pub readonly clubhouses: List<Clubhouse>,
   pub readonly chart: Chart = Chart(1.6),
+  pub holds: Holds = Holds(),
   pub readonly sparks: Sparks = Sparks(),
   pub readonly time: F64 = 0,
   rng: Rng,
@@ -62,8 +64,10 @@ pub fn World.leg_of(self, bag: Bag) -> Arc {
   if bag.from < bag.to { arc } else { arc.reversed() }
 }
 
+pub fn World.place_of(self, bag: Bag) -> Vec2 { @place_on_route(bag) + @holds.lift_of(bag.number) }
+
 // Bags keep to the right, so that they pass each other.
-pub fn World.place_of(self, bag: Bag) -> Vec2 {
+pub fn World.place_on_route(self, bag: Bag) -> Vec2 {
   (leg, along) = (@leg_of(bag), saturate(bag.progress))
   leg.at(along) + leg.heading(along).perpendicular() * (lane_width * sin(along * pi))
 }
@@ -86,7 +90,12 @@ pub fn World.step(edit self, seconds: F32) -> List<Event> {
 }
 
 fn World.carry_bags(edit self, seconds: F32) {
-  for at in 0..@post.bags.size { @post.carry(at, seconds / @route_of(@post.bags[at]).delay()) }
+  for at in 0..@post.bags.size { @post.carry(at, seconds * @speed_of(@post.bags[at])) }
+}
+
+// The share of its leg that a bag covers in a second.
+fn World.speed_of(self, bag: Bag) -> F32 {
+  if @holds.stops(bag.number) { 0 } else { 1 / @route_of(bag).delay() }
 }
 
 fn World.land_bags(edit self, edit events: List<Event>) {
