@@ -1,5 +1,6 @@
 // The page: a canvas that fills the window, with the words and controls that lie over it.
 import browser
+import widgets/toasts
 import ./page/labels { Labels }
 import ./page/session
 import ./page/toolbar { Toolbar }
@@ -23,6 +24,7 @@ view Page() {
       <p>"Six clubs play by post. A card that outruns what it answers has to wait."</p>
     </hgroup>
     <Toolbar/>
+    <toasts.ToastList/>
     if session.has_gpu == false { <p class="no-gpu" role="alert">"This page needs WebGPU."</p> }
   </main>
 }

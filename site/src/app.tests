@@ -1,8 +1,8 @@
 import shading { vec2 }
 import test_tabs { css, open_tab, role, wait }
 import ./looking {
-  brightness, cards_read, clear_bags, color_at, count_at, draw, is_covered, layout, open_world,
-  owner, play, point_at, shows_line,
+  brightness, cards_read, clear_bags, color_at, count_at, draw, draw_line, is_covered, layout,
+  open_world, owner, play, point_at, shows_line,
 }
 import ./rules/clubs { all_clubs }
 import ./rules/game { Cell }
@@ -143,6 +143,33 @@ test "a bag that's held stays in the hand, and its addressee reads nothing more 
   draw(tab)
   expect owner(color_at(tab, corner + vec2(8, 3))) is none
   expect count_at(tab, bag.to, writer) > bag.card.id.number
+}
+
+test "a drag between two clubs draws a route, which can be stretched and closed again" {
+  set_time_limit(2m)
+  tab = open_world()
+  (beryl, delft) = (layout.mailbox(1), layout.mailbox(3))
+  point_at(tab, beryl)
+  tab.pointer_down()
+  point_at(tab, delft)
+  draw(tab)
+  expect owner(color_at(tab, beryl.mix(delft, 0.7))) == 0  // The line is gold, as Amber is.
+  tab.pointer_up()
+  expect tab.texts(css(".delay"))[9] == "2 s"
+
+  // It's pulled 20 to one side when it's new, and 115 the other way makes 8 seconds.
+  across = (delft - beryl).normalize_or_zero().perpendicular()
+  point_at(tab, beryl.mix(delft, 0.5) + across * 20)
+  tab.pointer_down()
+  point_at(tab, beryl.mix(delft, 0.5) - across * 115)
+  tab.pointer_up()
+  expect tab.texts(css(".delay"))[9] == "8 s"
+
+  draw_line(tab, 3, 1)
+  expect tab.count(css(".delay")) == 9
+  for other in [1, 3, 5] { draw_line(tab, 0, other) }
+  expect tab.count(css(".delay")) == 7
+  expect tab.is_visible("That route has to stay, or some clubs would be cut off.")
 }
 
 test "the world can be paused, and run faster or slower" {

@@ -104,3 +104,10 @@ pub fn point_at(tab: BrowserTab, place: Vec2) {
   pixel = layout.to_window(place) * window_size
   tab.point_at(css("canvas"), F64(pixel.x), F64(pixel.y))
 }
+
+pub fn draw_line(tab: BrowserTab, from: Club, to: Club) {
+  point_at(tab, layout.mailbox(from))
+  tab.pointer_down()
+  point_at(tab, layout.mailbox(to))
+  tab.pointer_up()
+}

@@ -36,7 +36,8 @@ data Sprite {
 
 pub fn draw(edit pass: RenderPass, world: World, target: Target, light: Light) {
   draw_tethers(edit pass, world, light)
-  sprites = world.post.bags.filter(bag => bag.progress > 0).map(bag => sprite_of(bag, world, target))
+  sprites =
+    world.post.bags.filter(bag => bag.progress > 0).map(bag => sprite_of(bag, world, target))
   pass.draw_quads(
     gpu.Buffer.of(sprites.sorted_by(sprite => sprite.at.y)),
     :premultiplied,
@@ -77,7 +78,11 @@ fn sprite_of(bag: Bag, world: World, target: Target) -> Sprite {
   (leg, is_stopped) = (world.leg_of(bag), world.holds.stops(bag.number))
   Sprite {
     at: world.place_of(bag),
-    scale: if is_stopped { 1.25 } else { 0.3 + 0.8 * smoothstep(0, 0.12, min(bag.progress, 1 - bag.progress)) },
+    scale: if is_stopped {
+      1.25
+    } else {
+      0.3 + 0.8 * smoothstep(0, 0.12, min(bag.progress, 1 - bag.progress))
+    },
     facing: if leg.to.x < leg.from.x { -1 } else { 1 },
     phase: F32(bag.number % 100) * 2.4,
     color: livery.color(bag.card.id.writer),

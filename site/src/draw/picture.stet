@@ -20,7 +20,7 @@ pub fn draw(canvas: HTMLCanvasElement, world: World, hand: Hand) {
   scene = frame.render_to_texture(frame.width, frame.height, transparent, (edit pass) => {
     pass.camera = world.chart.camera()
     sea.draw(edit pass, world.chart, light)
-    routes.draw(edit pass, world, light)
+    routes.draw(edit pass, world, hand, light)
     boards.draw(edit pass, world, light)
     villages.draw(edit pass, world, light)
     postcards.draw(edit pass, world, light)

@@ -3,8 +3,9 @@ import browser
 import gpu
 import graphics
 import shading { Vec2, vec2 }
+import widgets/toasts
 import ../draw/picture
-import ../world/hand { Hand }
+import ../world/hand { Deed, Hand }
 import ../world/world { World }
 
 pub table Pace | factor: F32 | label: Str {
@@ -39,7 +40,13 @@ pub fn move(event: PointerEvent) {
 pub fn release(event: PointerEvent) {
   if @finger != event.id { return }
   @finger = none
-  @hand.release(edit @world)
+  if @hand.release(edit @world) is some(deed) { acknowledge(deed) }
+}
+
+fn acknowledge(deed: Deed) {
+  if deed == :kept_last_route {
+    toasts.show("That route has to stay, or some clubs would be cut off.")
+  }
 }
 
 // The pointer has left the chart, or the browser has taken it over.

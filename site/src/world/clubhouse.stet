@@ -44,7 +44,7 @@ pub fn Clubhouse.take_in(edit self, card: Card, opened: [Card]) {
   for rank, freed in opened { @unread.push(Unread { card: freed, rank }) }
 }
 
-pub fn Clubhouse.plan(edit self, note: Message) { @note = note }
+pub fn Clubhouse.greet(edit self) { (@note, @thinking_time) = (:greeting, 0) }
 
 pub fn Clubhouse.step(edit self, seconds: F32, edit events: List<Event>) {
   @orbit.step(seconds, keeps_shape: not @unread.is_empty())

@@ -1,5 +1,7 @@
 // The learner's pointer, and what it does to the world.
-import shading { Vec2 }
+import shading { Vec2, vec2 }
+import ../rules/routes { Pair }
+import ./chart { Arc }
 import ./targets { Target }
 import ./world { World }
 
@@ -7,7 +9,14 @@ import ./world { World }
 const tap_seconds: F32 = 0.3
 const tap_distance: F32 = 8
 
-pub data Grip { target: Target, from: Vec2, seconds: F32 = 0, has_moved: Bool = false }
+// `pull` is how far a route was already stretched when it was gripped.
+pub data Grip { target: Target, from: Vec2, pull: Vec2?, seconds: F32 = 0, has_moved: Bool = false }
+
+// A line that's being drawn from a club. It has `ends` once it reaches another.
+pub data Sketch { arc: Arc, ends: Pair? }
+
+// What a learner has just done, or tried to.
+pub type Deed = held_bag | stretched_route | opened_route | closed_route | kept_last_route | greeted
 
 // `at` is none while the pointer is off the chart.
 pub type Hand { pub readonly at: Vec2? = none, pub readonly grip: Grip? = none }
@@ -23,7 +32,8 @@ pub fn Hand.target(self, world: World) -> Target {
 pub fn Hand.press(edit self, edit world: World, at: Vec2, reach: F32 = 1) {
   @cancel(edit world)
   target = targets.at(world, at, reach)
-  (@at, @grip) = (at, Grip { target, from: at })
+  pull = if target is :route(ends) { world.network.route(ends)?.pull } else { none }
+  (@at, @grip) = (at, Grip { target, from: at, pull })
   if target is :bag(number) { world.holds.pick_up(number) }
 }
 
@@ -32,14 +42,55 @@ pub fn Hand.move_to(edit self, edit world: World, at: Vec2) {
   @at = at
   if edit @grip is some(grip) {
     if (at - grip.from).length() > tap_distance { grip.has_moved = true }
-    if grip.target is :bag(_) { world.holds.drag_by(moved) }
+    match grip.target {
+      :bag(_) => world.holds.drag_by(moved)
+      :route(ends) => stretch(edit world, ends, grip.pull else Vec2.zero(), at - grip.from)
+      :club(_) | :nothing => return
+    }
   }
 }
 
-pub fn Hand.release(edit self, edit world: World) {
-  grip = @grip.take() else return
-  was_tap = grip.seconds < tap_seconds and not grip.has_moved
-  if grip.target is :bag(_) { world.holds.put_down(was_tap) }
+// A route's pull is measured along and across the route, so the drag is turned to match.
+fn stretch(edit world: World, ends: Pair, pull: Vec2, dragged: Vec2) {
+  along = (world.chart.mailbox(ends.high) - world.chart.mailbox(ends.low)).normalize_or_zero()
+  world.stretch(ends, pull + vec2(dragged.dot(along), dragged.dot(along.perpendicular())))
+}
+
+pub fn Hand.sketch(self, world: World) -> Sketch? {
+  (grip, at) = (try @grip, try @at)
+  :club(club) = grip.target else return none
+  if not grip.has_moved { return none }
+  reached = targets.club_near(world, at)
+  ends = if reached is some(other) { Pair.of_clubs(club, other) } else { none }
+  to = if reached is some(other) and other != club { world.chart.mailbox(other) } else { at }
+  Sketch { arc: Arc { from: world.chart.mailbox(club), to, bow: Vec2.zero() }, ends }
+}
+
+pub fn Hand.release(edit self, edit world: World) -> Deed? {
+  sketch = @sketch(world)
+  grip = try @grip.take()
+  match grip.target {
+    :bag(_) => {
+      world.holds.put_down(was_tap: grip.seconds < tap_seconds and not grip.has_moved)
+      :held_bag
+    }
+    :route(_) if grip.has_moved => :stretched_route
+    :club(_) if grip.has_moved => toggle_route(edit world, try sketch?.ends)
+    :club(club) => {
+      world.greet(club)
+      :greeted
+    }
+    :route(_) | :nothing => none
+  }
+}
+
+pub fn toggle_route(edit world: World, ends: Pair) -> Deed {
+  if not world.network.is_open(ends) {
+    world.open_route(ends)
+    return :opened_route
+  }
+
+  if world.close_route(ends) { :closed_route } else { :kept_last_route }
 }
 
 // The pointer has gone, so whatever it had is dropped.

@@ -1,4 +1,3 @@
-import shading { vec2 }
 import ../rules/bag { Bag }
 import ./events { Event }
 
@@ -34,7 +33,7 @@ test "cards pile up behind a bag that's held, and all open when it's let go" {
   waiting = world.post.mailboxes[bag.to].held.size
   expect waiting >= 10
 
-  hand.release(edit world)
+  _ = hand.release(edit world)
   events = run_for(edit world, edit hand, 15)
   expect find(world, bag.number) is none
   expect events.any(
@@ -50,7 +49,7 @@ test "a bag follows the hand, and springs back to its route" {
   _ = run_for(edit world, edit hand, 1)
   expect (world.place_of(bag) - start - vec2(100, 50)).length() < 0.01
 
-  hand.release(edit world)
+  _ = hand.release(edit world)
   _ = run_for(edit world, edit hand, 2)
   expect world.place_of(bag) == start and world.holds.pinned.is_empty()
 }
@@ -58,13 +57,13 @@ test "a bag follows the hand, and springs back to its route" {
 test "a tap pins a bag until it's tapped again, and the post stays bounded meanwhile" {
   var world = World.under_way(), hand = Hand()
   bag = grab(edit world, edit hand)
-  hand.release(edit world)
+  _ = hand.release(edit world)
   _ = run_for(edit world, edit hand, 200)
   expect find(world, bag.number)?.progress == bag.progress and world.is_backed_up()
   expect world.post.bags.size == 1 and world.post.mailboxes.all(mailbox => mailbox.held.size < 45)
 
   _ = grab(edit world, edit hand)
-  hand.release(edit world)
+  _ = hand.release(edit world)
   expect run_for(edit world, edit hand, 30).any(event => event.what is :wrote(_))
   expect find(world, bag.number) is none and not world.is_backed_up()
 }
@@ -74,4 +73,61 @@ test "a touch that's interrupted lets the bag go" {
   bag = grab(edit world, edit hand)
   hand.cancel(edit world)
   expect not world.holds.stops(bag.number)
+}
+
+fn drag(edit world: World, from: Vec2, to: Vec2) -> Deed? {
+  var hand = Hand()
+  hand.press(edit world, from)
+  hand.move_to(edit world, from.mix(to, 0.5))
+  hand.move_to(edit world, to)
+  hand.release(edit world)
+}
+
+fn join(edit world: World, from: Int, to: Int) -> Deed? {
+  drag(edit world, world.chart.mailbox(from), world.chart.mailbox(to))
+}
+
+fn buoy(world: World, route: Int) -> Vec2 { world.chart.arc(world.network.routes[route]).at(0.5) }
+
+test "a buoy follows the hand, and the farther it goes the slower its route is" {
+  var world = World(1)
+  for route in [0, 3, 5] {
+    goal = buoy(world, route) + vec2(20, 130)
+    expect drag(edit world, buoy(world, route), goal) == :stretched_route
+    expect (buoy(world, route) - goal).length() < 0.01 and world.network.routes[route].delay() > 5
+  }
+}
+
+test "a line between two clubs opens a route, and another closes it" {
+  var world = World(1)
+  ends = Pair { low: 1, high: 4 }
+  expect join(edit world, 4, 1) == :opened_route and world.network.is_open(ends)
+  expect join(edit world, 1, 4) == :closed_route and not world.network.is_open(ends)
+  expect drag(edit world, world.chart.mailbox(1), vec2(0, -100)) is none
+  expect join(edit world, 0, 1) == :closed_route and join(edit world, 0, 3) == :closed_route
+  expect join(edit world, 0, 5) == :kept_last_route
+}
+
+test "a tap on a club has it write at once" {
+  var world = World(1)
+  expect join(edit world, 5, 5) == :greeted
+  expect world.step(0.01)
+    .any(event => event.club == 5 and event.what is :wrote(card) and card.message is :greeting)
+}
+
+test "a new route brings a spare copy of a pinned card, and the first copy is then thrown away" {
+  var world = World.under_way(), hand = Hand()
+  bag = grab(edit world, edit hand)
+  _ = run_for(edit world, edit hand, 20)
+  helper = (bag.to + 3) % 6
+  expect not world.post.mailboxes[bag.to].has_received(bag.card.id)
+  expect join(edit world, helper, bag.to) == :opened_route
+  world.holds.pick_up(bag.number)
+  _ = run_for(edit world, edit hand, 8)
+  expect world.post.mailboxes[bag.to].diary.has(bag.card.id)
+
+  _ = hand.release(edit world)
+  expect run_for(edit world, edit hand, 15).any(
+    event => event.club == bag.to and event.what is :duplicate(card) and card.id == bag.card.id
+  )
 }

@@ -1,25 +1,57 @@
 // What's under the pointer.
 import shading { Vec2, vec2 }
+import ../rules/clubs { Club, all_clubs }
+import ../rules/routes { Pair }
+import ./chart { Arc }
 import ./world { World }
 
-pub type Target = bag(Int) | nothing
+pub type Target = bag(Int) | route(Pair) | club(Club) | nothing
 
-// `reach` is 1.0 for a mouse, and more for a finger.
+// Small things come before the large ones that they overlap. `reach` is 1.0 for a mouse, and more
+// for a finger.
 pub fn at(world: World, place: Vec2, reach: F32) -> Target {
+  if bag_near(world, place, 13 * reach) is some(bag) { return :bag(bag) }
+  if buoy_near(world, place, 14 * reach) is some(ends) { return :route(ends) }
   if bag_near(world, place, 27 * reach) is some(bag) { return :bag(bag) }
+  if club_near(world, place) is some(club) { return :club(club) }
+  if route_near(world, place, 10 * reach) is some(ends) { return :route(ends) }
   :nothing
 }
 
-// A bag is taken by its sack or by its carrier, which is just above.
+// A bag is taken by its sack or by its carrier, which is just above. One that's at a mailbox is
+// left alone unless it's pinned, since a press there is meant for the club.
 fn bag_near(world: World, place: Vec2, radius: F32) -> Int? {
-  flying = world.post.bags.filter(bag => bag.progress > 0)
+  flying =
+    world.post.bags.filter(bag => 0.08 < bag.progress < 0.92 or world.holds.stops(bag.number))
   nearest(flying, bag => (world.place_of(bag) - vec2(0, 10) - place).length(), radius)?.number
+}
+
+// A club takes in its island and the boards below it.
+pub fn club_near(world: World, place: Vec2) -> Club? {
+  nearest(all_clubs, club => (world.chart.mailbox(club) + vec2(0, 20) - place).length(), 78)
+}
+
+fn buoy_near(world: World, place: Vec2, radius: F32) -> Pair? {
+  open = world.network.routes.filter(route => route.is_open)
+  nearest(open, route => (world.chart.arc(route).at(0.5) - place).length(), radius)?.ends
+}
+
+fn route_near(world: World, place: Vec2, radius: F32) -> Pair? {
+  open = world.network.routes.filter(route => route.is_open)
+  nearest(open, route => distance_to(world.chart.arc(route), place), radius)?.ends
+}
+
+fn distance_to(arc: Arc, place: Vec2) -> F32 {
+  var least: F32 = 1e9
+  for k in 0..=100 { least = min(least, (arc.at(F32(k) / 100) - place).length()) }
+  least
 }
 
 fn nearest<T: Copy>(items: [T], distance: fn(T) -> F32, radius: F32) -> T? {
   var found: T? = none, least = radius
   for item in items {
-    if distance(item) < least { (found, least) = (item, distance(item)) }
+    away = distance(item)
+    if away < least { (found, least) = (item, away) }
   }
 
   found

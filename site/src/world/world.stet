@@ -76,6 +76,20 @@ pub fn World.is_backed_up(self) -> Bool {
   @post.mailboxes.any(mailbox => mailbox.held.size >= full_mailbox)
 }
 
+// The two clubs use a new route at once, for spare copies of what the other is still waiting for.
+pub fn World.open_route(edit self, ends: Pair) {
+  @network.open(ends)
+  @post.send_spares(ends.low, ends.high)
+  @post.send_spares(ends.high, ends.low)
+}
+
+// Returns false if the route has to stay, because it's the only way between some clubs.
+pub fn World.close_route(edit self, ends: Pair) -> Bool { @network.close(ends) }
+
+pub fn World.stretch(edit self, ends: Pair, pull: Vec2) { @network.stretch(ends, pull) }
+
+pub fn World.greet(edit self, club: Club) { @clubhouses[club].greet() }
+
 // Moves the world on by a short time, and returns what happened in it.
 pub fn World.step(edit self, seconds: F32) -> List<Event> {
   var events = List<Event>()

@@ -9,8 +9,10 @@ pub fn run_for(edit world: World, seconds: Int) -> List<Event> {
 
 // Lets the bags land and the cascades finish, with nobody writing any more.
 fn settle(edit world: World) -> List<Event> {
-  var events = List<Event>()
-  for _ in 0..1500 {
+  var events = List<Event>(), seconds = 0.0
+  while not world.post.bags.is_empty() or world.clubhouses.any(one => not one.unread.is_empty()) {
+    expect seconds < 300
+    seconds += 0.1
     world.carry_bags(0.1)
     world.land_bags(edit events)
     for edit clubhouse in world.clubhouses { clubhouse.step(0.1, edit events) }
@@ -49,6 +51,33 @@ test "left alone, replies overtake moves, games are won, and every club reads ev
   expect events.any(event => event.what is :straggler(_, freed) and freed >= 3)
   expect events.count(event => event.what is :won) >= 3
   expect events.any(event => event.what is :wrote(card) and card.message is :cheer(_))
+}
+
+type Meddling = open(Pair) | close(Pair) | stretch(Pair, i8) | pin(u8) | greet(Club)
+
+test "whatever a learner does, every club opens every card once, and in order" (
+  meddlings: List<Meddling>,
+  seed: u8,
+) {
+  var world = World(seed), events = List<Event>()
+  for meddling in meddlings[..min(meddlings.size, 25)] {
+    events.append(run_for(edit world, 2))
+    match meddling {
+      :open(ends) => world.open_route(ends)
+      :close(ends) => _ = world.close_route(ends)
+      :stretch(ends, pull) => world.stretch(ends, shading.vec2(0, F32(pull) * 2))
+      :greet(club) => world.greet(club)
+      :pin(pick) => {
+        bag = world.post.bags.get(Int(pick) % max(world.post.bags.size, 1)) else continue
+        world.holds.pick_up(bag.number)
+        world.holds.put_down(was_tap: true)
+      }
+    }
+  }
+
+  world.holds = Holds()
+  events.append(settle(edit world))
+  expect_rules_kept(world, events)
 }
 
 test "the cards in orbit are the held ones, and those that a cascade hasn't reached yet" {
