@@ -1,8 +1,8 @@
 import shading { vec2 }
 import test_tabs { css, open_tab, role, wait }
 import ./looking {
-  brightness, cards_read, clear_bags, color_at, count_at, draw, draw_line, is_covered, layout,
-  open_world, owner, play, point_at, shows_line,
+  brightness, cards_read, clear_bags, color_at, count_at, draw, draw_line, is_behind, is_covered,
+  layout, open_world, owner, play, point_at, shows_line,
 }
 import ./rules/clubs { all_clubs }
 import ./rules/game { Cell }
@@ -80,6 +80,7 @@ test "held cards orbit with their writers' stamps, and threads tie them to the m
   for club in all_clubs {
     for satellite in twin.clubhouses[club].orbit.satellites.filter(one => one.radius > 60) {
       place = layout.mailbox(club) + satellite.offset()
+      if is_behind(twin.post.bags, twin, place) { continue }
       paper = color_at(tab, place + vec2(2, 3))
       expect paper.r > 215 and paper.r > paper.g > paper.b > 170
       expect owner(color_at(tab, place + vec2(8.4, -2.4))) == satellite.card.id.writer
@@ -117,7 +118,11 @@ test "when a straggler lands, the held card opens in a flash, and a ripple cross
   ripple =
     twin.sparks.all.last_where(spark => spark.shape == :ripple) else panic("it lasts a second")
   radius = ripple.size * (1 - (1 - ripple.age / ripple.life).powi(3))
-  for side in [vec2(-1, 0), vec2(1, 0)] {
+  sides = [vec2(-1, 0), vec2(1, 0)].filter(
+    side => not is_behind(twin.post.bags, twin, ripple.at + side * radius)
+  )
+  expect not sides.is_empty()
+  for side in sides {
     crest = brightness(color_at(tab, ripple.at + side * radius))
     expect crest > brightness(color_at(tab, ripple.at + side * (radius + 6))) + 15
   }
@@ -170,6 +175,19 @@ test "a drag between two clubs draws a route, which can be stretched and closed 
   for other in [1, 3, 5] { draw_line(tab, 0, other) }
   expect tab.count(css(".delay")) == 7
   expect tab.is_visible("That route has to stay, or some clubs would be cut off.")
+}
+
+test "the squall's cloud is drawn where it is, and where it's dragged to" {
+  set_time_limit(2m)
+  (tab, twin) = (open_world(), World.under_way())
+  (cloud, corner) = (twin.squall.place(layout) + vec2(-10, -100), vec2(-500, -230))
+  draw(tab)
+  expect color_at(tab, cloud).r > 70 and color_at(tab, corner).r < 40
+  point_at(tab, cloud + vec2(0, 15))
+  tab.pointer_down()
+  point_at(tab, corner + vec2(0, 15))
+  draw(tab)
+  expect color_at(tab, corner).r > 70
 }
 
 test "the world can be paused, and run faster or slower" {

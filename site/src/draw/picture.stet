@@ -13,18 +13,21 @@ import ./routes
 import ./sea
 import ./sparks
 import ./villages
+import ./weather
 
 pub fn draw(canvas: HTMLCanvasElement, world: World, hand: Hand) {
   var frame = Frame.new(canvas)
   light = Light(world.time, world.chart.size.y / F32(frame.height))
+  target = hand.target(world)
   scene = frame.render_to_texture(frame.width, frame.height, transparent, (edit pass) => {
     pass.camera = world.chart.camera()
     sea.draw(edit pass, world.chart, light)
     routes.draw(edit pass, world, hand, light)
-    boards.draw(edit pass, world, light)
     villages.draw(edit pass, world, light)
+    weather.draw(edit pass, world.squall.place(world.chart), target == :squall, light)
+    boards.draw(edit pass, world, light)
     postcards.draw(edit pass, world, light)
-    bags.draw(edit pass, world, hand.target(world), light)
+    bags.draw(edit pass, world, target, light)
     sparks.draw(edit pass, world.sparks, light)
   })
 

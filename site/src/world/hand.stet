@@ -16,7 +16,14 @@ pub data Grip { target: Target, from: Vec2, pull: Vec2?, seconds: F32 = 0, has_m
 pub data Sketch { arc: Arc, ends: Pair? }
 
 // What a learner has just done, or tried to.
-pub type Deed = held_bag | stretched_route | opened_route | closed_route | kept_last_route | greeted
+pub type Deed =
+  | held_bag
+  | stretched_route
+  | opened_route
+  | closed_route
+  | kept_last_route
+  | greeted
+  | moved_squall
 
 // `at` is none while the pointer is off the chart.
 pub type Hand { pub readonly at: Vec2? = none, pub readonly grip: Grip? = none }
@@ -45,6 +52,7 @@ pub fn Hand.move_to(edit self, edit world: World, at: Vec2) {
     match grip.target {
       :bag(_) => world.holds.drag_by(moved)
       :route(ends) => stretch(edit world, ends, grip.pull else Vec2.zero(), at - grip.from)
+      :squall => world.squall.drag_by(moved, world.chart)
       :club(_) | :nothing => return
     }
   }
@@ -80,7 +88,8 @@ pub fn Hand.release(edit self, edit world: World) -> Deed? {
       world.greet(club)
       :greeted
     }
-    :route(_) | :nothing => none
+    :squall if grip.has_moved => :moved_squall
+    :route(_) | :squall | :nothing => none
   }
 }
 
@@ -102,5 +111,6 @@ pub fn Hand.cancel(edit self, edit world: World) {
 // This goes by the clock, even while the world is paused.
 pub fn Hand.step(edit self, edit world: World, seconds: F32) {
   if edit @grip is some(grip) { grip.seconds += seconds }
+  world.squall.is_held = @grip?.target == Target.squall
   world.holds.step(seconds)
 }

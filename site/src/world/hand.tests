@@ -131,3 +131,14 @@ test "a new route brings a spare copy of a pinned card, and the first copy is th
     event => event.club == bag.to and event.what is :duplicate(card) and card.id == bag.card.id
   )
 }
+
+test "the squall can be dragged by its cloud, and stays put while it's held" {
+  var world = World(1), hand = Hand()
+  start = world.squall.place(world.chart)
+  expect drag(edit world, start - vec2(0, 70), vec2(-200, -100)) == :moved_squall
+  expect (world.squall.place(world.chart) - vec2(-200, -30)).length() < 0.01
+
+  hand.press(edit world, vec2(-200, -100))
+  _ = run_for(edit world, edit hand, 5)
+  expect (world.squall.place(world.chart) - vec2(-200, -30)).length() < 0.01
+}

@@ -3,9 +3,10 @@ import shading { Vec2, vec2 }
 import ../rules/clubs { Club, all_clubs }
 import ../rules/routes { Pair }
 import ./chart { Arc }
+import ./squall
 import ./world { World }
 
-pub type Target = bag(Int) | route(Pair) | club(Club) | nothing
+pub type Target = bag(Int) | route(Pair) | club(Club) | squall | nothing
 
 // Small things come before the large ones that they overlap. `reach` is 1.0 for a mouse, and more
 // for a finger.
@@ -13,6 +14,7 @@ pub fn at(world: World, place: Vec2, reach: F32) -> Target {
   if bag_near(world, place, 13 * reach) is some(bag) { return :bag(bag) }
   if buoy_near(world, place, 14 * reach) is some(ends) { return :route(ends) }
   if bag_near(world, place, 27 * reach) is some(bag) { return :bag(bag) }
+  if is_on_cloud(world, place) { return :squall }
   if club_near(world, place) is some(club) { return :club(club) }
   if route_near(world, place, 10 * reach) is some(ends) { return :route(ends) }
   :nothing
@@ -24,6 +26,12 @@ fn bag_near(world: World, place: Vec2, radius: F32) -> Int? {
   flying =
     world.post.bags.filter(bag => 0.08 < bag.progress < 0.92 or world.holds.stops(bag.number))
   nearest(flying, bag => (world.place_of(bag) - vec2(0, 10) - place).length(), radius)?.number
+}
+
+// Only the cloud counts, and not the rain, so that a club under it can still be reached.
+fn is_on_cloud(world: World, place: Vec2) -> Bool {
+  cloud = world.squall.place(world.chart) - vec2(0, squall.cloud_height + 12)
+  ((place - cloud) / vec2(80, 38)).length() < 1
 }
 
 // A club takes in its island and the boards below it.

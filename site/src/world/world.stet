@@ -11,6 +11,7 @@ import ./clubhouse { Clubhouse }
 import ./events { Event }
 import ./holds { Holds }
 import ./sparks { Sparks }
+import ./squall { Squall }
 
 // Nobody writes while a mailbox holds this many cards, so a bag can be held up for ever.
 pub const full_mailbox = 26
@@ -23,6 +24,7 @@ pub type World {
   pub readonly clubhouses: List<Clubhouse>,
   pub readonly chart: Chart = Chart(1.6),
   pub holds: Holds = Holds(),
+  pub squall: Squall = Squall {},
   pub readonly sparks: Sparks = Sparks(),
   pub readonly time: F64 = 0,
   rng: Rng,
@@ -35,10 +37,11 @@ pub fn World.new(seed: Int) -> World {
 // The world that the page opens on, which has run until there's plenty to see.
 pub fn World.under_way() -> World {
   var world = World(1)
-  while world.time < 30 or (world.time < 120 and world.cards_in_orbit() < 5) {
+  while world.time < 30 or (world.time < 120 and world.cards_in_orbit() < 8) {
     _ = world.step(0.05)
   }
 
+  world.sparks = Sparks()
   world
 }
 
@@ -94,6 +97,7 @@ pub fn World.greet(edit self, club: Club) { @clubhouses[club].greet() }
 pub fn World.step(edit self, seconds: F32) -> List<Event> {
   var events = List<Event>()
   @time += seconds
+  @squall.step(seconds)
   @carry_bags(seconds)
   @land_bags(edit events)
   for edit clubhouse in @clubhouses { clubhouse.step(seconds, edit events) }
@@ -109,7 +113,8 @@ fn World.carry_bags(edit self, seconds: F32) {
 
 // The share of its leg that a bag covers in a second.
 fn World.speed_of(self, bag: Bag) -> F32 {
-  if @holds.stops(bag.number) { 0 } else { 1 / @route_of(bag).delay() }
+  if @holds.stops(bag.number) { return 0 }
+  @squall.pace_at(@place_on_route(bag), @chart) / @route_of(bag).delay()
 }
 
 fn World.land_bags(edit self, edit events: List<Event>) {
