@@ -2,6 +2,7 @@
 import browser
 import widgets/toasts
 import ./page/labels { Labels }
+import ./page/postcard { Postcard }
 import ./page/session
 import ./page/toolbar { Toolbar }
 
@@ -23,6 +24,7 @@ view Page() {
       <h1>"The Reply Came First"</h1>
       <p>"Six clubs play by post. A card that outruns what it answers has to wait."</p>
     </hgroup>
+    if session.spotlight.subject is some(subject) { <Postcard subject={subject}/> }
     <Toolbar/>
     <toasts.ToastList/>
     if session.has_gpu == false { <p class="no-gpu" role="alert">"This page needs WebGPU."</p> }

@@ -1,5 +1,5 @@
 import shading { vec2 }
-import test_tabs { css, open_tab, role, wait }
+import test_tabs { becomes_true, css, open_tab, role, wait }
 import ./looking {
   brightness, cards_read, clear_bags, color_at, count_at, draw, draw_line, is_behind, is_covered,
   layout, open_world, owner, play, point_at, shows_line,
@@ -188,6 +188,32 @@ test "the squall's cloud is drawn where it is, and where it's dragged to" {
   point_at(tab, corner + vec2(0, 15))
   draw(tab)
   expect color_at(tab, corner).r > 70
+}
+
+test "a card that's pointed at is framed, and shown with its counts and what it's waiting for" {
+  set_time_limit(2m)
+  (tab, twin) = (open_world(), World.under_way())
+
+  // Amber has read three cards from Erica, and holds one from Delft that was written after a
+  // fourth.
+  place = layout.mailbox(0) + twin.clubhouses[0].orbit.satellites[0].offset()
+  point_at(tab, place)
+  draw(tab)
+  expect tab.texts(css(".postcard h2")) == ["Delft 4, to Amber"]
+  expect twin.post.mailboxes[0].held[0].counts == [3, 4, 4, 3, 4, 2]
+  expect tab.texts(css(".count-row"))
+    == ["Delft had seen 3 4 4 3 4 2", "Amber has seen 6 5 4 3 3 2"]
+  expect tab.texts(css(".count-row > :nth-child(6) .short")) == ["3"]
+    and tab.count(css(".short")) == 1
+  expect tab.texts(css(".fate")) == ["Held, waiting for Erica 4."]
+  expect [-1, 0, 1].any(k => brightness(color_at(tab, place - vec2(19, 18 + F32(k)))) > 190)
+
+  tab.press("p")
+  expect becomes_true(
+    30s,
+    () => tab.texts(css(".fate")) == ["Opened, after all that came before it."],
+  )
+  expect tab.count(css(".short")) == 0 and tab.texts(css(".postcard h2")) == ["Delft 4, to Amber"]
 }
 
 test "the world can be paused, and run faster or slower" {

@@ -3,11 +3,13 @@ import browser
 import graphics { Frame }
 import shading { transparent }
 import ../world/hand { Hand }
+import ../world/spotlight { Spotlight }
 import ../world/world { World }
 import ./bags
 import ./bloom
 import ./boards
 import ./light { Light }
+import ./marker
 import ./postcards
 import ./routes
 import ./sea
@@ -15,7 +17,7 @@ import ./sparks
 import ./villages
 import ./weather
 
-pub fn draw(canvas: HTMLCanvasElement, world: World, hand: Hand) {
+pub fn draw(canvas: HTMLCanvasElement, world: World, hand: Hand, spotlight: Spotlight) {
   var frame = Frame.new(canvas)
   light = Light(world.time, world.chart.size.y / F32(frame.height))
   target = hand.target(world)
@@ -28,6 +30,7 @@ pub fn draw(canvas: HTMLCanvasElement, world: World, hand: Hand) {
     boards.draw(edit pass, world, light)
     postcards.draw(edit pass, world, light)
     bags.draw(edit pass, world, target, light)
+    if spotlight.subject?.place(world) is some(place) { marker.draw(edit pass, place, light) }
     sparks.draw(edit pass, world.sparks, light)
   })
 

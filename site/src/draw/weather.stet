@@ -73,7 +73,8 @@ fn paint_cloud(edit paint: Paint, at: Vec2, brightness: F32, light: Light) {
     from_center = at - center
     edge = max(circle(from_center, size + swell), at.y - 19)
     lit = smoothstep(size * 0.7, -size, from_center.y - from_center.x * 0.3)
-    vapor = rgb(0.03, 0.035, 0.075).mix((light.sky * 0.1 + light.horizon * 0.03 + rgb(0.07, 0.1, 0.17)), lit * lit)
+    vapor = rgb(0.03, 0.035, 0.075)
+      .mix((light.sky * 0.1 + light.horizon * 0.03 + rgb(0.07, 0.1, 0.17)), lit * lit)
     paint.fill(edge, vapor * brightness + rgb(1.5, 1.3, 2.2) * (lightning * (1 - lit)))
   }
 }

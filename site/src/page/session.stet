@@ -6,6 +6,7 @@ import shading { Vec2, vec2 }
 import widgets/toasts
 import ../draw/picture
 import ../world/hand { Deed, Hand }
+import ../world/spotlight { Spotlight }
 import ../world/world { World }
 
 pub table Pace | factor: F32 | label: Str {
@@ -16,6 +17,7 @@ pub table Pace | factor: F32 | label: Str {
 
 pub var world = World.under_way()
 pub var hand = Hand()
+pub var spotlight = Spotlight()
 pub var has_gpu: Bool? = none
 pub var is_paused = false
 pub var pace = Pace.usual
@@ -77,7 +79,8 @@ pub fn play(canvas: HTMLCanvasElement) {
     @world.resize(F32(max(canvas.width, 1)) / F32(max(canvas.height, 1)))
     if not @is_paused { _ = @world.step(seconds * @pace.factor) }
     @hand.step(edit @world, seconds)
-    picture.draw(canvas, @world, @hand)
+    @spotlight.step(@world, @hand.target(@world), seconds)
+    picture.draw(canvas, @world, @hand, @spotlight)
   }
 }
 

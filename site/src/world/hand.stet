@@ -53,7 +53,7 @@ pub fn Hand.move_to(edit self, edit world: World, at: Vec2) {
       :bag(_) => world.holds.drag_by(moved)
       :route(ends) => stretch(edit world, ends, grip.pull else Vec2.zero(), at - grip.from)
       :squall => world.squall.drag_by(moved, world.chart)
-      :club(_) | :nothing => return
+      :card(_, _) | :club(_) | :nothing => return
     }
   }
 }
@@ -66,7 +66,7 @@ fn stretch(edit world: World, ends: Pair, pull: Vec2, dragged: Vec2) {
 
 pub fn Hand.sketch(self, world: World) -> Sketch? {
   (grip, at) = (try @grip, try @at)
-  :club(club) = grip.target else return none
+  (:club(club) | :card(club, _)) = grip.target else return none
   if not grip.has_moved { return none }
   reached = targets.club_near(world, at)
   ends = if reached is some(other) { Pair.of_clubs(club, other) } else { none }
@@ -83,13 +83,13 @@ pub fn Hand.release(edit self, edit world: World) -> Deed? {
       :held_bag
     }
     :route(_) if grip.has_moved => :stretched_route
-    :club(_) if grip.has_moved => toggle_route(edit world, try sketch?.ends)
+    :club(_) | :card(_, _) if grip.has_moved => toggle_route(edit world, try sketch?.ends)
     :club(club) => {
       world.greet(club)
       :greeted
     }
     :squall if grip.has_moved => :moved_squall
-    :route(_) | :squall | :nothing => none
+    :card(_, _) | :route(_) | :squall | :nothing => none
   }
 }
 

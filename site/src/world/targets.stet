@@ -1,18 +1,20 @@
 // What's under the pointer.
 import shading { Vec2, vec2 }
+import ../rules/card { CardId }
 import ../rules/clubs { Club, all_clubs }
 import ../rules/routes { Pair }
 import ./chart { Arc }
 import ./squall
 import ./world { World }
 
-pub type Target = bag(Int) | route(Pair) | club(Club) | squall | nothing
+pub type Target = bag(Int) | card(Club, CardId) | route(Pair) | club(Club) | squall | nothing
 
 // Small things come before the large ones that they overlap. `reach` is 1.0 for a mouse, and more
 // for a finger.
 pub fn at(world: World, place: Vec2, reach: F32) -> Target {
   if bag_near(world, place, 13 * reach) is some(bag) { return :bag(bag) }
   if buoy_near(world, place, 14 * reach) is some(ends) { return :route(ends) }
+  if card_near(world, place) is some(card) { return card }
   if bag_near(world, place, 27 * reach) is some(bag) { return :bag(bag) }
   if is_on_cloud(world, place) { return :squall }
   if club_near(world, place) is some(club) { return :club(club) }
@@ -26,6 +28,17 @@ fn bag_near(world: World, place: Vec2, radius: F32) -> Int? {
   flying =
     world.post.bags.filter(bag => 0.08 < bag.progress < 0.92 or world.holds.stops(bag.number))
   nearest(flying, bag => (world.place_of(bag) - vec2(0, 10) - place).length(), radius)?.number
+}
+
+fn card_near(world: World, place: Vec2) -> Target? {
+  for clubhouse in world.clubhouses {
+    from_mailbox = place - world.chart.mailbox(clubhouse.club)
+    waiting = clubhouse.orbit.satellites.filter(satellite => satellite.radius > 40)
+    found = nearest(waiting, satellite => (satellite.offset() - from_mailbox).length(), 18)
+    if found is some(satellite) { return :card(clubhouse.club, satellite.card.id) }
+  }
+
+  none
 }
 
 // Only the cloud counts, and not the rain, so that a club under it can still be reached.

@@ -1,0 +1,43 @@
+/* It's sized in ems, so that the whole card shrinks with the window. */
+.postcard {
+  --ink: #1d2440;
+  position: absolute;
+  right: 1rem;
+  bottom: 1rem;
+  display: grid;
+  grid-template-columns: 1fr auto;
+  gap: 0.25em 0.6em;
+  width: 21.5em;
+  padding: 0.6em 0.8em;
+  border: 0.4em solid transparent;
+  border-radius: 0.35em;
+  background:
+    linear-gradient(#eadfc4, #dfd1b0) padding-box,
+    repeating-linear-gradient(135deg, #b8443c 0 0.7em, #eadfc4 0 1.2em, #34558f 0 1.9em, #eadfc4 0 2.4em) border-box;
+  box-shadow: 0 0.4em 1.4em rgb(0 0 0 / 0.5);
+  color: var(--ink);
+  font-size: clamp(10px, min(1.65vh, 1.05vw), 16px);
+  line-height: 1.3;
+  rotate: -1deg;
+  pointer-events: none;
+  transition: box-shadow 0.4s;
+}
+
+.postcard.opened { box-shadow: 0 0 2em rgb(255 200 100 / 0.65); }
+.postcard p { grid-column: 1 / -1; margin: 0; }
+h2 { margin: 0; font: 600 1.2em/1.2 var(--font-heading); color: inherit; letter-spacing: 0; }
+q { grid-column: 1; margin-bottom: 0.3em; font: italic 1.1em/1.2 var(--font-heading); }
+
+.stamp { grid-area: 1 / 2 / 3; rotate: 4deg; }
+.stamp b { display: grid; place-items: center; min-width: 2.3em; height: 2.7em; outline: 2px dotted #eadfc4; outline-offset: -1px; }
+
+/* A count's background is its club's color, which it inherits as the color of text. */
+b { background: currentColor; -webkit-text-fill-color: var(--ink); font-variant-numeric: tabular-nums; }
+.count-row { display: grid; grid-template-columns: 1fr repeat(6, minmax(1.85em, auto)); gap: 0.15em; align-items: center; white-space: nowrap; }
+.count-row b { display: block; border-radius: 0.25em; text-align: center; }
+.count-row b.short { background: var(--ink); -webkit-text-fill-color: currentColor; box-shadow: 0 0 0 2px #c4261b; }
+.postcard .fate { margin-top: 0.25em; font-weight: 600; }
+
+@media (max-aspect-ratio: 85/100) {
+  .postcard { right: 50%; translate: 50% 0; bottom: 0.5rem; font-size: clamp(10px, 1.3vh, 15px); rotate: none; }
+}

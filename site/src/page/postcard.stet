@@ -1,0 +1,48 @@
+// The card in the spotlight, with its counts set above its reader's.
+import ../livery
+import ../rules/clubs { Club, Counts, all_clubs }
+import ../world/spotlight { Subject }
+import ./labels { InLivery }
+import ./session
+import ./words
+
+pub view Postcard(subject: Subject) {
+  live status = subject.status(session.world)
+  live read = session.world.post.mailboxes[subject.reader].diary.counts
+  live writer = subject.card.id.writer
+
+  <article
+    class="postcard"
+    class.opened={@status == :opened}
+    aria-label="The card in the spotlight"
+  >
+    <h2>"{words.title(subject.card.id)}, to {livery.name(subject.reader)}"</h2>
+    <span class="stamp"><InLivery club={@writer}><b>"{subject.card.id.number}"</b></InLivery></span>
+    <q>{words.message(subject.card)}</q>
+    <CountRow
+      label="{livery.name(@writer)} had seen"
+      counts={subject.card.counts}
+      needed={subject.card.counts}
+    />
+    <CountRow
+      label="{livery.name(subject.reader)} has seen"
+      counts={@read}
+      needed={subject.card.counts}
+    />
+    <p class="fate">{words.status(@status)}</p>
+  </article>
+}
+
+// A count is ringed if it's short of what the card needs.
+view CountRow(label: Str, counts: Counts, needed: Counts) {
+  <p class="count-row">
+    <span>"{label} "</span>
+    for club in all_clubs {
+      <InLivery club={club}>
+        <b class.short={counts[club] < needed[club]} title="Cards from {livery.name(club)}">
+          "{counts[club]} "
+        </b>
+      </InLivery>
+    }
+  </p>
+}

@@ -1,0 +1,75 @@
+// The one card that the page shows in full. It's whichever the learner last pointed at, and
+// otherwise one that's being held. Either way it's followed until it opens.
+import shading { Vec2 }
+import ../rules/card { Card, CardId }
+import ../rules/clubs { Club }
+import ./targets { Target }
+import ./world { World }
+
+const lingering_seconds: F32 = 2.5
+
+// A card has several addressees, and its story is different for each.
+pub data Subject { card: Card, reader: Club }
+
+// `keeps_waiting` counts the reader's held cards that need this one.
+pub type Status = on_its_way(keeps_waiting: Int) | held(missing: List<CardId>) | opened
+
+pub type Spotlight { pub readonly subject: Subject? = none, lingered: F32 = 0 }
+
+pub fn Spotlight.new() -> Spotlight { Spotlight {} }
+
+pub fn Spotlight.step(edit self, world: World, target: Target, seconds: F32) {
+  if pointed_at(world, target) is some(subject) {
+    (@subject, @lingered) = (subject, 0)
+    return
+  }
+
+  if @subject?.status(world) == Status.opened { @lingered += seconds }
+  if @subject is none or @lingered > lingering_seconds {
+    if last_in_line(world) is some(subject) { (@subject, @lingered) = (subject, 0) }
+  }
+}
+
+fn pointed_at(world: World, target: Target) -> Subject? {
+  if target is :card(club, id) {
+    satellite = try world.clubhouses[club].orbit.satellites.first_where(one => one.card.id == id)
+    return Subject { card: satellite.card, reader: club }
+  }
+
+  :bag(number) = target else return none
+  bag = try world.post.bags.first_where(one => one.number == number)
+  Subject {
+    card: bag.card,
+    reader: if bag.addressees.has(bag.to) { bag.to } else { try bag.addressees.first() },
+  }
+}
+
+// The newest card in the fullest mailbox, which is likely to wait the longest.
+fn last_in_line(world: World) -> Subject? {
+  mailbox = try world.post.mailboxes.max_by(one => one.held.size)
+  Subject { card: try mailbox.held.last(), reader: mailbox.club }
+}
+
+pub fn Subject.status(self, world: World) -> Status {
+  mailbox = world.post.mailboxes[@reader]
+  if mailbox.diary.has(@card.id) { return :opened }
+  if not mailbox.has_received(@card.id) {
+    return :on_its_way(mailbox.held.count(waiting => waiting.follows(@card.id)))
+  }
+
+  var missing = List<CardId>()
+  for bag in world.post.bags {
+    is_new = not missing.has(bag.card.id)
+    if is_new and world.post.is_awaited(bag, @reader, @card) { missing.push(bag.card.id) }
+  }
+
+  :held(missing.sorted_by(id => (id.writer, id.number)))
+}
+
+// Where it is on the chart, which is nowhere once it has been read.
+pub fn Subject.place(self, world: World) -> Vec2? {
+  in_orbit = world.clubhouses[@reader].orbit.satellites.first_where(one => one.card.id == @card.id)
+  if in_orbit is some(satellite) { return world.chart.mailbox(@reader) + satellite.offset() }
+  if world.post.mailboxes[@reader].has_received(@card.id) { return none }
+  world.place_of(try world.post.bags.first_where(bag => bag.is_taking(@card.id, @reader)))
+}
