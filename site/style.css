@@ -6,6 +6,7 @@
   --paper: #f1e7d0;
   --faded: #a9b8d0;
   --night: #0a1226;
+  --gold: #ffc861;
   --glass: rgb(10 18 38 / 0.82);
   --edge: rgb(169 184 208 / 0.2);
   --halo: 0 0 3px var(--night), 0 1px 8px var(--night);
@@ -31,3 +32,17 @@ canvas.grabbable:active { cursor: grabbing; }
 
 .toolbar { position: absolute; top: 0.9rem; right: 1rem; display: flex; gap: 2px; padding: 3px; border-radius: 12px; background: var(--glass); border: 1px solid var(--edge); }
 .toolbar button { color: var(--paper); }
+
+.tally { position: absolute; translate: -50% -50%; font: italic 400 clamp(14px, 3vmin, 32px) var(--font-heading); color: var(--gold); white-space: nowrap; pointer-events: none; text-shadow: var(--halo), 0 0 0.6em var(--night); }
+
+dialog.help { width: min(38rem, 100vw - 2rem); max-width: none; font-size: 0.9rem; user-select: text; }
+dialog.help p { color: inherit; }
+dialog, .toast { background: #101a33; border-color: var(--edge); color: var(--paper); }
+dialog.help h2, dialog.help h3 { font-family: var(--font-heading); font-style: italic; color: var(--gold); }
+
+@media (max-aspect-ratio: 85/100) {
+  .masthead { top: 1.1rem; left: 0.8rem; }
+  .masthead h1 { font-size: min(4.6vw, 1.55rem); }
+  .masthead p { display: none; }
+  .toolbar { top: 0.5rem; right: 0.5rem; gap: 0; }
+}

@@ -1,6 +1,7 @@
 // The page: a canvas that fills the window, with the words and controls that lie over it.
 import browser
 import widgets/toasts
+import ./page/guide { Guide }
 import ./page/labels { Labels }
 import ./page/postcard { Postcard }
 import ./page/session
@@ -25,6 +26,7 @@ view Page() {
       <p>"Six clubs play by post. A card that outruns what it answers has to wait."</p>
     </hgroup>
     if session.spotlight.subject is some(subject) { <Postcard subject={subject}/> }
+    <Guide/>
     <Toolbar/>
     <toasts.ToastList/>
     if session.has_gpu == false { <p class="no-gpu" role="alert">"This page needs WebGPU."</p> }

@@ -144,7 +144,14 @@ test "a bag that's held stays in the hand, and its addressee reads nothing more 
   expect count_at(tab, bag.to, writer) == bag.card.id.number - 1
 
   tab.pointer_up()
-  play(tab, edit twin, 130)
+  tab.press("p")
+  expect becomes_true(
+    15s,
+    () => tab.count(css(".tally")) > 0 and tab.texts(css(".tally")).has("8 opened"),
+  )
+  tab.press("p")
+  record = tab.texts(css(".record b"))[0].cut(' ').0.to_int() else panic("it begins with a number")
+  expect record >= 8 and tab.texts(css(".guide .done")) == ["Hold a bag back, or tap to pin it"]
   draw(tab)
   expect owner(color_at(tab, corner + vec2(8, 3))) is none
   expect count_at(tab, bag.to, writer) > bag.card.id.number
@@ -237,4 +244,32 @@ test "the world can be paused, and run faster or slower" {
 test "a browser without WebGPU is told so" {
   tab = open_tab("/")
   expect tab.texts(role(:alert)) == ["This page needs WebGPU."]
+}
+
+test "the help opens by its button or its key, and lists the keys" {
+  tab = open_tab("/")
+  tab.click("How it works")
+  expect tab.has_text(role(:dialog), "vector clock")
+    and tab.has_text(role(:dialog), "Pause or play")
+  tab.click("Back to the post")
+  expect tab.count(role(:dialog)) == 0
+  tab.press("?")
+  expect tab.count(role(:dialog)) == 1
+}
+
+test "on a phone or a desk, no club's name is covered or cut off" {
+  set_time_limit(2m)
+  tab = open_world()
+  for (width, height) in [
+    (390, 800), (360, 640), (768, 1024), (900, 900), (800, 390), (1280, 800),
+  ] {
+    tab.resize(width, height)
+    wait(200ms)
+    covers =
+      [".postcard", ".guide", ".toolbar", ".masthead"].map(part => tab.bounding_box(css(part)))
+    for name in tab.bounding_boxes(css(".club")) {
+      expect name.x > 0 and name.x + name.width < F64(width) and name.y + name.height < F64(height)
+      expect not covers.any(cover => cover.overlaps(name))
+    }
+  }
 }

@@ -68,8 +68,8 @@ fn paint_card(at: Vec2, sprite: Sprite, light: Light) -> Paint {
   outline = box(at, half_size, 1.5)
   glow: F32 = if sprite.lacks == 0 { 1 } else { 0 }
   paint.fill(box(at - vec2(0.6, 1.2), half_size + 0.8, 2.5), ink, opacity: 0.6)
-  paint.shine(lamplight * (smoothstep(10, 0, outline).powi(3) * glow))
-  paint.fill(outline, paper * (0.95 + glow * 0.7))
+  paint.shine(lamplight * (smoothstep(10, 0, outline).powi(3) * glow * 0.35))
+  paint.fill(outline, paper * (0.95 + glow * 0.25))
 
   stripes = (abs(fract((at.x + at.y) / 6) - 0.5) - 0.27) * 4
   paint.fill(max(abs(outline + 0.9) - 0.9, stripes), sprite.color * 0.55)

@@ -12,6 +12,7 @@ pub view Labels() {
   }
   for club in all_clubs {
     <ClubLabel club={club}/>
+    if session.world.clubhouses[club].tally >= 3 { <Tally club={club}/> }
   }
 }
 
@@ -40,6 +41,14 @@ view ClubLabel(club: Club) {
         <InLivery club={writer}>"{@counts[writer]} "</InLivery>
       }
     </span>
+  </div>
+}
+
+view Tally(club: Club) {
+  live place = session.world.chart.to_window(session.world.chart.mailbox(club) - vec2(0, 105))
+
+  <div class="tally" style.left="{@place.x * 100}%" style.top="{@place.y * 100}%">
+    "{session.world.clubhouses[club].tally} opened"
   </div>
 }
 

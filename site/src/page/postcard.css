@@ -41,3 +41,7 @@ b { background: currentColor; -webkit-text-fill-color: var(--ink); font-variant-
 @media (max-aspect-ratio: 85/100) {
   .postcard { right: 50%; translate: 50% 0; bottom: 0.5rem; font-size: clamp(10px, 1.3vh, 15px); rotate: none; }
 }
+
+@media (max-aspect-ratio: 85/100) and (max-height: 720px) {
+  q, .stamp { display: none; }
+}

@@ -5,6 +5,7 @@ import graphics
 import shading { Vec2, vec2 }
 import widgets/toasts
 import ../draw/picture
+import ../world/events { Event }
 import ../world/hand { Deed, Hand }
 import ../world/spotlight { Spotlight }
 import ../world/world { World }
@@ -21,6 +22,10 @@ pub var spotlight = Spotlight()
 pub var has_gpu: Bool? = none
 pub var is_paused = false
 pub var pace = Pace.usual
+
+// What the learner has done so far, and the most cards that one straggler has freed.
+pub var deeds = Set<Deed>()
+pub var longest_cascade = 0
 
 pub fn toggle_pause() { @is_paused = not @is_paused }
 
@@ -46,6 +51,7 @@ pub fn release(event: PointerEvent) {
 }
 
 fn acknowledge(deed: Deed) {
+  @deeds.add(deed)
   if deed == :kept_last_route {
     toasts.show("That route has to stay, or some clubs would be cut off.")
   }
@@ -77,11 +83,18 @@ pub fn play(canvas: HTMLCanvasElement) {
     if @has_gpu != true { continue }
     graphics.resize_to_display(canvas)
     @world.resize(F32(max(canvas.width, 1)) / F32(max(canvas.height, 1)))
-    if not @is_paused { _ = @world.step(seconds * @pace.factor) }
+    if not @is_paused {
+      for event in @world.step(seconds * @pace.factor) { notice(event) }
+    }
+
     @hand.step(edit @world, seconds)
     @spotlight.step(@world, @hand.target(@world), seconds)
     picture.draw(canvas, @world, @hand, @spotlight)
   }
+}
+
+fn notice(event: Event) {
+  if event.what is :straggler(_, freed) { @longest_cascade = max(@longest_cascade, freed) }
 }
 
 task find_gpu {

@@ -24,9 +24,9 @@ pub data Chart { size: Vec2, radius: Vec2, is_upright: Bool }
 // `aspect` is the window's width over its height. In a tall window the ring is turned on its end.
 pub fn Chart.new(aspect: F32) -> Chart {
   is_upright = aspect < 0.85
-  least = if is_upright { vec2(600, 1180) } else { vec2(1120, 800) }
+  least = if is_upright { vec2(600, 1220) } else { vec2(1120, 800) }
   size = vec2(aspect, 1) * max(least.y, least.x / aspect)
-  room = size / 2 - if is_upright { vec2(130, 240) } else { vec2(150, 170) }
+  room = size / 2 - if is_upright { vec2(130, 265) } else { vec2(150, 170) }
   Chart { size, radius: room.min(vec2(640, 480)), is_upright }
 }
 
@@ -37,10 +37,11 @@ pub fn Chart.from_window(self, uv: Vec2) -> Vec2 { (uv - 0.5) * @size }
 
 pub fn Chart.to_window(self, at: Vec2) -> Vec2 { at / @size + 0.5 }
 
-// The ring sits a little high, since each club's boards and name are below its mailbox.
+// The ring sits a little high, since each club's boards and name are below its mailbox. In a tall
+// window, the postcard is below those.
 pub fn Chart.mailbox(self, club: Club) -> Vec2 {
   spot = if @is_upright { spots[club].perpendicular() } else { spots[club] }
-  spot * @radius - vec2(0, 28)
+  spot * @radius - vec2(0, if @is_upright { 72 } else { 28 })
 }
 
 // The middle of a club's own copy of one of the games.

@@ -8,6 +8,7 @@ import ./events { Event, Opening }
 import ./orbit { Orbit }
 
 const seconds_per_card: F32 = 0.16
+const seconds_between_cascades: F32 = 0.8
 
 // A finished game stays on the board for this much longer, to be admired.
 const seconds_between_games: F32 = 4
@@ -21,12 +22,14 @@ pub data Table { board: Board, ages: List<F32> = [] }
 pub data Unread { card: Card, rank: Int }
 
 // The orbit has the mailbox's held cards, and also those in `unread`. `note` is a card that the
-// club means to write apart from its moves.
+// club means to write apart from its moves. `tally` counts the held cards that the latest cascade
+// has opened.
 pub type Clubhouse {
   pub readonly club: Club,
   pub readonly tables: List<Table>,
   pub readonly orbit: Orbit = Orbit(),
   pub readonly unread: List<Unread> = [],
+  pub readonly tally: Int = 0,
   note: Message? = none,
   reading_time: F32 = 0,
   thinking_time: F32,
@@ -56,6 +59,7 @@ pub fn Clubhouse.step(edit self, seconds: F32, edit events: List<Event>) {
   if @silent_time > patience_seconds and @note is none and not @is_to_move() { @note = :greeting }
   if @note is not none or @is_to_move() { @thinking_time -= seconds }
   @reading_time -= seconds
+  if @reading_time < -seconds_between_cascades { @tally = 0 }
   if @reading_time <= 0 and not @unread.is_empty() {
     @read(@unread.remove(0), edit events)
     @reading_time = seconds_per_card
@@ -66,6 +70,7 @@ fn Clubhouse.is_to_move(self) -> Bool { @tables[table_of(@club)].board.next_play
 
 fn Clubhouse.read(edit self, next: Unread, edit events: List<Event>) {
   satellite = @orbit.remove(next.card.id) else panic("an unread card is in orbit")
+  if next.rank > 0 { @tally = next.rank }
   opening = Opening { card: next.card, offset: satellite.offset(), rank: next.rank }
   events.push(Event { club: @club, what: :opened(opening) })
   :move(move) = next.card.message else return

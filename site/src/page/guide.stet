@@ -1,0 +1,33 @@
+// Things for a learner to try, which are ticked off as they're done.
+import icons { Icon }
+import ../world/hand { Deed }
+import ./session
+
+table Suggestion | deed: Deed       | words: Str {
+  hold           | :held_bag        | "Hold a bag back, or tap to pin it"
+  stretch        | :stretched_route | "Pull a buoy to slow its route"
+  draw           | :opened_route    | "Drag from club to club for a new route"
+  storm          | :moved_squall    | "Drag the squall over a busy route"
+}
+
+pub view Guide() {
+  <aside class="guide" aria-label="Things to try">
+    <ul>
+      for suggestion in Suggestion.all {
+        is_done = session.deeds.has(suggestion.deed)
+        <li class.done={is_done}>
+          if is_done { <Icon name={icons.circle_check}/> } else { <Icon name={icons.circle}/> }
+          {suggestion.words}
+        </li>
+      }
+    </ul>
+    <p class="record">
+      "Longest cascade: " <b>{session.longest_cascade.with_noun("card", "cards")}</b>
+    </p>
+    <p class="backlog" role="status">
+      if session.world.is_backed_up() {
+        "A mailbox is full. Nobody will write until its missing bag lands."
+      }
+    </p>
+  </aside>
+}

@@ -1,0 +1,33 @@
+// How the post works, for anyone who asks.
+import widgets/dialog
+
+pub view Help(on.close, children: view()) {
+  <dialog.Dialog aria-label="How it works" class="help" on.close={on.close()}>
+    <h2>"How it works"</h2>
+    <p>
+      "Six clubs play three games of four in a row, and send every move to all the others. "
+      "The post goes by the fewest legs, however slow they are, so a reply can get there before the move that it answers."
+    </p>
+    <p>
+      "Each club counts the cards that it has seen from every club, and those are the colored numbers under its name. "
+      "It copies them onto each card that it writes. "
+      "A mailbox opens a card only when its own counts have all caught up with the card’s. "
+      "Until then the card orbits, with a seal for each count that’s short, and its move hangs on the board as a ring."
+    </p>
+    <p>
+      "Computers keep messages in order in just this way. They call the counts a vector clock, and the rule causal delivery."
+    </p>
+    <h3>"More to try"</h3>
+    <ul>
+      <li>"Point at any bag or orbiting card to read it."</li>
+      <li>"Tap a club to have it send a greeting."</li>
+      <li>"Drag between two clubs that have a route to close it."</li>
+      <li>
+        "Pin a bag, and draw a new route to the club that’s waiting. A spare copy goes round, and the first is thrown away when it lands."
+      </li>
+    </ul>
+    <h3>"Keys"</h3>
+    children()
+    <footer><button class="primary" on.click={on.close()}>"Back to the post"</button></footer>
+  </dialog.Dialog>
+}
