@@ -38,7 +38,13 @@ canvas.grabbable:active { cursor: grabbing; }
 dialog.help { width: min(38rem, 100vw - 2rem); max-width: none; font-size: 0.9rem; user-select: text; }
 dialog.help p { color: inherit; }
 dialog, .toast { background: #101a33; border-color: var(--edge); color: var(--paper); }
-dialog.help h2, dialog.help h3 { font-family: var(--font-heading); font-style: italic; color: var(--gold); }
+dialog h2, dialog h3 { font-family: var(--font-heading); font-style: italic; color: var(--gold); }
+
+/* The chart stays in view behind the routes, so that a change can be watched. */
+dialog.timetable { width: min(22rem, 100vw); font-size: 0.85rem; }
+dialog.timetable::backdrop { background: none; backdrop-filter: none; }
+.timetable ul { margin: 0; padding: 0; list-style: none; }
+.timetable li { display: grid; grid-template-columns: 8.5rem minmax(0, 1fr) 2.2rem; gap: 0.5rem; align-items: center; min-height: 2.1rem; margin: 0; }
 
 @media (max-aspect-ratio: 85/100) {
   .masthead { top: 1.1rem; left: 0.8rem; }

@@ -273,3 +273,28 @@ test "on a phone or a desk, no club's name is covered or cut off" {
     }
   }
 }
+
+test "the routes can be changed without a pointer" {
+  tab = open_tab("/")
+  tab.press("r")
+  expect tab.count(role(:checkbox)) == 15 and not tab.is_checked("Amber and Coral")
+  expect tab.value("Delay between Coral and Erica") == "13"
+  tab.click("Amber and Coral")
+  tab.type("Delay between Amber and Coral", "17")
+  expect tab.texts(css(".timetable .number"))[..2] == ["2 s", "17 s"]
+
+  for other in ["Beryl", "Coral", "Delft", "Frost"] { tab.click("Amber and {other}") }
+  expect not tab.is_checked("Amber and Delft") and tab.is_checked("Amber and Frost")
+}
+
+test "a pinned bag fills a mailbox until nobody writes, and they go on when it's let go" {
+  set_time_limit(2m)
+  tab = open_world()
+  tab.press("b")
+  tab.press("s")
+  tab.press("p")
+  notice = "A mailbox is full. Nobody will write until its missing bag lands."
+  expect becomes_true(60s, () => tab.is_visible(notice))
+  tab.click("Let the bags go")
+  expect becomes_true(20s, () => not tab.is_visible(notice)) and tab.is_visible("Pin a bag")
+}

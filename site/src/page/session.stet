@@ -5,8 +5,9 @@ import graphics
 import shading { Vec2, vec2 }
 import widgets/toasts
 import ../draw/picture
+import ../rules/routes { Pair }
 import ../world/events { Event }
-import ../world/hand { Deed, Hand }
+import ../world/hand { Deed, Hand, toggle }
 import ../world/spotlight { Spotlight }
 import ../world/world { World }
 
@@ -48,6 +49,18 @@ pub fn release(event: PointerEvent) {
   if @finger != event.id { return }
   @finger = none
   if @hand.release(edit @world) is some(deed) { acknowledge(deed) }
+}
+
+pub fn toggle_route(ends: Pair) { acknowledge(toggle(edit @world, ends)) }
+
+pub fn set_delay(ends: Pair, seconds: F32) {
+  @world.set_delay(ends, seconds)
+  acknowledge(:stretched_route)
+}
+
+pub fn toggle_pin() {
+  @world.toggle_pin()
+  acknowledge(:held_bag)
 }
 
 fn acknowledge(deed: Deed) {

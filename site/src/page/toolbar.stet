@@ -4,17 +4,21 @@ import widgets/shortcuts { Command }
 import widgets/tooltips
 import ./help { Help }
 import ./session
+import ./timetable { Timetable }
 
-type Action = pause | change_pace | explain
+type Action = pause | change_pace | pin | edit_routes | explain
 
 const commands: List<Command<Action>> = [
   Command { id: Action.pause, label: "Pause or play", keys: "p" },
   Command { id: Action.change_pace, label: "Change the speed", keys: "s" },
+  Command { id: Action.pin, label: "Pin a bag, or let them all go", keys: "b" },
+  Command { id: Action.edit_routes, label: "Change the routes", keys: "r" },
   Command { id: Action.explain, label: "How it works", keys: "?" },
 ]
 
 var listener = shortcuts.Listener()
 var shows_help = false
+var shows_routes = false
 
 pub fn press(event: KeyEvent) {
   if @listener.press(event, commands) is some(action) { run(action) }
@@ -24,19 +28,28 @@ fn run(chosen: Action) {
   match chosen {
     :pause => session.toggle_pause()
     :change_pace => session.change_pace()
+    :pin => session.toggle_pin()
+    :edit_routes => @shows_routes = true
     :explain => @shows_help = true
   }
 }
 
 pub view Toolbar() {
+  live has_pins = not session.world.holds.pinned.is_empty()
+
   <div class="toolbar" role="group" aria-label="Controls">
     <Tool does={:pause} label={if session.is_paused { "Play" } else { "Pause" }}>
       if session.is_paused { <Icon name={icons.play}/> } else { <Icon name={icons.pause}/> }
     </Tool>
     <Tool does={:change_pace} label="Speed {session.pace.label}">{session.pace.label}</Tool>
+    <Tool does={:pin} label={if @has_pins { "Let the bags go" } else { "Pin a bag" }}>
+      if @has_pins { <Icon name={icons.pin_off}/> } else { <Icon name={icons.pin}/> }
+    </Tool>
+    <Tool does={:edit_routes} label="Change the routes"><Icon name={icons.route}/></Tool>
     <Tool does={:explain} label="How it works"><Icon name={icons.circle_question_mark}/></Tool>
   </div>
   <tooltips.Tooltips/>
+  if @shows_routes { <Timetable on.close={@shows_routes = false}/> }
   if @shows_help {
     <Help on.close={@shows_help = false}><shortcuts.Sheet commands={commands}/></Help>
   }

@@ -37,6 +37,8 @@ pub fn Chart.from_window(self, uv: Vec2) -> Vec2 { (uv - 0.5) * @size }
 
 pub fn Chart.to_window(self, at: Vec2) -> Vec2 { at / @size + 0.5 }
 
+pub fn Chart.shows(self, at: Vec2) -> Bool { (at / @size).max_abs_component() < 0.48 }
+
 // The ring sits a little high, since each club's boards and name are below its mailbox. In a tall
 // window, the postcard is below those.
 pub fn Chart.mailbox(self, club: Club) -> Vec2 {

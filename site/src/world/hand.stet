@@ -83,7 +83,7 @@ pub fn Hand.release(edit self, edit world: World) -> Deed? {
       :held_bag
     }
     :route(_) if grip.has_moved => :stretched_route
-    :club(_) | :card(_, _) if grip.has_moved => toggle_route(edit world, try sketch?.ends)
+    :club(_) | :card(_, _) if grip.has_moved => toggle(edit world, try sketch?.ends)
     :club(club) => {
       world.greet(club)
       :greeted
@@ -93,7 +93,8 @@ pub fn Hand.release(edit self, edit world: World) -> Deed? {
   }
 }
 
-pub fn toggle_route(edit world: World, ends: Pair) -> Deed {
+// Opens the route if it's closed, and closes it if it's open.
+pub fn toggle(edit world: World, ends: Pair) -> Deed {
   if not world.network.is_open(ends) {
     world.open_route(ends)
     return :opened_route

@@ -21,6 +21,10 @@ pub fn Holds.drag_by(edit self, distance: Vec2) {
   @lifts.get_or_insert(bag, Vec2.zero()) += distance
 }
 
+pub fn Holds.pin(edit self, bag: Int) { @pinned.add(bag) }
+
+pub fn Holds.unpin_all(edit self) { @pinned = Set() }
+
 // A tap pins a loose bag. Otherwise the bag goes on its way, even if it was pinned.
 pub fn Holds.put_down(edit self, was_tap: Bool) {
   bag = @in_hand.take() else return

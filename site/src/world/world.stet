@@ -1,11 +1,11 @@
 // The archipelago: the post, the routes that it goes by, and the clubs that write to each other.
 import math { pi }
 import random { Rng }
-import shading { Vec2, saturate, sin }
+import shading { Vec2, saturate, sin, vec2 }
 import ../rules/bag { Bag }
 import ../rules/clubs { Club, all_clubs }
 import ../rules/post { Post }
-import ../rules/routes { Network, Pair, Route }
+import ../rules/routes { Network, Pair, Route, pull_for }
 import ./chart { Arc, Chart }
 import ./clubhouse { Clubhouse }
 import ./events { Event }
@@ -90,6 +90,20 @@ pub fn World.open_route(edit self, ends: Pair) {
 pub fn World.close_route(edit self, ends: Pair) -> Bool { @network.close(ends) }
 
 pub fn World.stretch(edit self, ends: Pair, pull: Vec2) { @network.stretch(ends, pull) }
+
+// The route keeps bowing the same way, unless that would take its buoy out of view.
+pub fn World.set_delay(edit self, ends: Pair, seconds: F32) {
+  route = @network.route(ends) else return
+  pull = (route.pull.normalize() else vec2(0, 1)) * pull_for(seconds)
+  is_in_view = @chart.shows(@chart.arc(Route { ..route, pull }).at(0.5))
+  @network.stretch(ends, if is_in_view { pull } else { pull * -1 })
+}
+
+// Pins the bag that's nearest to halfway, or if any are pinned already, lets them all go.
+pub fn World.toggle_pin(edit self) {
+  if not @holds.pinned.is_empty() { return @holds.unpin_all() }
+  if @post.bags.min_by(bag => (bag.progress - 0.5).abs()) is some(bag) { @holds.pin(bag.number) }
+}
 
 pub fn World.greet(edit self, club: Club) { @clubhouses[club].greet() }
 

@@ -70,13 +70,12 @@ test "whatever a learner does, every club opens every card once, and in order" (
       :greet(club) => world.greet(club)
       :pin(pick) => {
         bag = world.post.bags.get(Int(pick) % max(world.post.bags.size, 1)) else continue
-        world.holds.pick_up(bag.number)
-        world.holds.put_down(was_tap: true)
+        world.holds.pin(bag.number)
       }
     }
   }
 
-  world.holds = Holds()
+  world.holds.unpin_all()
   events.append(settle(edit world))
   expect_rules_kept(world, events)
 }
@@ -100,4 +99,16 @@ test "a club that's kept waiting for a move sends a greeting, so none is silent 
   events = run_for(edit world, 60)
   expect events.any(event => event.what is :wrote(card) and card.message is :greeting)
   expect world.post.ledger.counts.all(count => count >= 5)
+}
+
+test "a route that's set to any delay has that delay, and its buoy stays in view" {
+  var world = World(1)
+  for route in copy world.network.routes {
+    for seconds in [24, 2, 11] {
+      world.set_delay(route.ends, F32(seconds))
+      changed = world.network.route(route.ends) else panic("it's still there")
+      expect (changed.delay() - F32(seconds)).abs() < 0.01
+      expect (world.chart.arc(changed).at(0.5).abs() - vec2(640, 400)).max(vec2(0, 0)) == vec2(0, 0)
+    }
+  }
 }
