@@ -51,4 +51,5 @@ dialog.timetable::backdrop { background: none; backdrop-filter: none; }
   .masthead h1 { font-size: min(4.6vw, 1.55rem); }
   .masthead p { display: none; }
   .toolbar { top: 0.5rem; right: 0.5rem; gap: 0; }
+  .toolbar button { width: 1.9rem; min-width: 0; padding: 0; }
 }

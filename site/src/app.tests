@@ -298,3 +298,13 @@ test "a pinned bag fills a mailbox until nobody writes, and they go on when it's
   tab.click("Let the bags go")
   expect becomes_true(20s, () => not tab.is_visible(notice)) and tab.is_visible("Pin a bag")
 }
+
+test "the chimes are off at first, and the post goes on while they ring" {
+  set_time_limit(2m)
+  tab = open_world()
+  before = cards_read(tab)
+  tab.click("Turn the chimes on")
+  tab.press("p")
+  wait(3s)
+  expect cards_read(tab) > before + 5 and tab.is_visible("Turn the chimes off")
+}

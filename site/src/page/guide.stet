@@ -22,7 +22,7 @@ pub view Guide() {
       }
     </ul>
     <p class="record">
-      "Longest cascade: " <b>{session.longest_cascade.with_noun("card", "cards")}</b>
+      "Longest cascade: " <b>{session.world.longest_cascade.with_noun("card", "cards")}</b>
     </p>
     <p class="backlog" role="status">
       if session.world.is_backed_up() {

@@ -6,10 +6,10 @@ import shading { Vec2, vec2 }
 import widgets/toasts
 import ../draw/picture
 import ../rules/routes { Pair }
-import ../world/events { Event }
 import ../world/hand { Deed, Hand, toggle }
 import ../world/spotlight { Spotlight }
 import ../world/world { World }
+import ./chimes
 
 pub table Pace | factor: F32 | label: Str {
   usual        | 1           | "1×"
@@ -24,9 +24,8 @@ pub var has_gpu: Bool? = none
 pub var is_paused = false
 pub var pace = Pace.usual
 
-// What the learner has done so far, and the most cards that one straggler has freed.
+// What the learner has done so far.
 pub var deeds = Set<Deed>()
-pub var longest_cascade = 0
 
 pub fn toggle_pause() { @is_paused = not @is_paused }
 
@@ -97,17 +96,13 @@ pub fn play(canvas: HTMLCanvasElement) {
     graphics.resize_to_display(canvas)
     @world.resize(F32(max(canvas.width, 1)) / F32(max(canvas.height, 1)))
     if not @is_paused {
-      for event in @world.step(seconds * @pace.factor) { notice(event) }
+      for event in @world.step(seconds * @pace.factor) { chimes.announce(event) }
     }
 
     @hand.step(edit @world, seconds)
     @spotlight.step(@world, @hand.target(@world), seconds)
     picture.draw(canvas, @world, @hand, @spotlight)
   }
-}
-
-fn notice(event: Event) {
-  if event.what is :straggler(_, freed) { @longest_cascade = max(@longest_cascade, freed) }
 }
 
 task find_gpu {

@@ -27,7 +27,12 @@ view RouteRow(ends: Pair) {
 
   <li>
     <label>
-      <input type="checkbox" aria-label={@name} checked={@is_open} on.change={session.toggle_route(ends)}/>
+      <input
+        type="checkbox"
+        aria-label={@name}
+        checked={@is_open}
+        on.change={session.toggle_route(ends)}
+      />
       <span>
         <InLivery club={ends.low}>{livery.name(ends.low)}</InLivery>
         " – "

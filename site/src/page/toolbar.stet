@@ -2,17 +2,19 @@
 import icons { Icon }
 import widgets/shortcuts { Command }
 import widgets/tooltips
+import ./chimes
 import ./help { Help }
 import ./session
 import ./timetable { Timetable }
 
-type Action = pause | change_pace | pin | edit_routes | explain
+type Action = pause | change_pace | pin | edit_routes | toggle_sound | explain
 
 const commands: List<Command<Action>> = [
   Command { id: Action.pause, label: "Pause or play", keys: "p" },
   Command { id: Action.change_pace, label: "Change the speed", keys: "s" },
   Command { id: Action.pin, label: "Pin a bag, or let them all go", keys: "b" },
   Command { id: Action.edit_routes, label: "Change the routes", keys: "r" },
+  Command { id: Action.toggle_sound, label: "Turn the chimes on or off", keys: "m" },
   Command { id: Action.explain, label: "How it works", keys: "?" },
 ]
 
@@ -30,6 +32,7 @@ fn run(chosen: Action) {
     :change_pace => session.change_pace()
     :pin => session.toggle_pin()
     :edit_routes => @shows_routes = true
+    :toggle_sound => chimes.toggle()
     :explain => @shows_help = true
   }
 }
@@ -46,6 +49,12 @@ pub view Toolbar() {
       if @has_pins { <Icon name={icons.pin_off}/> } else { <Icon name={icons.pin}/> }
     </Tool>
     <Tool does={:edit_routes} label="Change the routes"><Icon name={icons.route}/></Tool>
+    <Tool
+      does={:toggle_sound}
+      label={if chimes.is_on { "Turn the chimes off" } else { "Turn the chimes on" }}
+    >
+      if chimes.is_on { <Icon name={icons.volume_2}/> } else { <Icon name={icons.volume_x}/> }
+    </Tool>
     <Tool does={:explain} label="How it works"><Icon name={icons.circle_question_mark}/></Tool>
   </div>
   <tooltips.Tooltips/>

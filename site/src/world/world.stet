@@ -18,6 +18,7 @@ pub const full_mailbox = 26
 
 const lane_width: F32 = 14
 
+// `longest_cascade` is the most cards that one straggler has freed.
 pub type World {
   pub readonly post: Post = Post(),
   pub readonly network: Network = Network(),
@@ -27,6 +28,7 @@ pub type World {
   pub squall: Squall = Squall {},
   pub readonly sparks: Sparks = Sparks(),
   pub readonly time: F64 = 0,
+  pub readonly longest_cascade: Int = 0,
   rng: Rng,
 }
 
@@ -137,6 +139,7 @@ fn World.land_bags(edit self, edit events: List<Event>) {
     match @post.land(at, @network.signposts()) {
       :opened(cards) => {
         @clubhouses[club].take_in(card, cards)
+        @longest_cascade = max(@longest_cascade, cards.size - 1)
         if cards.size > 1 {
           events.push(Event { club, what: :straggler(card, cards.size - 1) })
         }
