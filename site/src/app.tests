@@ -1,8 +1,8 @@
 import shading { vec2 }
-import test_tabs { becomes_true, css, open_tab, role, wait }
+import test_tabs { becomes_true, css, open_blank_tab, open_tab, role, wait }
 import ./looking {
   brightness, cards_read, clear_bags, color_at, count_at, draw, draw_line, is_behind, is_covered,
-  layout, open_world, owner, play, point_at, shows_line,
+  layout, open_world, owner, play, play_until, point_at, shows_line,
 }
 import ./rules/clubs { all_clubs }
 import ./rules/game { Cell }
@@ -101,17 +101,13 @@ test "when a straggler lands, the held card opens in a flash, and a ripple cross
   set_time_limit(2m)
   tab = open_world()
   var twin = World.under_way()
-  while not twin.sparks.all.any(
-    spark => spark.shape == :leaf and spark.size > 15 and spark.age == 0
-  ) {
-    play(tab, edit twin, 1)
-  }
+  play_until(tab, edit twin, spark => spark.shape == :leaf and spark.size > 15 and spark.age == 0)
 
   draw(tab)
   leaf = twin.sparks.all.last_where(spark => spark.shape == :leaf and spark.size > 15)
     else panic("it was there")
   flash = color_at(tab, leaf.at + vec2(0, -17))
-  expect flash.r > 200 and flash.g > 180
+  expect brightness(flash) > 245 and min(flash.r, min(flash.g, flash.b)) > 130
 
   play(tab, edit twin, 2)
   draw(tab)
@@ -201,18 +197,18 @@ test "a card that's pointed at is framed, and shown with its counts and what it'
   set_time_limit(2m)
   (tab, twin) = (open_world(), World.under_way())
 
-  // Amber has read three cards from Erica, and holds one from Delft that was written after a
-  // fourth.
-  place = layout.mailbox(0) + twin.clubhouses[0].orbit.satellites[0].offset()
+  // Delft holds Beryl's sixth card, which was written after Amber's sixth. That's still in a bag.
+  satellite = twin.clubhouses[3].orbit.satellites[0]
+  place = layout.mailbox(3) + satellite.offset()
   point_at(tab, place)
   draw(tab)
-  expect tab.texts(css(".postcard h2")) == ["Delft 4, to Amber"]
-  expect twin.post.mailboxes[0].held[0].counts == [3, 4, 4, 3, 4, 2]
-  expect tab.texts(css(".count-row"))
-    == ["Delft had seen 3 4 4 3 4 2", "Amber has seen 6 5 4 3 3 2"]
-  expect tab.texts(css(".count-row > :nth-child(6) .short")) == ["3"]
+  expect tab.texts(css(".postcard h2")) == ["Beryl 6, to Delft"]
+  counts = satellite.card.counts.map(count => "{count}").join(" ")
+  expect tab.texts(css(".count-row")) == ["Beryl had seen {counts}", "Delft has seen 5 5 6 7 7 6"]
+  expect tab.texts(css(".count-row > :nth-child(2) .short")) == ["5"]
     and tab.count(css(".short")) == 1
-  expect tab.texts(css(".fate")) == ["Held, waiting for Erica 4."]
+  expect tab.texts(css(".fate")) == ["Held, waiting for Amber 6."]
+  expect owner(color_at(tab, place + vec2(1, 10))) == 0  // This is its one seal.
   expect [-1, 0, 1].any(k => brightness(color_at(tab, place - vec2(19, 18 + F32(k)))) > 190)
 
   tab.press("p")
@@ -220,7 +216,7 @@ test "a card that's pointed at is framed, and shown with its counts and what it'
     30s,
     () => tab.texts(css(".fate")) == ["Opened, after all that came before it."],
   )
-  expect tab.count(css(".short")) == 0 and tab.texts(css(".postcard h2")) == ["Delft 4, to Amber"]
+  expect tab.count(css(".short")) == 0 and tab.texts(css(".postcard h2")) == ["Beryl 6, to Delft"]
 }
 
 test "the world can be paused, and run faster or slower" {
@@ -307,4 +303,25 @@ test "the chimes are off at first, and the post goes on while they ring" {
   tab.press("p")
   wait(3s)
   expect cards_read(tab) > before + 5 and tab.is_visible("Turn the chimes off")
+}
+
+test "the world waits for someone who prefers less motion" {
+  tab = open_blank_tab()
+  tab.set_reduced_motion(true)
+  tab.visit("/")
+  expect tab.is_visible("Play")
+}
+
+test "when the GPU is lost and comes back, the world goes on from where it was" {
+  set_time_limit(2m)
+  tab = open_world()
+  tab.press("p")
+  wait(5s)
+  before = cards_read(tab)
+  tab.lose_gpu(missing_for: 3s)
+  expect becomes_true(10s, () => tab.count(css(".club")) == 0)
+  expect becomes_true(10s, () => tab.count(css(".club")) == 6)
+  expect before <= cards_read(tab) < before + 10
+  draw(tab)
+  expect brightness(color_at(tab, layout.mailbox(3) + vec2(3, 10))) > 120
 }

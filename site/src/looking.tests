@@ -5,6 +5,7 @@ import test_tabs { BrowserTab, TestColor, css, open_blank_tab, wait }
 import ./rules/bag { Bag }
 import ./rules/clubs { Club, all_clubs }
 import ./world/chart { Arc, Chart }
+import ./world/sparks { Spark }
 import ./world/threads
 import ./world/world { World }
 
@@ -110,4 +111,16 @@ pub fn draw_line(tab: BrowserTab, from: Club, to: Club) {
   tab.pointer_down()
   point_at(tab, layout.mailbox(to))
   tab.pointer_up()
+}
+
+// The same, until the twin has a spark of the kind that's wanted.
+pub fn play_until(tab: BrowserTab, edit twin: World, is_wanted: fn(Spark) -> Bool) {
+  var ahead = copy twin, frames = 0
+  while not ahead.sparks.all.any(is_wanted) {
+    expect frames < 900
+    _ = ahead.step(0.1)
+    frames += 1
+  }
+
+  play(tab, edit twin, frames)
 }

@@ -19,9 +19,11 @@ pub table Pace | factor: F32 | label: Str {
 
 pub var world = World.under_way()
 pub var hand = Hand()
-pub var spotlight = Spotlight()
+pub var spotlight = Spotlight(@world)
 pub var has_gpu: Bool? = none
-pub var is_paused = false
+
+// Someone who has asked for less motion chooses when it starts.
+pub var is_paused = window.match_media("(prefers-reduced-motion: reduce)").matches
 pub var pace = Pace.usual
 
 // What the learner has done so far.
@@ -30,25 +32,6 @@ pub var deeds = Set<Deed>()
 pub fn toggle_pause() { @is_paused = not @is_paused }
 
 pub fn change_pace() { @pace = Pace.all[(Int(@pace) + 1) % Pace.all.size] }
-
-// The hand follows the first finger that comes down, and no other until that one is lifted.
-var finger: Int? = none
-
-pub fn press(event: PointerEvent) {
-  if @finger is not none or event.button != 0 { return }
-  @finger = event.id
-  @hand.press(edit @world, place_of(event), reach: if event.touch { 1.6 } else { 1 })
-}
-
-pub fn move(event: PointerEvent) {
-  if @finger is none or @finger == event.id { @hand.move_to(edit @world, place_of(event)) }
-}
-
-pub fn release(event: PointerEvent) {
-  if @finger != event.id { return }
-  @finger = none
-  if @hand.release(edit @world) is some(deed) { acknowledge(deed) }
-}
 
 pub fn toggle_route(ends: Pair) { acknowledge(toggle(edit @world, ends)) }
 
@@ -67,6 +50,28 @@ fn acknowledge(deed: Deed) {
   if deed == :kept_last_route {
     toasts.show("That route has to stay, or some clubs would be cut off.")
   }
+}
+
+// The hand follows the first finger that comes down, and no other until that one is lifted.
+var finger: Int? = none
+
+pub fn press(event: PointerEvent) {
+  if @finger is not none or event.button != 0 { return }
+  @finger = event.id
+  @hand.press(edit @world, place_of(event), reach: if event.touch { 1.6 } else { 1 })
+  @spotlight.point_at(@world, @hand.target(@world))
+}
+
+pub fn move(event: PointerEvent) {
+  if @finger is not none and @finger != event.id { return }
+  @hand.move_to(edit @world, place_of(event))
+  @spotlight.point_at(@world, @hand.target(@world))
+}
+
+pub fn release(event: PointerEvent) {
+  if @finger != event.id { return }
+  @finger = none
+  if @hand.release(edit @world) is some(deed) { acknowledge(deed) }
 }
 
 // The pointer has left the chart, or the browser has taken it over.
@@ -95,14 +100,15 @@ pub fn play(canvas: HTMLCanvasElement) {
     if @has_gpu != true { continue }
     graphics.resize_to_display(canvas)
     @world.resize(F32(max(canvas.width, 1)) / F32(max(canvas.height, 1)))
-    if not @is_paused {
-      for event in @world.step(seconds * @pace.factor) { chimes.announce(event) }
-    }
-
+    if not @is_paused { advance(seconds * @pace.factor) }
     @hand.step(edit @world, seconds)
-    @spotlight.step(@world, @hand.target(@world), seconds)
     picture.draw(canvas, @world, @hand, @spotlight)
   }
+}
+
+fn advance(seconds: F32) {
+  for event in @world.step(seconds) { chimes.announce(event) }
+  @spotlight.step(@world, seconds)
 }
 
 task find_gpu {

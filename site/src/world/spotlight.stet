@@ -16,14 +16,14 @@ pub type Status = on_its_way(keeps_waiting: Int) | held(missing: List<CardId>) |
 
 pub type Spotlight { pub readonly subject: Subject? = none, lingered: F32 = 0 }
 
-pub fn Spotlight.new() -> Spotlight { Spotlight {} }
+pub fn Spotlight.new(world: World) -> Spotlight { Spotlight { subject: last_in_line(world) } }
 
-pub fn Spotlight.step(edit self, world: World, target: Target, seconds: F32) {
-  if pointed_at(world, target) is some(subject) {
-    (@subject, @lingered) = (subject, 0)
-    return
-  }
+// This is for a pointer that moves. Otherwise each card that drifted under it would take over.
+pub fn Spotlight.point_at(edit self, world: World, target: Target) {
+  if pointed_at(world, target) is some(subject) { (@subject, @lingered) = (subject, 0) }
+}
 
+pub fn Spotlight.step(edit self, world: World, seconds: F32) {
   if @subject?.status(world) == Status.opened { @lingered += seconds }
   if @subject is none or @lingered > lingering_seconds {
     if last_in_line(world) is some(subject) { (@subject, @lingered) = (subject, 0) }

@@ -1,6 +1,5 @@
 test "by itself it follows a held card until it opens, and then finds another" {
-  var world = World.under_way(), spotlight = Spotlight()
-  spotlight.step(world, :nothing, 0.1)
+  var world = World.under_way(), spotlight = Spotlight(world)
   first = copy (spotlight.subject else panic("some cards are held"))
   expect first.status(world) is :held(missing) and not missing.is_empty()
 
@@ -8,7 +7,7 @@ test "by itself it follows a held card until it opens, and then finds another" {
   while spotlight.subject?.card.id == first.card.id and spotlight.subject?.reader == first.reader {
     expect world.time < 200
     _ = world.step(0.1)
-    spotlight.step(world, :nothing, 0.1)
+    spotlight.step(world, 0.1)
     if first.status(world) == :opened { seconds_open += 0.1 }
   }
 
@@ -17,14 +16,14 @@ test "by itself it follows a held card until it opens, and then finds another" {
 }
 
 test "a bag that's pointed at is followed, and it counts the cards that wait for it" {
-  var world = World.under_way(), spotlight = Spotlight()
+  var world = World.under_way(), spotlight = Spotlight(world)
   bag = world.post.bags.first_where(one => one.addressees == [one.to])
     else panic("some bags are on their last leg")
   world.holds.pick_up(bag.number)
-  spotlight.step(world, :bag(bag.number), 0.1)
+  spotlight.point_at(world, :bag(bag.number))
   for _ in 0..200 {
     _ = world.step(0.1)
-    spotlight.step(world, :nothing, 0.1)
+    spotlight.step(world, 0.1)
   }
 
   subject = spotlight.subject else panic("it was pointed at")

@@ -1,7 +1,7 @@
 // The archipelago: the post, the routes that it goes by, and the clubs that write to each other.
 import math { pi }
 import random { Rng }
-import shading { Vec2, saturate, sin, vec2 }
+import shading { Vec2, direction, saturate, sin, smoothstep, vec2 }
 import ../rules/bag { Bag }
 import ../rules/clubs { Club, all_clubs }
 import ../rules/post { Post }
@@ -17,6 +17,7 @@ import ./squall { Squall }
 pub const full_mailbox = 26
 
 const lane_width: F32 = 14
+const stray_distance: F32 = 11
 
 // `longest_cascade` is the most cards that one straggler has freed.
 pub type World {
@@ -71,10 +72,13 @@ pub fn World.leg_of(self, bag: Bag) -> Arc {
 
 pub fn World.place_of(self, bag: Bag) -> Vec2 { @place_on_route(bag) + @holds.lift_of(bag.number) }
 
-// Bags keep to the right, so that they pass each other.
+// Bags keep to the right, so that they pass each other. Each also strays a little in a direction of
+// its own, so that those which bunch up don't hide one another.
 pub fn World.place_on_route(self, bag: Bag) -> Vec2 {
   (leg, along) = (@leg_of(bag), saturate(bag.progress))
-  leg.at(along) + leg.heading(along).perpendicular() * (lane_width * sin(along * pi))
+  lane = leg.heading(along).perpendicular() * (lane_width * sin(along * pi))
+  stray = direction(F32(bag.card.id.writer + bag.card.id.number % 5 * 6) * 2.4) * stray_distance
+  leg.at(along) + lane + stray * smoothstep(0, 0.15, min(along, 1 - along))
 }
 
 pub fn World.is_backed_up(self) -> Bool {
@@ -130,7 +134,7 @@ fn World.carry_bags(edit self, seconds: F32) {
 // The share of its leg that a bag covers in a second.
 fn World.speed_of(self, bag: Bag) -> F32 {
   if @holds.stops(bag.number) { return 0 }
-  @squall.pace_at(@place_on_route(bag), @chart) / @route_of(bag).delay()
+  @squall.pace_at(@leg_of(bag).at(saturate(bag.progress)), @chart) / @route_of(bag).delay()
 }
 
 fn World.land_bags(edit self, edit events: List<Event>) {
