@@ -5,7 +5,8 @@ import ./looking {
   layout, open_world, owner, play, play_until, point_at, shows_line,
 }
 import ./rules/clubs { all_clubs }
-import ./rules/game { Cell }
+import ./rules/game { Cell, table_of }
+import ./rules/routes { Pair }
 import ./world/threads
 import ./world/world { World }
 
@@ -50,6 +51,30 @@ test "each club shows the moves that it has played on its boards, and its name a
     == twin.post.mailboxes.map(mailbox => mailbox.diary.counts.map(count => "{count}").join(" "))
 }
 
+test "a club that's holding cards has its flag up, and their moves are rings on its boards" {
+  set_time_limit(2m)
+  (tab, twin) = (open_world(), World.under_way())
+  draw(tab)
+  expect twin.post.mailboxes[3].held.size == 5 and twin.post.mailboxes[5].held.is_empty()
+  expect owner(color_at(tab, layout.mailbox(3) + vec2(18, -24))) == 2  // It's red, as Coral is.
+  expect owner(color_at(tab, layout.mailbox(5) + vec2(18, -24))) != 2
+
+  moves = twin.post.mailboxes[3].held.filter_map(card => if card.message is :move(move) {
+    some(move)
+  } else {
+    none
+  })
+
+  expect moves.size >= 3
+  for move in moves {
+    center = layout.cell(3, table_of(move.player), move.cell)
+    rim = [vec2(2.3, 0), vec2(-2.3, 0), vec2(0, 2.3), vec2(0, -2.3)].map(
+      out => color_at(tab, center + out)
+    )
+    expect rim.any(color => owner(color) == move.player) and owner(color_at(tab, center)) is none
+  }
+}
+
 test "the routes have buoys and delays, and bags fly along them in their writers' colors" {
   set_time_limit(2m)
   (tab, twin) = (open_world(), World.under_way())
@@ -60,6 +85,10 @@ test "the routes have buoys and delays, and bags fly along them in their writers
   for bag in clear_bags(twin) {
     expect owner(color_at(tab, twin.place_of(bag) + vec2(7, 3))) == bag.card.id.writer
     expect brightness(color_at(tab, twin.place_of(bag) - vec2(0, 29))) > 110
+
+    // Only a balloon reaches this high.
+    is_balloon = brightness(color_at(tab, twin.place_of(bag) - vec2(0, 42))) > 120
+    expect is_balloon == (twin.route_of(bag).delay() >= 9)
   }
 
   // This route is clear of bags, so what's bright on it is its buoy or its dashes.
@@ -178,6 +207,42 @@ test "a drag between two clubs draws a route, which can be stretched and closed 
   for other in [1, 3, 5] { draw_line(tab, 0, other) }
   expect tab.count(css(".delay")) == 7
   expect tab.is_visible("That route has to stay, or some clubs would be cut off.")
+}
+
+test "a second copy is thrown out of the mailbox, crossed in red" {
+  set_time_limit(2m)
+  tab = open_world()
+  var twin = World.under_way()
+  draw_line(tab, 1, 3)
+  twin.open_route(Pair { low: 1, high: 3 })
+  play_until(tab, edit twin, spark => spark.shape == :reject and spark.age > 0.6)
+  draw(tab)
+  reject = twin.sparks.all.first_where(spark => spark.shape == :reject) else panic("it was there")
+  cross = color_at(tab, reject.at)
+  expect cross.r > 180 and cross.g < 110 and cross.b < 110
+}
+
+test "a club that wins sets off fireworks in its color" {
+  set_time_limit(2m)
+  tab = open_world()
+  var twin = World.under_way()
+  play_until(tab, edit twin, spark => spark.shape == :streak and spark.age < -1)
+  winner = all_clubs.first_where(
+    club => twin.clubhouses[club].tables[table_of(club)].board.is_over()
+      and twin.clubhouses[club].tables[table_of(club)].ages.last() == 0
+  ) else panic("one has just won")
+  play(tab, edit twin, 18)
+  draw(tab)
+
+  // This is the last of five bursts, and a third of its sparks are gold.
+  burst = twin.sparks.all.filter(
+    spark => (spark.age - 0.4).abs() < 0.01
+      and spark.drag == 2.4
+      and (spark.at - layout.mailbox(winner)).length() < 170
+  )
+  expect burst.size >= 40
+  expect burst.count(spark => owner(color_at(tab, spark.at + spark.velocity * -0.04)) == winner)
+    >= 15
 }
 
 test "the squall's cloud is drawn where it is, and where it's dragged to" {
