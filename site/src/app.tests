@@ -1,8 +1,8 @@
 import shading { vec2 }
 import test_tabs { becomes_true, css, open_blank_tab, open_tab, role, wait }
 import ./looking {
-  brightness, cards_read, clear_bags, color_at, count_at, draw, draw_line, is_behind, is_covered,
-  layout, open_world, owner, play, play_until, point_at, shows_line,
+  brightness, cards_read, clear_bags, color_at, count_at, draw, draw_line, ink_around, is_behind,
+  is_covered, layout, open_world, owner, play, play_until, point_at, shows_line,
 }
 import ./rules/clubs { all_clubs }
 import ./rules/game { Cell, table_of }
@@ -99,6 +99,17 @@ test "the routes have buoys and delays, and bags fly along them in their writers
       .filled_by(20, k => color_at(tab, arc.at(0.3 + F32(k) / 150)))
       .count(color => brightness(color) > 110)
     < 19
+}
+
+test "a bag shows its card's number, so an 8 has more ink than a 7" {
+  set_time_limit(2m)
+  (tab, twin) = (open_world(), World.under_way())
+  draw(tab)
+  inks = clear_bags(twin)
+    .map(bag => (bag.card.id.number, ink_around(tab, twin.place_of(bag) + vec2(0, 2))))
+  sevens = inks.filter(ink => ink.0 == 7).map(ink => ink.1).max() else panic("there's a 7")
+  eights = inks.filter(ink => ink.0 == 8).map(ink => ink.1).min() else panic("there's an 8")
+  expect 0 < sevens and sevens * 3 / 2 < eights
 }
 
 test "held cards orbit with their writers' stamps, and threads tie them to the missing bags" {
