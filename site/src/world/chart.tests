@@ -21,3 +21,10 @@ test "a route's arc joins its two mailboxes, and bows by its pull" {
   expect ((arc.at(0.5) - arc.from.mix(arc.to, 0.5)).length() - 80).abs() < 0.01
   expect (arc.reversed().at(0.2) - arc.at(0.8)).length() < 0.01
 }
+
+test "a board's first cell is at its bottom left, and the tables run from left to right" {
+  chart = Chart(1.6)
+  corner = chart.cell(2, 1, Cell { column: 0, row: 0 }) - chart.board(2, 1)
+  expect (corner - vec2(-16, 12.8)).length() < 0.01
+  expect chart.board(2, 0).x < chart.board(2, 1).x < chart.board(2, 2).x
+}

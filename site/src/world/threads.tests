@@ -12,6 +12,10 @@ test "every held card has a thread, and each leads to a card that it follows and
         (writer, number) = (thread.missing.writer, thread.missing.number)
         expect mailbox.diary.counts[writer] < number <= card.counts[writer]
         expect not mailbox.held.any(held => held.id == thread.missing)
+        expect world.post.bags.any(
+          bag => bag.card.id == thread.missing and world.place_of(bag) == thread.arc.to
+        )
+        expect (thread.arc.from - world.chart.mailbox(club)).length() < 130
         total += 1
       }
     }

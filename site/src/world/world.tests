@@ -22,11 +22,14 @@ fn settle(edit world: World) -> List<Event> {
   events
 }
 
-// Checks the three rules against the events that a viewer sees, without looking at any counts.
+// Checks the three rules against the events that a viewer sees. The order isn't judged by the
+// counts.
 fn expect_rules_kept(world: World, events: [Event]) {
   var seen = all_clubs.map(_ => List<CardId>()), pasts = Map<CardId, List<CardId>>()
   for event in events {
     if event.what is :wrote(card) {
+      // A card's counts never claim more than its writer has been seen to read.
+      expect card.counts.sum() == seen[event.club].size
       pasts[card.id] = seen[event.club]
       seen[event.club].push(card.id)
     } else if event.what is :opened(opening) {
@@ -111,4 +114,23 @@ test "a route that's set to any delay has that delay, and its buoy stays in view
       expect (world.chart.arc(changed).at(0.5).abs() - vec2(640, 400)).max(vec2(0, 0)) == vec2(0, 0)
     }
   }
+}
+
+test "a bag leaves its sender's mailbox and ends at the next club's, after its route's delay" {
+  var world = World(1)
+  world.squall = Squall { spot: vec2(9, 9), is_held: true }
+  world.greet(4)
+  _ = world.step(0.01)
+  for bag in world.post.bags.filter(bag => bag.from == 4) {
+    expect (world.place_of(bag) - world.chart.mailbox(4)).length() < 0.01
+    expect (world.place_of(Bag { ..bag, progress: 1 }) - world.chart.mailbox(bag.to)).length()
+      < 0.01
+  }
+
+  // The route from Erica to Coral takes 12.9 seconds.
+  first = CardId { writer: 4, number: 1 }
+  for _ in 0..128 { _ = world.step(0.1) }
+  expect not world.post.mailboxes[2].has_received(first)
+  for _ in 0..2 { _ = world.step(0.1) }
+  expect world.post.mailboxes[2].has_received(first)
 }
