@@ -20,13 +20,15 @@ view Page() {
       on.pointerleave={session.lose(event)}
       on.mount={await session.play(element)}
     ></canvas>
-    if session.has_gpu == true { <Labels/> }
+    if session.has_gpu == true {
+      <Labels/>
+      if session.spotlight.subject is some(subject) { <Postcard subject={subject}/> }
+      <Guide/>
+    }
     <hgroup class="masthead">
       <h1>"The Reply Came First"</h1>
       <p>"Six clubs play by post. A card that outruns what it answers has to wait."</p>
     </hgroup>
-    if session.spotlight.subject is some(subject) { <Postcard subject={subject}/> }
-    <Guide/>
     <Toolbar/>
     <toasts.ToastList/>
     if session.has_gpu == false { <p class="no-gpu" role="alert">"This page needs WebGPU."</p> }

@@ -316,6 +316,7 @@ test "the world can be paused, and run faster or slower" {
 test "a browser without WebGPU is told so" {
   tab = open_tab("/")
   expect tab.texts(role(:alert)) == ["This page needs WebGPU."]
+  expect tab.count(css(".postcard, .guide")) == 0
 }
 
 test "the help opens by its button or its key, and lists the keys" {
