@@ -34,8 +34,6 @@ pub fn pack(card: Card, addressees: [Club], here: Club, signposts: Signposts) ->
       if signposts[here][club] < to { is_on_its_way(bags, card.id, club) }
     }
 
-    invariant every bag in bags { bag.card == card and bag.from == here }
-
     sharing = addressees.filter(club => signposts[here][club] == to)
     if not sharing.is_empty() { bags.push(Bag { card, addressees: sharing, from: here, to }) }
   }

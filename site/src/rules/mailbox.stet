@@ -67,11 +67,9 @@ pub fn Mailbox.receive(edit self, card: Card) -> List<Card> {
   var opened = List<Card>()
   while @held.find_where(waiting => @diary.is_ready_for(waiting)) is some(at) {
     decreases @held.size
-    invariant identical(@diary.entries, old @diary.entries + opened)
     invariant are_distinct(@held) and @diary.counts[@club] == old @diary.counts[@club]
     invariant every kept in @held { not @diary.has(kept.id) and is_possible(kept, @club, @diary) }
     invariant every kept in @held { kept == card or (old @held).has(kept) }
-    invariant every done in opened { done == card or (old @held).has(done) }
     invariant every id: CardId {
       (@diary.has(id) or includes(@held, id)) == (id == card.id or (old self).has_received(id))
     }

@@ -97,8 +97,6 @@ pub fn Post.land(edit self, at: Size, signposts: Signposts) -> Outcome {
     every club in other.addressees {
       (k == at and club == bag.to) or is_on_its_way(@bags, other.card.id, club)
     }
-  } by {
-    cases k == at
   }
 
   if not bag.addressees.has(bag.to) { return :passed_on }
@@ -112,8 +110,6 @@ pub fn Post.land(edit self, at: Size, signposts: Signposts) -> Outcome {
 pub fn Post.send_spares(edit self, from: Club, to: Club) {
   var spares = List<Bag>()
   for bag in @bags {
-    invariant every spare in spares { @ledger.entries.has(spare.card) }
-
     id = bag.card.id
     if not @mailboxes[from].diary.has(id) or @mailboxes[to].has_received(id) { continue }
     if @bags.any(other => other.from == from and other.to == to and other.is_taking(id, to)) {
@@ -138,10 +134,7 @@ fn send(edit bags: List<Bag>, edit bags_sent: Int, packed: [Bag]) {
   claim has_loads_of(bags, old bags) and has_loads_of(bags, packed)
   claim every bag in bags { (old bags + packed).any(source => source.card == bag.card) }
 
-  for at, bag in packed {
-    invariant has_loads_of(bags, old bags) and has_loads_of(bags, packed[..at])
-    invariant every sent in bags { (old bags + packed).any(source => source.card == sent.card) }
-
+  for bag in packed {
     bags.push(Bag { ..bag, number: bags_sent })
     bags_sent += 1
   }
@@ -195,12 +188,16 @@ proof fn trace_to_bag(post: Post, club: Club, at: Int) {
   } by {
     older = post.ledger.entries[before]
     if mailbox.has_received(older.id) {
+      // It has arrived and isn't open, so it's held.
       prove mailbox.held.has(older)
       trace_to_bag(post, club, before)
+
+      // Whatever the older card waits for, this one waits for too.
       prove every bag in post.bags {
         if post.is_awaited(bag, club, older) { post.is_awaited(bag, club, card) }
       }
     } else {
+      // It hasn't arrived, and no card is lost.
       prove is_on_its_way(post.bags, older.id, club)
     }
   }
