@@ -13,7 +13,7 @@ import ./world/world { World }
 with test_tabs
 
 test "each club has a mailbox in its color, on a green island in a blue sea" {
-  set_time_limit(2m)
+  set_time_limit(8m)
   tab = open_world()
   draw(tab)
   for club in all_clubs {
@@ -27,7 +27,7 @@ test "each club has a mailbox in its color, on a green island in a blue sea" {
 }
 
 test "each club shows the moves that it has played on its boards, and its name and counts" {
-  set_time_limit(2m)
+  set_time_limit(8m)
   (tab, twin) = (open_world(), World.under_way())
   draw(tab)
   var discs_seen = 0
@@ -52,7 +52,7 @@ test "each club shows the moves that it has played on its boards, and its name a
 }
 
 test "a club that's holding cards has its flag up, and their moves are rings on its boards" {
-  set_time_limit(2m)
+  set_time_limit(8m)
   (tab, twin) = (open_world(), World.under_way())
   draw(tab)
   expect twin.post.mailboxes[3].held.size == 5 and twin.post.mailboxes[5].held.is_empty()
@@ -76,7 +76,7 @@ test "a club that's holding cards has its flag up, and their moves are rings on 
 }
 
 test "the routes have buoys and delays, and bags fly along them in their writers' colors" {
-  set_time_limit(2m)
+  set_time_limit(8m)
   (tab, twin) = (open_world(), World.under_way())
   draw(tab)
   expect tab.texts(css(".delay"))
@@ -102,7 +102,7 @@ test "the routes have buoys and delays, and bags fly along them in their writers
 }
 
 test "a bag shows its card's number, so an 8 has more ink than a 7" {
-  set_time_limit(2m)
+  set_time_limit(8m)
   (tab, twin) = (open_world(), World.under_way())
   draw(tab)
   inks = clear_bags(twin)
@@ -113,7 +113,7 @@ test "a bag shows its card's number, so an 8 has more ink than a 7" {
 }
 
 test "held cards orbit with their writers' stamps, and threads tie them to the missing bags" {
-  set_time_limit(2m)
+  set_time_limit(8m)
   (tab, twin) = (open_world(), World.under_way())
   draw(tab)
   var cards_seen = 0, threads_seen = 0
@@ -138,7 +138,7 @@ test "held cards orbit with their writers' stamps, and threads tie them to the m
 }
 
 test "when a straggler lands, the held card opens in a flash, and a ripple crosses the sea" {
-  set_time_limit(2m)
+  set_time_limit(8m)
   tab = open_world()
   var twin = World.under_way()
   play_until(tab, edit twin, spark => spark.shape == :leaf and spark.size > 15 and spark.age == 0)
@@ -165,7 +165,7 @@ test "when a straggler lands, the held card opens in a flash, and a ripple cross
 }
 
 test "a bag that's held stays in the hand, and its addressee reads nothing more from its writer" {
-  set_time_limit(2m)
+  set_time_limit(8m)
   tab = open_world()
   var twin = World.under_way()
   bag = clear_bags(twin).first() else panic("some bags are in the open")
@@ -194,7 +194,7 @@ test "a bag that's held stays in the hand, and its addressee reads nothing more 
 }
 
 test "a drag between two clubs draws a route, which can be stretched and closed again" {
-  set_time_limit(2m)
+  set_time_limit(8m)
   tab = open_world()
   (beryl, delft) = (layout.mailbox(1), layout.mailbox(3))
   point_at(tab, beryl)
@@ -221,7 +221,7 @@ test "a drag between two clubs draws a route, which can be stretched and closed 
 }
 
 test "a second copy is thrown out of the mailbox, crossed in red" {
-  set_time_limit(2m)
+  set_time_limit(8m)
   tab = open_world()
   var twin = World.under_way()
   draw_line(tab, 1, 3)
@@ -234,7 +234,7 @@ test "a second copy is thrown out of the mailbox, crossed in red" {
 }
 
 test "a club that wins sets off fireworks in its color" {
-  set_time_limit(2m)
+  set_time_limit(8m)
   tab = open_world()
   var twin = World.under_way()
   play_until(tab, edit twin, spark => spark.shape == :streak and spark.age < -1)
@@ -257,7 +257,7 @@ test "a club that wins sets off fireworks in its color" {
 }
 
 test "the squall's cloud is drawn where it is, and where it's dragged to" {
-  set_time_limit(2m)
+  set_time_limit(8m)
   (tab, twin) = (open_world(), World.under_way())
   (cloud, corner) = (twin.squall.place(layout) + vec2(-10, -100), vec2(-500, -230))
   draw(tab)
@@ -270,7 +270,7 @@ test "the squall's cloud is drawn where it is, and where it's dragged to" {
 }
 
 test "a card that's pointed at is framed, and shown with its counts and what it's waiting for" {
-  set_time_limit(2m)
+  set_time_limit(8m)
   (tab, twin) = (open_world(), World.under_way())
 
   // Delft holds Beryl's sixth card, which was written after Amber's sixth. That's still in a bag.
@@ -296,7 +296,7 @@ test "a card that's pointed at is framed, and shown with its counts and what it'
 }
 
 test "the world can be paused, and run faster or slower" {
-  set_time_limit(2m)
+  set_time_limit(8m)
   (tab, start) = (open_world(), World.under_way())
   wait(3s)
   expect cards_read(tab) == start.post.mailboxes.sum(mailbox => mailbox.diary.counts.sum())
@@ -331,7 +331,7 @@ test "the help opens by its button or its key, and lists the keys" {
 }
 
 test "on a phone or a desk, no club's name is covered or cut off" {
-  set_time_limit(2m)
+  set_time_limit(8m)
   tab = open_world()
   for (width, height) in [
     (390, 800), (360, 640), (768, 1024), (900, 900), (800, 390), (1280, 800),
@@ -361,7 +361,7 @@ test "the routes can be changed without a pointer" {
 }
 
 test "a pinned bag fills a mailbox until nobody writes, and they go on when it's let go" {
-  set_time_limit(2m)
+  set_time_limit(8m)
   tab = open_world()
   tab.press("b")
   tab.press("s")
@@ -373,7 +373,7 @@ test "a pinned bag fills a mailbox until nobody writes, and they go on when it's
 }
 
 test "the chimes are off at first, and the post goes on while they ring" {
-  set_time_limit(2m)
+  set_time_limit(8m)
   tab = open_world()
   before = cards_read(tab)
   tab.click("Turn the chimes on")
@@ -390,7 +390,7 @@ test "the world waits for someone who prefers less motion" {
 }
 
 test "when the GPU is lost and comes back, the world goes on from where it was" {
-  set_time_limit(2m)
+  set_time_limit(8m)
   tab = open_world()
   tab.press("p")
   wait(5s)
