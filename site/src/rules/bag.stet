@@ -16,11 +16,13 @@ pub data Bag {
 }
 
 pub fn Bag.is_taking(self, id: CardId, club: Club) -> Bool {
+  claim result == is_on_its_way([self], id, club)
+
   @card.id == id and @addressees.has(club)
 }
 
 pub spec fn is_on_its_way(bags: [Bag], id: CardId, club: Club) -> Bool {
-  any bag in bags { bag.is_taking(id, club) }
+  any bag in bags { bag.card.id == id and bag.addressees.has(club) }
 }
 
 // Sorts a card into one bag for each route that it leaves by.

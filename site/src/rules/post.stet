@@ -146,8 +146,16 @@ spec fn has_loads_of(bags: [Bag], sources: [Bag]) -> Bool {
   }
 }
 
-// Whether this bag has a card that the club has yet to receive, and that came before `card`.
+// A card is missing for another if it came before that one, and is neither open nor held here.
+pub spec fn is_missing(id: CardId, card: Card, mailbox: Mailbox) -> Bool {
+  card.past.has(id) and not includes(mailbox.diary.entries, id) and not includes(mailbox.held, id)
+}
+
+// Whether this bag is bringing the club a card that's missing for `card`.
 pub fn Post.is_awaited(self, bag: Bag, club: Club, card: Card) -> Bool {
+  claim result
+    == (is_missing(bag.card.id, card, @mailboxes[club]) and is_on_its_way([bag], bag.card.id, club))
+
   bag.addressees.has(club)
     and card.follows(bag.card.id)
     and not @mailboxes[club].has_received(bag.card.id)
@@ -156,9 +164,19 @@ pub fn Post.is_awaited(self, bag: Bag, club: Club, card: Card) -> Bool {
 // Held cards never just wait for each other. Each one waits for a card that's still in a bag.
 pub proof fn every_held_card_awaits_a_bag(post: Post, club: Club, card: Card) {
   require post.mailboxes[club].held.has(card)
-  claim any bag in post.bags { post.is_awaited(bag, club, card) }
+  claim any bag in post.bags {
+    bag.addressees.has(club) and is_missing(bag.card.id, card, post.mailboxes[club])
+  }
 
   if post.ledger.entries.find(card) is some(at) { trace_to_bag(post, club, at) }
+}
+
+// Nor does it wait for any card that will never come.
+pub proof fn every_missing_card_is_in_a_bag(post: Post, club: Club, card: Card) {
+  require post.mailboxes[club].held.has(card)
+  claim every id in card.past {
+    if is_missing(id, card, post.mailboxes[club]) { is_on_its_way(post.bags, id, club) }
+  }
 }
 
 // Once no bag is bound for a club, it has opened every card that anyone wrote.

@@ -87,3 +87,21 @@ test "a spare copy opens in place of a slow card, which is then dropped" {
   expect post.land(4, direct) is :opened(_)
   expect post.land(0, direct) is :duplicate
 }
+
+test "a held card awaits the bags that are bringing its club a missing card, and no others" {
+  var post = Post()
+  for _ in 0..3 { _ = post.write(0, :greeting, direct) }
+  _ = post.write(4, :greeting, direct)
+
+  // Club 2 gets the second and third of club 0's cards, and a later one is written.
+  for number in [2, 3] {
+    at = post.bags.find_where(bag => bag.is_taking(CardId { writer: 0, number }, 2))
+    expect post.land(at else panic("it was sent"), direct) is :held
+  }
+
+  _ = post.write(0, :greeting, direct)
+  third = post.mailboxes[2].held[1]
+  awaited = post.bags.filter(bag => post.is_awaited(bag, 2, third))
+  expect awaited.map(bag => (bag.card.id, bag.addressees))
+    == [(CardId { writer: 0, number: 1 }, [2])]
+}
