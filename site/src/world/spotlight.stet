@@ -1,8 +1,9 @@
 // The one card that the page shows in full. It's whichever the learner last pointed at, and
 // otherwise one that's being held. Either way it's followed until it opens.
 import shading { Vec2 }
-import ../rules/card { Card, CardId }
+import ../rules/card { Card, CardId, includes }
 import ../rules/clubs { Club }
+import ../rules/post { every_missing_card_is_in_a_bag, is_missing }
 import ./targets { Target }
 import ./world { World }
 
@@ -51,6 +52,15 @@ fn last_in_line(world: World) -> Subject? {
 }
 
 pub fn Subject.status(self, world: World) -> Status {
+  spec reader = world.post.mailboxes[@reader]
+  claim (result is :opened) == includes(reader.diary.entries, @card.id)
+  claim (result is :held(_)) == includes(reader.held, @card.id)
+
+  // A held card is said to wait for just the cards that are missing.
+  claim if result is :held(named) and reader.held.has(@card) {
+    every id: CardId { named.has(id) == is_missing(id, @card, reader) }
+  }
+
   mailbox = world.post.mailboxes[@reader]
   if mailbox.diary.has(@card.id) { return :opened }
   if not mailbox.has_received(@card.id) {
@@ -58,9 +68,20 @@ pub fn Subject.status(self, world: World) -> Status {
   }
 
   var missing = List<CardId>()
-  for bag in world.post.bags {
+  for at, bag in world.post.bags {
+    invariant every id in missing { is_missing(id, @card, reader) }
+    invariant every seen in world.post.bags[..at] {
+      if world.post.is_awaited(seen, @reader, @card) { missing.has(seen.card.id) }
+    }
+
     is_new = not missing.has(bag.card.id)
     if is_new and world.post.is_awaited(bag, @reader, @card) { missing.push(bag.card.id) }
+  }
+
+  prove if reader.held.has(@card) {
+    every id: CardId { missing.has(id) == is_missing(id, @card, reader) }
+  } by {
+    every_missing_card_is_in_a_bag(world.post, @reader, @card)
   }
 
   :held(missing.sorted_by(id => (id.writer, id.number)))

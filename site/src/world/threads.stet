@@ -1,14 +1,45 @@
 // The threads that tie each held card to the bags that it's waiting for.
 import shading { Vec2, sin, vec2 }
-import ../rules/card { CardId }
+import ../rules/bag { Bag }
+import ../rules/card { Card, CardId }
 import ../rules/clubs { Club }
+import ../rules/post { is_missing }
 import ./chart { Arc }
 import ./world { World }
 
 // The arc runs from the held card to the bag that has the missing one.
 pub data Thread { held: CardId, missing: CardId, arc: Arc }
 
+spec fn ties(thread: Thread, card: Card, bag: Bag, world: World) -> Bool {
+  thread.held == card.id
+    and thread.missing == bag.card.id
+    and identical(thread.arc.to, world.place_of(bag))
+}
+
 pub fn at_club(world: World, club: Club) -> List<Thread> {
+  spec mailbox = world.post.mailboxes[club]
+  spec orbit = world.clubhouses[club].orbit
+
+  // Each card in orbit is tied to every bag that's bringing this club one of its missing cards.
+  claim every satellite in orbit.satellites {
+    every bag in world.post.bags {
+      if bag.addressees.has(club) and is_missing(bag.card.id, satellite.card, mailbox) {
+        any thread in result { ties(thread, satellite.card, bag, world) }
+      }
+    }
+  }
+
+  // There are no other threads.
+  claim every thread in result {
+    any satellite in orbit.satellites {
+      any bag in world.post.bags {
+        ties(thread, satellite.card, bag, world)
+          and bag.addressees.has(club)
+          and is_missing(bag.card.id, satellite.card, mailbox)
+      }
+    }
+  }
+
   var threads = List<Thread>()
   for satellite in world.clubhouses[club].orbit.satellites {
     from = world.chart.mailbox(club) + satellite.offset()
