@@ -1,9 +1,7 @@
 // Mailbags, which take a card one leg at a time to the clubs that it's addressed to.
 import ./card { Card, CardId }
-import ./clubs { Club, all_clubs, club_count }
-
-// `signposts[here][addressee]` is the next stop for a card that's here and bound for there.
-pub type Signposts = [[Club; club_count]; club_count]
+import ./clubs { Club, club_count }
+import ./signposts { Signposts }
 
 // `progress` runs from 0.0 at `from` to 1.0 at `to`. It's below 0.0 while the bag waits its turn.
 pub data Bag {

@@ -1,10 +1,11 @@
 // The whole postal service: every club's mailbox, and the bags between them. Other modules choose
 // who writes, which way a bag goes and when it lands, and the rules hold whatever they choose.
-import ./bag { Bag, Signposts, is_on_its_way, pack }
+import ./bag { Bag, is_on_its_way, pack }
 import ./card { Card, CardId, Message, includes }
 import ./clubs { Club, club_count, others }
 import ./diary { Diary }
 import ./mailbox { Mailbox }
+import ./signposts { Signposts }
 
 // `ledger` has every card that any club has written, in the order that they were written.
 pub type Post {

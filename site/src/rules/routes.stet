@@ -1,7 +1,8 @@
 // The mail routes, and the way that a card takes across them.
 import shading { Vec2, vec2 }
-import ./bag { Signposts }
-import ./clubs { Club, all_clubs, club_count }
+import ./clubs { Club, club_count }
+import ./signposts { Signposts, lead_everywhere, legs_by }
+import ./ways
 
 pub const shortest_delay: F32 = 2
 pub const longest_delay: F32 = 24
@@ -29,6 +30,36 @@ pub fn pull_for(delay: F32) -> F32 {
 }
 
 pub type Network { pub readonly routes: List<Route> }
+  // No club is ever cut off.
+  claim is_connected(@routes)
+  // Two clubs have one route at most, so closing it leaves no other.
+  claim every i, a in @routes {
+    every j, b in @routes { i == j or a.ends != b.ends }
+  }
+
+// Whether an open route runs between the two clubs.
+pub spec fn joins(routes: [Route], a: Club, b: Club) -> Bool {
+  any route in routes { route.is_open and is_between(route.ends, a, b) }
+}
+
+pub spec fn is_between(ends: Pair, a: Club, b: Club) -> Bool {
+  (ends.low == a and ends.high == b) or (ends.low == b and ends.high == a)
+}
+
+// Whether open routes lead from one club to the other, in this many legs or fewer.
+pub spec fn can_reach(routes: [Route], from: Club, to: Club, legs: Int) -> Bool {
+  if from == to { return true }
+  legs > 0 and any next: Club {
+    joins(routes, from, next) and can_reach(routes, next, to, legs - 1)
+  }
+}
+
+// A way that visits no club twice has five legs at most.
+pub spec fn is_connected(routes: [Route]) -> Bool {
+  every from: Club {
+    every to: Club { can_reach(routes, from, to, club_count - 1) }
+  }
+}
 
 // A ring of quick routes, with three slower ones across it for replies to overtake.
 pub fn Network.new() -> Network {
@@ -55,79 +86,118 @@ pub fn Network.route(self, ends: Pair) -> Route? {
   @routes.first_where(route => route.ends == ends)
 }
 
-pub fn Network.is_open(self, ends: Pair) -> Bool { @route(ends)?.is_open == true }
+pub fn Network.is_open(self, ends: Pair) -> Bool {
+  claim result == joins(@routes, ends.low, ends.high)
+
+  @route(ends)?.is_open == true
+}
 
 // A new route is nearly straight. One that was closed comes back as it was.
 pub fn Network.open(edit self, ends: Pair) {
+  claim every a: Club {
+    every b: Club {
+      joins(@routes, a, b) == (joins(old @routes, a, b) or is_between(ends, a, b))
+    }
+  }
+
   if @route(ends) is none { @routes.push(route(ends.low, ends.high, pull: 20)) }
-  @set_open(ends, true)
+  @routes = with_route(@routes, ends, is_open: true)
+  proof stays_connected(old @routes, @routes)
 }
 
 // Returns false, and leaves the route open, if some clubs have no other way to reach each other.
 pub fn Network.close(edit self, ends: Pair) -> Bool {
-  @set_open(ends, false)
-  if @ways().all(row => row.all(way => way is not none)) { return true }
-  @set_open(ends, true)
-  false
+  claim result == is_connected((old @routes).filter(route => route.ends != ends))
+  claim if not result { identical(self, old self) }
+  claim if result {
+    every a: Club {
+      every b: Club {
+        joins(@routes, a, b) == (joins(old @routes, a, b) and not is_between(ends, a, b))
+      }
+    }
+  }
+
+  rest = with_route(@routes, ends, is_open: false)
+  proof stays_connected(rest, @routes.filter(route => route.ends != ends))
+  proof stays_connected(@routes.filter(route => route.ends != ends), rest)
+  if not ways.reach_everywhere(rest) { return false }
+  @routes = rest
+  true
 }
 
-fn Network.set_open(edit self, ends: Pair, is_open: Bool) {
-  for edit route in @routes {
-    if route.ends == ends { route.is_open = is_open }
-  }
+fn with_route(routes: [Route], ends: Pair, is_open: Bool) -> List<Route> {
+  routes.map(route => if route.ends == ends { Route { ..route, is_open } } else { route })
 }
 
 pub fn Network.stretch(edit self, ends: Pair, pull: Vec2) {
+  claim every a: Club {
+    every b: Club { joins(@routes, a, b) == joins(old @routes, a, b) }
+  }
+
   for edit route in @routes {
     if route.ends == ends {
       route.pull = pull * (longest_pull / max(pull.length(), longest_pull))
     }
   }
+
+  proof stays_connected(old @routes, @routes)
 }
 
-// The post goes by the fewest legs, and only then by the quickest. So a direct route is used
-// however slow it is, which is what lets a reply get there first.
-data Way { legs: Int, seconds: F32, first_stop: Club }
+pub fn Network.signposts(self) -> Signposts {
+  claim lead_everywhere(result)
 
-fn Way.is_better_than(self, other: Way?) -> Bool {
-  best = other else return true
-  @legs < best.legs or (@legs == best.legs and @seconds < best.seconds)
-}
-
-// The best way between every two clubs, by the method of Floyd and Warshall.
-fn Network.ways(self) -> [[Way?; club_count]; club_count] {
-  var ways: [[Way?; club_count]; club_count] = [[none; club_count]; club_count]
-  for club in all_clubs {
-    ways[club][club] = Way { legs: 0, seconds: 0, first_stop: club }
+  // They point only along open routes, and there's no way that has fewer legs.
+  claim every from: Club {
+    every to: Club { from == to or joins(@routes, from, result[from][to]) }
   }
 
-  for route in @routes.filter(route => route.is_open) {
-    (low, high) = (route.ends.low, route.ends.high)
-    ways[low][high] = Way { legs: 1, seconds: route.delay(), first_stop: high }
-    ways[high][low] = Way { legs: 1, seconds: route.delay(), first_stop: low }
-  }
-
-  for via in all_clubs {
-    for from in all_clubs {
-      for to in all_clubs {
-        first = ways[from][via] else continue
-        rest = ways[via][to] else continue
-        way = Way { ..first, legs: first.legs + rest.legs, seconds: first.seconds + rest.seconds }
-        if way.is_better_than(ways[from][to]) { ways[from][to] = way }
+  claim every from: Club {
+    every to: Club {
+      every legs in 0..club_count {
+        if can_reach(@routes, from, to, legs) { legs_by(result, from, to) <= legs }
       }
     }
   }
 
-  ways
+  claim never panics
+
+  ways.first_stops(@routes)
 }
 
-pub fn Network.signposts(self) -> Signposts {
-  var signposts: Signposts = [[0; club_count]; club_count]
-  for from, row in @ways() {
-    for to, way in row {
-      signposts[from][to] = way?.first_stop else panic("a club is cut off")
+proof fn stays_connected(before: [Route], after: [Route]) {
+  require every a: Club {
+    every b: Club {
+      if joins(before, a, b) { joins(after, a, b) }
     }
   }
 
-  signposts
+  claim if is_connected(before) { is_connected(after) }
+
+  prove every from: Club {
+    every to: Club {
+      if can_reach(before, from, to, club_count - 1) { can_reach(after, from, to, club_count - 1) }
+    }
+  } by {
+    still_reaches(before, after, from, to, club_count - 1)
+  }
+}
+
+proof fn still_reaches(before: [Route], after: [Route], from: Club, to: Club, legs: Int) {
+  require every a: Club {
+    every b: Club {
+      if joins(before, a, b) { joins(after, a, b) }
+    }
+  }
+
+  require can_reach(before, from, to, legs)
+  claim can_reach(after, from, to, legs)
+  decreases max(legs, 0)
+
+  if from != to {
+    prove every next: Club {
+      if can_reach(before, next, to, legs - 1) { can_reach(after, next, to, legs - 1) }
+    } by {
+      still_reaches(before, after, next, to, legs - 1)
+    }
+  }
 }
