@@ -1,11 +1,11 @@
 // The whole postal service: every club's mailbox, and the bags between them. Other modules choose
 // who writes, which way a bag goes and when it lands, and the rules hold whatever they choose.
-import ./bag { Bag, is_on_its_way, pack }
+import ./bag { Bag, is_on_its_way, is_signposted, legs_left, legs_of, pack }
 import ./card { Card, CardId, Message, includes }
 import ./clubs { Club, club_count, others }
 import ./diary { Diary }
 import ./mailbox { Mailbox }
-import ./signposts { Signposts }
+import ./signposts { Signposts, each_leg_is_nearer, lead_everywhere, legs_by }
 
 // `ledger` has every card that any club has written, in the order that they were written.
 pub type Post {
@@ -24,6 +24,8 @@ pub type Post {
   claim every bag in @bags { @ledger.entries.has(bag.card) }
   claim every club: Club { is_genuine(@mailboxes[club], club, @ledger) }
   claim is_handed_down(@ledger.entries)
+  // No bag flies for nobody.
+  claim every bag in @bags { not bag.addressees.is_empty() }
 
 spec fn is_genuine(mailbox: Mailbox, club: Club, ledger: Diary) -> Bool {
   mailbox.club == club
@@ -63,6 +65,15 @@ pub fn Post.write(edit self, writer: Club, message: Message, signposts: Signpost
   claim result.id.writer == writer
   claim identical(@ledger.entries, old @ledger.entries + [result])
 
+  // The bags that were out are left alone, and the new ones set off by the signposts.
+  claim identical(@bags[..old @bags.size], old @bags)
+  claim every bag in @bags[old @bags.size..] {
+    bag.card == result
+      and bag.from == writer
+      and bag.progress == 0
+      and is_signposted(bag, signposts)
+  }
+
   card = @mailboxes[writer].write(message)
   @ledger.enter(card)
   send(edit @bags, edit @bags_sent, pack(card, others(writer), writer, signposts))
@@ -71,6 +82,13 @@ pub fn Post.write(edit self, writer: Club, message: Message, signposts: Signpost
 
 pub fn Post.carry(edit self, at: Size, distance: F32) {
   require at < @bags.size
+  claim identical(self, Post { ..old self, bags: @bags }) and @bags.size == old @bags.size
+  claim every k, bag in old @bags {
+    identical(
+      @bags[k],
+      if k == at { Bag { ..bag, progress: bag.progress + distance } } else { bag },
+    )
+  }
 
   @bags[at].progress += distance
 }
@@ -89,8 +107,35 @@ pub fn Post.land(edit self, at: Size, signposts: Signposts) -> Outcome {
     (old @mailboxes)[landing.to].diary.entries + opened_by(result),
   )
 
+  // The other bags are left alone, and what's sent on goes by the signposts.
+  spec kept = old @bags.size - 1
+  claim identical(@bags[..kept], (old @bags)[..at] + (old @bags)[at + 1..])
+  claim every bag in @bags[kept..] {
+    bag.card == landing.card
+      and bag.from == landing.to
+      and bag.progress == 0
+      and is_signposted(bag, signposts)
+  }
+
+  // Each of the bag's addressees has one leg fewer to wait for, so no card goes round in circles.
+  claim if lead_everywhere(signposts) {
+    every club: Club {
+      legs_left(@bags, club, signposts)
+        == legs_left(old @bags, club, signposts)
+          - (if landing.addressees.has(club) { 1 } else { 0 })
+    }
+  }
+
   bag = @bags.remove(at)
   onward = bag.addressees.filter(club => club != bag.to)
+  prove every club in onward {
+    if lead_everywhere(signposts) {
+      legs_by(signposts, bag.to, club) == 1 + legs_by(signposts, signposts[bag.to][club], club)
+    }
+  } by {
+    each_leg_is_nearer(signposts, bag.to, club)
+  }
+
   send(edit @bags, edit @bags_sent, pack(bag.card, onward, bag.to, signposts))
 
   // Every other bag is still out, and this one's card goes on to the rest of its addressees.
@@ -109,6 +154,16 @@ pub fn Post.land(edit self, at: Size, signposts: Signposts) -> Outcome {
 // Sends `to` a spare copy of each card that `from` has opened and that's still on its way there by
 // another route. They leave one after another, and whichever copy lands second is dropped.
 pub fn Post.send_spares(edit self, from: Club, to: Club) {
+  claim identical(@mailboxes, old @mailboxes) and identical(@ledger, old @ledger)
+  claim identical(@bags[..old @bags.size], old @bags)
+  claim every spare in @bags[old @bags.size..] {
+    spare.from == from
+      and spare.to == to
+      and spare.addressees == [to]
+      and includes(@mailboxes[from].diary.entries, spare.card.id)
+      and not @mailboxes[to].has_received(spare.card.id)
+  }
+
   var spares = List<Bag>()
   for bag in @bags {
     id = bag.card.id
@@ -134,6 +189,17 @@ pub fn Post.send_spares(edit self, from: Club, to: Club) {
 fn send(edit bags: List<Bag>, edit bags_sent: Int, packed: [Bag]) {
   claim has_loads_of(bags, old bags) and has_loads_of(bags, packed)
   claim every bag in bags { (old bags + packed).any(source => source.card == bag.card) }
+  claim bags.size == old bags.size + packed.size and identical(bags[..old bags.size], old bags)
+  claim every k, bag in packed {
+    identical(bags[old bags.size + k], Bag { ..bag, number: old bags_sent + k })
+  }
+
+  claim every signposts: Signposts {
+    every club: Club {
+      legs_left(bags, club, signposts)
+        == legs_left(old bags, club, signposts) + legs_left(packed, club, signposts)
+    }
+  }
 
   for bag in packed {
     bags.push(Bag { ..bag, number: bags_sent })
@@ -188,6 +254,16 @@ pub proof fn every_card_opens(post: Post, club: Club) {
   prove every card in post.mailboxes[club].held { false } by {
     every_held_card_awaits_a_bag(post, club, card)
   }
+}
+
+// And that's so once it has no legs left to wait for, which each landing counts down.
+pub proof fn every_card_opens_in_the_end(post: Post, club: Club, signposts: Signposts) {
+  claim legs_left(post.bags, club, signposts) >= 0
+  claim if legs_left(post.bags, club, signposts) == 0 {
+    every card in post.ledger.entries { includes(post.mailboxes[club].diary.entries, card.id) }
+  }
+
+  if legs_left(post.bags, club, signposts) == 0 { every_card_opens(post, club) }
 }
 
 // A held card lacks an older one. If that's held too, ask the same of it.

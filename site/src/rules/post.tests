@@ -105,3 +105,18 @@ test "a held card awaits the bags that are bringing its club a missing card, and
   expect awaited.map(bag => (bag.card.id, bag.addressees))
     == [(CardId { writer: 0, number: 1 }, [2])]
 }
+
+test "a card that's on its way follows new signposts from its next stop" {
+  var post = Post()
+  _ = post.write(0, :greeting, ring)
+  expect post.land(0, ring) is :opened(_) and post.land(0, direct) is :opened(_)
+  expect post.bags.map(bag => (bag.from, bag.to, bag.addressees))
+    == [(2, 3, [3]), (2, 4, [4]), (2, 5, [5])]
+
+  // A club that it only passes through doesn't take a copy.
+  post = Post()
+  _ = post.write(0, :greeting, [[0, 1, 2, 3, 4, 1]; club_count])
+  expect post.land(0, [[2; club_count]; club_count]) is :opened(_)
+  expect post.land(3, direct) is :passed_on and post.mailboxes[2].diary.counts[0] == 0
+  expect post.land(3, direct) is :opened(_) and post.mailboxes[5].diary.counts[0] == 1
+}
