@@ -58,7 +58,7 @@ pub fn Diary.enter(edit self, card: Card) {
 pub fn Diary.write(edit self, writer: Club, message: Message) -> Card {
   claim every id: CardId { result.past.has(id) == includes(old @entries, id) }
   claim identical(@entries, old @entries + [result])
-  claim result.id.writer == writer
+  claim result.id.writer == writer and result.message == message
 
   card = Card(writer, message, @counts, proof_only(@entries.map(entry => entry.id)))
   @enter(card)

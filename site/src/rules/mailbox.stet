@@ -43,6 +43,7 @@ pub fn Mailbox.write(edit self, message: Message) -> Card {
   claim every id: CardId { result.past.has(id) == includes(old @diary.entries, id) }
   claim identical(@diary.entries, old @diary.entries + [result])
   claim identical(@held, old @held) and @club == old @club and result.id.writer == @club
+  claim result.message == message
 
   @diary.write(@club, message)
 }
@@ -59,6 +60,9 @@ pub fn Mailbox.receive(edit self, card: Card) -> List<Card> {
 
   claim every kept in @held { kept == card or (old @held).has(kept) }
   claim every opened in result { opened == card or (old @held).has(opened) }
+
+  // A cascade begins with the card that set it off.
+  claim result.is_empty() or result[0] == card
   claim @club == old @club and @diary.counts[@club] == old @diary.counts[@club]
   claim terminates
 

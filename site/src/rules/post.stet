@@ -26,6 +26,10 @@ pub type Post {
   claim is_handed_down(@ledger.entries)
   // No bag flies for nobody.
   claim every bag in @bags { not bag.addressees.is_empty() }
+  // No two bags share a number, so a hand or a pin holds up just one.
+  claim every later, bag in @bags {
+    bag.number < @bags_sent and every earlier in 0..later { @bags[earlier].number < bag.number }
+  }
 
 spec fn is_genuine(mailbox: Mailbox, club: Club, ledger: Diary) -> Bool {
   mailbox.club == club
@@ -62,8 +66,15 @@ pub fn Post.write(edit self, writer: Club, message: Message, signposts: Signpost
     result.past.has(id) == includes(old @mailboxes[writer].diary.entries, id)
   }
 
-  claim result.id.writer == writer
+  claim result.id.writer == writer and result.message == message
   claim identical(@ledger.entries, old @ledger.entries + [result])
+
+  // It goes into its writer's diary, and nothing else changes in any mailbox.
+  claim identical(@mailboxes[writer].diary.entries, old @mailboxes[writer].diary.entries + [result])
+  claim identical(@mailboxes[writer].held, old @mailboxes[writer].held)
+  claim every club: Club {
+    club == writer or identical(@mailboxes[club], (old @mailboxes)[club])
+  }
 
   // The bags that were out are left alone, and the new ones set off by the signposts.
   claim identical(@bags[..old @bags.size], old @bags)
@@ -76,6 +87,13 @@ pub fn Post.write(edit self, writer: Club, message: Message, signposts: Signpost
 
   card = @mailboxes[writer].write(message)
   @ledger.enter(card)
+
+  // Only the writer's count has moved, in its own diary and in the ledger alike.
+  prove every club: Club { is_genuine(@mailboxes[club], club, @ledger) } by {
+    prove is_genuine((old @mailboxes)[club], club, old @ledger)
+    cases club == writer
+  }
+
   send(edit @bags, edit @bags_sent, pack(card, others(writer), writer, signposts))
   card
 }
@@ -97,15 +115,32 @@ pub fn Post.carry(edit self, at: Size, distance: F32) {
 pub fn Post.land(edit self, at: Size, signposts: Signposts) -> Outcome {
   require at < @bags.size
   spec landing = old @bags[at]
-  claim if landing.addressees.has(landing.to) {
-    @mailboxes[landing.to].has_received(landing.card.id)
+  spec before = (old @mailboxes)[landing.to]
+  spec is_for_club = landing.addressees.has(landing.to)
+  spec is_new = is_for_club and not before.has_received(landing.card.id)
+
+  // The club gets this card if it's addressed there, and no other. Nothing else is touched.
+  claim every id: CardId {
+    @mailboxes[landing.to].has_received(id)
+      == (before.has_received(id) or (is_for_club and id == landing.card.id))
+  }
+
+  claim every club: Club {
+    (club == landing.to and is_new) or identical(@mailboxes[club], (old @mailboxes)[club])
+  }
+
+  claim identical(@ledger, old @ledger)
+
+  // The outcome says what happened.
+  claim match result {
+    :passed_on => not is_for_club
+    :duplicate => is_for_club and not is_new
+    :held => is_new and includes(@mailboxes[landing.to].held, landing.card.id)
+    :opened(cards) => is_new and cards.first() == landing.card
   }
 
   // The cards that it reports as opened are just those that went into the club's diary.
-  claim identical(
-    @mailboxes[landing.to].diary.entries,
-    (old @mailboxes)[landing.to].diary.entries + opened_by(result),
-  )
+  claim identical(@mailboxes[landing.to].diary.entries, before.diary.entries + opened_by(result))
 
   // The other bags are left alone, and what's sent on goes by the signposts.
   spec kept = old @bags.size - 1
@@ -164,8 +199,22 @@ pub fn Post.send_spares(edit self, from: Club, to: Club) {
       and not @mailboxes[to].has_received(spare.card.id)
   }
 
+  claim every bag in old @bags {
+    if @mailboxes[from].diary.has(bag.card.id) and not @mailboxes[to].has_received(bag.card.id) {
+      is_sent_straight(@bags, bag.card.id, from, to)
+    }
+  }
+
   var spares = List<Bag>()
-  for bag in @bags {
+  for at, bag in @bags {
+    invariant every done in @bags[..at] {
+      if @mailboxes[from].diary.has(done.card.id)
+          and not @mailboxes[to].has_received(done.card.id) {
+        is_sent_straight(@bags, done.card.id, from, to)
+          or is_sent_straight(spares, done.card.id, from, to)
+      }
+    }
+
     id = bag.card.id
     if not @mailboxes[from].diary.has(id) or @mailboxes[to].has_received(id) { continue }
     if @bags.any(other => other.from == from and other.to == to and other.is_taking(id, to)) {
@@ -185,10 +234,17 @@ pub fn Post.send_spares(edit self, from: Club, to: Club) {
   send(edit @bags, edit @bags_sent, spares)
 }
 
+spec fn is_sent_straight(bags: [Bag], id: CardId, from: Club, to: Club) -> Bool {
+  any bag in bags {
+    bag.card.id == id and bag.from == from and bag.to == to and bag.addressees.has(to)
+  }
+}
+
 // Gives each new bag a number of its own, by which a hand can keep hold of it.
 fn send(edit bags: List<Bag>, edit bags_sent: Int, packed: [Bag]) {
   claim has_loads_of(bags, old bags) and has_loads_of(bags, packed)
   claim every bag in bags { (old bags + packed).any(source => source.card == bag.card) }
+  claim bags_sent == old bags_sent + packed.size
   claim bags.size == old bags.size + packed.size and identical(bags[..old bags.size], old bags)
   claim every k, bag in packed {
     identical(bags[old bags.size + k], Bag { ..bag, number: old bags_sent + k })
