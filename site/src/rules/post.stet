@@ -77,7 +77,7 @@ pub fn Post.write(edit self, writer: Club, message: Message, signposts: Signpost
   }
 
   // The bags that were out are left alone, and the new ones set off by the signposts.
-  claim identical(@bags[..old @bags.size], old @bags)
+  claim @bags.size >= old @bags.size and identical(@bags[..old @bags.size], old @bags)
   claim every bag in @bags[old @bags.size..] {
     bag.card == result
       and bag.from == writer
@@ -144,7 +144,7 @@ pub fn Post.land(edit self, at: Size, signposts: Signposts) -> Outcome {
 
   // The other bags are left alone, and what's sent on goes by the signposts.
   spec kept = old @bags.size - 1
-  claim identical(@bags[..kept], (old @bags)[..at] + (old @bags)[at + 1..])
+  claim @bags.size >= kept and identical(@bags[..kept], (old @bags)[..at] + (old @bags)[at + 1..])
   claim every bag in @bags[kept..] {
     bag.card == landing.card
       and bag.from == landing.to

@@ -21,8 +21,13 @@ pub data Route { ends: Pair, pull: Vec2 = Vec2.zero(), is_open: Bool = true }
 
 // How many seconds a bag takes, in fair weather. It doesn't depend on the size of the window.
 pub fn Route.delay(self) -> F32 {
+  claim if is_in_reach(@pull) { shortest_delay <= result <= longest_delay + 0.01 }
+
   shortest_delay + (longest_delay - shortest_delay) * (@pull.length() / longest_pull).powi(2)
 }
+
+// This allows a little for rounding.
+spec fn is_in_reach(pull: Vec2) -> Bool { pull.length() <= longest_pull + 0.01 }
 
 // How far to pull a route to give it this delay.
 pub fn pull_for(delay: F32) -> F32 {
@@ -36,6 +41,13 @@ pub type Network { pub readonly routes: List<Route> }
   claim every i, a in @routes {
     every j, b in @routes { i == j or a.ends != b.ends }
   }
+  // No route is stretched past the longest delay.
+  claim every route in @routes { is_in_reach(route.pull) }
+
+// Whether there's a route between the two clubs, open or closed.
+pub spec fn has_route(routes: [Route], a: Club, b: Club) -> Bool {
+  any route in routes { is_between(route.ends, a, b) }
+}
 
 // Whether an open route runs between the two clubs.
 pub spec fn joins(routes: [Route], a: Club, b: Club) -> Bool {
@@ -130,17 +142,25 @@ fn with_route(routes: [Route], ends: Pair, is_open: Bool) -> List<Route> {
 }
 
 pub fn Network.stretch(edit self, ends: Pair, pull: Vec2) {
+  require is_a_distance(pull)
   claim every a: Club {
     every b: Club { joins(@routes, a, b) == joins(old @routes, a, b) }
   }
 
   for edit route in @routes {
-    if route.ends == ends {
-      route.pull = pull * (longest_pull / max(pull.length(), longest_pull))
-    }
+    if route.ends == ends { route.pull = limited(pull) }
   }
 
   proof stays_connected(old @routes, @routes)
+}
+
+// This is far more than any drag. It's here for a NaN, which would stop a route's bags for good.
+fn is_a_distance(pull: Vec2) -> Bool { pull.x.abs() <= 1e12 and pull.y.abs() <= 1e12 }
+
+fn limited(pull: Vec2) -> Vec2 {
+  claim if is_a_distance(pull) { is_in_reach(result) }
+
+  pull * (longest_pull / max(pull.length(), longest_pull))
 }
 
 pub fn Network.signposts(self) -> Signposts {

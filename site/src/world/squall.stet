@@ -24,5 +24,8 @@ pub fn Squall.step(edit self, seconds: F32) {
 
 // How fast a bag goes here, as a share of its usual speed.
 pub fn Squall.pace_at(self, at: Vec2, chart: Chart) -> F32 {
+  // It never stops a bag, wherever it's dragged.
+  claim 0.049 <= result <= 1.001
+
   mix(slowest_pace, 1, smoothstep(radius * 0.7, radius * 1.1, (at - @place(chart)).length()))
 }

@@ -2,16 +2,19 @@
 import math { pi }
 import random { Rng }
 import shading { Vec2, direction, saturate, sin, smoothstep, vec2 }
-import ../rules/bag { Bag }
+import ../rules/bag { Bag, is_signposted, legs_left }
 import ../rules/clubs { Club, all_clubs }
 import ../rules/post { Post }
-import ../rules/routes { Network, Pair, Route, pull_for }
+import ../rules/routes { Network, Pair, Route, has_route, pull_for }
+import ../rules/signposts { Signposts }
 import ./chart { Arc, Chart }
 import ./clubhouse { Clubhouse }
 import ./events { Event }
 import ./holds { Holds }
 import ./sparks { Sparks }
 import ./squall { Squall }
+
+part proofs/world
 
 // Nobody writes while a mailbox holds this many cards, so a bag can be held up for ever.
 pub const full_mailbox = 26
@@ -32,6 +35,8 @@ pub type World {
   pub readonly longest_cascade: Int = 0,
   rng: Rng,
 }
+  // Every bag is on a route, though that may have closed since it set off.
+  claim every bag in @post.bags { has_route(@network.routes, bag.from, bag.to) }
 
 pub fn World.new(seed: Int) -> World {
   World { clubhouses: all_clubs.map(club => Clubhouse(club)), rng: random.new(seed) }
@@ -115,6 +120,8 @@ pub fn World.greet(edit self, club: Club) { @clubhouses[club].greet() }
 
 // Moves the world on by a short time, and returns what happened in it.
 pub fn World.step(edit self, seconds: F32) -> List<Event> {
+  claim not @post.bags.any(has_arrived)
+
   var events = List<Event>()
   @time += seconds
   @squall.step(seconds)
@@ -128,19 +135,61 @@ pub fn World.step(edit self, seconds: F32) -> List<Event> {
 }
 
 fn World.carry_bags(edit self, seconds: F32) {
+  claim @post.bags.size == old @post.bags.size
+  claim every at, bag in old @post.bags {
+    identical(@post.bags[at], Bag {
+      ..bag,
+      progress: bag.progress + seconds * (old self).speed_of(bag),
+    })
+  }
+
   for at in 0..@post.bags.size { @post.carry(at, seconds * @speed_of(@post.bags[at])) }
 }
 
 // The share of its leg that a bag covers in a second.
 fn World.speed_of(self, bag: Bag) -> F32 {
+  proved require has_route(@network.routes, bag.from, bag.to)
+
+  // Only a hand or a pin stops a bag. On the slowest route, in the squall, a leg takes 500 seconds
+  // at most.
+  claim if @holds.in_hand == bag.number or @holds.pinned.has(bag.number) {
+    result == 0
+  } else {
+    0.002 <= result <= 0.51
+  }
+
+  claim never panics
+
   if @holds.stops(bag.number) { return 0 }
   @squall.pace_at(@leg_of(bag).at(saturate(bag.progress)), @chart) / @route_of(bag).delay()
 }
 
 fn World.land_bags(edit self, edit events: List<Event>) {
-  while @post.bags.find_where(bag => bag.progress >= 1) is some(at) {
+  spec signposts = old @network.signposts()
+  claim identical(@network, old @network)
+
+  // Every bag that has finished its leg lands, and each counts down its addressees' wait.
+  claim not @post.bags.any(has_arrived)
+  claim every club: Club {
+    legs_left(@post.bags, club, signposts) == legs_beyond(old @post.bags, club, signposts)
+  }
+
+  claim terminates
+
+  while @post.bags.find_where(has_arrived) is some(at) {
+    decreases @post.bags.count(has_arrived)
+    invariant identical(@network, old @network)
+    invariant every bag in @post.bags { has_route(@network.routes, bag.from, bag.to) }
+    invariant every club: Club {
+      legs_beyond(@post.bags, club, signposts) == legs_beyond(old @post.bags, club, signposts)
+    }
+
     (club, card) = (@post.bags[at].to, @post.bags[at].card)
-    match @post.land(at, @network.signposts()) {
+    spec before = @post.bags
+    outcome = @post.land(at, @network.signposts())
+    proof keep_to_routes(before[..at] + before[at + 1..], @post.bags, @network)
+    proof one_fewer_has_arrived(before, @post.bags, at)
+    match outcome {
       :opened(cards) => {
         @clubhouses[club].take_in(card, cards)
         @longest_cascade = max(@longest_cascade, cards.size - 1)
@@ -158,10 +207,28 @@ fn World.land_bags(edit self, edit events: List<Event>) {
   }
 }
 
+fn has_arrived(bag: Bag) -> Bool { bag.progress >= 1 }
+
+spec fn arrivals_for(bags: [Bag], club: Club) -> Int {
+  bags.count(bag => bag.progress >= 1 and bag.addressees.has(club))
+}
+
+// The legs that a club has left to wait for, apart from those that have just been finished.
+spec fn legs_beyond(bags: [Bag], club: Club, signposts: Signposts) -> Int {
+  legs_left(bags, club, signposts) - arrivals_for(bags, club)
+}
+
 fn World.write_cards(edit self, edit events: List<Event>) {
+  claim if not (old @post.bags).any(has_arrived) { not @post.bags.any(has_arrived) }
+
   for club in all_clubs {
+    invariant if not (old @post.bags).any(has_arrived) { not @post.bags.any(has_arrived) }
+    invariant every bag in @post.bags { has_route(@network.routes, bag.from, bag.to) }
+
     message = @clubhouses[club].compose(edit @rng, edit events) else continue
+    spec before = @post.bags
     card = @post.write(club, message, @network.signposts())
+    proof keep_to_routes(before, @post.bags, @network)
     events.push(Event { club, what: :wrote(card) })
   }
 }

@@ -134,3 +134,20 @@ test "a bag leaves its sender's mailbox and ends at the next club's, after its r
   for _ in 0..2 { _ = world.step(0.1) }
   expect world.post.mailboxes[2].has_received(first)
 }
+
+test "a bag on the slowest route gets there, even with the squall held over it all the way" {
+  var world = World(1)
+  ends = Pair { low: 2, high: 4 }
+  world.set_delay(ends, 24)
+  _ = world.post.write(4, :greeting, world.network.signposts())
+  var seconds = 0, events = List<Event>()
+  while world.post.bags.first_where(bag => bag.from == 4 and bag.to == 2) is some(bag) {
+    expect seconds <= 500
+    world.squall.spot = world.leg_of(bag).at(bag.progress) / world.chart.radius
+    world.carry_bags(1)
+    world.land_bags(edit events)
+    seconds += 1
+  }
+
+  expect seconds >= 470 and world.post.mailboxes[2].diary.has(CardId { writer: 4, number: 1 })
+}
