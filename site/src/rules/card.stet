@@ -44,3 +44,9 @@ pub fn Card.follows(self, id: CardId) -> Bool {
 pub spec fn includes(cards: [Card], id: CardId) -> Bool {
   any card in cards { card.id == id }
 }
+
+pub spec fn are_distinct(cards: [Card]) -> Bool {
+  every i, a in cards {
+    every j, b in cards { i == j or a.id != b.id }
+  }
+}

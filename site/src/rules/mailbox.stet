@@ -1,6 +1,6 @@
 // A club's mailbox, which holds back each card that arrives too soon. It decides from the card and
 // its own diary, and knows nothing of other clubs or of the routes.
-import ./card { Card, CardId, Message, includes }
+import ./card { Card, CardId, Message, are_distinct, includes }
 import ./clubs { Club }
 import ./diary { Diary }
 
@@ -17,12 +17,6 @@ pub type Mailbox {
   claim every card in @held { not @diary.has(card.id) }
   claim are_distinct(@held)
   claim every card in @held { is_possible(card, @club, @diary) }
-
-spec fn are_distinct(cards: [Card]) -> Bool {
-  every i, a in cards {
-    every j, b in cards { i == j or a.id != b.id }
-  }
-}
 
 // Nobody can have read a card of this club's that it hasn't written yet.
 pub spec fn is_possible(card: Card, club: Club, diary: Diary) -> Bool {
@@ -60,6 +54,9 @@ pub fn Mailbox.receive(edit self, card: Card) -> List<Card> {
 
   claim every kept in @held { kept == card or (old @held).has(kept) }
   claim every opened in result { opened == card or (old @held).has(opened) }
+
+  claim every waiting in old @held { @held.has(waiting) or result.has(waiting) }
+  claim (old self).has_received(card.id) or @held.has(card) or result.has(card)
 
   // A cascade begins with the card that set it off.
   claim result.is_empty() or result[0] == card

@@ -52,7 +52,7 @@ spec fn is_handed_down(cards: [Card]) -> Bool {
 // What became of a bag's card at the club where it landed.
 pub type Outcome = opened(List<Card>) | held | duplicate | passed_on
 
-spec fn opened_by(outcome: Outcome) -> [Card] {
+pub spec fn opened_by(outcome: Outcome) -> [Card] {
   if outcome is :opened(cards) { cards } else { [] }
 }
 
@@ -130,6 +130,12 @@ pub fn Post.land(edit self, at: Size, signposts: Signposts) -> Outcome {
   }
 
   claim identical(@ledger, old @ledger)
+
+  // Each card that was held there, or has just come, is now either held or opened.
+  claim every card: Card {
+    (@mailboxes[landing.to].held.has(card) or opened_by(result).has(card))
+      == (before.held.has(card) or (is_new and card == landing.card))
+  }
 
   // The outcome says what happened.
   claim match result {

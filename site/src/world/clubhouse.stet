@@ -1,11 +1,12 @@
 // Life at one club. The mailbox decides what may be opened, and the members then read those cards
 // one by one, play the moves on their own boards, and think about what to write.
 import random { Rng }
-import ../rules/card { Card, Message }
+import ../rules/card { Card, CardId, Message, includes }
 import ../rules/clubs { Club }
 import ../rules/game { Board, Move, table_count, table_of }
+import ../rules/mailbox { Mailbox }
 import ./events { Event, Opening }
-import ./orbit { Orbit }
+import ./orbit { Orbit, cards_of }
 
 const seconds_per_card: F32 = 0.16
 const seconds_between_cascades: F32 = 0.8
@@ -36,6 +37,20 @@ pub type Clubhouse {
   silent_time: F32 = 0,
 }
 
+pub spec fn cards_in(unread: [Unread]) -> [Card] { unread.map(next => next.card) }
+
+// The cards that have yet to be read are the last that the mailbox opened, in the same order. Those
+// and the held ones are all in orbit, and nothing else is.
+pub spec fn keeps_up_with(clubhouse: Clubhouse, mailbox: Mailbox) -> Bool {
+  (unread, entries) = (cards_in(clubhouse.unread), mailbox.diary.entries)
+  clubhouse.club == mailbox.club
+    and unread.size <= entries.size
+    and identical(unread, entries[entries.size - unread.size..])
+    and every card: Card {
+      cards_of(clubhouse.orbit.satellites).has(card) == (mailbox.held.has(card) or unread.has(card))
+    }
+}
+
 pub fn Clubhouse.new(club: Club) -> Clubhouse {
   tables = List.filled_by(table_count, table => Table { board: Board(table) })
   Clubhouse { club, tables, thinking_time: F32(club) * 0.3 }
@@ -43,6 +58,10 @@ pub fn Clubhouse.new(club: Club) -> Clubhouse {
 
 // Each card that lands goes into orbit, even if it's only there for a moment.
 pub fn Clubhouse.take_in(edit self, card: Card, opened: [Card]) {
+  proved require not includes(cards_of(@orbit.satellites), card.id)
+  claim identical(cards_of(@orbit.satellites), cards_of(old @orbit.satellites) + [card])
+  claim identical(cards_in(@unread), cards_in(old @unread) + opened) and @club == old @club
+
   @orbit.add(card)
   for rank, freed in opened { @unread.push(Unread { card: freed, rank }) }
 }
@@ -50,6 +69,25 @@ pub fn Clubhouse.take_in(edit self, card: Card, opened: [Card]) {
 pub fn Clubhouse.greet(edit self) { (@note, @thinking_time) = (:greeting, 0) }
 
 pub fn Clubhouse.step(edit self, seconds: F32, edit events: List<Event>) {
+  claim @club == old @club
+
+  // It reads the first of its unread cards or none, and the event tells of just that one.
+  claim if @unread.size == old @unread.size {
+    identical(@unread, old @unread)
+      and identical(events, old events)
+      and identical(cards_of(@orbit.satellites), cards_of(old @orbit.satellites))
+  } else {
+    old @unread.size > 0
+      and identical(@unread, (old @unread)[1..])
+      and events.size == old events.size + 1
+      and identical(events[..old events.size], old events)
+      and tells_of_opening(events[old events.size], @club, (old @unread)[0].card)
+      and every card: Card {
+        cards_of(@orbit.satellites).has(card)
+          == (cards_of(old @orbit.satellites).has(card) and card.id != (old @unread)[0].card.id)
+      }
+  }
+
   @orbit.step(seconds, keeps_shape: not @unread.is_empty())
   for edit table in @tables {
     for edit age in table.ages { age += seconds }
@@ -64,6 +102,10 @@ pub fn Clubhouse.step(edit self, seconds: F32, edit events: List<Event>) {
     @read(@unread.remove(0), edit events)
     @reading_time = seconds_per_card
   }
+}
+
+spec fn tells_of_opening(event: Event, club: Club, card: Card) -> Bool {
+  event.club == club and event.what is :opened(opening) and opening.card == card
 }
 
 fn Clubhouse.is_to_move(self) -> Bool { @tables[table_of(@club)].board.next_player() == @club }
@@ -93,6 +135,9 @@ fn Clubhouse.play(edit self, move: Move) {
 // What the club writes now, if anything. It first reads all that its mailbox has opened, since the
 // new card's counts will say that it has.
 pub fn Clubhouse.compose(edit self, edit rng: Rng, edit events: List<Event>) -> Message? {
+  claim result is none or @unread.is_empty()
+  claim @club == old @club and identical(@unread, old @unread) and identical(@orbit, old @orbit)
+
   if @thinking_time > 0 or not @unread.is_empty() { return none }
   if @note is none and not @is_to_move() { return none }
   (@thinking_time, @silent_time) = (0.4 + F32(rng.float()) * 0.8, F32(rng.float()) * -2)
@@ -105,4 +150,13 @@ pub fn Clubhouse.compose(edit self, edit rng: Rng, edit events: List<Event>) -> 
   }
 
   :move(move)
+}
+
+pub proof fn only_arrivals_orbit(clubhouse: Clubhouse, mailbox: Mailbox, id: CardId) {
+  require keeps_up_with(clubhouse, mailbox)
+  claim if includes(cards_of(clubhouse.orbit.satellites), id) { mailbox.has_received(id) }
+
+  prove every card in cards_of(clubhouse.orbit.satellites) { mailbox.has_received(card.id) } by {
+    prove mailbox.held.has(card) or cards_in(clubhouse.unread).has(card)
+  }
 }

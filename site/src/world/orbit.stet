@@ -1,7 +1,7 @@
 // The cards that circle a mailbox while they wait.
 import math { pi, tau }
 import shading { Vec2, direction, exp, modulo, vec2 }
-import ../rules/card { Card, CardId }
+import ../rules/card { Card, CardId, are_distinct, includes }
 
 // Each ring takes this many cards, and the last takes any that are left.
 const ring_sizes = [8, 12]
@@ -18,21 +18,36 @@ pub fn Satellite.offset(self) -> Vec2 { direction(@angle) * vec2(1, flattening) 
 
 // `turns` has the angle that each ring has turned through.
 pub type Orbit { pub readonly satellites: List<Satellite> = [], turns: [F32; 3] = [0; 3] }
+  claim are_distinct(cards_of(@satellites))
+
+pub spec fn cards_of(satellites: [Satellite]) -> [Card] {
+  satellites.map(satellite => satellite.card)
+}
 
 pub fn Orbit.new() -> Orbit { Orbit {} }
 
 // A new card spirals out from the mailbox.
 pub fn Orbit.add(edit self, card: Card) {
+  proved require not includes(cards_of(@satellites), card.id)
+  claim identical(cards_of(@satellites), cards_of(old @satellites) + [card])
+
   slot = slot_of(@satellites.size, @satellites.size + 1)
   @satellites.push(Satellite { card, angle: @turns[slot.ring] + slot.angle - 2 })
 }
 
 pub fn Orbit.remove(edit self, id: CardId) -> Satellite? {
+  claim (result is none) == not includes(cards_of(old @satellites), id)
+  claim every card: Card {
+    cards_of(@satellites).has(card) == (cards_of(old @satellites).has(card) and card.id != id)
+  }
+
   @satellites.remove(try @satellites.find_where(satellite => satellite.card.id == id))
 }
 
 // With `keeps_shape`, the cards don't close up when one leaves, so a cascade runs round the ring.
 pub fn Orbit.step(edit self, seconds: F32, keeps_shape: Bool) {
+  claim identical(cards_of(@satellites), cards_of(old @satellites))
+
   for ring in 0..3 {
     @turns[ring] = modulo(@turns[ring] + speed_of(ring) * seconds, tau)
   }

@@ -3,8 +3,9 @@ import shading { Vec2, sin, vec2 }
 import ../rules/bag { Bag }
 import ../rules/card { Card, CardId }
 import ../rules/clubs { Club }
-import ../rules/post { is_missing }
+import ../rules/post { every_held_card_awaits_a_bag, every_missing_card_is_in_a_bag, is_missing }
 import ./chart { Arc }
+import ./orbit { cards_of }
 import ./world { World }
 
 // The arc runs from the held card to the bag that has the missing one.
@@ -27,6 +28,19 @@ pub fn at_club(world: World, club: Club) -> List<Thread> {
         any thread in result { ties(thread, satellite.card, bag, world) }
       }
     }
+  }
+
+  // So a held card is tied to all of its missing cards, and there's always at least one.
+  claim every card in mailbox.held {
+    every id in card.past {
+      if is_missing(id, card, mailbox) {
+        any thread in result { thread.held == card.id and thread.missing == id }
+      }
+    }
+  }
+
+  claim every card in mailbox.held {
+    any thread in result { thread.held == card.id }
   }
 
   // There are no other threads.
@@ -55,6 +69,18 @@ pub fn at_club(world: World, club: Club) -> List<Thread> {
         arc: Arc { from, to, bow: sag },
       })
     }
+  }
+
+  prove every card in mailbox.held {
+    (any thread in threads { thread.held == card.id }) and every id in card.past {
+      if is_missing(id, card, mailbox) {
+        any thread in threads { thread.held == card.id and thread.missing == id }
+      }
+    }
+  } by {
+    prove cards_of(orbit.satellites).has(card)
+    every_missing_card_is_in_a_bag(world.post, club, card)
+    every_held_card_awaits_a_bag(world.post, club, card)
   }
 
   threads

@@ -3,12 +3,12 @@ import math { pi }
 import random { Rng }
 import shading { Vec2, direction, saturate, sin, smoothstep, vec2 }
 import ../rules/bag { Bag, is_signposted, legs_left }
-import ../rules/clubs { Club, all_clubs }
+import ../rules/clubs { Club, all_clubs, club_count }
 import ../rules/post { Post }
 import ../rules/routes { Network, Pair, Route, has_route, pull_for }
 import ../rules/signposts { Signposts }
 import ./chart { Arc, Chart }
-import ./clubhouse { Clubhouse }
+import ./clubhouse { Clubhouse, cards_in, keeps_up_with, only_arrivals_orbit }
 import ./events { Event }
 import ./holds { Holds }
 import ./sparks { Sparks }
@@ -37,6 +37,13 @@ pub type World {
 }
   // Every bag is on a route, though that may have closed since it set off.
   claim every bag in @post.bags { has_route(@network.routes, bag.from, bag.to) }
+  // What each club shows is what its mailbox has.
+  claim show_the_post(@clubhouses, @post)
+
+spec fn show_the_post(clubhouses: [Clubhouse], post: Post) -> Bool {
+  clubhouses.size == club_count
+    and every club: Club { keeps_up_with(clubhouses[club], post.mailboxes[club]) }
+}
 
 pub fn World.new(seed: Int) -> World {
   World { clubhouses: all_clubs.map(club => Clubhouse(club)), rng: random.new(seed) }
@@ -178,7 +185,7 @@ fn World.land_bags(edit self, edit events: List<Event>) {
 
   while @post.bags.find_where(has_arrived) is some(at) {
     decreases @post.bags.count(has_arrived)
-    invariant identical(@network, old @network)
+    invariant identical(@network, old @network) and show_the_post(@clubhouses, @post)
     invariant every bag in @post.bags { has_route(@network.routes, bag.from, bag.to) }
     invariant every club: Club {
       legs_beyond(@post.bags, club, signposts) == legs_beyond(old @post.bags, club, signposts)
@@ -186,6 +193,7 @@ fn World.land_bags(edit self, edit events: List<Event>) {
 
     (club, card) = (@post.bags[at].to, @post.bags[at].card)
     spec before = @post.bags
+    proof only_arrivals_orbit(@clubhouses[club], @post.mailboxes[club], card.id)
     outcome = @post.land(at, @network.signposts())
     proof keep_to_routes(before[..at] + before[at + 1..], @post.bags, @network)
     proof one_fewer_has_arrived(before, @post.bags, at)
@@ -222,6 +230,7 @@ fn World.write_cards(edit self, edit events: List<Event>) {
   claim if not (old @post.bags).any(has_arrived) { not @post.bags.any(has_arrived) }
 
   for club in all_clubs {
+    invariant show_the_post(@clubhouses, @post)
     invariant if not (old @post.bags).any(has_arrived) { not @post.bags.any(has_arrived) }
     invariant every bag in @post.bags { has_route(@network.routes, bag.from, bag.to) }
 
