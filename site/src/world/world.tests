@@ -8,7 +8,7 @@ pub fn run_for(edit world: World, seconds: Int) -> List<Event> {
 }
 
 // Lets the bags land and the cascades finish, with nobody writing any more.
-fn settle(edit world: World) -> List<Event> {
+pub fn settle(edit world: World) -> List<Event> {
   var events = List<Event>(), seconds = 0.0
   while not world.post.bags.is_empty() or world.clubhouses.any(one => not one.unread.is_empty()) {
     expect seconds < 300
@@ -24,7 +24,7 @@ fn settle(edit world: World) -> List<Event> {
 
 // Checks the three rules against the events that a viewer sees. The order isn't judged by the
 // counts.
-fn expect_rules_kept(world: World, events: [Event]) {
+pub fn expect_rules_kept(world: World, events: [Event]) {
   var seen = all_clubs.map(_ => List<CardId>()), pasts = Map<CardId, List<CardId>>()
   for event in events {
     if event.what is :wrote(card) {
@@ -58,13 +58,15 @@ test "left alone, replies overtake moves, games are won, and every club reads ev
 }
 
 type Meddling = open(Pair) | close(Pair) | stretch(Pair, i8) | pin(u8) | greet(Club)
+type Meddlings = List<Meddling> where it.size <= 100
 
 test "whatever a learner does, every club opens every card once, and in order" (
-  meddlings: List<Meddling>,
+  meddlings: Meddlings,
   seed: u8,
 ) {
+  set_time_limit(2m)
   var world = World(seed), events = List<Event>()
-  for meddling in meddlings[..min(meddlings.size, 25)] {
+  for meddling in meddlings {
     events.append(run_for(edit world, 2))
     match meddling {
       :open(ends) => world.open_route(ends)
