@@ -61,15 +61,15 @@ pub spec fn is_between(ends: Pair, a: Club, b: Club) -> Bool {
 // Whether open routes lead from one club to the other, in this many legs or fewer.
 pub spec fn can_reach(routes: [Route], from: Club, to: Club, legs: Int) -> Bool {
   if from == to { return true }
-  legs > 0 and any next: Club {
+  legs > 0 and any next in 0..club_count {
     joins(routes, from, next) and can_reach(routes, next, to, legs - 1)
   }
 }
 
 // A way that visits no club twice has five legs at most.
 pub spec fn is_connected(routes: [Route]) -> Bool {
-  every from: Club {
-    every to: Club { can_reach(routes, from, to, club_count - 1) }
+  every from in 0..club_count {
+    every to in 0..club_count { can_reach(routes, from, to, club_count - 1) }
   }
 }
 
@@ -106,8 +106,8 @@ pub fn Network.is_open(self, ends: Pair) -> Bool {
 
 // A new route is nearly straight. One that was closed comes back as it was.
 pub fn Network.open(edit self, ends: Pair) {
-  claim every a: Club {
-    every b: Club {
+  claim every a in 0..club_count {
+    every b in 0..club_count {
       joins(@routes, a, b) == (joins(old @routes, a, b) or is_between(ends, a, b))
     }
   }
@@ -122,8 +122,8 @@ pub fn Network.close(edit self, ends: Pair) -> Bool {
   claim result == is_connected((old @routes).filter(route => route.ends != ends))
   claim if not result { identical(self, old self) }
   claim if result {
-    every a: Club {
-      every b: Club {
+    every a in 0..club_count {
+      every b in 0..club_count {
         joins(@routes, a, b) == (joins(old @routes, a, b) and not is_between(ends, a, b))
       }
     }
@@ -143,8 +143,8 @@ fn with_route(routes: [Route], ends: Pair, is_open: Bool) -> List<Route> {
 
 pub fn Network.stretch(edit self, ends: Pair, pull: Vec2) {
   require is_a_distance(pull)
-  claim every a: Club {
-    every b: Club { joins(@routes, a, b) == joins(old @routes, a, b) }
+  claim every a in 0..club_count {
+    every b in 0..club_count { joins(@routes, a, b) == joins(old @routes, a, b) }
   }
 
   for edit route in @routes {
@@ -167,12 +167,12 @@ pub fn Network.signposts(self) -> Signposts {
   claim lead_everywhere(result)
 
   // They point only along open routes, and there's no way that has fewer legs.
-  claim every from: Club {
-    every to: Club { from == to or joins(@routes, from, result[from][to]) }
+  claim every from in 0..club_count {
+    every to in 0..club_count { from == to or joins(@routes, from, result[from][to]) }
   }
 
-  claim every from: Club {
-    every to: Club {
+  claim every from in 0..club_count {
+    every to in 0..club_count {
       every legs in 0..club_count {
         if can_reach(@routes, from, to, legs) { legs_by(result, from, to) <= legs }
       }
@@ -185,16 +185,16 @@ pub fn Network.signposts(self) -> Signposts {
 }
 
 proof fn stays_connected(before: [Route], after: [Route]) {
-  require every a: Club {
-    every b: Club {
+  require every a in 0..club_count {
+    every b in 0..club_count {
       if joins(before, a, b) { joins(after, a, b) }
     }
   }
 
   claim if is_connected(before) { is_connected(after) }
 
-  prove every from: Club {
-    every to: Club {
+  prove every from in 0..club_count {
+    every to in 0..club_count {
       if can_reach(before, from, to, club_count - 1) { can_reach(after, from, to, club_count - 1) }
     }
   } by {
@@ -203,8 +203,8 @@ proof fn stays_connected(before: [Route], after: [Route]) {
 }
 
 proof fn still_reaches(before: [Route], after: [Route], from: Club, to: Club, legs: Int) {
-  require every a: Club {
-    every b: Club {
+  require every a in 0..club_count {
+    every b in 0..club_count {
       if joins(before, a, b) { joins(after, a, b) }
     }
   }
@@ -214,7 +214,7 @@ proof fn still_reaches(before: [Route], after: [Route], from: Club, to: Club, le
   decreases max(legs, 0)
 
   if from != to {
-    prove every next: Club {
+    prove every next in 0..club_count {
       if can_reach(before, next, to, legs - 1) { can_reach(after, next, to, legs - 1) }
     } by {
       still_reaches(before, after, next, to, legs - 1)

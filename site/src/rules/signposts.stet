@@ -18,8 +18,8 @@ pub spec fn legs_up_to(signposts: Signposts, from: Club, to: Club, limit: Int) -
 
 // From any club to any other, a card gets there in five legs at most.
 pub spec fn lead_everywhere(signposts: Signposts) -> Bool {
-  every from: Club {
-    every to: Club { legs_by(signposts, from, to) < club_count }
+  every from in 0..club_count {
+    every to in 0..club_count { legs_by(signposts, from, to) < club_count }
   }
 }
 

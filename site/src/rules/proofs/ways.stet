@@ -4,8 +4,8 @@ part of ways
 spec fn is_within(way: Way?, legs: Int) -> Bool { way is some(known) and known.legs <= legs }
 
 spec fn are_within(ways: Ways, legs: Int) -> Bool {
-  every from: Club {
-    every to: Club {
+  every from in 0..club_count {
+    every to in 0..club_count {
       if ways[from][to] is some(way) { 0 <= way.legs <= legs }
     }
   }
@@ -17,8 +17,8 @@ spec fn is_direct(way: Way?, routes: [Route], from: Club, to: Club) -> Bool {
 }
 
 spec fn are_real(ways: Ways, routes: [Route]) -> Bool {
-  every from: Club {
-    every to: Club { is_real(ways, routes, from, to) }
+  every from in 0..club_count {
+    every to in 0..club_count { is_real(ways, routes, from, to) }
   }
 }
 
@@ -32,8 +32,8 @@ spec fn is_real(ways: Ways, routes: [Route], from: Club, to: Club) -> Bool {
 }
 
 spec fn have_no_shortcut(ways: Ways, via: Club) -> Bool {
-  every from: Club {
-    every to: Club {
+  every from in 0..club_count {
+    every to in 0..club_count {
       if ways[from][via] is some(first) and ways[via][to] is some(rest) {
         is_within(ways[from][to], first.legs + rest.legs)
       }
@@ -42,7 +42,7 @@ spec fn have_no_shortcut(ways: Ways, via: Club) -> Bool {
 }
 
 spec fn are_best(ways: Ways, routes: [Route]) -> Bool {
-  are_real(ways, routes) and every via: Club { have_no_shortcut(ways, via) }
+  are_real(ways, routes) and every via in 0..club_count { have_no_shortcut(ways, via) }
 }
 
 // `way` is the old one or the one through `via`, and has no more legs than either.
@@ -58,8 +58,8 @@ spec fn is_shortened(ways: Ways, way: Way?, from: Club, via: Club, to: Club) -> 
 }
 
 spec fn are_shortened(ways: Ways, shorter: Ways, via: Club) -> Bool {
-  every from: Club {
-    every to: Club { is_shortened(ways, shorter[from][to], from, via, to) }
+  every from in 0..club_count {
+    every to in 0..club_count { is_shortened(ways, shorter[from][to], from, via, to) }
   }
 }
 
@@ -80,7 +80,7 @@ proof fn none_is_shorter(ways: Ways, routes: [Route], from: Club, to: Club, legs
   decreases legs
 
   if from != to and legs > 0 {
-    prove every next: Club {
+    prove every next in 0..club_count {
       if joins(routes, from, next) and can_reach(routes, next, to, legs - 1) {
         is_within(ways[from][to], legs)
       }
@@ -108,7 +108,7 @@ proof fn no_way_is_long(ways: Ways, routes: [Route], from: Club, to: Club) {
 
   if ways[from][to] is some(way) {
     prove every legs in 0..=way.legs {
-      any stop: Club { ways[stop][to]?.legs == legs }
+      any stop in 0..club_count { ways[stop][to]?.legs == legs }
     } by {
       passes_each_distance(ways, routes, from, to, legs)
     }
@@ -128,7 +128,7 @@ proof fn no_way_is_long(ways: Ways, routes: [Route], from: Club, to: Club) {
 
 proof fn passes_each_distance(ways: Ways, routes: [Route], from: Club, to: Club, legs: Int) {
   require are_best(ways, routes) and ways[from][to] is some(way) and 0 <= legs <= way.legs
-  claim any stop: Club { ways[stop][to]?.legs == legs }
+  claim any stop in 0..club_count { ways[stop][to]?.legs == legs }
   decreases ways[from][to]?.legs else 0
 
   if ways[from][to] is some(way) and legs < way.legs {
@@ -146,7 +146,7 @@ proof fn signposts_follow(
   limit: Int,
 ) {
   require are_real(ways, routes)
-  require every here: Club { ways[here][to]?.first_stop == signposts[here][to] }
+  require every here in 0..club_count { ways[here][to]?.first_stop == signposts[here][to] }
   claim if ways[from][to] is some(way) { legs_up_to(signposts, from, to, limit) <= way.legs }
   decreases max(limit, 0)
 
