@@ -56,9 +56,15 @@ pub fn Subject.status(self, world: World) -> Status {
   claim (result is :opened) == includes(reader.diary.entries, @card.id)
   claim (result is :held(_)) == includes(reader.held, @card.id)
 
-  // A held card is said to wait for just the cards that are missing.
+  claim if result is :on_its_way(waiting) {
+    waiting == reader.held.count(card => card.past.has(@card.id))
+  }
+
+  // A held card is said to wait for just the cards that are missing, and names each of them once.
   claim if result is :held(named) and reader.held.has(@card) {
-    every id: CardId { named.has(id) == is_missing(id, @card, reader) }
+    every id: CardId {
+      named.count(other => other == id) == if is_missing(id, @card, reader) { 1 } else { 0 }
+    }
   }
 
   mailbox = world.post.mailboxes[@reader]
@@ -70,6 +76,7 @@ pub fn Subject.status(self, world: World) -> Status {
   var missing = List<CardId>()
   for at, bag in world.post.bags {
     invariant every id in missing { is_missing(id, @card, reader) }
+    invariant every id: CardId { missing.count(other => other == id) <= 1 }
     invariant every seen in world.post.bags[..at] {
       if world.post.is_awaited(seen, @reader, @card) { missing.has(seen.card.id) }
     }

@@ -1,3 +1,5 @@
+import ../rules/routes { Pair }
+
 test "by itself it follows a held card until it opens, and then finds another" {
   var world = World.under_way(), spotlight = Spotlight(world)
   first = copy (spotlight.subject else panic("some cards are held"))
@@ -32,4 +34,22 @@ test "a bag that's pointed at is followed, and it counts the cards that wait for
   )
   expect waiting > 5 and subject.status(world) == :on_its_way(waiting)
   expect subject.card.id == bag.card.id and subject.place(world) == world.place_of(bag)
+}
+
+test "a bag is shown as its next stop will get it, or its addressee if it's only passing through" {
+  var world = World(1), spotlight = Spotlight(world)
+  world.greet(0)
+  _ = world.step(0.01)
+  shared =
+    world.post.bags.first_where(bag => bag.addressees == [1, 2]) else panic("they share a leg")
+  spotlight.point_at(world, :bag(shared.number))
+  expect spotlight.subject?.reader == 1
+
+  // With its second leg closed, the card has to go round by a club that has a copy of its own.
+  expect world.close_route(Pair { low: 1, high: 2 })
+  for _ in 0..25 { _ = world.step(0.1) }
+  passing = world.post.bags.first_where(bag => bag.is_taking(shared.card.id, 2))
+    else panic("it's on its way")
+  spotlight.point_at(world, :bag(passing.number))
+  expect passing.to != 2 and spotlight.subject?.reader == 2
 }

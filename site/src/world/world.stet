@@ -129,6 +129,11 @@ pub fn World.greet(edit self, club: Club) { @clubhouses[club].greet() }
 pub fn World.step(edit self, seconds: F32) -> List<Event> {
   claim not @post.bags.any(has_arrived)
 
+  // Nobody writes while a mailbox is full.
+  claim if any mailbox in @post.mailboxes { mailbox.held.size >= 26 } {
+    identical(@post.ledger, old @post.ledger)
+  }
+
   var events = List<Event>()
   @time += seconds
   @squall.step(seconds)
@@ -173,7 +178,7 @@ fn World.speed_of(self, bag: Bag) -> F32 {
 
 fn World.land_bags(edit self, edit events: List<Event>) {
   spec signposts = old @network.signposts()
-  claim identical(@network, old @network)
+  claim identical(@network, old @network) and identical(@post.ledger, old @post.ledger)
 
   // Every bag that has finished its leg lands, and each counts down its addressees' wait.
   claim not @post.bags.any(has_arrived)
@@ -186,6 +191,7 @@ fn World.land_bags(edit self, edit events: List<Event>) {
   while @post.bags.find_where(has_arrived) is some(at) {
     decreases @post.bags.count(has_arrived)
     invariant identical(@network, old @network) and show_the_post(@clubhouses, @post)
+    invariant identical(@post.ledger, old @post.ledger)
     invariant every bag in @post.bags { has_route(@network.routes, bag.from, bag.to) }
     invariant every club: Club {
       legs_beyond(@post.bags, club, signposts) == legs_beyond(old @post.bags, club, signposts)
@@ -228,8 +234,15 @@ spec fn legs_beyond(bags: [Bag], club: Club, signposts: Signposts) -> Int {
 
 fn World.write_cards(edit self, edit events: List<Event>) {
   claim if not (old @post.bags).any(has_arrived) { not @post.bags.any(has_arrived) }
+  claim every club: Club {
+    identical(@post.mailboxes[club].held, (old @post.mailboxes)[club].held)
+  }
 
   for club in all_clubs {
+    invariant every other: Club {
+      identical(@post.mailboxes[other].held, (old @post.mailboxes)[other].held)
+    }
+
     invariant show_the_post(@clubhouses, @post)
     invariant if not (old @post.bags).any(has_arrived) { not @post.bags.any(has_arrived) }
     invariant every bag in @post.bags { has_route(@network.routes, bag.from, bag.to) }

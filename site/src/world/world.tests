@@ -153,3 +153,15 @@ test "a bag on the slowest route gets there, even with the squall held over it a
 
   expect seconds >= 470 and world.post.mailboxes[2].diary.has(CardId { writer: 4, number: 1 })
 }
+
+test "a new route carries spare copies in both directions" {
+  for (writer, helper, waiter) in [(4, 3, 1), (0, 1, 3)] {
+    var world = World(1)
+    card = world.post.write(writer, :greeting, world.network.signposts())
+    at = world.post.bags.find_where(bag => bag.to == helper) else panic("they're neighbors")
+    expect world.post.land(at, world.network.signposts()) is :opened(_)
+    world.open_route(Pair { low: 1, high: 3 })
+    spares = world.post.bags.filter(bag => bag.from == helper and bag.to == waiter)
+    expect spares.map(bag => (bag.card.id, bag.addressees)) == [(card.id, [waiter])]
+  }
+}
