@@ -2,7 +2,7 @@ import shading { vec2 }
 import test_tabs { becomes_true, css, open_blank_tab, open_tab, role, wait }
 import ./looking {
   brightness, cards_read, clear_bags, color_at, count_at, draw, draw_line, ink_around, is_behind,
-  is_covered, layout, open_world, owner, play, play_until, point_at, shows_line,
+  is_covered, layout, open_world, owner, play, play_until, point_at, shows_line, touch,
 }
 import ./rules/clubs { all_clubs }
 import ./rules/game { Cell, table_of }
@@ -190,6 +190,24 @@ test "a bag that's held stays in the hand, and its addressee reads nothing more 
   expect record >= 8 and tab.texts(css(".guide .done")) == ["Hold a bag back, or tap to pin it"]
   draw(tab)
   expect owner(color_at(tab, corner + vec2(8, 3))) is none
+  expect count_at(tab, bag.to, writer) > bag.card.id.number
+}
+
+test "a finger keeps its bag while another comes and goes, and drops it if it's interrupted" {
+  set_time_limit(8m)
+  tab = open_world()
+  var twin = World.under_way()
+  bag = clear_bags(twin).first() else panic("some bags are in the open")
+  writer = bag.card.id.writer
+  touch(tab, twin.place_of(bag), finger: 1)
+  play(tab, edit twin, 10)
+  touch(tab, vec2(-520, -220), finger: 2)
+  tab.finger_up(finger: 2)
+  play(tab, edit twin, 150)
+  expect count_at(tab, bag.to, writer) == bag.card.id.number - 1
+
+  tab.cancel_touch()
+  play(tab, edit twin, 150)
   expect count_at(tab, bag.to, writer) > bag.card.id.number
 }
 

@@ -112,6 +112,11 @@ pub fn point_at(tab: BrowserTab, place: Vec2) {
   tab.point_at(css("canvas"), F64(pixel.x), F64(pixel.y))
 }
 
+pub fn touch(tab: BrowserTab, place: Vec2, finger: Int) {
+  pixel = layout.to_window(place) * window_size
+  tab.finger_down(css("canvas"), F64(pixel.x), F64(pixel.y), finger: finger)
+}
+
 pub fn draw_line(tab: BrowserTab, from: Club, to: Club) {
   point_at(tab, layout.mailbox(from))
   tab.pointer_down()

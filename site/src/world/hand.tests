@@ -142,3 +142,35 @@ test "the squall can be dragged by its cloud, and stays put while it's held" {
   _ = run_for(edit world, edit hand, 5)
   expect (world.squall.place(world.chart) - vec2(-200, -30)).length() < 0.01
 }
+
+test "the squall drifts on once it's let go" {
+  var world = World(1), hand = Hand()
+  start = world.squall.place(world.chart)
+  hand.press(edit world, start - vec2(0, 70))
+  _ = run_for(edit world, edit hand, 1)
+  expect world.squall.place(world.chart) == start
+
+  _ = hand.release(edit world)
+  _ = run_for(edit world, edit hand, 5)
+  expect (world.squall.place(world.chart) - start).length() > 10
+}
+
+test "a quick flick lets a bag go, and doesn't pin it" {
+  var world = World.under_way(), hand = Hand()
+  bag = grab(edit world, edit hand)
+  hand.move_to(edit world, world.place_of(bag) + vec2(20, 0))
+  _ = hand.release(edit world)
+  expect not world.holds.stops(bag.number)
+}
+
+test "a bag that's pinned just as it leaves a mailbox can still be tapped free" {
+  var world = World(1)
+  world.greet(0)
+  for _ in 0..2 { _ = world.step(0.01) }
+  world.toggle_pin()
+  bag = world.post.bags.first_where(bag => world.holds.stops(bag.number))
+    else panic("one is pinned")
+  sack = world.place_of(bag) - vec2(0, 10)
+  expect bag.progress < 0.01 and drag(edit world, sack, sack) == :held_bag
+  expect world.holds.pinned.is_empty()
+}
