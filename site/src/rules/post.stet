@@ -213,6 +213,14 @@ pub fn Post.send_spares(edit self, from: Club, to: Club) {
 
   var spares = List<Bag>()
   for at, bag in @bags {
+    invariant every spare in spares {
+      spare.from == from
+        and spare.to == to
+        and spare.addressees == [to]
+        and @mailboxes[from].diary.has(spare.card.id)
+        and not @mailboxes[to].has_received(spare.card.id)
+    }
+
     invariant every done in @bags[..at] {
       if @mailboxes[from].diary.has(done.card.id)
           and not @mailboxes[to].has_received(done.card.id) {
