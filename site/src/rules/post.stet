@@ -1,6 +1,6 @@
 // The whole postal service: every club's mailbox, and the bags between them. Other modules choose
 // who writes, which way a bag goes and when it lands, and the rules hold whatever they choose.
-import ./bag { Bag, is_on_its_way, is_signposted, legs_left, legs_of, pack }
+import ./bag { Bag, is_on_its_way, is_signposted, legs_left, pack }
 import ./card { Card, CardId, Message, includes }
 import ./clubs { Club, club_count, others }
 import ./diary { Diary }

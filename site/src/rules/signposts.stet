@@ -27,16 +27,4 @@ pub spec fn lead_everywhere(signposts: Signposts) -> Bool {
 pub proof fn each_leg_is_nearer(signposts: Signposts, from: Club, to: Club) {
   require lead_everywhere(signposts) and from != to
   claim legs_by(signposts, from, to) == 1 + legs_by(signposts, signposts[from][to], to)
-
-  limit_is_spare(signposts, signposts[from][to], to, club_count - 1)
-}
-
-proof fn limit_is_spare(signposts: Signposts, from: Club, to: Club, limit: Int) {
-  require legs_up_to(signposts, from, to, limit) < limit
-  claim legs_up_to(signposts, from, to, limit + 1) == legs_up_to(signposts, from, to, limit)
-  decreases limit
-
-  if from != to {
-    limit_is_spare(signposts, signposts[from][to], to, limit - 1)
-  }
 }

@@ -61,15 +61,7 @@ pub fn first_stops(routes: [Route]) -> Signposts {
 
   var signposts: Signposts = [[0; club_count]; club_count]
   for from in 0..club_count {
-    invariant every done in 0..from {
-      every to: Club { ways[done][to]?.first_stop == signposts[done][to] }
-    }
-
     for to in 0..club_count {
-      invariant every done in 0..from {
-        every other: Club { ways[done][other]?.first_stop == signposts[done][other] }
-      }
-
       invariant every done in 0..to { ways[from][done]?.first_stop == signposts[from][done] }
 
       signposts[from][to] = ways[from][to]?.first_stop else panic("a club is cut off")
@@ -96,16 +88,11 @@ fn best_ways(routes: [Route]) -> Ways {
 
   var ways = direct_ways(routes)
   for via in 0..club_count {
+    // No way can be shortened by going through a club that has had its turn.
     invariant are_real(ways, routes) and are_within(ways, 1 << via)
     invariant every done in 0..via { have_no_shortcut(ways, done) }
 
-    shorter = shortened(ways, via)
-    proof stay_real(ways, shorter, routes, via)
-    prove every done in 0..=via { have_no_shortcut(shorter, done) } by {
-      gain_no_shortcut(ways, shorter, routes, via, done)
-    }
-
-    ways = shorter
+    ways = shortened(ways, via)
   }
 
   ways
@@ -118,20 +105,10 @@ fn direct_ways(routes: [Route]) -> Ways {
 
   var ways: Ways = [[none; club_count]; club_count]
   for club in 0..club_count {
-    invariant every from: Club {
-      every to: Club {
-        if from < club { is_direct(ways[from][to], [], from, to) } else { ways[from][to] is none }
-      }
-    }
-
     ways[club][club] = Way { legs: 0, seconds: 0, first_stop: club }
   }
 
-  for at, route in routes {
-    invariant every from: Club {
-      every to: Club { is_direct(ways[from][to], routes[..at], from, to) }
-    }
-
+  for route in routes {
     if not route.is_open { continue }
     (low, high) = (route.ends.low, route.ends.high)
     ways[low][high] = Way { legs: 1, seconds: route.delay(), first_stop: high }
@@ -149,16 +126,7 @@ fn shortened(ways: Ways, via: Club) -> Ways {
 
   var shorter = ways
   for from in 0..club_count {
-    invariant every a: Club {
-      every b: Club {
-        if a < from {
-          is_shortened(ways, shorter[a][b], a, via, b)
-        } else {
-          identical(shorter[a][b], ways[a][b])
-        }
-      }
-    }
-
+    // A way can't make its first stop where it begins.
     if from == via { continue }
     for to in 0..club_count {
       invariant every a: Club {

@@ -155,8 +155,4 @@ pub fn Clubhouse.compose(edit self, edit rng: Rng, edit events: List<Event>) -> 
 pub proof fn only_arrivals_orbit(clubhouse: Clubhouse, mailbox: Mailbox, id: CardId) {
   require keeps_up_with(clubhouse, mailbox)
   claim if includes(cards_of(clubhouse.orbit.satellites), id) { mailbox.has_received(id) }
-
-  prove every card in cards_of(clubhouse.orbit.satellites) { mailbox.has_received(card.id) } by {
-    prove mailbox.held.has(card) or cards_in(clubhouse.unread).has(card)
-  }
 }

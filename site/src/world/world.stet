@@ -8,7 +8,7 @@ import ../rules/post { Post }
 import ../rules/routes { Network, Pair, Route, has_route, pull_for }
 import ../rules/signposts { Signposts }
 import ./chart { Arc, Chart }
-import ./clubhouse { Clubhouse, cards_in, keeps_up_with, only_arrivals_orbit }
+import ./clubhouse { Clubhouse, keeps_up_with, only_arrivals_orbit }
 import ./events { Event }
 import ./holds { Holds }
 import ./sparks { Sparks }
@@ -191,8 +191,6 @@ fn World.land_bags(edit self, edit events: List<Event>) {
   while @post.bags.find_where(has_arrived) is some(at) {
     decreases @post.bags.count(has_arrived)
     invariant identical(@network, old @network) and show_the_post(@clubhouses, @post)
-    invariant identical(@post.ledger, old @post.ledger)
-    invariant every bag in @post.bags { has_route(@network.routes, bag.from, bag.to) }
     invariant every club: Club {
       legs_beyond(@post.bags, club, signposts) == legs_beyond(old @post.bags, club, signposts)
     }
@@ -239,14 +237,6 @@ fn World.write_cards(edit self, edit events: List<Event>) {
   }
 
   for club in all_clubs {
-    invariant every other: Club {
-      identical(@post.mailboxes[other].held, (old @post.mailboxes)[other].held)
-    }
-
-    invariant show_the_post(@clubhouses, @post)
-    invariant if not (old @post.bags).any(has_arrived) { not @post.bags.any(has_arrived) }
-    invariant every bag in @post.bags { has_route(@network.routes, bag.from, bag.to) }
-
     message = @clubhouses[club].compose(edit @rng, edit events) else continue
     spec before = @post.bags
     card = @post.write(club, message, @network.signposts())

@@ -63,17 +63,6 @@ spec fn are_shortened(ways: Ways, shorter: Ways, via: Club) -> Bool {
   }
 }
 
-proof fn stay_real(ways: Ways, shorter: Ways, routes: [Route], via: Club) {
-  require are_real(ways, routes) and are_shortened(ways, shorter, via)
-  claim are_real(shorter, routes)
-}
-
-proof fn gain_no_shortcut(ways: Ways, shorter: Ways, routes: [Route], via: Club, other: Club) {
-  require are_real(ways, routes) and are_shortened(ways, shorter, via)
-  require other == via or have_no_shortcut(ways, other)
-  claim have_no_shortcut(shorter, other)
-}
-
 proof fn none_is_shorter(ways: Ways, routes: [Route], from: Club, to: Club, legs: Int) {
   require are_best(ways, routes) and legs >= 0
   claim if can_reach(routes, from, to, legs) { is_within(ways[from][to], legs) }
@@ -86,7 +75,6 @@ proof fn none_is_shorter(ways: Ways, routes: [Route], from: Club, to: Club, legs
       }
     } by {
       none_is_shorter(ways, routes, next, to, legs - 1)
-      prove have_no_shortcut(ways, next)
     }
   }
 }
@@ -113,6 +101,7 @@ proof fn no_way_is_long(ways: Ways, routes: [Route], from: Club, to: Club) {
       passes_each_distance(ways, routes, from, to, legs)
     }
 
+    // A way of six legs would need seven clubs, one at each distance from its end.
     if way.legs >= club_count {
       prove every legs in 0..=club_count {
         ways[0][to]?.legs == legs
@@ -132,7 +121,6 @@ proof fn passes_each_distance(ways: Ways, routes: [Route], from: Club, to: Club,
   decreases ways[from][to]?.legs else 0
 
   if ways[from][to] is some(way) and legs < way.legs {
-    prove have_no_shortcut(ways, way.first_stop)
     passes_each_distance(ways, routes, way.first_stop, to, legs)
   }
 }

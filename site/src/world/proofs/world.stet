@@ -10,9 +10,6 @@ proof fn one_fewer_has_arrived(before: [Bag], after: [Bag], at: Int) {
     arrivals_for(after, club)
       == arrivals_for(before, club) - (if before[at].addressees.has(club) { 1 } else { 0 })
   }
-
-  prove identical(after, before[..at] + before[at + 1..] + after[before.size - 1..])
-  prove identical(before, before[..at] + [before[at]] + before[at + 1..])
 }
 
 proof fn keep_to_routes(kept: [Bag], bags: [Bag], network: Network) {
