@@ -12,7 +12,7 @@ pub type Post {
   pub readonly mailboxes: [Mailbox; club_count],
   pub readonly bags: List<Bag> = [],
   pub readonly ledger: Diary = Diary(),
-  bags_sent: Int = 0,
+  pub readonly bags_sent: Int = 0,
 }
   // No card is ever lost. For each club, it has either arrived or is in a bag that's bound there.
   claim every card in @ledger.entries {
@@ -49,6 +49,13 @@ spec fn is_handed_down(cards: [Card]) -> Bool {
   }
 }
 
+// Each bag that's out is either just as it was, or has a number that hadn't been given then.
+pub spec fn are_same_or_new(post: Post, earlier: Post) -> Bool {
+  post.bags_sent >= earlier.bags_sent and every bag in post.bags {
+    bag.number >= earlier.bags_sent or any kept in earlier.bags { identical(kept, bag) }
+  }
+}
+
 // What became of a bag's card at the club where it landed.
 pub type Outcome = opened(List<Card>) | held | duplicate | passed_on
 
@@ -77,6 +84,7 @@ pub fn Post.write(edit self, writer: Club, message: Message, signposts: Signpost
   }
 
   // The bags that were out are left alone, and the new ones set off by the signposts.
+  claim are_same_or_new(self, old self)
   claim @bags.size >= old @bags.size and identical(@bags[..old @bags.size], old @bags)
   claim every bag in @bags[old @bags.size..] {
     bag.card == result
@@ -150,6 +158,7 @@ pub fn Post.land(edit self, at: Size, signposts: Signposts) -> Outcome {
 
   // The other bags are left alone, and what's sent on goes by the signposts.
   spec kept = old @bags.size - 1
+  claim are_same_or_new(self, old self)
   claim @bags.size >= kept and identical(@bags[..kept], (old @bags)[..at] + (old @bags)[at + 1..])
   claim every bag in @bags[kept..] {
     bag.card == landing.card

@@ -4,7 +4,7 @@ import random { Rng }
 import shading { Vec2, direction, saturate, sin, smoothstep, vec2 }
 import ../rules/bag { Bag, is_signposted, legs_left }
 import ../rules/clubs { Club, all_clubs, club_count }
-import ../rules/post { Post }
+import ../rules/post { Post, are_same_or_new }
 import ../rules/routes { Network, Pair, Route, has_route, pull_for }
 import ../rules/signposts { Signposts }
 import ./chart { Arc, Chart }
@@ -127,7 +127,13 @@ pub fn World.greet(edit self, club: Club) { @clubhouses[club].greet() }
 
 // Moves the world on by a short time, and returns what happened in it.
 pub fn World.step(edit self, seconds: F32) -> List<Event> {
+  // Each bag either lands or moves on, unless it's held up.
   claim not @post.bags.any(has_arrived)
+  claim every bag in old @post.bags {
+    every later in @post.bags {
+      if later.number == bag.number { has_moved_on(bag, later, seconds, old @holds) }
+    }
+  }
 
   // Nobody writes while a mailbox is full.
   claim if any mailbox in @post.mailboxes { mailbox.held.size >= 26 } {
@@ -138,38 +144,44 @@ pub fn World.step(edit self, seconds: F32) -> List<Event> {
   @time += seconds
   @squall.step(seconds)
   @carry_bags(seconds)
+  spec carried = @post
   @land_bags(edit events)
   for edit clubhouse in @clubhouses { clubhouse.step(seconds, edit events) }
   if not @is_backed_up() { @write_cards(edit events) }
+  prove are_same_or_new(@post, carried)
   @sparks.step(seconds)
   for event in events { @sparks.show(event, @chart) }
   events
 }
 
 fn World.carry_bags(edit self, seconds: F32) {
-  claim @post.bags.size == old @post.bags.size
-  claim every at, bag in old @post.bags {
-    identical(@post.bags[at], Bag {
-      ..bag,
-      progress: bag.progress + seconds * (old self).speed_of(bag),
-    })
-  }
+  claim @post.bags.size == old @post.bags.size and @post.bags_sent == old @post.bags_sent
+  claim every at, bag in old @post.bags { has_moved_on(bag, @post.bags[at], seconds, old @holds) }
 
   for at in 0..@post.bags.size { @post.carry(at, seconds * @speed_of(@post.bags[at])) }
+}
+
+spec fn has_moved_on(bag: Bag, later: Bag, seconds: F32, holds: Holds) -> Bool {
+  any speed: F32 {
+    is_fair_speed(speed, bag, holds)
+      and identical(later, Bag { ..bag, progress: bag.progress + seconds * speed })
+  }
+}
+
+// Only a hand or a pin stops a bag. On the slowest route, in the squall, a leg takes 500 seconds at
+// most.
+spec fn is_fair_speed(speed: F32, bag: Bag, holds: Holds) -> Bool {
+  if holds.in_hand == bag.number or holds.pinned.has(bag.number) {
+    speed == 0
+  } else {
+    0.002 <= speed <= 0.51
+  }
 }
 
 // The share of its leg that a bag covers in a second.
 fn World.speed_of(self, bag: Bag) -> F32 {
   proved require has_route(@network.routes, bag.from, bag.to)
-
-  // Only a hand or a pin stops a bag. On the slowest route, in the squall, a leg takes 500 seconds
-  // at most.
-  claim if @holds.in_hand == bag.number or @holds.pinned.has(bag.number) {
-    result == 0
-  } else {
-    0.002 <= result <= 0.51
-  }
-
+  claim is_fair_speed(result, bag, @holds)
   claim never panics
 
   if @holds.stops(bag.number) { return 0 }
@@ -179,6 +191,7 @@ fn World.speed_of(self, bag: Bag) -> F32 {
 fn World.land_bags(edit self, edit events: List<Event>) {
   spec signposts = old @network.signposts()
   claim identical(@network, old @network) and identical(@post.ledger, old @post.ledger)
+  claim are_same_or_new(@post, old @post)
 
   // Every bag that has finished its leg lands, and each counts down its addressees' wait.
   claim not @post.bags.any(has_arrived)
@@ -191,6 +204,7 @@ fn World.land_bags(edit self, edit events: List<Event>) {
   while @post.bags.find_where(has_arrived) is some(at) {
     decreases @post.bags.count(has_arrived)
     invariant identical(@network, old @network) and show_the_post(@clubhouses, @post)
+    invariant are_same_or_new(@post, old @post)
     invariant every club: Club {
       legs_beyond(@post.bags, club, signposts) == legs_beyond(old @post.bags, club, signposts)
     }
@@ -231,6 +245,7 @@ spec fn legs_beyond(bags: [Bag], club: Club, signposts: Signposts) -> Int {
 }
 
 fn World.write_cards(edit self, edit events: List<Event>) {
+  claim are_same_or_new(@post, old @post)
   claim if not (old @post.bags).any(has_arrived) { not @post.bags.any(has_arrived) }
   claim every club: Club {
     identical(@post.mailboxes[club].held, (old @post.mailboxes)[club].held)
