@@ -178,6 +178,8 @@ pub fn Post.land(edit self, at: Size, signposts: Signposts) -> Outcome {
 
   bag = @bags.remove(at)
   onward = bag.addressees.filter(club => club != bag.to)
+
+  // The next leg is the first of those that each addressee had left from here.
   prove every club in onward {
     if lead_everywhere(signposts) {
       legs_by(signposts, bag.to, club) == 1 + legs_by(signposts, signposts[bag.to][club], club)

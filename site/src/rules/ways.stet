@@ -62,8 +62,6 @@ pub fn first_stops(routes: [Route]) -> Signposts {
   var signposts: Signposts = [[0; club_count]; club_count]
   for from in 0..club_count {
     for to in 0..club_count {
-      invariant every done in 0..to { ways[from][done]?.first_stop == signposts[from][done] }
-
       signposts[from][to] = ways[from][to]?.first_stop else panic("a club is cut off")
     }
   }

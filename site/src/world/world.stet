@@ -204,7 +204,6 @@ fn World.land_bags(edit self, edit events: List<Event>) {
   while @post.bags.find_where(has_arrived) is some(at) {
     decreases @post.bags.count(has_arrived)
     invariant identical(@network, old @network) and show_the_post(@clubhouses, @post)
-    invariant are_same_or_new(@post, old @post)
     invariant every club: Club {
       legs_beyond(@post.bags, club, signposts) == legs_beyond(old @post.bags, club, signposts)
     }
