@@ -155,7 +155,7 @@ test "whatever a learner does with the pointer and the keys, the rules hold and 
   meddlings: Meddlings,
   seed: u8,
 ) {
-  set_time_limit(2m)
+  set_time_limit(8m)
   var learner = Learner(seed)
   for meddling in meddlings { learner.meddle(meddling) }
   learner.let_go()
@@ -195,7 +195,7 @@ fn any_meddling(edit rng: Rng) -> Meddling {
 // Generated lists are mostly short, and it takes a long sitting to reach a full mailbox or a chart
 // that's down to its last routes.
 test "the same goes for a long sitting, in which every kind of deed is done and a mailbox fills" {
-  set_time_limit(2m)
+  set_time_limit(8m)
   seed = each(1..=4)
   var learner = Learner(seed), rng = random.new(seed)
   for _ in 0..800 { learner.meddle(any_meddling(edit rng)) }

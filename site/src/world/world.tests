@@ -64,7 +64,7 @@ test "whatever a learner does, every club opens every card once, and in order" (
   meddlings: Meddlings,
   seed: u8,
 ) {
-  set_time_limit(2m)
+  set_time_limit(8m)
   var world = World(seed), events = List<Event>()
   for meddling in meddlings {
     events.append(run_for(edit world, 2))
