@@ -174,3 +174,12 @@ test "a bag that's pinned just as it leaves a mailbox can still be tapped free" 
   expect bag.progress < 0.01 and drag(edit world, sack, sack) == :held_bag
   expect world.holds.pinned.is_empty()
 }
+
+test "a finger on a mailbox has the club write, though a bag is just leaving" {
+  var world = World(1), hand = Hand()
+  world.resize(0.46)
+  world.greet(0)
+  for _ in 0..4 { _ = world.step(0.1) }
+  hand.press(edit world, world.chart.mailbox(0), reach: 1.6)
+  expect hand.release(edit world) == :greeted and world.holds.pinned.is_empty()
+}
