@@ -10,10 +10,13 @@ import ./world { World }
 pub type Target = bag(Int) | card(Club, CardId) | route(Pair) | club(Club) | squall | nothing
 
 // Small things come before the large ones that they overlap. `reach` is 1.0 for a mouse, and more
-// for a finger.
+// for a finger, which still takes a buoy that it's right on before a bag that's only near.
 pub fn at(world: World, place: Vec2, reach: F32) -> Target {
-  if bag_near(world, place, 13 * reach) is some(bag) { return :bag(bag) }
-  if buoy_near(world, place, 14 * reach) is some(ends) { return :route(ends) }
+  for slack in [1, reach] {
+    if bag_near(world, place, 13 * slack) is some(bag) { return :bag(bag) }
+    if buoy_near(world, place, 14 * slack) is some(ends) { return :route(ends) }
+  }
+
   if card_near(world, place) is some(card) { return card }
   if bag_near(world, place, 27 * reach) is some(bag) { return :bag(bag) }
   if is_on_cloud(world, place) { return :squall }
@@ -22,12 +25,14 @@ pub fn at(world: World, place: Vec2, reach: F32) -> Target {
   :nothing
 }
 
-// A bag is taken by its sack or by its carrier, which is just above. One that's at a mailbox is
-// left alone unless it's pinned, since a press there is meant for the club.
+// A bag is taken by its sack or by its carrier, which is just above. If the bag or the press is at
+// a mailbox, the press is meant for the club, so the bag is left alone unless it's pinned.
 fn bag_near(world: World, place: Vec2, radius: F32) -> Int? {
-  flying =
-    world.post.bags.filter(bag => 0.08 < bag.progress < 0.92 or world.holds.stops(bag.number))
-  nearest(flying, bag => (world.place_of(bag) - vec2(0, 10) - place).length(), radius)?.number
+  is_on_mailbox = all_clubs.any(club => (world.chart.mailbox(club) - place).length() < 26)
+  takeable = world.post.bags.filter(
+    bag => world.holds.stops(bag.number) or (0.08 < bag.progress < 0.92 and not is_on_mailbox)
+  )
+  nearest(takeable, bag => (world.place_of(bag) - vec2(0, 10) - place).length(), radius)?.number
 }
 
 fn card_near(world: World, place: Vec2) -> Target? {
