@@ -211,6 +211,21 @@ test "a finger keeps its bag while another comes and goes, and drops it if it's 
   expect count_at(tab, bag.to, writer) > bag.card.id.number
 }
 
+test "on a phone, a tap pins a bag even if the finger slips a little" {
+  set_time_limit(8m)
+  tab = open_world()
+  tab.resize(360, 640)
+  wait(200ms)
+  var twin = World.under_way()
+  twin.resize(360.0 / 640)
+  bag = clear_bags(twin).first() else panic("some bags are in the open")
+  pixel = twin.chart.to_window(twin.place_of(bag)) * vec2(360, 640)
+  tab.finger_down(css("canvas"), F64(pixel.x), F64(pixel.y))
+  tab.finger_move(css("canvas"), F64(pixel.x) + 6, F64(pixel.y))
+  tab.finger_up()
+  expect tab.is_visible("Let the bags go")
+}
+
 test "a drag between two clubs draws a route, which can be stretched and closed again" {
   set_time_limit(8m)
   tab = open_world()
