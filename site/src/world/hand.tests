@@ -183,3 +183,26 @@ test "a finger on a mailbox has the club write, though a bag is just leaving" {
   hand.press(edit world, world.chart.mailbox(0), reach: 1.6)
   expect hand.release(edit world) == :greeted and world.holds.pinned.is_empty()
 }
+
+// A finger comes down, slides by this many pixels in a window of this height, and is lifted.
+fn slide(edit world: World, from: Vec2, pixels: F32, window_height: F32) -> Deed? {
+  var hand = Hand()
+  hand.press(edit world, from, reach: 1.6)
+  hand.move_to(edit world, from + vec2(0.6, 0.8) * (pixels * world.chart.size.y / window_height))
+  hand.release(edit world)
+}
+
+test "on any screen, a finger that slips by ten pixels has tapped, and one that goes forty hasn't" {
+  screen = each(vec2(320, 568), vec2(390, 800), vec2(800, 360), vec2(768, 1024), vec2(1280, 800))
+  (pixels, is_tap) = each((0, true), (5, true), (10, true), (40, false))
+  var world = World(1)
+  world.resize(screen.x / screen.y)
+  deed = slide(edit world, world.chart.mailbox(0), F32(pixels), screen.y)
+  expect (deed == :greeted) == is_tap
+
+  world.greet(0)
+  for _ in 0..10 { _ = world.step(0.1) }
+  bag = copy world.post.bags[0]
+  expect slide(edit world, world.place_of(bag), F32(pixels), screen.y) == :held_bag
+  expect world.holds.pinned.size == if is_tap { 1 } else { 0 }
+}
