@@ -58,7 +58,7 @@ var finger: Int? = none
 pub fn press(event: PointerEvent) {
   if @finger is not none or event.button != 0 { return }
   @finger = event.id
-  @hand.press(edit @world, place_of(event), reach: if event.touch { 1.6 } else { 1 })
+  @hand.press(edit @world, place_of(event), pointer: if event.touch { :finger } else { :mouse })
   @spotlight.point_at(@world, @hand.target(@world))
 }
 

@@ -7,10 +7,23 @@ import ./world { World }
 
 // A press that's shorter than this, and hardly moves, is a tap.
 const tap_seconds: F32 = 0.3
-const tap_distance: F32 = 8
+
+// A finger is less exact than a mouse. `reach` is how much wider a bag or a route is to it, and
+// `slip` is how far it may move in a tap. On a small phone, 24 of the chart's units are 11 pixels.
+pub table Pointer | reach: F32 | slip: F32 {
+  mouse           | 1          | 8
+  finger          | 1.6        | 24
+}
 
 // `pull` is how far a route was already stretched when it was gripped.
-pub data Grip { target: Target, from: Vec2, pull: Vec2?, seconds: F32 = 0, has_moved: Bool = false }
+pub data Grip {
+  target: Target,
+  pointer: Pointer,
+  from: Vec2,
+  pull: Vec2?,
+  seconds: F32 = 0,
+  has_moved: Bool = false,
+}
 
 // A line that's being drawn from a club. It has `ends` once it reaches another.
 pub data Sketch { arc: Arc, ends: Pair? }
@@ -33,14 +46,14 @@ pub fn Hand.new() -> Hand { Hand {} }
 // What it's holding, or else what it's over.
 pub fn Hand.target(self, world: World) -> Target {
   if @grip is some(grip) { return grip.target }
-  if @at is some(at) { targets.at(world, at, 1) } else { :nothing }
+  if @at is some(at) { targets.at(world, at, Pointer.mouse.reach) } else { :nothing }
 }
 
-pub fn Hand.press(edit self, edit world: World, at: Vec2, reach: F32 = 1) {
+pub fn Hand.press(edit self, edit world: World, at: Vec2, pointer: Pointer = :mouse) {
   @cancel(edit world)
-  target = targets.at(world, at, reach)
+  target = targets.at(world, at, pointer.reach)
   pull = if target is :route(ends) { world.network.route(ends)?.pull } else { none }
-  (@at, @grip) = (at, Grip { target, from: at, pull })
+  (@at, @grip) = (at, Grip { target, pointer, from: at, pull })
   if target is :bag(number) { world.holds.pick_up(number) }
 }
 
@@ -48,7 +61,7 @@ pub fn Hand.move_to(edit self, edit world: World, at: Vec2) {
   moved = at - (@at else at)
   @at = at
   if edit @grip is some(grip) {
-    if (at - grip.from).length() > tap_distance { grip.has_moved = true }
+    if (at - grip.from).length() > grip.pointer.slip { grip.has_moved = true }
     match grip.target {
       :bag(_) => world.holds.drag_by(moved)
       :route(ends) => stretch(edit world, ends, grip.pull else Vec2.zero(), at - grip.from)

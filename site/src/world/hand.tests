@@ -180,14 +180,14 @@ test "a finger on a mailbox has the club write, though a bag is just leaving" {
   world.resize(0.46)
   world.greet(0)
   for _ in 0..4 { _ = world.step(0.1) }
-  hand.press(edit world, world.chart.mailbox(0), reach: 1.6)
+  hand.press(edit world, world.chart.mailbox(0), pointer: :finger)
   expect hand.release(edit world) == :greeted and world.holds.pinned.is_empty()
 }
 
 // A finger comes down, slides by this many pixels in a window of this height, and is lifted.
 fn slide(edit world: World, from: Vec2, pixels: F32, window_height: F32) -> Deed? {
   var hand = Hand()
-  hand.press(edit world, from, reach: 1.6)
+  hand.press(edit world, from, pointer: :finger)
   hand.move_to(edit world, from + vec2(0.6, 0.8) * (pixels * world.chart.size.y / window_height))
   hand.release(edit world)
 }

@@ -1,3 +1,5 @@
+import ./hand { Pointer }
+
 // A phone held upright, a tablet, a laptop, and a phone on its side.
 const aspects: [F32; 4] = [0.46, 0.75, 1.6, 2.05]
 
@@ -14,7 +16,7 @@ fn is_by_a_club(world: World, place: Vec2) -> Bool {
 
 test "in any window, a press that's right on something takes it, and not a bag that's passing" {
   set_time_limit(8m)
-  (aspect, reach) = (each(aspects), F32(each(1.0, 1.6)))
+  (aspect, reach) = (each(aspects), each(Pointer.all).reach)
   var world = World.under_way()
   world.resize(aspect)
   for _ in 0..300 {
