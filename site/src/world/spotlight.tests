@@ -53,3 +53,19 @@ test "a bag is shown as its next stop will get it, or its addressee if it's only
   spotlight.point_at(world, :bag(passing.number))
   expect passing.to != 2 and spotlight.subject?.reader == 2
 }
+
+test "a pinned bag is shown for the club that still waits for it, once the other has had a spare" {
+  var world = World.under_way(), spotlight = Spotlight(world)
+  bag = copy (world.post.bags.first_where(one => one.from == 1 and one.addressees == [4, 5])
+    else panic("Erica's and Frost's cards share a leg"))
+  world.holds.pin(bag.number)
+  for _ in 0..300 { _ = world.step(0.1) }
+  world.open_route(Pair { low: 2, high: 5 })
+  for _ in 0..300 { _ = world.step(0.1) }
+  expect bag.to == 5 and world.post.mailboxes[5].diary.has(bag.card.id)
+
+  spotlight.point_at(world, :bag(bag.number))
+  subject = spotlight.subject else panic("it was pointed at")
+  expect subject.status(world) == :on_its_way(world.post.mailboxes[4].held.size)
+  expect subject.reader == 4 and subject.place(world) == world.place_of(bag)
+}
