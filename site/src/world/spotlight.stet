@@ -1,6 +1,7 @@
 // The one card that the page shows in full. It's whichever the learner last pointed at, and
 // otherwise one that's being held. Either way it's followed until it opens.
 import shading { Vec2 }
+import ../rules/bag { Bag }
 import ../rules/card { Card, CardId, includes }
 import ../rules/clubs { Club }
 import ../rules/post { every_missing_card_is_in_a_bag, is_missing }
@@ -21,6 +22,10 @@ pub fn Spotlight.new(world: World) -> Spotlight { Spotlight { subject: last_in_l
 
 // This is for a pointer that moves. Otherwise each card that drifted under it would take over.
 pub fn Spotlight.point_at(edit self, world: World, target: Target) {
+  claim every bag in world.post.bags {
+    if target == :bag(bag.number) { @subject is some(subject) and tells_of(subject, bag, world) }
+  }
+
   if pointed_at(world, target) is some(subject) { (@subject, @lingered) = (subject, 0) }
 }
 
@@ -29,6 +34,15 @@ pub fn Spotlight.step(edit self, world: World, seconds: F32) {
   if @subject is none or @lingered > lingering_seconds {
     if last_in_line(world) is some(subject) { (@subject, @lingered) = (subject, 0) }
   }
+}
+
+// A bag is shown for one of its addressees, and as on its way for as long as any of them lacks it.
+spec fn tells_of(subject: Subject, bag: Bag, world: World) -> Bool {
+  subject.card == bag.card
+    and bag.addressees.has(subject.reader)
+    and if world.post.mailboxes[subject.reader].has_received(bag.card.id) {
+      every club in bag.addressees { world.post.mailboxes[club].has_received(bag.card.id) }
+    }
 }
 
 fn pointed_at(world: World, target: Target) -> Subject? {
