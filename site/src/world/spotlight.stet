@@ -52,11 +52,14 @@ fn pointed_at(world: World, target: Target) -> Subject? {
   }
 
   :bag(number) = target else return none
-  bag = try world.post.bags.first_where(one => one.number == number)
-  Subject {
-    card: bag.card,
-    reader: if bag.addressees.has(bag.to) { bag.to } else { try bag.addressees.first() },
-  }
+  subject_of(try world.post.bags.first_where(one => one.number == number), world)
+}
+
+// The reader is the bag's next stop if it can be, but a club that has had a spare copy comes last.
+fn subject_of(bag: Bag, world: World) -> Subject {
+  lacking = bag.addressees.filter(club => not world.post.mailboxes[club].has_received(bag.card.id))
+  readers = if lacking.is_empty() { bag.addressees } else { lacking }
+  Subject { card: bag.card, reader: if readers.has(bag.to) { bag.to } else { readers[0] } }
 }
 
 // The newest card in the fullest mailbox, which is likely to wait the longest.
