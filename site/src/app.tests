@@ -363,6 +363,14 @@ test "the help opens by its button or its key, and lists the keys" {
   expect tab.count(role(:dialog)) == 1
 }
 
+test "on a phone, the help opens at its beginning" {
+  tab = open_tab("/")
+  tab.resize(360, 640)
+  tab.click("How it works")
+  wait(500ms)
+  expect tab.bounding_box(css(".help h2")).y > 0
+}
+
 test "on a phone or a desk, no club's name is covered or cut off" {
   set_time_limit(8m)
   tab = open_world()
