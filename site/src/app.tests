@@ -371,6 +371,23 @@ test "on a phone, the help opens at its beginning" {
   expect tab.bounding_box(css(".help h2")).y > 0
 }
 
+test "in any window, each dialog opens with its heading in view, and its button closes it" {
+  set_time_limit(8m)
+  tab = open_tab("/")
+  for (width, height) in [(320, 568), (390, 800), (800, 390), (1366, 650), (1920, 1000)] {
+    tab.resize(width, height)
+    for (key, button) in [("?", "Back to the post"), ("r", "Done")] {
+      tab.press(key)
+      wait(500ms)
+      (box, heading) = (tab.bounding_box(role(:dialog)), tab.bounding_box(css("dialog h2")))
+      expect 0 <= box.y < heading.y < heading.y + heading.height < F64(height)
+      tab.click(button)
+      wait(500ms)
+      expect tab.count(role(:dialog)) == 0
+    }
+  }
+}
+
 test "on a phone or a desk, no club's name is covered or cut off" {
   set_time_limit(8m)
   tab = open_world()
