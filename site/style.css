@@ -36,6 +36,7 @@ canvas.grabbable:active { cursor: grabbing; }
 .tally { position: absolute; translate: -50% -50%; font: italic 400 clamp(14px, 3vmin, 32px) var(--font-heading); color: var(--gold); white-space: nowrap; pointer-events: none; text-shadow: var(--halo), 0 0 0.6em var(--night); }
 
 dialog.help { width: min(38rem, 100vw - 2rem); max-width: none; font-size: 0.9rem; user-select: text; }
+dialog.help h2 { outline: none; }
 dialog.help p { color: inherit; }
 dialog, .toast { background: #101a33; border-color: var(--edge); color: var(--paper); }
 dialog h2, dialog h3 { font-family: var(--font-heading); font-style: italic; color: var(--gold); }

@@ -3,7 +3,8 @@ import widgets/dialog
 
 pub view Help(on.close, children: view()) {
   <dialog.Dialog aria-label="How it works" class="help" on.close={on.close()}>
-    <h2>"How it works"</h2>
+    // Otherwise the button would get the focus, and a small window would scroll down to it.
+    <h2 tabindex="-1" autofocus>"How it works"</h2>
     <p>
       "Six clubs play three games of four in a row, and send every move to all the others. "
       "The post goes by the fewest legs, however slow they are, so a reply can get there before the move that it answers."
