@@ -430,6 +430,27 @@ test "a pinned bag fills a mailbox until nobody writes, and they go on when it's
   expect becomes_true(20s, () => not tab.is_visible(notice)) and tab.is_visible("Pin a bag")
 }
 
+test "a bag that's pinned before it has left its mailbox can be seen" {
+  set_time_limit(8m)
+  tab = open_world()
+  var twin = World.under_way()
+
+  // When the bag that has stopped the post lands, the only bags are those that have just been sent.
+  for frames in [543, 14] {
+    tab.press("b")
+    twin.toggle_pin()
+    play(tab, edit twin, frames)
+  }
+
+  tab.press("b")
+  twin.toggle_pin()
+  bag = twin.post.bags.first_where(one => twin.holds.stops(one.number)) else panic("one is pinned")
+  expect bag.progress == 0
+  draw(tab)
+  ring = color_at(tab, twin.place_of(bag) + vec2(0, -57.5))
+  expect owner(ring) == bag.card.id.writer and brightness(ring) > 220
+}
+
 test "the chimes are off at first, and the post goes on while they ring" {
   set_time_limit(8m)
   tab = open_world()
