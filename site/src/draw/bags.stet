@@ -36,10 +36,8 @@ data Sprite {
 
 pub fn draw(edit pass: RenderPass, world: World, target: Target, light: Light) {
   draw_tethers(edit pass, world, light)
-  sprites =
-    world.post.bags.filter(bag => bag.progress > 0).map(bag => sprite_of(bag, world, target))
   pass.draw_quads(
-    gpu.Buffer.of(sprites.sorted_by(sprite => sprite.at.y)),
+    gpu.Buffer.of(sprites_of(world, target).sorted_by(sprite => sprite.at.y)),
     :premultiplied,
     sprite => Quad.rectangle(sprite.at - vec2(0, 8), vec2(96, 108), 0),
     (pixel, sprite) => {
@@ -71,6 +69,14 @@ fn draw_tethers(edit pass: RenderPass, world: World, light: Light) {
   })
 
   ribbons.draw(edit pass, tethers, light)
+}
+
+fn sprites_of(world: World, target: Target) -> List<Sprite> {
+  // Every bag is in the picture, at the place where its threads end.
+  claim result.size == world.post.bags.size
+  claim every k, bag in world.post.bags { identical(result[k].at, world.place_of(bag)) }
+
+  world.post.bags.filter(bag => bag.progress > 0).map(bag => sprite_of(bag, world, target))
 }
 
 // A bag grows as it leaves one mailbox, and shrinks into the next.
