@@ -76,7 +76,7 @@ fn sprites_of(world: World, target: Target) -> List<Sprite> {
   claim result.size == world.post.bags.size
   claim every k, bag in world.post.bags { identical(result[k].at, world.place_of(bag)) }
 
-  world.post.bags.filter(bag => bag.progress > 0).map(bag => sprite_of(bag, world, target))
+  world.post.bags.map(bag => sprite_of(bag, world, target))
 }
 
 // A bag grows as it leaves one mailbox, and shrinks into the next.
