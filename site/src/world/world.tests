@@ -1,5 +1,5 @@
 import ../rules/card { CardId }
-import ../rules/game { table_count }
+import ../rules/game { table_count, table_of }
 
 pub fn run_for(edit world: World, seconds: Int) -> List<Event> {
   var events = List<Event>()
@@ -104,6 +104,21 @@ test "a club that's kept waiting for a move sends a greeting, so none is silent 
   events = run_for(edit world, 60)
   expect events.any(event => event.what is :wrote(card) and card.message is :greeting)
   expect world.post.ledger.counts.all(count => count >= 5)
+}
+
+test "a club that wins leaves the game on its board for four seconds, even if it begins the next" {
+  var world = World(1), wins = 0
+  while wins < 4 {
+    expect world.time < 600
+    for event in world.step(0.1) {
+      if event.what is not :won { continue }
+      var later = copy world
+      _ = run_for(edit later, 3)
+      for _ in 0..9 { _ = later.step(0.1) }
+      expect later.clubhouses[event.club].tables[table_of(event.club)].board.is_over()
+      wins += 1
+    }
+  }
 }
 
 test "a route that's set to any delay has that delay, and its buoy stays in view" {
