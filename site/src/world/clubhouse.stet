@@ -138,6 +138,12 @@ pub fn Clubhouse.compose(edit self, edit rng: Rng, edit events: List<Event>) -> 
   claim result is none or @unread.is_empty()
   claim @club == old @club and identical(@unread, old @unread) and identical(@orbit, old @orbit)
 
+  // Whoever made its last move, a finished game isn't cleared away for four seconds.
+  spec table = old @tables[table_of(@club)]
+  claim if table.board.is_over() and table.ages.last() is some(age) and age < 4 {
+    identical(@tables, old @tables)
+  }
+
   if @thinking_time > 0 or not @unread.is_empty() { return none }
   if @note is none and not @is_to_move() { return none }
   (@thinking_time, @silent_time) = (0.4 + F32(rng.float()) * 0.8, F32(rng.float()) * -2)
