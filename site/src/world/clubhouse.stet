@@ -11,7 +11,7 @@ import ./orbit { Orbit, cards_of }
 const seconds_per_card: F32 = 0.16
 const seconds_between_cascades: F32 = 0.8
 
-// A finished game stays on the board for this much longer, to be admired.
+// A finished game stays on the board for this long, to be admired.
 const seconds_between_games: F32 = 4
 
 // A club that has had nothing to write for this long sends a greeting, so the post never dries up.
@@ -19,6 +19,10 @@ const patience_seconds: F32 = 7
 
 // `ages` says how long ago each of the board's moves was played here.
 pub data Table { board: Board, ages: List<F32> = [] }
+
+fn Table.is_being_admired(self) -> Bool {
+  @board.is_over() and @ages.last() is some(age) and age < seconds_between_games
+}
 
 pub data Unread { card: Card, rank: Int }
 
@@ -36,6 +40,7 @@ pub type Clubhouse {
   thinking_time: F32,
   silent_time: F32 = 0,
 }
+  claim @tables.size == table_count
 
 pub spec fn cards_in(unread: [Unread]) -> [Card] { unread.map(next => next.card) }
 
@@ -118,11 +123,7 @@ fn Clubhouse.read(edit self, next: Unread, edit events: List<Event>) {
   :move(move) = next.card.message else return
   @play(move)
   board = @tables[table_of(move.player)].board
-  if board.table == table_of(@club) {
-    if board.is_over() { @thinking_time += seconds_between_games }
-  } else if not board.line.is_empty() {
-    @note = :cheer(move.player)
-  }
+  if board.table != table_of(@club) and not board.line.is_empty() { @note = :cheer(move.player) }
 }
 
 fn Clubhouse.play(edit self, move: Move) {
@@ -145,7 +146,8 @@ pub fn Clubhouse.compose(edit self, edit rng: Rng, edit events: List<Event>) -> 
   }
 
   if @thinking_time > 0 or not @unread.is_empty() { return none }
-  if @note is none and not @is_to_move() { return none }
+  may_move = @is_to_move() and not @tables[table_of(@club)].is_being_admired()
+  if @note is none and not may_move { return none }
   (@thinking_time, @silent_time) = (0.4 + F32(rng.float()) * 0.8, F32(rng.float()) * -2)
   if @note.take() is some(note) { return note }
 
