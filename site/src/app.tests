@@ -346,6 +346,14 @@ test "the world can be paused, and run faster or slower" {
   }
 }
 
+test "a bag stays pinned if B is held down for a moment" {
+  tab = open_tab("/")
+  tab.key_down("b")
+  tab.key_repeat("b")
+  tab.key_up("b")
+  expect tab.is_visible("Let the bags go")
+}
+
 test "a browser without WebGPU is told so" {
   tab = open_tab("/")
   expect tab.texts(role(:alert)) == ["This page needs WebGPU."]
