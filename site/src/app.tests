@@ -354,6 +354,19 @@ test "a bag stays pinned if B is held down for a moment" {
   expect tab.is_visible("Let the bags go")
 }
 
+test "each key that switches something does so once, however long it's held down" {
+  key = each("p", "s", "b", "m")
+  tab = open_tab("/")
+  before = tab.screen()
+  tab.key_down(key)
+  after = tab.screen()
+  expect after != before
+  for _ in 0..3 {
+    tab.key_repeat(key)
+    expect tab.screen() == after
+  }
+}
+
 test "a browser without WebGPU is told so" {
   tab = open_tab("/")
   expect tab.texts(role(:alert)) == ["This page needs WebGPU."]
