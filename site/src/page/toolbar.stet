@@ -23,7 +23,7 @@ var shows_help = false
 var shows_routes = false
 
 pub fn press(event: KeyEvent) {
-  if @listener.press(event, commands) is some(action) { run(action) }
+  if @listener.press(event, commands) is some(action) and not event.repeat { run(action) }
 }
 
 fn run(chosen: Action) {
