@@ -65,7 +65,9 @@ test "H pins the bags that are chosen, and frees them one at a time" {
   set_time_limit(8m)
   tab = open_world()
   var twin = World.under_way()
-  [kept, freed, ..] = copy clear_bags(twin) else panic("some bags are in the open")
+  bags = copy clear_bags(twin)
+  kept = bags[0]
+  freed = bags.first_where(bag => bag.to != kept.to) else panic("not all go to one club")
   for bag in [kept, freed, freed] {
     step_to(tab, heading_for(:bag(bag.number), twin))
     tab.press("h")

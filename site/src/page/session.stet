@@ -5,6 +5,7 @@ import graphics
 import shading { Vec2, vec2 }
 import widgets/toasts
 import ../draw/picture
+import ../rules/clubs { Club }
 import ../rules/routes { Pair }
 import ../world/hand { Deed, Hand, toggle }
 import ../world/spotlight { Spotlight }
@@ -43,6 +44,25 @@ pub fn set_delay(ends: Pair, seconds: F32) {
 pub fn toggle_pin() {
   @world.toggle_pin()
   acknowledge(:held_bag)
+}
+
+pub fn skip_spotlight(steps: Int) { @spotlight.skip(@world, steps) }
+
+pub fn toggle_pin_in_spotlight() {
+  bag = @spotlight.subject?.bag(@world)
+    else return toasts.show("That card isn’t in a bag. Press N until a bag is framed.")
+  @world.holds.toggle_pin(bag.number)
+  acknowledge(:held_bag)
+}
+
+pub fn greet(club: Club) {
+  @world.greet(club)
+  acknowledge(:greeted)
+}
+
+pub fn push_squall(toward: Vec2) {
+  @world.squall.push(toward, @world.chart)
+  acknowledge(:moved_squall)
 }
 
 fn acknowledge(deed: Deed) {

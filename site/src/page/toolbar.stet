@@ -1,13 +1,26 @@
-// The buttons in the corner, and the keys that do the same things.
+// The buttons in the corner, and the keys that do what they and the pointer do.
 import icons { Icon }
+import shading { Vec2, vec2 }
 import widgets/shortcuts { Command }
 import widgets/tooltips
+import ../livery
+import ../rules/clubs { Club, all_clubs }
 import ./chimes
 import ./help { Help }
 import ./session
 import ./timetable { Timetable }
 
-type Action = pause | change_pace | pin | edit_routes | toggle_sound | explain
+type Action =
+  | pause
+  | change_pace
+  | pin
+  | edit_routes
+  | toggle_sound
+  | explain
+  | skip_spotlight(Int)
+  | pin_in_spotlight
+  | push_squall(Vec2)
+  | greet(Club)
 
 const commands: List<Command<Action>> = [
   Command { id: Action.pause, label: "Pause or play", keys: "p" },
@@ -16,14 +29,27 @@ const commands: List<Command<Action>> = [
   Command { id: Action.edit_routes, label: "Change the routes", keys: "r" },
   Command { id: Action.toggle_sound, label: "Turn the chimes on or off", keys: "m" },
   Command { id: Action.explain, label: "How it works", keys: "?" },
-]
+  Command { id: Action.skip_spotlight(1), label: "Read the next card or bag", keys: "n" },
+  Command { id: Action.skip_spotlight(-1), label: "Read the one before", keys: "shift+n" },
+  Command { id: Action.pin_in_spotlight, label: "Pin that bag, or let it go", keys: "h" },
+  Command { id: Action.push_squall(vec2(-1, 0)), label: "Push the squall left", keys: "left" },
+  Command { id: Action.push_squall(vec2(1, 0)), label: "Push the squall right", keys: "right" },
+  Command { id: Action.push_squall(vec2(0, -1)), label: "Push the squall up", keys: "up" },
+  Command { id: Action.push_squall(vec2(0, 1)), label: "Push the squall down", keys: "down" },
+] + all_clubs.map(club => Command {
+  id: Action.greet(club),
+  label: "Have {livery.name(club)} write",
+  keys: "{club + 1}",
+})
 
 var listener = shortcuts.Listener()
 var shows_help = false
 var shows_routes = false
 
+// A key that's held down acts once, unless it's pushing the squall.
 pub fn press(event: KeyEvent) {
-  if @listener.press(event, commands) is some(action) and not event.repeat { run(action) }
+  chosen = @listener.press(event, commands) else return
+  if not event.repeat or chosen is :push_squall(_) { run(chosen) }
 }
 
 fn run(chosen: Action) {
@@ -34,6 +60,10 @@ fn run(chosen: Action) {
     :edit_routes => @shows_routes = true
     :toggle_sound => chimes.toggle()
     :explain => @shows_help = true
+    :skip_spotlight(steps) => session.skip_spotlight(steps)
+    :pin_in_spotlight => session.toggle_pin_in_spotlight()
+    :push_squall(toward) => session.push_squall(toward)
+    :greet(club) => session.greet(club)
   }
 }
 

@@ -23,12 +23,16 @@ pub fn Holds.drag_by(edit self, distance: Vec2) {
 
 pub fn Holds.pin(edit self, bag: Int) { @pinned.add(bag) }
 
+pub fn Holds.toggle_pin(edit self, bag: Int) {
+  if @pinned.has(bag) { @pinned.swap_remove(bag) } else { @pinned.add(bag) }
+}
+
 pub fn Holds.unpin_all(edit self) { @pinned = Set() }
 
 // A tap pins a loose bag. Otherwise the bag goes on its way, even if it was pinned.
 pub fn Holds.put_down(edit self, was_tap: Bool) {
   bag = @in_hand.take() else return
-  if was_tap and not @pinned.has(bag) { @pinned.add(bag) } else { @pinned.swap_remove(bag) }
+  if was_tap { @toggle_pin(bag) } else { @pinned.swap_remove(bag) }
 }
 
 // A bag that has been let go springs back to its route.

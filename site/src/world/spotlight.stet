@@ -13,6 +13,10 @@ const lingering_seconds: F32 = 2.5
 // A card has several addressees, and its story is different for each.
 pub data Subject { card: Card, reader: Club }
 
+fn Subject.is_same_as(self, other: Subject) -> Bool {
+  @card.id == other.card.id and @reader == other.reader
+}
+
 // `keeps_waiting` counts the reader's held cards that need this one.
 pub type Status = on_its_way(keeps_waiting: Int) | held(missing: List<CardId>) | opened
 
@@ -27,6 +31,31 @@ pub fn Spotlight.point_at(edit self, world: World, target: Target) {
   }
 
   if pointed_at(world, target) is some(subject) { (@subject, @lingered) = (subject, 0) }
+}
+
+// Goes forward or back through all the cards that are in orbit or in a bag, for the keyboard.
+pub fn Spotlight.skip(edit self, world: World, steps: Int) {
+  all = subjects(world)
+  if all.is_empty() { return }
+  at = all.find_where(one => @subject?.is_same_as(one) == true)
+  next = if at is some(found) { found + steps } else { min(steps, 0) }
+  (@subject, @lingered) = (all[next.floor_mod(all.size)], 0)
+}
+
+fn subjects(world: World) -> List<Subject> {
+  var all = world.clubhouses.flat_map(
+    clubhouse => clubhouse.orbit.satellites.map(satellite => Subject {
+      card: satellite.card,
+      reader: clubhouse.club,
+    })
+  )
+
+  for bag in world.post.bags {
+    subject = subject_of(bag, world)
+    if not all.any(one => one.is_same_as(subject)) { all.push(subject) }
+  }
+
+  all
 }
 
 pub fn Spotlight.step(edit self, world: World, seconds: F32) {
@@ -115,6 +144,11 @@ pub fn Subject.status(self, world: World) -> Status {
 pub fn Subject.place(self, world: World) -> Vec2? {
   in_orbit = world.clubhouses[@reader].orbit.satellites.first_where(one => one.card.id == @card.id)
   if in_orbit is some(satellite) { return world.chart.mailbox(@reader) + satellite.offset() }
+  world.place_of(try @bag(world))
+}
+
+// The bag that it's coming in. If there's a spare too, this is the older one.
+pub fn Subject.bag(self, world: World) -> Bag? {
   if world.post.mailboxes[@reader].has_received(@card.id) { return none }
-  world.place_of(try world.post.bags.first_where(bag => bag.is_taking(@card.id, @reader)))
+  world.post.bags.first_where(bag => bag.is_taking(@card.id, @reader))
 }

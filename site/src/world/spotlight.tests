@@ -69,3 +69,22 @@ test "a pinned bag is shown for the club that still waits for it, once the other
   expect subject.status(world) == :on_its_way(world.post.mailboxes[4].held.size)
   expect subject.reader == 4 and subject.place(world) == world.place_of(bag)
 }
+
+test "skipping comes to a card once though it has a spare, and does nothing if there are no cards" {
+  var world = World(1), spotlight = Spotlight(world)
+  spotlight.skip(world, 1)
+  expect spotlight.subject is none
+
+  world = World.under_way()
+  before = subjects(world).size
+  world.open_route(Pair { low: 1, high: 3 })
+  var seen = Set<(CardId, Club)>()
+  for _ in subjects(world) {
+    spotlight.skip(world, -1)
+    subject = spotlight.subject else panic("there are cards")
+    seen.add((subject.card.id, subject.reader))
+  }
+
+  expect seen.size == subjects(world).size and seen.size >= before
+  expect seen.size < world.post.bags.size + world.clubhouses.sum(one => one.orbit.satellites.size)
+}

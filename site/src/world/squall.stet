@@ -15,6 +15,12 @@ pub fn Squall.place(self, chart: Chart) -> Vec2 { @spot * chart.radius }
 
 pub fn Squall.drag_by(edit self, distance: Vec2, chart: Chart) { @spot += distance / chart.radius }
 
+// A push moves it one step, but not out of view.
+pub fn Squall.push(edit self, toward: Vec2, chart: Chart) {
+  room = chart.size / 2 - vec2(90, 130)
+  @spot = (@place(chart) + toward * 30).min(room).max(room * -1) / chart.radius
+}
+
 pub fn Squall.step(edit self, seconds: F32) {
   if @is_held { return }
   @tour = modulo(@tour + seconds * 0.045, tau * 2)
