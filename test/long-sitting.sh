@@ -1,0 +1,28 @@
+#!/bin/sh
+# Looks at the page once its counts have four digits, which takes some 100 minutes of play. No test
+# can wait for that, so this runs one in a copy of the project whose world opens that much later.
+set -eu
+cd "$(dirname "$0")/.."
+copy=$(mktemp -d)
+trap 'rm -rf "$copy"' EXIT
+mkdir "$copy/site"
+cp package.stet "$copy"
+cp -R site/src site/index.html site/style.css "$copy/site"
+cd "$copy"
+sed -i 's/while world.time < 30 or/while world.time < 6500 or/' site/src/world/world.stet
+
+cat > site/src/long_sitting.tests <<'TEST'
+import test_tabs { css, wait }
+import ./looking { count_at, open_world }
+
+with test_tabs
+
+test "after a long sitting, each of the postcard's counts can be read in full" {
+  set_time_limit(20m)
+  tab = open_world()
+  expect count_at(tab, 0, 0) >= 1000
+  expect not tab.overflows_horizontally(css(".count-row b"))
+}
+TEST
+
+stet test site/src/long_sitting.tests
