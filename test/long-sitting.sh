@@ -17,11 +17,22 @@ import ./looking { count_at, open_world }
 
 with test_tabs
 
-test "after a long sitting, each of the postcard's counts can be read in full" {
+test "after a long sitting, in any window, every count and name can be read in full" {
   set_time_limit(20m)
   tab = open_world()
   expect count_at(tab, 0, 0) >= 1000
-  expect not tab.overflows_horizontally(css(".count-row b"))
+  for (width, height) in [
+    (390, 800), (360, 640), (768, 1024), (900, 900), (800, 390), (1280, 800),
+  ] {
+    tab.resize(width, height)
+    wait(200ms)
+    expect not tab.overflows_horizontally(css(".postcard, .count-row, .count-row b"))
+    postcard = tab.bounding_box(css(".postcard"))
+    for box in tab.bounding_boxes(css(".club, .postcard")) {
+      expect box.x > 0 and box.x + box.width < F64(width)
+      expect box == postcard or not box.overlaps(postcard)
+    }
+  }
 }
 TEST
 
