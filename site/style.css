@@ -28,6 +28,7 @@ canvas.grabbable:active { cursor: grabbing; }
 .club { position: absolute; translate: -50% 0; display: grid; justify-items: center; line-height: 1.15; white-space: nowrap; pointer-events: none; text-shadow: var(--halo); font-size: clamp(10px, 1.6vmin, 16px); }
 .club b { font: italic 400 1.35em/1.1 var(--font-heading); }
 .counts { font-variant-numeric: tabular-nums; font-weight: 600; font-size: 0.92em; word-spacing: 0.2em; }
+.counts.long { font-size: 0.76em; word-spacing: 0; }
 .delay { position: absolute; translate: -50% -50%; font-size: clamp(9px, 1.4vmin, 14px); color: var(--faded); white-space: nowrap; pointer-events: none; text-shadow: var(--halo); }
 
 .toolbar { position: absolute; top: 0.9rem; right: 1rem; display: flex; gap: 2px; padding: 3px; border-radius: 12px; background: var(--glass); border: 1px solid var(--edge); }
@@ -46,6 +47,11 @@ dialog.timetable { width: min(22rem, 100vw); font-size: 0.85rem; }
 dialog.timetable::backdrop { background: none; backdrop-filter: none; }
 .timetable ul { margin: 0; padding: 0; list-style: none; }
 .timetable li { display: grid; grid-template-columns: 8.5rem minmax(0, 1fr) 2.2rem; gap: 0.5rem; align-items: center; min-height: 2.1rem; margin: 0; }
+
+/* On a phone that's on its side, a long row of counts would run under the postcard. */
+@media (max-height: 450px) {
+  .counts { max-width: 8.4em; white-space: normal; text-align: center; text-wrap: balance; }
+}
 
 @media (max-aspect-ratio: 85/100) {
   .masthead { top: 1.1rem; left: 0.8rem; }

@@ -1,6 +1,6 @@
 #!/bin/sh
-# Looks at the page once its counts have four digits, which takes some 100 minutes of play. No test
-# can wait for that, so this runs one in a copy of the project whose world opens that much later.
+# Looks at the page once its counts have two, three and four digits, the last of which takes some
+# 100 minutes of play. No test can wait for that, so this tests copies whose worlds open later.
 set -eu
 cd "$(dirname "$0")/.."
 copy=$(mktemp -d)
@@ -8,19 +8,22 @@ trap 'rm -rf "$copy"' EXIT
 mkdir "$copy/site"
 cp package.stet "$copy"
 cp -R site/src site/index.html site/style.css "$copy/site"
-cd "$copy"
-sed -i 's/while world.time < 30 or/while world.time < 6500 or/' site/src/world/world.stet
 
-cat > site/src/long_sitting.tests <<'TEST'
+look_after() {
+  seconds=$1 least_count=$2
+  sed "s/while world.time < 30 or/while world.time < $seconds or/" site/src/world/world.stet \
+    > "$copy/site/src/world/world.stet"
+
+  cat > "$copy/site/src/long_sitting.tests" <<TEST
 import test_tabs { css, wait }
 import ./looking { count_at, open_world }
 
 with test_tabs
 
-test "after a long sitting, in any window, every count and name can be read in full" {
+test "after $seconds seconds, in any window, every count and name can be read in full" {
   set_time_limit(20m)
   tab = open_world()
-  expect count_at(tab, 0, 0) >= 1000
+  expect count_at(tab, 0, 0) >= $least_count
   for (width, height) in [
     (390, 800), (360, 640), (768, 1024), (900, 900), (800, 390), (1280, 800),
   ] {
@@ -29,11 +32,16 @@ test "after a long sitting, in any window, every count and name can be read in f
     expect not tab.overflows_horizontally(css(".postcard, .count-row, .count-row b"))
     postcard = tab.bounding_box(css(".postcard"))
     for box in tab.bounding_boxes(css(".club, .postcard")) {
-      expect box.x > 0 and box.x + box.width < F64(width)
+      expect box.x > 0 and box.x + box.width < F64(width) and box.y + box.height < F64(height)
       expect box == postcard or not box.overlaps(postcard)
     }
   }
 }
 TEST
 
-stet test site/src/long_sitting.tests
+  (cd "$copy" && stet test site/src/long_sitting.tests)
+}
+
+look_after 200 10
+look_after 900 100
+look_after 6500 1000

@@ -36,13 +36,16 @@ view ClubLabel(club: Club) {
 
   <div class="club" style.left="{@place.x * 100}%" style.top="{@place.y * 100}%">
     <b><InLivery club={club}>{livery.name(club)}</InLivery></b>
-    <span class="counts">
+    <span class="counts" class.long={are_long(@counts)}>
       for writer in all_clubs {
         <InLivery club={writer}>"{@counts[writer]} "</InLivery>
       }
     </span>
   </div>
 }
+
+// Counts are set in smaller type once they have four digits.
+pub fn are_long(counts: Counts) -> Bool { counts.any(count => count >= 1000) }
 
 view Tally(club: Club) {
   live place = session.world.chart.to_window(session.world.chart.mailbox(club) - vec2(0, 105))

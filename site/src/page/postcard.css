@@ -1,4 +1,4 @@
-/* It's sized in ems, so that the whole card shrinks with the window. */
+/* It's sized in ems, so that the whole card shrinks with the window. It widens if its counts need more room. */
 .postcard {
   --ink: #1d2440;
   position: absolute;
@@ -7,7 +7,8 @@
   display: grid;
   grid-template-columns: 1fr auto;
   gap: 0.25em 0.6em;
-  width: 21.5em;
+  width: min-content;
+  min-width: 21.5em;
   padding: 0.6em 0.8em;
   border: 0.4em solid transparent;
   border-radius: 0.35em;
@@ -33,8 +34,9 @@ q { grid-column: 1; margin-bottom: 0.3em; font: italic 1.1em/1.2 var(--font-head
 
 /* A count's background is its club's color, which it inherits as the color of text. */
 b { background: currentColor; -webkit-text-fill-color: var(--ink); font-variant-numeric: tabular-nums; }
-.count-row { display: grid; grid-template-columns: 1fr repeat(6, minmax(1.85em, auto)); gap: 0.15em; align-items: center; white-space: nowrap; }
-.count-row b { display: block; border-radius: 0.25em; text-align: center; }
+.count-row { display: grid; min-width: max-content; grid-template-columns: 1fr repeat(6, auto); gap: 0.15em; align-items: center; white-space: nowrap; }
+.count-row b { display: block; min-width: 1.85em; border-radius: 0.25em; text-align: center; }
+.long .count-row b { font-size: 0.78em; min-width: 2.37em; line-height: 1.67; }
 .count-row b.short { background: var(--ink); -webkit-text-fill-color: currentColor; box-shadow: 0 0 0 2px #c4261b; }
 .postcard .fate { margin-top: 0.25em; font-weight: 600; }
 

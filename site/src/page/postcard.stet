@@ -2,7 +2,7 @@
 import ../livery
 import ../rules/clubs { Club, Counts, all_clubs }
 import ../world/spotlight { Subject }
-import ./labels { InLivery }
+import ./labels { InLivery, are_long }
 import ./session
 import ./words
 
@@ -14,6 +14,7 @@ pub view Postcard(subject: Subject) {
   <article
     class="postcard"
     class.opened={@status == :opened}
+    class.long={are_long(@read) or are_long(subject.card.counts)}
     aria-label="The card in the spotlight"
   >
     <h2>"{words.title(subject.card.id)}, to {livery.name(subject.reader)}"</h2>

@@ -36,11 +36,12 @@ const commands: List<Command<Action>> = [
   Command { id: Action.push_squall(vec2(1, 0)), label: "Push the squall right", keys: "right" },
   Command { id: Action.push_squall(vec2(0, -1)), label: "Push the squall up", keys: "up" },
   Command { id: Action.push_squall(vec2(0, 1)), label: "Push the squall down", keys: "down" },
-] + all_clubs.map(club => Command {
-  id: Action.greet(club),
-  label: "Have {livery.name(club)} write",
-  keys: "{club + 1}",
-})
+]
+  + all_clubs.map(club => Command {
+    id: Action.greet(club),
+    label: "Have {livery.name(club)} write",
+    keys: "{club + 1}",
+  })
 
 var listener = shortcuts.Listener()
 var shows_help = false
