@@ -135,6 +135,16 @@ pub fn World.step(edit self, seconds: F32) -> List<Event> {
     }
   }
 
+  // A bag that's held up doesn't land.
+  claim every bag in old @post.bags {
+    if bag.progress < 1 and is_held_up(bag, old @holds) {
+      any later in @post.bags { later.number == bag.number }
+    }
+  }
+
+  // Each bag that sets off goes by the signposts, and so never by a closed route.
+  claim are_sent_by(@network.signposts(), @post, old @post) and identical(@network, old @network)
+
   // Nobody writes while a mailbox is full.
   claim if any mailbox in @post.mailboxes { mailbox.held.size >= 26 } {
     identical(@post.ledger, old @post.ledger)
@@ -145,10 +155,16 @@ pub fn World.step(edit self, seconds: F32) -> List<Event> {
   @squall.step(seconds)
   @carry_bags(seconds)
   spec carried = @post
+  prove every at, bag in old @post.bags {
+    if bag.progress < 1 and is_held_up(bag, old @holds) { not has_arrived(carried.bags[at]) }
+  } by {
+    stays_put(bag, carried.bags[at], seconds, old @holds)
+  }
+
   @land_bags(edit events)
   for edit clubhouse in @clubhouses { clubhouse.step(seconds, edit events) }
   if not @is_backed_up() { @write_cards(edit events) }
-  prove are_same_or_new(@post, carried)
+  prove are_same_or_new(@post, carried) and keeps_flying(@post, carried)
   @sparks.step(seconds)
   for event in events { @sparks.show(event, @chart) }
   events
@@ -168,14 +184,27 @@ spec fn has_moved_on(bag: Bag, later: Bag, seconds: F32, holds: Holds) -> Bool {
   }
 }
 
+spec fn is_held_up(bag: Bag, holds: Holds) -> Bool {
+  holds.in_hand == bag.number or holds.pinned.has(bag.number)
+}
+
+spec fn are_sent_by(signposts: Signposts, post: Post, earlier: Post) -> Bool {
+  every bag in post.bags {
+    bag.number < earlier.bags_sent or is_signposted(bag, signposts)
+  }
+}
+
+// Whether every bag that hadn't finished its leg is still out.
+spec fn keeps_flying(post: Post, earlier: Post) -> Bool {
+  every bag in earlier.bags {
+    bag.progress >= 1 or any kept in post.bags { identical(kept, bag) }
+  }
+}
+
 // Only a hand or a pin stops a bag. On the slowest route, in the squall, a leg takes 500 seconds at
 // most.
 spec fn is_fair_speed(speed: F32, bag: Bag, holds: Holds) -> Bool {
-  if holds.in_hand == bag.number or holds.pinned.has(bag.number) {
-    speed == 0
-  } else {
-    0.002 <= speed <= 0.51
-  }
+  if is_held_up(bag, holds) { speed == 0 } else { 0.002 <= speed <= 0.51 }
 }
 
 // The share of its leg that a bag covers in a second.
@@ -191,7 +220,8 @@ fn World.speed_of(self, bag: Bag) -> F32 {
 fn World.land_bags(edit self, edit events: List<Event>) {
   spec signposts = old @network.signposts()
   claim identical(@network, old @network) and identical(@post.ledger, old @post.ledger)
-  claim are_same_or_new(@post, old @post)
+  claim are_same_or_new(@post, old @post) and are_sent_by(signposts, @post, old @post)
+  claim keeps_flying(@post, old @post)
 
   // Every bag that has finished its leg lands, and each counts down its addressees' wait.
   claim not @post.bags.any(has_arrived)
@@ -203,6 +233,7 @@ fn World.land_bags(edit self, edit events: List<Event>) {
 
   while @post.bags.find_where(has_arrived) is some(at) {
     decreases @post.bags.count(has_arrived)
+    invariant keeps_flying(@post, old @post)
     invariant identical(@network, old @network) and show_the_post(@clubhouses, @post)
     invariant every club: Club {
       legs_beyond(@post.bags, club, signposts) == legs_beyond(old @post.bags, club, signposts)
@@ -244,7 +275,8 @@ spec fn legs_beyond(bags: [Bag], club: Club, signposts: Signposts) -> Int {
 }
 
 fn World.write_cards(edit self, edit events: List<Event>) {
-  claim are_same_or_new(@post, old @post)
+  claim are_same_or_new(@post, old @post) and are_sent_by(@network.signposts(), @post, old @post)
+  claim keeps_flying(@post, old @post)
   claim if not (old @post.bags).any(has_arrived) { not @post.bags.any(has_arrived) }
   claim every club: Club {
     identical(@post.mailboxes[club].held, (old @post.mailboxes)[club].held)

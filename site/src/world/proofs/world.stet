@@ -22,3 +22,8 @@ proof fn keep_to_routes(kept: [Bag], bags: [Bag], network: Network) {
     prove network.signposts()[bag.from][bag.addressees[0]] == bag.to
   }
 }
+
+proof fn stays_put(bag: Bag, later: Bag, seconds: F32, holds: Holds) {
+  require has_moved_on(bag, later, seconds, holds)
+  claim if bag.progress < 1 and is_held_up(bag, holds) { not has_arrived(later) }
+}
