@@ -1,11 +1,11 @@
 // A learner who does everything that the page allows, in any order. The world is checked after each
 // frame and each deed, and again once the learner has let go.
 import random { Rng }
-import shading { Vec2, vec2 }
+import shading { Vec2, direction, vec2 }
 import ../rules/clubs { Club, all_clubs, club_count }
 import ../rules/routes { Pair }
 import ./events { Event }
-import ./hand { Deed, Hand, toggle }
+import ./hand { Deed, Hand, Pointer, toggle }
 import ./spotlight { Spotlight }
 import ./squall
 import ./threads { expect_exact_threads }
@@ -31,7 +31,7 @@ table Window | aspect: F32 {
 }
 
 type Meddling =
-  | press(Aim)
+  | press(Aim, Pointer)
   | move_to(Aim)
   | release
   | lose_pointer
@@ -42,6 +42,8 @@ type Meddling =
   | toggle_route(Pair)
   | set_delay(Pair, u8)
   | toggle_pin
+  | skip_and_pin(i8)
+  | push_squall(u8)
   | resize(Window)
   | watch(Frame)
   | look_away
@@ -83,12 +85,17 @@ fn one_of<T: Copy>(items: [T], pick: u8) -> T? { items.get(Int(pick) % max(items
 
 fn Learner.act(edit self, meddling: Meddling) {
   match meddling {
-    :press(aim) => @hand.press(edit @world, @place_of(aim))
+    :press(aim, pointer) => @hand.press(edit @world, @place_of(aim), pointer: pointer)
     :move_to(aim) => @hand.move_to(edit @world, @place_of(aim))
     :release => if @hand.release(edit @world) is some(deed) { @deeds.add(deed) }
     :lose_pointer => @hand.cancel(edit @world)
-    :tap(aim) => for part in [Meddling.press(aim), :release] { @act(part) }
-    :drag(from, to) => for part in [Meddling.press(from), :move_to(to), :watch(:usual), :release] {
+    :tap(aim) => for part in [Meddling.press(aim, :finger), :release] { @act(part) }
+    :drag(from, to) => for part in [
+      Meddling.press(from, :mouse),
+      :move_to(to),
+      :watch(:usual),
+      :release,
+    ] {
       @act(part)
     }
     :drag_squall(to) => @act(:drag(:cloud, to))
@@ -96,6 +103,11 @@ fn Learner.act(edit self, meddling: Meddling) {
     :toggle_route(ends) => @deeds.add(toggle(edit @world, ends))
     :set_delay(ends, seconds) => @world.set_delay(ends, F32(2 + seconds % 23))
     :toggle_pin => @world.toggle_pin()
+    :skip_and_pin(steps) => {
+      @spotlight.skip(@world, steps)
+      if @spotlight.subject?.bag(@world) is some(bag) { @world.holds.toggle_pin(bag.number) }
+    }
+    :push_squall(angle) => @world.squall.push(direction(F32(angle)), @world.chart)
     :resize(window) => @world.resize(window.aspect)
     :watch(frame) => for _ in 0..5 { @play(frame.seconds) }
     :look_away => for _ in 0..100 { @play(0.2) }
@@ -172,7 +184,7 @@ fn any_meddling(edit rng: Rng) -> Meddling {
   (from, to, low) = (any_aim(edit rng), any_aim(edit rng), rng.below(club_count - 1))
   ends = Pair { low, high: low + 1 + rng.below(club_count - 1 - low) }
   choices: List<Meddling> = [
-    :press(from),
+    :press(from, Pointer.all[rng.below(Pointer.all.size)]),
     :move_to(to),
     :release,
     :lose_pointer,
@@ -183,6 +195,8 @@ fn any_meddling(edit rng: Rng) -> Meddling {
     :toggle_route(ends),
     :set_delay(ends, u8(rng.below(23))),
     :toggle_pin,
+    :skip_and_pin(i8(rng.below(30))),
+    :push_squall(u8(rng.below(256))),
     :resize(Window.all[rng.below(Window.all.size)]),
     :watch(Frame.all[rng.below(Frame.all.size)]),
     :look_away,
