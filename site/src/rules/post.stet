@@ -185,6 +185,7 @@ pub fn Post.land(edit self, at: Size, signposts: Signposts) -> Outcome {
       legs_by(signposts, bag.to, club) == 1 + legs_by(signposts, signposts[bag.to][club], club)
     }
   } by {
+    // That's so of any signposts that lead everywhere.
     each_leg_is_nearer(signposts, bag.to, club)
   }
 

@@ -155,6 +155,8 @@ pub fn World.step(edit self, seconds: F32) -> List<Event> {
   @squall.step(seconds)
   @carry_bags(seconds)
   spec carried = @post
+
+  // A speed of 0 brings no bag to the end of its leg.
   prove every at, bag in old @post.bags {
     if bag.progress < 1 and is_held_up(bag, old @holds) { not has_arrived(carried.bags[at]) }
   } by {
