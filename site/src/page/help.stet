@@ -24,7 +24,7 @@ pub view Help(on.close, children: view()) {
       <li>"Tap a club to have it send a greeting."</li>
       <li>"Drag between two clubs that have a route to close it."</li>
       <li>
-        "Pin a bag, and draw a new route to the club that’s waiting. A spare copy goes round, and the first is thrown away when it lands."
+        "Pin a bag, and draw a new route to the club that’s waiting, from one that has opened its card. A spare copy goes round, and the first is thrown away when it lands."
       </li>
     </ul>
     <h3>"Keys"</h3>
