@@ -24,7 +24,8 @@ fn Table.is_being_admired(self) -> Bool {
   @board.is_over() and @ages.last() is some(age) and age < seconds_between_games
 }
 
-pub data Unread { card: Card, rank: Int }
+// `opened_at` is the world's time when the mailbox opened the card.
+pub data Unread { card: Card, rank: Int, opened_at: F64 }
 
 // The orbit has the mailbox's held cards, and also those in `unread`. `note` is a card that the
 // club means to write apart from its moves. `tally` counts the held cards that the latest cascade
@@ -62,13 +63,13 @@ pub fn Clubhouse.new(club: Club) -> Clubhouse {
 }
 
 // Each card that lands goes into orbit, even if it's only there for a moment.
-pub fn Clubhouse.take_in(edit self, card: Card, opened: [Card]) {
+pub fn Clubhouse.take_in(edit self, card: Card, opened: [Card], now: F64) {
   proved require not includes(cards_of(@orbit.satellites), card.id)
   claim identical(cards_of(@orbit.satellites), cards_of(old @orbit.satellites) + [card])
   claim identical(cards_in(@unread), cards_in(old @unread) + opened) and @club == old @club
 
   @orbit.add(card)
-  for rank, freed in opened { @unread.push(Unread { card: freed, rank }) }
+  for rank, freed in opened { @unread.push(Unread { card: freed, rank, opened_at: now }) }
 }
 
 pub fn Clubhouse.greet(edit self) { (@note, @thinking_time) = (:greeting, 0) }

@@ -4,6 +4,7 @@ import random { Rng }
 import shading { Vec2, direction, vec2 }
 import ../rules/clubs { Club, all_clubs, club_count }
 import ../rules/routes { Pair }
+import ./cascade { Stopwatch }
 import ./events { Event }
 import ./hand { Deed, Hand, Pointer, toggle }
 import ./spotlight { Spotlight }
@@ -54,6 +55,7 @@ type Learner {
   spotlight: Spotlight,
   hand: Hand = Hand(),
   events: List<Event> = [],
+  stopwatch: Stopwatch = Stopwatch {},
   deeds: Set<Deed> = Set(),
   has_filled_a_mailbox: Bool = false,
 }
@@ -117,11 +119,14 @@ fn Learner.act(edit self, meddling: Meddling) {
   @spotlight.point_at(@world, @hand.target(@world))
 }
 
-// One frame, in which each bag moves on unless it's held up. None stays at the end of its leg.
+// One frame, in which each bag moves on unless it's held up. None stays at the end of its leg, and
+// no opened card stays in orbit for long.
 fn Learner.play(edit self, seconds: F32) {
   before = Map.of(@world.post.bags, bag => (bag.number, bag.progress))
   gripped = if @hand.grip?.target is some(:bag(number)) { some(number) } else { none }
-  @events.append(@world.step(seconds))
+  events = @world.step(seconds)
+  @stopwatch.expect_none_late(@world, events)
+  @events.append(events)
   @spotlight.step(@world, seconds)
   @hand.step(edit @world, seconds)
   for bag in @world.post.bags {

@@ -150,6 +150,11 @@ pub fn World.step(edit self, seconds: F32) -> List<Event> {
     identical(@post.ledger, old @post.ledger)
   }
 
+  // A card that's still unread was opened under 2.8 seconds ago, and a frame takes 0.2 at most.
+  claim every clubhouse in @clubhouses {
+    every next in clubhouse.unread { @time - next.opened_at < 2.8 }
+  }
+
   var events = List<Event>()
   @time += seconds
   @squall.step(seconds)
@@ -249,14 +254,14 @@ fn World.land_bags(edit self, edit events: List<Event>) {
     proof one_fewer_has_arrived(before, @post.bags, at)
     match outcome {
       :opened(cards) => {
-        @clubhouses[club].take_in(card, cards)
+        @clubhouses[club].take_in(card, cards, @time)
         @longest_cascade = max(@longest_cascade, cards.size - 1)
         if cards.size > 1 {
           events.push(Event { club, what: :straggler(card, cards.size - 1) })
         }
       }
       :held => {
-        @clubhouses[club].take_in(card, [])
+        @clubhouses[club].take_in(card, [], @time)
         events.push(Event { club, what: :held(card) })
       }
       :duplicate => events.push(Event { club, what: :duplicate(card) })
