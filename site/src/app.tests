@@ -346,6 +346,22 @@ test "the world can be paused, and run faster or slower" {
   }
 }
 
+test "a cascade of five stops in a pause, and then goes on at the same pace" {
+  set_time_limit(8m)
+  tab = open_world()
+  var twin = World.under_way(), ahead = World.under_way(), frames = 1
+  while not ahead.step(0.1).any(event => event.what is :straggler(_, 4)) { frames += 1 }
+
+  // At ten frames a second, a card leaves in every other frame. The tally leaves out the straggler.
+  play(tab, edit twin, frames + 2)
+  expect twin.clubhouses.any(clubhouse => clubhouse.unread.map(next => next.rank) == [2, 3, 4])
+  wait(10s)
+  for tally in ["", "", "", "3 opened", "3 opened", "4 opened"] {
+    play(tab, edit twin, 1)
+    expect tab.texts(css(".tally")).join("") == tally
+  }
+}
+
 test "a bag stays pinned if B is held down for a moment" {
   tab = open_tab("/")
   tab.key_down("b")

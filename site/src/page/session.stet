@@ -114,7 +114,8 @@ pub fn play(canvas: HTMLCanvasElement) {
   loop {
     now = await Window.next_frame()
 
-    // A hidden tab gets no frames, so the gap is limited.
+    // A hidden tab gets no frames, so the gap is limited. Cascades count on the world's steps being
+    // 0.2 seconds at most.
     seconds = F32((now - last_frame).clamp(0, 100) / 1000)
     last_frame = now
     if @has_gpu != true { continue }

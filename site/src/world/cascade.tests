@@ -28,7 +28,8 @@ test "when Delft 7 is let go after 70 seconds, Beryl reads some 30 cards in 1.7 
   frame: F32 = each(1.0 / 60, 0.1)
   var world = World.under_way()
   world.toggle_pin()
-  while world.time < 100 { _ = world.step(frame) }
+  start = copy world.time
+  while world.time < start + 70 { _ = world.step(frame) }
   world.toggle_pin()
 
   // The mailbox that a copy of Beryl's becomes says which cards are opened, and in what order.

@@ -8,7 +8,15 @@ import ../rules/mailbox { Mailbox }
 import ./events { Event, Opening }
 import ./orbit { Orbit, cards_of }
 
-const seconds_per_card: F32 = 0.16
+// Cards are read one to a beat, and a beat ends with a frame. More than twelve cards share the
+// beats that twelve would have, so at any frame rate they take just as long.
+const seconds_per_beat: F32 = 0.16
+const most_beats = 11
+
+// On a slow screen the beats can drag. A card that has waited this long is read at once, since the
+// next frame may take 0.2 seconds and no card may wait for more than three.
+const overdue_seconds = 2.79
+
 const seconds_between_cascades: F32 = 0.8
 
 // A finished game stays on the board for this long, to be admired.
@@ -24,12 +32,15 @@ fn Table.is_being_admired(self) -> Bool {
   @board.is_over() and @ages.last() is some(age) and age < seconds_between_games
 }
 
-// `opened_at` is the world's time when the mailbox opened the card.
-pub data Unread { card: Card, rank: Int, opened_at: F64 }
+// `opened_at` is the world's time when the mailbox opened the card. `turn` is when it's to be read,
+// in beats after the end of this one.
+pub data Unread { card: Card, rank: Int, opened_at: F64, turn: F32 = F32(most_beats) }
+
+fn Unread.is_in_time(self, now: F64) -> Bool { now - @opened_at < overdue_seconds }
 
 // The orbit has the mailbox's held cards, and also those in `unread`. `note` is a card that the
 // club means to write apart from its moves. `tally` counts the held cards that the latest cascade
-// has opened.
+// has opened, and `reading_time` is what's left of the beat.
 pub type Clubhouse {
   pub readonly club: Club,
   pub readonly tables: List<Table>,
@@ -68,31 +79,35 @@ pub fn Clubhouse.take_in(edit self, card: Card, opened: [Card], now: F64) {
   claim identical(cards_of(@orbit.satellites), cards_of(old @orbit.satellites) + [card])
   claim identical(cards_in(@unread), cards_in(old @unread) + opened) and @club == old @club
 
+  // The cards that have just been opened are timed from now, and the others keep their times.
+  claim every at, next in @unread {
+    identical(next.opened_at, if at < old @unread.size { (old @unread)[at].opened_at } else { now })
+  }
+
   @orbit.add(card)
   for rank, freed in opened { @unread.push(Unread { card: freed, rank, opened_at: now }) }
+  share_out_turns(edit @unread)
+}
+
+// A card that already has a turn is never put back.
+fn share_out_turns(edit unread: List<Unread>) {
+  gaps = max(unread.size - 1, most_beats)
+  var previous: F32 = -1
+  for at, edit next in unread {
+    next.turn = min(next.turn, min(previous + 1, F32(at * most_beats) / F32(gaps)))
+    previous = next.turn
+  }
 }
 
 pub fn Clubhouse.greet(edit self) { (@note, @thinking_time) = (:greeting, 0) }
 
-pub fn Clubhouse.step(edit self, seconds: F32, edit events: List<Event>) {
+// `now` is the world's time at the end of the step.
+pub fn Clubhouse.step(edit self, seconds: F32, now: F64, edit events: List<Event>) {
   claim @club == old @club
+  claim every next in @unread { now - next.opened_at < 2.8 }
 
-  // It reads the first of its unread cards or none, and the event tells of just that one.
-  claim if @unread.size == old @unread.size {
-    identical(@unread, old @unread)
-      and identical(events, old events)
-      and identical(cards_of(@orbit.satellites), cards_of(old @orbit.satellites))
-  } else {
-    old @unread.size > 0
-      and identical(@unread, (old @unread)[1..])
-      and events.size == old events.size + 1
-      and identical(events[..old events.size], old events)
-      and tells_of_opening(events[old events.size], @club, (old @unread)[0].card)
-      and every card: Card {
-        cards_of(@orbit.satellites).has(card)
-          == (cards_of(old @orbit.satellites).has(card) and card.id != (old @unread)[0].card.id)
-      }
-  }
+  // It reads the first few of its unread cards, and the events tell of just those, in order.
+  claim has_read_on(self, events, old self, old events)
 
   @orbit.step(seconds, keeps_shape: not @unread.is_empty())
   for edit table in @tables {
@@ -105,9 +120,38 @@ pub fn Clubhouse.step(edit self, seconds: F32, edit events: List<Event>) {
   @reading_time -= seconds
   if @reading_time < -seconds_between_cascades { @tally = 0 }
   if @reading_time <= 0 and not @unread.is_empty() {
-    @read(@unread.remove(0), edit events)
-    @reading_time = seconds_per_card
+    for edit next in @unread { next.turn -= 1 }
+    @reading_time = seconds_per_beat
   }
+
+  while @unread.any(next => @is_due(next, now)) {
+    invariant @club == old @club and has_read_on(self, events, old self, old events)
+
+    @read(@unread.remove(0), edit events)
+  }
+}
+
+fn Clubhouse.is_due(self, next: Unread, now: F64) -> Bool {
+  next.turn * seconds_per_beat + @reading_time <= 0 or not next.is_in_time(now)
+}
+
+spec fn has_read_on(later: Clubhouse, events: [Event], earlier: Clubhouse, told: [Event]) -> Bool {
+  (waiting, count) = (cards_in(earlier.unread), earlier.unread.size - later.unread.size)
+  count >= 0
+    and identical(cards_in(later.unread), waiting[count..])
+    and (every at, next in later.unread {
+      identical(next.opened_at, earlier.unread[count + at].opened_at)
+    })
+    and events.size == told.size + count
+    and identical(events[..told.size], told)
+    and (every at in 0..count {
+      tells_of_opening(events[told.size + at], later.club, waiting[at])
+    })
+    and every card: Card {
+      cards_of(later.orbit.satellites).has(card)
+        == (cards_of(earlier.orbit.satellites).has(card)
+          and not includes(waiting[..count], card.id))
+    }
 }
 
 spec fn tells_of_opening(event: Event, club: Club, card: Card) -> Bool {

@@ -217,7 +217,7 @@ test "the same goes for a long sitting, in which every kind of deed is done and 
   set_time_limit(8m)
   seed = each(1..=4)
   var learner = Learner(seed), rng = random.new(seed)
-  for _ in 0..800 { learner.meddle(any_meddling(edit rng)) }
+  for _ in 0..1000 { learner.meddle(any_meddling(edit rng)) }
   learner.let_go()
   expect learner.deeds.size == Deed.all.size and learner.has_filled_a_mailbox
   expect learner.events.any(event => event.what is :duplicate(_))

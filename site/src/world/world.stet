@@ -169,7 +169,7 @@ pub fn World.step(edit self, seconds: F32) -> List<Event> {
   }
 
   @land_bags(edit events)
-  for edit clubhouse in @clubhouses { clubhouse.step(seconds, edit events) }
+  for edit clubhouse in @clubhouses { clubhouse.step(seconds, @time, edit events) }
   if not @is_backed_up() { @write_cards(edit events) }
   prove are_same_or_new(@post, carried) and keeps_flying(@post, carried)
   @sparks.step(seconds)

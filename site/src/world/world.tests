@@ -13,10 +13,11 @@ pub fn settle(edit world: World) -> List<Event> {
   while not world.post.bags.is_empty() or world.clubhouses.any(one => not one.unread.is_empty()) {
     expect seconds < 300
     seconds += 0.1
+    world.time += 0.1
     world.squall.step(0.1)
     world.carry_bags(0.1)
     world.land_bags(edit events)
-    for edit clubhouse in world.clubhouses { clubhouse.step(0.1, edit events) }
+    for edit clubhouse in world.clubhouses { clubhouse.step(0.1, world.time, edit events) }
   }
 
   events
