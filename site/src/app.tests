@@ -4,6 +4,7 @@ import ./looking {
   brightness, cards_read, clear_bags, color_at, count_at, draw, draw_line, ink_around, is_behind,
   is_covered, layout, open_world, owner, play, play_until, point_at, shows_line, touch,
 }
+import ./rules/card { CardId }
 import ./rules/clubs { all_clubs }
 import ./rules/game { Cell, table_of }
 import ./rules/routes { Pair }
@@ -326,6 +327,24 @@ test "a card that's pointed at is framed, and shown with its counts and what it'
     () => tab.texts(css(".fate")) == ["Opened, after all that came before it."],
   )
   expect tab.count(css(".short")) == 0 and tab.texts(css(".postcard h2")) == ["Beryl 6, to Delft"]
+}
+
+test "the postcard says which of the cards that it needs have come, but are held too" {
+  set_time_limit(8m)
+  (tab, twin) = (open_world(), World.under_way())
+  expect tab.texts(css(".postcard h2, .fate")) == [
+    "Beryl 7, to Delft",
+    "Held, waiting for Amber 6 and Amber 7. Beryl 6 has come, but is held too.",
+  ]
+
+  coral_8 = twin.clubhouses[3].orbit.satellites.first_where(
+    one => one.card.id == CardId { writer: 2, number: 8 }
+  ) else panic("Delft holds it")
+  point_at(tab, layout.mailbox(3) + coral_8.offset())
+  expect tab.texts(css(".count-row"))
+    == ["Coral had seen 6 6 7 6 6 4", "Delft has seen 5 5 6 7 7 6"]
+  expect tab.texts(css(".fate"))
+    == ["Held, waiting for Amber 6. Beryl 6 and Coral 7 have come, but are held too."]
 }
 
 test "the world can be paused, and run faster or slower" {
