@@ -113,6 +113,14 @@ pub fn Subject.status(self, world: World) -> Status {
     }
   }
 
+  // It accounts once for each card by which the reader's counts fall short, and for no other.
+  claim if result is :held(named) and reader.held.has(@card) {
+    every id: CardId {
+      named.count(other => other == id)
+        == if reader.diary.counts[id.writer] < id.number <= @card.counts[id.writer] { 1 } else { 0 }
+    }
+  }
+
   mailbox = world.post.mailboxes[@reader]
   if mailbox.diary.has(@card.id) { return :opened }
   if not mailbox.has_received(@card.id) {
