@@ -26,8 +26,16 @@ pub fn status(of: Status) -> Text {
     :on_its_way(0) => "On its way."
     :on_its_way(1) => "On its way. 1 card is waiting for it."
     :on_its_way(waiting) => "On its way. {waiting} cards are waiting for it."
-    :held(missing) => "Held, waiting for {listed(missing)}."
+    :held(missing, held_too) => "Held, waiting for {listed(missing)}.{also_held(held_too)}"
     :opened => "Opened, after all that came before it."
+  }
+}
+
+fn also_held(ids: [CardId]) -> Text {
+  match ids.size {
+    0 => ""
+    1 => " {listed(ids)} has come, but is held too."
+    else => " {listed(ids)} have come, but are held too."
   }
 }
 

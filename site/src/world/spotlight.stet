@@ -4,6 +4,7 @@ import shading { Vec2 }
 import ../rules/bag { Bag }
 import ../rules/card { Card, CardId, includes }
 import ../rules/clubs { Club }
+import ../rules/mailbox { Mailbox }
 import ../rules/post { every_missing_card_is_in_a_bag, is_missing }
 import ./targets { Target }
 import ./world { World }
@@ -17,8 +18,12 @@ fn Subject.is_same_as(self, other: Subject) -> Bool {
   @card.id == other.card.id and @reader == other.reader
 }
 
-// `keeps_waiting` counts the reader's held cards that need this one.
-pub type Status = on_its_way(keeps_waiting: Int) | held(missing: List<CardId>) | opened
+// `keeps_waiting` counts the reader's held cards that need this one. `held_too` has the cards that
+// this one needs which have come, but are held in the same mailbox.
+pub type Status =
+  | on_its_way(keeps_waiting: Int)
+  | held(missing: List<CardId>, held_too: List<CardId>)
+  | opened
 
 pub type Spotlight { pub readonly subject: Subject? = none, lingered: F32 = 0 }
 
@@ -100,23 +105,23 @@ fn last_in_line(world: World) -> Subject? {
 pub fn Subject.status(self, world: World) -> Status {
   spec reader = world.post.mailboxes[@reader]
   claim (result is :opened) == includes(reader.diary.entries, @card.id)
-  claim (result is :held(_)) == includes(reader.held, @card.id)
+  claim (result is :held(_, _)) == includes(reader.held, @card.id)
 
   claim if result is :on_its_way(waiting) {
     waiting == reader.held.count(card => card.past.has(@card.id))
   }
 
   // A held card is said to wait for just the cards that are missing, and names each of them once.
-  claim if result is :held(named) and reader.held.has(@card) {
+  claim if result is :held(named, _) and reader.held.has(@card) {
     every id: CardId {
       named.count(other => other == id) == if is_missing(id, @card, reader) { 1 } else { 0 }
     }
   }
 
-  // It accounts once for each card by which the reader's counts fall short, and for no other.
-  claim if result is :held(named) and reader.held.has(@card) {
+  // The two lists account once for each card by which the reader's counts fall short, and no other.
+  claim if result is :held(named, held_too) and reader.held.has(@card) {
     every id: CardId {
-      named.count(other => other == id)
+      named.count(other => other == id) + held_too.count(other => other == id)
         == if reader.diary.counts[id.writer] < id.number <= @card.counts[id.writer] { 1 } else { 0 }
     }
   }
@@ -145,8 +150,28 @@ pub fn Subject.status(self, world: World) -> Status {
     every_missing_card_is_in_a_bag(world.post, @reader, @card)
   }
 
-  :held(missing.sorted_by(id => (id.writer, id.number)))
+  :held(in_order(missing), in_order(held_before(@card, mailbox)))
 }
+
+// The mailbox's held cards that came before this one.
+fn held_before(card: Card, mailbox: Mailbox) -> List<CardId> {
+  claim every id: CardId {
+    result.count(other => other == id) == if card.past.has(id) and includes(mailbox.held, id) { 1 } else { 0 }
+  }
+
+  var found = List<CardId>()
+  for at, waiting in mailbox.held {
+    invariant every id: CardId {
+      found.count(other => other == id) == if card.past.has(id) and includes(mailbox.held[..at], id) { 1 } else { 0 }
+    }
+
+    if card.follows(waiting.id) { found.push(waiting.id) }
+  }
+
+  found
+}
+
+fn in_order(ids: [CardId]) -> List<CardId> { ids.sorted_by(id => (id.writer, id.number)) }
 
 // Where it is on the chart, which is nowhere once it has been read.
 pub fn Subject.place(self, world: World) -> Vec2? {

@@ -3,7 +3,7 @@ import ../rules/routes { Pair }
 test "by itself it follows a held card until it opens, and then finds another" {
   var world = World.under_way(), spotlight = Spotlight(world)
   first = copy (spotlight.subject else panic("some cards are held"))
-  expect first.status(world) is :held(missing) and not missing.is_empty()
+  expect first.status(world) is :held(missing, _) and not missing.is_empty()
 
   var seconds_open = 0.0
   while spotlight.subject?.card.id == first.card.id and spotlight.subject?.reader == first.reader {
@@ -14,7 +14,7 @@ test "by itself it follows a held card until it opens, and then finds another" {
   }
 
   expect seconds_open > 2 and first.place(world) is none
-  expect spotlight.subject?.status(world) is some(:held(_))
+  expect spotlight.subject?.status(world) is some(:held(_, _))
 }
 
 test "a bag that's pointed at is followed, and it counts the cards that wait for it" {
