@@ -15,27 +15,22 @@ look_after() {
     > "$copy/site/src/world/world.stet"
 
   cat > "$copy/site/src/long_sitting.tests" <<TEST
-import test_tabs { css, wait }
+import test_tabs
 import ./looking { count_at, open_world }
+import ./windows { expect_all_in_sight, expect_all_in_sight_in_any_window, fill_a_mailbox }
 
 with test_tabs
 
 test "after $seconds seconds, in any window, every count and name can be read in full" {
   set_time_limit(20m)
-  tab = open_world()
+  tab = open_world(has_touch_screen: true)
   expect count_at(tab, 0, 0) >= $least_count
-  for (width, height) in [
-    (390, 800), (360, 640), (768, 1024), (900, 900), (800, 390), (1280, 800),
-  ] {
-    tab.resize(width, height)
-    wait(200ms)
-    expect not tab.overflows_horizontally(css(".postcard, .count-row, .count-row b"))
-    postcard = tab.bounding_box(css(".postcard"))
-    for box in tab.bounding_boxes(css(".club, .postcard")) {
-      expect box.x > 0 and box.x + box.width < F64(width) and box.y + box.height < F64(height)
-      expect box == postcard or not box.overlaps(postcard)
-    }
+  for (width, height) in [(390, 800), (360, 640), (768, 1024), (900, 900), (800, 390)] {
+    expect_all_in_sight(tab, width, height)
   }
+
+  fill_a_mailbox(tab)
+  expect_all_in_sight_in_any_window(tab)
 }
 TEST
 

@@ -14,8 +14,9 @@ pub const layout = Chart(1.6)
 
 // The page is paused before its first frame, so that it matches a twin of its world exactly.
 // Drawing is slow in software, so it's off except when a test looks.
-pub fn open_world() -> BrowserTab {
+pub fn open_world(has_touch_screen: Bool = false) -> BrowserTab {
   tab = open_blank_tab()
+  if has_touch_screen { tab.add_touch_screen() }
   tab.add_gpu()
   tab.resize(960, 600)
   tab.visit("/")

@@ -100,3 +100,39 @@ test "on small phones, Erica's mailbox is drawn above her name, and a tap on it 
   wait(100ms)
   expect count_at(tab, 4, 4) == before + 1
 }
+
+// Whether each has given way, in the order that they should.
+fn given_way(tab: BrowserTab, width: Int, height: Int) -> List<Bool> {
+  chart = Chart(F32(width) / F32(height))
+  (window, seen) = (vec2(F32(width), F32(height)), sight(tab, width, height).mailboxes)
+  expect shown(tab, ".postcard q").size == shown(tab, ".stamp").size
+  expect shown(tab, ".guide li").size >= 1
+  [
+    shown(tab, ".masthead p").is_empty(),
+    shown(tab, ".guide li").size == 1,
+    shown(tab, ".postcard q").is_empty(),
+    all_clubs.any(
+      club => (chart.to_window(chart.mailbox(club)) * window - seen[club]).length() > 1
+    ),
+  ]
+}
+
+// These take in the smallest windows, and both sides of each size at which the styles change.
+pub fn expect_all_in_sight_in_any_window(tab: BrowserTab) {
+  for width in [320, 360, 390, 482, 483, 599, 600, 667, 680, 800, 960, 1280, 2400] {
+    for height in [360, 450, 451, 568, 640, 800, 1300] {
+      if width < 667 and height < 568 { continue }
+      expect_all_in_sight(tab, width, height)
+      gone = given_way(tab, width, height)
+      expect (width, height, gone) == (width, height, gone.sorted().reversed())
+    }
+  }
+}
+
+// A touch screen has larger buttons.
+test "in any window, with the most words, all is in sight and things give way in their order" {
+  set_time_limit(8m)
+  tab = open_world(has_touch_screen: each(false, true))
+  fill_a_mailbox(tab)
+  expect_all_in_sight_in_any_window(tab)
+}
