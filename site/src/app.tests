@@ -8,6 +8,7 @@ import ./rules/card { CardId }
 import ./rules/clubs { all_clubs }
 import ./rules/game { Cell, table_of }
 import ./rules/routes { Pair }
+import ./world/chart { Chart }
 import ./world/threads
 import ./world/world { World }
 
@@ -218,7 +219,7 @@ test "on a phone, a tap pins a bag even if the finger slips a little" {
   tab.resize(360, 640)
   wait(200ms)
   var twin = World.under_way()
-  twin.resize(360.0 / 640)
+  twin.resize(Chart(360.0 / 640))
   bag = clear_bags(twin).first() else panic("some bags are in the open")
   pixel = twin.chart.to_window(twin.place_of(bag)) * vec2(360, 640)
   tab.finger_down(css("canvas"), F64(pixel.x), F64(pixel.y))

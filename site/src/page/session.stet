@@ -7,6 +7,7 @@ import widgets/toasts
 import ../draw/picture
 import ../rules/clubs { Club }
 import ../rules/routes { Pair }
+import ../world/chart { Chart }
 import ../world/hand { Deed, Hand, toggle }
 import ../world/spotlight { Spotlight }
 import ../world/world { World }
@@ -120,7 +121,7 @@ pub fn play(canvas: HTMLCanvasElement) {
     last_frame = now
     if @has_gpu != true { continue }
     graphics.resize_to_display(canvas)
-    @world.resize(F32(max(canvas.width, 1)) / F32(max(canvas.height, 1)))
+    @world.resize(Chart(F32(max(canvas.width, 1)) / F32(max(canvas.height, 1))))
     if not @is_paused { advance(seconds * @pace.factor) }
     @hand.step(edit @world, seconds)
     picture.draw(canvas, @world, @hand, @spotlight)

@@ -18,8 +18,15 @@ const spots: [Vec2; club_count] = [
 pub const cell_size: F32 = 6.4
 const board_spacing: F32 = 46
 
-// `size` is how much of the chart the window shows.
-pub data Chart { size: Vec2, radius: Vec2, is_upright: Bool }
+// `size` is how much of the chart the window shows. `zoom` is under 1 if the chart has shrunk to
+// make room for the words, and `middle` is where its middle is in the window.
+pub data Chart {
+  size: Vec2,
+  radius: Vec2,
+  is_upright: Bool,
+  zoom: F32 = 1,
+  middle: Vec2 = vec2(0.5, 0.5),
+}
 
 // `aspect` is the window's width over its height. In a tall window the ring is turned on its end.
 pub fn Chart.new(aspect: F32) -> Chart {
@@ -30,14 +37,21 @@ pub fn Chart.new(aspect: F32) -> Chart {
   Chart { size, radius: room.min(vec2(640, 480)), is_upright }
 }
 
-pub fn Chart.camera(self) -> Camera2d { Camera2d { top_left: @size / -2, size: @size } }
+// The islands keep their places on it, and the window shows more sea around them.
+pub fn Chart.shrunk(self, zoom: F32, middle: Vec2) -> Chart {
+  Chart { ..self, size: @size / zoom, zoom: @zoom * zoom, middle }
+}
+
+pub fn Chart.camera(self) -> Camera2d {
+  Camera2d { top_left: @from_window(Vec2.zero()), size: @size }
+}
 
 // Places in the window run from (0, 0) to (1, 1).
-pub fn Chart.from_window(self, uv: Vec2) -> Vec2 { (uv - 0.5) * @size }
+pub fn Chart.from_window(self, uv: Vec2) -> Vec2 { (uv - @middle) * @size }
 
-pub fn Chart.to_window(self, at: Vec2) -> Vec2 { at / @size + 0.5 }
+pub fn Chart.to_window(self, at: Vec2) -> Vec2 { at / @size + @middle }
 
-pub fn Chart.shows(self, at: Vec2) -> Bool { (at / @size).max_abs_component() < 0.48 }
+pub fn Chart.shows(self, at: Vec2) -> Bool { (@to_window(at) - 0.5).max_abs_component() < 0.48 }
 
 // The ring sits a little high, since each club's boards and name are below its mailbox. In a tall
 // window, the postcard is below those.

@@ -28,3 +28,13 @@ test "a board's first cell is at its bottom left, and the tables run from left t
   expect (corner - vec2(-16, 12.8)).length() < 0.01
   expect chart.board(2, 0).x < chart.board(2, 1).x < chart.board(2, 2).x
 }
+
+test "a chart that has shrunk keeps its islands, and the picture and the pointer agree on it" {
+  whole = Chart(1.6)
+  chart = whole.shrunk(0.8, vec2(0.25, 0.5))
+  expect chart.mailbox(3) == whole.mailbox(3)
+  expect chart.camera().top_left == vec2(-400, -500) and chart.camera().size == vec2(1600, 1000)
+  expect chart.to_window(vec2(400, 250)) == vec2(0.5, 0.75)
+  expect chart.from_window(vec2(0.5, 0.75)) == vec2(400, 250)
+  expect chart.shows(vec2(1100, 0)) and not chart.shows(vec2(-410, 0))
+}

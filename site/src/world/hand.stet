@@ -9,7 +9,8 @@ import ./world { World }
 const tap_seconds: F32 = 0.3
 
 // A finger is less exact than a mouse. `reach` is how much wider a bag or a route is to it, and
-// `slip` is how far it may move in a tap. On a small phone, 24 of the chart's units are 11 pixels.
+// `slip` is how far it may move in a tap. On a small phone, 24 of the chart's units are 11 pixels,
+// and a chart that has shrunk allows as many pixels as it did.
 pub table Pointer | reach: F32 | slip: F32 {
   mouse           | 1          | 8
   finger          | 1.6        | 24
@@ -61,7 +62,7 @@ pub fn Hand.move_to(edit self, edit world: World, at: Vec2) {
   moved = at - (@at else at)
   @at = at
   if edit @grip is some(grip) {
-    if (at - grip.from).length() > grip.pointer.slip { grip.has_moved = true }
+    if (at - grip.from).length() * world.chart.zoom > grip.pointer.slip { grip.has_moved = true }
     match grip.target {
       :bag(_) => world.holds.drag_by(moved)
       :route(ends) => stretch(edit world, ends, grip.pull else Vec2.zero(), at - grip.from)

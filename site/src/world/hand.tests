@@ -1,4 +1,5 @@
 import ../rules/bag { Bag }
+import ./chart { Chart }
 import ./events { Event }
 
 fn run_for(edit world: World, edit hand: Hand, seconds: Int) -> List<Event> {
@@ -177,7 +178,7 @@ test "a bag that's pinned just as it leaves a mailbox can still be tapped free" 
 
 test "a finger on a mailbox has the club write, though a bag is just leaving" {
   var world = World(1), hand = Hand()
-  world.resize(0.46)
+  world.resize(Chart(0.46))
   world.greet(0)
   for _ in 0..4 { _ = world.step(0.1) }
   hand.press(edit world, world.chart.mailbox(0), pointer: :finger)
@@ -196,7 +197,7 @@ test "on any screen, a finger that slips by ten pixels has tapped, and one that 
   screen = each(vec2(320, 568), vec2(390, 800), vec2(800, 360), vec2(768, 1024), vec2(1280, 800))
   (pixels, is_tap) = each((0, true), (5, true), (10, true), (40, false))
   var world = World(1)
-  world.resize(screen.x / screen.y)
+  world.resize(Chart(screen.x / screen.y).shrunk(each(1.0, 0.8), vec2(0.5, 0.5)))
   deed = slide(edit world, world.chart.mailbox(0), F32(pixels), screen.y)
   expect (deed == :greeted) == is_tap
 

@@ -5,6 +5,7 @@ import shading { Vec2, direction, vec2 }
 import ../rules/clubs { Club, all_clubs, club_count }
 import ../rules/routes { Pair }
 import ./cascade { Stopwatch }
+import ./chart { Chart }
 import ./events { Event }
 import ./hand { Deed, Hand, Pointer, toggle }
 import ./spotlight { Spotlight }
@@ -110,7 +111,7 @@ fn Learner.act(edit self, meddling: Meddling) {
       if @spotlight.subject?.bag(@world) is some(bag) { @world.holds.toggle_pin(bag.number) }
     }
     :push_squall(angle) => @world.squall.push(direction(F32(angle)), @world.chart)
-    :resize(window) => @world.resize(window.aspect)
+    :resize(window) => @world.resize(Chart(window.aspect))
     :watch(frame) => for _ in 0..5 { @play(frame.seconds) }
     :look_away => for _ in 0..100 { @play(0.2) }
     :pause => @hand.step(edit @world, 0.5)

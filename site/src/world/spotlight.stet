@@ -156,13 +156,15 @@ pub fn Subject.status(self, world: World) -> Status {
 // The mailbox's held cards that came before this one.
 fn held_before(card: Card, mailbox: Mailbox) -> List<CardId> {
   claim every id: CardId {
-    result.count(other => other == id) == if card.past.has(id) and includes(mailbox.held, id) { 1 } else { 0 }
+    result.count(other => other == id)
+      == if card.past.has(id) and includes(mailbox.held, id) { 1 } else { 0 }
   }
 
   var found = List<CardId>()
   for at, waiting in mailbox.held {
     invariant every id: CardId {
-      found.count(other => other == id) == if card.past.has(id) and includes(mailbox.held[..at], id) { 1 } else { 0 }
+      found.count(other => other == id)
+        == if card.past.has(id) and includes(mailbox.held[..at], id) { 1 } else { 0 }
     }
 
     if card.follows(waiting.id) { found.push(waiting.id) }

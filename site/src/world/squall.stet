@@ -17,8 +17,9 @@ pub fn Squall.drag_by(edit self, distance: Vec2, chart: Chart) { @spot += distan
 
 // A push moves it one step, but not out of view.
 pub fn Squall.push(edit self, toward: Vec2, chart: Chart) {
-  room = chart.size / 2 - vec2(90, 130)
-  @spot = (@place(chart) + toward * 30).min(room).max(room * -1) / chart.radius
+  margin = vec2(90, 130)
+  (low, high) = (chart.from_window(vec2(0, 0)) + margin, chart.from_window(vec2(1, 1)) - margin)
+  @spot = (@place(chart) + toward * 30).min(high).max(low) / chart.radius
 }
 
 pub fn Squall.step(edit self, seconds: F32) {

@@ -15,3 +15,12 @@ test "wherever it's left, it drifts back and tours all round the ring" {
 
   expect quarters.size == 4
 }
+
+test "it isn't pushed out of view, even if the chart is off to one side" {
+  chart = Chart(1.6).shrunk(0.8, vec2(0.25, 0.5))
+  var squall = Squall {}
+  for (toward, edge) in [(vec2(-1, 0), -310), (vec2(1, 0), 1110)] {
+    for _ in 0..60 { squall.push(toward, chart) }
+    expect (squall.place(chart).x - F32(edge)).abs() < 0.01
+  }
+}

@@ -1,3 +1,4 @@
+import ./chart { Chart }
 import ./hand { Pointer }
 
 // A phone held upright, a tablet, a laptop, and a phone on its side.
@@ -18,7 +19,7 @@ test "in any window, a press that's right on something takes it, and not a bag t
   set_time_limit(8m)
   (aspect, reach) = (each(aspects), each(Pointer.all).reach)
   var world = World.under_way()
-  world.resize(aspect)
+  world.resize(Chart(aspect))
   for _ in 0..300 {
     _ = world.step(0.2)
     for club in all_clubs {

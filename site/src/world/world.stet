@@ -65,10 +65,9 @@ fn World.cards_in_orbit(self) -> Int {
   @clubhouses.sum(clubhouse => clubhouse.orbit.satellites.count(satellite => satellite.radius > 62))
 }
 
-// `aspect` is the window's width over its height. Sparks don't follow the islands when those move,
-// so they're put out.
-pub fn World.resize(edit self, aspect: F32) {
-  if Chart(aspect) != @chart { (@chart, @sparks) = (Chart(aspect), Sparks()) }
+// Sparks don't follow the islands when those move, so they're put out.
+pub fn World.resize(edit self, chart: Chart) {
+  if chart != @chart { (@chart, @sparks) = (chart, Sparks()) }
 }
 
 pub fn World.route_of(self, bag: Bag) -> Route {
