@@ -13,25 +13,27 @@
 }
 
 html, body { margin: 0; height: 100%; overflow: hidden; background: var(--night); }
-main { position: fixed; inset: 0; color: var(--paper); user-select: none; }
+main { --margin: 16px; position: fixed; inset: 0; color: var(--paper); user-select: none; }
 canvas { position: absolute; inset: 0; width: 100%; height: 100%; touch-action: none; }
 canvas.grabbable { cursor: grab; }
 canvas.grabbable:active { cursor: grabbing; }
 
-.masthead { position: absolute; top: 1rem; left: 1.25rem; width: 15rem; pointer-events: none; text-shadow: var(--halo); }
-.masthead h1 { margin: 0; font: italic 400 1.55rem/1.15 var(--font-heading); color: var(--paper); white-space: nowrap; }
-.masthead p { margin: 0.35rem 0 0; font-size: 0.8rem; line-height: 1.4; color: var(--faded); }
+/* src/page/layout.stet keeps room for the masthead, the toolbar and the clubs' labels, in pixels. */
+.masthead { position: absolute; top: 16px; left: 20px; width: 250px; pointer-events: none; text-shadow: var(--halo); }
+.masthead h1 { margin: 0; font: italic 400 24.8px/1.15 var(--font-heading); color: var(--paper); white-space: nowrap; }
+.masthead p { margin: 5.6px 0 0; max-width: 240px; font-size: 12.8px; line-height: 1.4; color: var(--faded); }
 
 .no-gpu { position: absolute; inset: 45% 1rem auto; text-align: center; font-size: 1.2rem; }
 
 /* Labels on the chart grow and shrink with it, within reason. */
-.club { position: absolute; translate: -50% 0; display: grid; justify-items: center; line-height: 1.15; white-space: nowrap; pointer-events: none; text-shadow: var(--halo); font-size: clamp(10px, 1.6vmin, 16px); }
+.club { position: absolute; translate: -50% 0; display: grid; justify-items: center; line-height: 1.15; white-space: nowrap; pointer-events: none; text-shadow: var(--halo); }
 .club b { font: italic 400 1.35em/1.1 var(--font-heading); }
 .counts { font-variant-numeric: tabular-nums; font-weight: 600; font-size: 0.92em; word-spacing: 0.2em; }
 .counts.long { font-size: 0.76em; word-spacing: 0; }
+.counts.wrapped { max-width: 8.4em; white-space: normal; text-align: center; text-wrap: balance; }
 .delay { position: absolute; translate: -50% -50%; font-size: clamp(9px, 1.4vmin, 14px); color: var(--faded); white-space: nowrap; pointer-events: none; text-shadow: var(--halo); }
 
-.toolbar { position: absolute; top: 0.9rem; right: 1rem; display: flex; gap: 2px; padding: 3px; border-radius: 12px; background: var(--glass); border: 1px solid var(--edge); }
+.toolbar { position: absolute; top: 14.4px; right: var(--margin); display: flex; gap: 2px; padding: 3px; border-radius: 12px; background: var(--glass); border: 1px solid var(--edge); }
 .toolbar button { color: var(--paper); }
 
 .tally { position: absolute; translate: -50% -50%; font: italic 400 clamp(14px, 3vmin, 32px) var(--font-heading); color: var(--gold); white-space: nowrap; pointer-events: none; text-shadow: var(--halo), 0 0 0.6em var(--night); }
@@ -48,15 +50,11 @@ dialog.timetable::backdrop { background: none; backdrop-filter: none; }
 .timetable ul { margin: 0; padding: 0; list-style: none; }
 .timetable li { display: grid; grid-template-columns: 8.5rem minmax(0, 1fr) 2.2rem; gap: 0.5rem; align-items: center; min-height: 2.1rem; margin: 0; }
 
-/* On a phone that's on its side, a long row of counts would run under the postcard. */
-@media (max-height: 450px) {
-  .counts { max-width: 8.4em; white-space: normal; text-align: center; text-wrap: balance; }
-}
+main.low { --margin: 8px; }
+main.low .toolbar { top: 5px; }
 
-@media (max-aspect-ratio: 85/100) {
-  .masthead { top: 1.1rem; left: 0.8rem; }
-  .masthead h1 { font-size: min(4.6vw, 1.55rem); }
-  .masthead p { display: none; }
-  .toolbar { top: 0.5rem; right: 0.5rem; gap: 0; }
-  .toolbar button { width: 1.9rem; min-width: 0; padding: 0; }
-}
+/* The title takes two lines if it has to. */
+main.slim .masthead { top: 5px; left: 13px; display: grid; align-content: center; width: calc(100% - 217px); height: 44px; }
+main.slim .masthead h1 { font-size: min(4.6vw, 24.8px); white-space: normal; text-wrap: balance; }
+main.slim .toolbar { top: 5px; right: 8px; gap: 0; }
+main.slim .toolbar button { width: 30.4px; min-width: 0; padding: 0; }

@@ -1,7 +1,9 @@
 #!/bin/sh
 # Looks at the page once its counts have two, three and four digits, the last of which takes some
 # 100 minutes of play. No test can wait for that, so this tests copies whose worlds open later.
+# slow/long-sitting.sh passes `true`, to fill a mailbox as well and try many more windows.
 set -eu
+is_thorough=${1:-false}
 cd "$(dirname "$0")/.."
 copy=$(mktemp -d)
 trap 'rm -rf "$copy"' EXIT
@@ -25,10 +27,13 @@ test "after $seconds seconds, in any window, every count and name can be read in
   set_time_limit(20m)
   tab = open_world(has_touch_screen: true)
   expect count_at(tab, 0, 0) >= $least_count
-  for (width, height) in [(390, 800), (360, 640), (768, 1024), (900, 900), (800, 390)] {
+  for (width, height) in [
+    (320, 568), (390, 800), (360, 640), (768, 1024), (900, 900), (667, 360), (800, 390), (1280, 800),
+  ] {
     expect_all_in_sight(tab, width, height)
   }
 
+  if not $is_thorough { return }
   fill_a_mailbox(tab)
   expect_all_in_sight_in_any_window(tab)
 }

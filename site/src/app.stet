@@ -8,7 +8,12 @@ import ./page/session
 import ./page/toolbar { Toolbar }
 
 view Page() {
-  <main class="dark" on.keydown={toolbar.press(event)}>
+  <main
+    class="dark"
+    class.slim={session.layout.is_slim()}
+    class.low={session.layout.is_low()}
+    on.keydown={toolbar.press(event)}
+  >
     <canvas
       role="img"
       aria-label="Six clubs on islands at night, with mailbags flying between them"
@@ -27,7 +32,9 @@ view Page() {
     }
     <hgroup class="masthead">
       <h1>"The Reply Came First"</h1>
-      <p>"Six clubs play by post. A card that outruns what it answers has to wait."</p>
+      if session.layout.wording.has_subtitle {
+        <p>"Six clubs play by post. A card that outruns what it answers has to wait."</p>
+      }
     </hgroup>
     <Toolbar/>
     <toasts.ToastList/>

@@ -4,11 +4,11 @@ import ./looking {
   brightness, cards_read, clear_bags, color_at, count_at, draw, draw_line, ink_around, is_behind,
   is_covered, layout, open_world, owner, play, play_until, point_at, shows_line, touch,
 }
+import ./page/layout as page_layout { Layout }
 import ./rules/card { CardId }
 import ./rules/clubs { all_clubs }
 import ./rules/game { Cell, table_of }
 import ./rules/routes { Pair }
-import ./world/chart { Chart }
 import ./world/threads
 import ./world/world { World }
 
@@ -219,7 +219,7 @@ test "on a phone, a tap pins a bag even if the finger slips a little" {
   tab.resize(360, 640)
   wait(200ms)
   var twin = World.under_way()
-  twin.resize(Chart(360.0 / 640))
+  twin.resize(Layout(vec2(360, 640)).chart)
   bag = clear_bags(twin).first() else panic("some bags are in the open")
   pixel = twin.chart.to_window(twin.place_of(bag)) * vec2(360, 640)
   tab.finger_down(css("canvas"), F64(pixel.x), F64(pixel.y))

@@ -27,7 +27,8 @@ fn Sighting.box(self, club: Club, low: Vec2, high: Vec2) -> BoundingBox {
 }
 
 fn shown(tab: BrowserTab, selector: Literal) -> List<BoundingBox> {
-  tab.bounding_boxes(css(selector)).filter(box => box.width > 0 and box.height > 0)
+  if not tab.is_visible(css(selector)) { return [] }
+  tab.bounding_boxes(css(selector)).filter(box => box.height > 0)
 }
 
 pub fn expect_all_in_sight(tab: BrowserTab, width: Int, height: Int) {

@@ -4,6 +4,7 @@ import ../livery
 import ../rules/clubs { Club, Counts, all_clubs }
 import ../rules/routes { Route }
 import ../world/chart { Arc }
+import ./layout { name_drop }
 import ./session
 
 pub view Labels() {
@@ -31,12 +32,12 @@ fn beside_buoy(arc: Arc) -> Vec2 {
 }
 
 view ClubLabel(club: Club) {
-  live place = session.world.chart.to_window(session.world.chart.mailbox(club) + vec2(0, 89))
+  live place = session.world.chart.to_window(session.world.chart.mailbox(club) + vec2(0, name_drop))
   live counts = session.world.post.mailboxes[club].diary.counts
 
-  <div class="club" style.left="{@place.x * 100}%" style.top="{@place.y * 100}%">
+  <div class="club" style.left="{@place.x * 100}%" style.top="{@place.y * 100}%" style.font-size="{session.layout.label_type()}px">
     <b><InLivery club={club}>{livery.name(club)}</InLivery></b>
-    <span class="counts" class.long={are_long(@counts)}>
+    <span class="counts" class.long={are_long(@counts)} class.wrapped={session.layout.wraps_counts()}>
       for writer in all_clubs {
         <InLivery club={writer}>"{@counts[writer]} "</InLivery>
       }

@@ -1,9 +1,10 @@
-/* It's sized in ems, so that the whole card shrinks with the window. It widens if its counts need more room. */
+/* It's sized in ems, so that the whole card shrinks with the window. It widens if its counts need more room.
+   layout.stet keeps room for it, and sets its type. */
 .postcard {
   --ink: #1d2440;
   position: absolute;
-  right: 1rem;
-  bottom: 1rem;
+  right: var(--margin);
+  bottom: var(--margin);
   display: grid;
   grid-template-columns: 1fr auto;
   gap: 0.25em 0.6em;
@@ -17,7 +18,6 @@
     repeating-linear-gradient(135deg, #b8443c 0 0.7em, #eadfc4 0 1.2em, #34558f 0 1.9em, #eadfc4 0 2.4em) border-box;
   box-shadow: 0 0.4em 1.4em rgb(0 0 0 / 0.5);
   color: var(--ink);
-  font-size: clamp(10px, min(1.65vh, 1.05vw), 16px);
   line-height: 1.3;
   rotate: -1deg;
   pointer-events: none;
@@ -40,10 +40,7 @@ b { background: currentColor; -webkit-text-fill-color: var(--ink); font-variant-
 .count-row b.short { background: var(--ink); -webkit-text-fill-color: currentColor; box-shadow: 0 0 0 2px #c4261b; }
 .postcard .fate { margin-top: 0.25em; font-weight: 600; }
 
-@media (max-aspect-ratio: 85/100) {
-  .postcard { right: 50%; translate: 50% 0; bottom: 0.5rem; font-size: clamp(10px, 1.3vh, 15px); rotate: none; }
-}
+.brief q, .brief .stamp { display: none; }
 
-@media (max-aspect-ratio: 85/100) and (max-height: 720px) {
-  q, .stamp { display: none; }
-}
+/* In a tall window, a long fate widens it before it takes another line. */
+.postcard.upright { right: 50%; translate: 50% 0; bottom: 8px; width: max-content; max-width: min(100% - 16px, 36em); rotate: none; }

@@ -15,6 +15,9 @@ pub view Postcard(subject: Subject) {
     class="postcard"
     class.opened={@status == :opened}
     class.long={are_long(@read) or are_long(subject.card.counts)}
+    class.brief={not session.layout.wording.has_message}
+    class.upright={session.layout.chart.is_upright}
+    style.font-size="{session.layout.postcard_type()}px"
     aria-label="The card in the spotlight"
   >
     <h2>"{words.title(subject.card.id)}, to {livery.name(subject.reader)}"</h2>

@@ -7,11 +7,11 @@ import widgets/toasts
 import ../draw/picture
 import ../rules/clubs { Club }
 import ../rules/routes { Pair }
-import ../world/chart { Chart }
 import ../world/hand { Deed, Hand, toggle }
 import ../world/spotlight { Spotlight }
 import ../world/world { World }
 import ./chimes
+import ./layout { Layout }
 
 pub table Pace | factor: F32 | label: Str {
   usual        | 1           | "1×"
@@ -20,6 +20,7 @@ pub table Pace | factor: F32 | label: Str {
 }
 
 pub var world = World.under_way()
+pub var layout = Layout(size_of(window.inner_width, window.inner_height))
 pub var hand = Hand()
 pub var spotlight = Spotlight(@world)
 pub var has_gpu: Bool? = none
@@ -119,13 +120,20 @@ pub fn play(canvas: HTMLCanvasElement) {
     // 0.2 seconds at most.
     seconds = F32((now - last_frame).clamp(0, 100) / 1000)
     last_frame = now
+    fit_to(size_of(F64(canvas.client_width), F64(canvas.client_height)))
     if @has_gpu != true { continue }
     graphics.resize_to_display(canvas)
-    @world.resize(Chart(F32(max(canvas.width, 1)) / F32(max(canvas.height, 1))))
     if not @is_paused { advance(seconds * @pace.factor) }
     @hand.step(edit @world, seconds)
     picture.draw(canvas, @world, @hand, @spotlight)
   }
+}
+
+fn size_of(width: F64, height: F64) -> Vec2 { vec2(F32(max(width, 1)), F32(max(height, 1))) }
+
+fn fit_to(size: Vec2) {
+  if size != @layout.window { @layout = Layout(size) }
+  @world.resize(@layout.chart)
 }
 
 fn advance(seconds: F32) {

@@ -1,0 +1,166 @@
+// How the words and the chart share the window, in pixels. Each block of words has room kept for
+// the most that it can say, so that only the window's size decides. The style sheets keep the words
+// within that room, and windows.tests checks that they do.
+import shading { Vec2, vec2 }
+import ../rules/clubs { Club, all_clubs }
+import ../world/chart { Chart }
+
+// How far below its mailbox a club's name is, on the chart.
+pub const name_drop: F32 = 89
+
+// A club's mailbox and boards lie within this much of the chart, from its name up to its flag.
+const club_size = vec2(138, 119)
+
+// The words give way in this order.
+pub table Wording | has_subtitle: Bool | has_every_suggestion: Bool | has_message: Bool {
+  everything      | true               | true                       | true
+  no_subtitle     | false              | true                       | true
+  one_suggestion  | false              | false                      | true
+  least           | false              | false                      | false
+}
+
+pub data Area { low: Vec2, high: Vec2 }
+
+// `anchor` says which point of it is `at`, from (0, 0) for its top left to (1, 1).
+pub fn Area.new(at: Vec2, size: Vec2, anchor: Vec2) -> Area {
+  Area { low: at - size * anchor, high: at + size * (vec2(1, 1) - anchor) }
+}
+
+pub fn Area.overlaps(self, other: Area) -> Bool {
+  @low.x < other.high.x
+    and other.low.x < @high.x
+    and @low.y < other.high.y
+    and other.low.y < @high.y
+}
+
+pub data Layout { window: Vec2, chart: Chart, wording: Wording }
+
+// A window that's too small for any layout gets the whole chart and the fewest words.
+pub fn Layout.new(window: Vec2) -> Layout {
+  // The chart gives way only when all the words that can have done so.
+  claim result.wording == :least or identical(result.chart, Chart(window.x / window.y))
+
+  chart = Chart(window.x / window.y)
+  for wording in Wording.all {
+    layout = Layout { window, chart, wording }
+    if layout.fits() { return layout }
+  }
+
+  cramped = Layout { window, chart, wording: :least }
+  Layout { ..cramped, chart: cramped.largest_chart() else chart }
+}
+
+// The clubs start just below the words at the top, and slide left to get clear of the postcard.
+fn Layout.largest_chart(self) -> Chart? {
+  top = if @chart.is_upright { @guide().high.y } else { @toolbar().high.y }
+  highest = all_clubs.map(club => @club(club).low.y).min() else panic("there are clubs")
+  for percent in reverse 50..=100 {
+    zoom = F32(percent) / 100
+    y = top + 1 + (@window.y / 2 - highest) * zoom
+    var x = @window.x / 2
+    loop {
+      chart = @chart.shrunk(zoom, vec2(x, y) / @window)
+      if not all_clubs.all(club => chart.shows(chart.mailbox(club) - vec2(90, 0))) { break }
+      if (Layout { ..self, chart }).fits() { return chart }
+      x -= 4
+    }
+  }
+
+  none
+}
+
+fn Layout.fits(self) -> Bool {
+  if @is_slim() and @wording.has_subtitle { return false }
+  if @chart.is_upright and @wording.has_every_suggestion { return false }
+  var taken = List<Area>()
+  for words in [@masthead(), @toolbar(), @guide(), @postcard()] {
+    if taken.any(other => other.overlaps(words)) { return false }
+    taken.push(words)
+  }
+
+  all_clubs.all(club => {
+    (island, label) = (@club(club), @club_label(club))
+    label.low.x >= 0
+      and label.high.y <= @window.y
+      and not taken.any(words => words.overlaps(island) or words.overlaps(label))
+  })
+}
+
+// A slim window has a smaller title and buttons, and a low one has smaller margins.
+pub fn Layout.is_slim(self) -> Bool { @chart.is_upright or @window.x < 600 }
+
+pub fn Layout.is_low(self) -> Bool { @window.y <= 450 }
+
+// In a small window that isn't upright, long counts take two lines.
+pub fn Layout.wraps_counts(self) -> Bool { @is_low() or (@is_slim() and not @chart.is_upright) }
+
+// Type grows and shrinks with the window, within reason.
+pub fn Layout.label_type(self) -> F32 { (min(@window.x, @window.y) * 0.016).clamp(10, 16) }
+
+pub fn Layout.guide_type(self) -> F32 {
+  if @chart.is_upright { (@window.y * 0.014).clamp(12, 16) } else { @corner_type() }
+}
+
+pub fn Layout.postcard_type(self) -> F32 {
+  if @chart.is_upright {
+    min(@window.y * 0.013, @window.x / 25).clamp(10, 15)
+  } else {
+    @corner_type()
+  }
+}
+
+fn Layout.corner_type(self) -> F32 { min(@window.y * 0.0165, @window.x * 0.0105).clamp(10, 16) }
+
+pub fn Layout.pixel_of(self, at: Vec2) -> Vec2 { @chart.to_window(at) * @window }
+
+// How many pixels a unit of the chart takes.
+pub fn Layout.scale(self) -> F32 { @window.y / @chart.size.y }
+
+fn Layout.name_of(self, club: Club) -> Vec2 { @pixel_of(@chart.mailbox(club) + vec2(0, name_drop)) }
+
+fn Layout.club(self, club: Club) -> Area {
+  Area(@name_of(club), club_size * @scale(), vec2(0.5, 1))
+}
+
+// This is the room for its name and its longest counts.
+fn Layout.club_label(self, club: Club) -> Area {
+  ems = if @wraps_counts() { vec2(8, 3.7) } else { vec2(11.8, 2.6) }
+  Area(@name_of(club), ems * @label_type(), vec2(0.5, 0))
+}
+
+fn Layout.masthead(self) -> Area {
+  height: F32 = if @wording.has_subtitle { 105 } else { 52 }
+  Area { low: Vec2.zero(), high: vec2(if @is_slim() { @toolbar().low.x } else { 270 }, height) }
+}
+
+// This is its size on a touch screen, where the buttons are largest.
+fn Layout.toolbar(self) -> Area {
+  size = vec2(if @is_slim() { 200 } else { 300 }, if @is_slim() or @is_low() { 57 } else { 67 })
+  Area(vec2(@window.x, 0), size, vec2(1, 0))
+}
+
+// It has the notice of a full mailbox too, which is 34 ems long.
+fn Layout.guide(self) -> Area {
+  em = @guide_type()
+  if @chart.is_upright {
+    lines = 1 + (34 * em / (@window.x - 26)).ceil()
+    return Area(vec2(0, 57), vec2(@window.x, lines * 1.2 * em), Vec2.zero())
+  }
+
+  ems = if @wording.has_every_suggestion { vec2(22, 12.2) } else { vec2(14, 10) }
+  Area(vec2(20, @window.y - 16), ems * em, vec2(0, 1))
+}
+
+// The longest fate takes 58 ems, with what's lost at the ends of its lines.
+fn Layout.postcard(self) -> Area {
+  em = @postcard_type()
+  width = if @chart.is_upright { min((@window.x - 16) / em, 36) } else { 21.5 }
+  height = (if @wording.has_message { 8.9 } else { 7.1 }) + (58 / (width - 2.4)).ceil() * 1.3
+  if @chart.is_upright {
+    return Area(vec2(@window.x / 2, @window.y - 8), vec2(width, height) * em, vec2(0.5, 1))
+  }
+
+  // It's tilted here, and its counts may widen it.
+  margin: F32 = if @is_low() { 8 } else { 16 }
+  Area(@window - margin, vec2(width + 1.5, height + 0.3) * em, vec2(1, 1))
+}

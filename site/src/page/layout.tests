@@ -1,0 +1,44 @@
+import ../rules/routes { Network }
+
+fn expect_room(width: Int, height: Int) {
+  layout = Layout(vec2(F32(width), F32(height)))
+  expect (width, height, layout.fits() and layout.chart.zoom >= 0.7) == (width, height, true)
+  for club in all_clubs {
+    label = layout.club_label(club)
+    expect label.high.x <= layout.window.x
+    for other in all_clubs.filter(one => one != club) {
+      expect not label.overlaps(layout.club(other)) and not label.overlaps(layout.club_label(other))
+    }
+  }
+
+  expect Network().routes.all(route => layout.chart.shows(layout.chart.arc(route).at(0.5)))
+}
+
+test "there's room for everything in each small window that the owner asks for" {
+  set_time_limit(8m)
+  for width in 320..1100 by 7 {
+    for height in (if width < 667 { 568 } else { 360 })..1100 by 11 { expect_room(width, height) }
+  }
+}
+
+test "and in any that's larger" (wider: u16, taller: u16, is_on_its_side: Bool) {
+  (width, height) = if is_on_its_side { (667, 360) } else { (320, 568) }
+  expect_room(width + wider, height + taller)
+}
+
+test "nothing gives way on a laptop, and a tablet or a tall phone keeps what it can show" {
+  for (window, wording) in [
+    (vec2(960, 600), Wording.everything),
+    (vec2(1280, 800), Wording.everything),
+    (vec2(1366, 650), Wording.everything),
+    (vec2(768, 1024), Wording.one_suggestion),
+    (vec2(390, 760), Wording.one_suggestion),
+  ] {
+    expect Layout(window) == Layout { window, chart: Chart(window.x / window.y), wording }
+  }
+}
+
+test "a window that's too small for any layout still gets a chart" {
+  window = each(vec2(1, 1), vec2(200, 200), vec2(20, 900), vec2(3000, 40))
+  expect Layout(window) == Layout { window, chart: Chart(window.x / window.y), wording: :least }
+}
