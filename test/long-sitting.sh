@@ -1,7 +1,7 @@
 #!/bin/sh
 # Looks at the page once its counts have two, three and four digits, the last of which takes some
 # 100 minutes of play. No test can wait for that, so this tests copies whose worlds open later.
-# slow/long-sitting.sh passes `true`, to fill a mailbox as well and try many more windows.
+# slow/long-sitting.sh passes `true`, to fill a mailbox, try many more windows and go to five digits.
 set -eu
 is_thorough=${1:-false}
 cd "$(dirname "$0")/.."
@@ -13,8 +13,8 @@ cp -R site/src site/index.html site/style.css "$copy/site"
 
 look_after() {
   seconds=$1 least_count=$2
-  sed "s/while world.time < 30 or/while world.time < $seconds or/" site/src/world/world.stet \
-    > "$copy/site/src/world/world.stet"
+  sed -e "s/while world.time < 30 or/while world.time < $seconds or/" \
+    -e "s/world.step(0.05)/world.step(0.2)/" site/src/world/world.stet > "$copy/site/src/world/world.stet"
 
   cat > "$copy/site/src/long_sitting.tests" <<TEST
 import test_tabs
@@ -45,3 +45,4 @@ TEST
 look_after 200 10
 look_after 900 100
 look_after 6500 1000
+if $is_thorough; then look_after 70000 10000; fi
