@@ -11,7 +11,13 @@ table Suggestion | deed: Deed       | words: Str {
 }
 
 pub view Guide() {
-  <aside class="guide" class.brief={not session.layout.wording.has_every_suggestion} class.upright={session.layout.chart.is_upright} style.font-size="{session.layout.guide_type()}px" aria-label="Things to try">
+  <aside
+    class="guide"
+    class.brief={not session.layout.wording.has_every_suggestion}
+    class.upright={session.layout.chart.is_upright}
+    style.font-size="{session.layout.guide_type()}px"
+    aria-label="Things to try"
+  >
     <ul>
       for suggestion in Suggestion.all {
         is_done = session.deeds.has(suggestion.deed)

@@ -35,9 +35,19 @@ view ClubLabel(club: Club) {
   live place = session.world.chart.to_window(session.world.chart.mailbox(club) + vec2(0, name_drop))
   live counts = session.world.post.mailboxes[club].diary.counts
 
-  <div class="club" style.left="{@place.x * 100}%" style.top="{@place.y * 100}%" style.font-size="{session.layout.label_type()}px">
+  <div
+    class="club"
+    style.left="{@place.x * 100}%"
+    style.top="{@place.y * 100}%"
+    style.font-size="{session.layout.label_type()}px"
+  >
     <b><InLivery club={club}>{livery.name(club)}</InLivery></b>
-    <span class="counts" class.long={are_long(@counts)} class.wrapped={session.layout.wraps_counts()}>
+    <span
+      class="counts"
+      class.long={are_long(@counts)}
+      style.--digits={digits(@counts)}
+      class.wrapped={session.layout.wraps_counts()}
+    >
       for writer in all_clubs {
         <InLivery club={writer}>"{@counts[writer]} "</InLivery>
       }
@@ -45,8 +55,11 @@ view ClubLabel(club: Club) {
   </div>
 }
 
-// Counts are set in smaller type once they have four digits.
-pub fn are_long(counts: Counts) -> Bool { counts.any(count => count >= 1000) }
+// Counts are set in smaller type once they have four digits, and then take no more room as they
+// grow.
+pub fn are_long(counts: Counts) -> Bool { digits(counts) >= 4 }
+
+pub fn digits(counts: Counts) -> Int { "{counts.max() else 0}".size }
 
 view Tally(club: Club) {
   live place = session.world.chart.to_window(session.world.chart.mailbox(club) - vec2(0, 105))

@@ -36,7 +36,7 @@ q { grid-column: 1; margin-bottom: 0.3em; font: italic 1.1em/1.2 var(--font-head
 b { background: currentColor; -webkit-text-fill-color: var(--ink); font-variant-numeric: tabular-nums; }
 .count-row { display: grid; min-width: max-content; grid-template-columns: 1fr repeat(6, auto); gap: 0.15em; align-items: center; white-space: nowrap; }
 .count-row b { display: block; min-width: 1.85em; border-radius: 0.25em; text-align: center; }
-.long .count-row b { font-size: 0.78em; min-width: 2.37em; line-height: 1.67; }
+.long .count-row b { font-size: calc(3.12em / var(--digits)); min-width: calc(0.5925em * var(--digits)); line-height: calc(0.4175 * var(--digits)); }
 .count-row b.short { background: var(--ink); -webkit-text-fill-color: currentColor; box-shadow: 0 0 0 2px #c4261b; }
 .postcard .fate { margin-top: 0.25em; font-weight: 600; }
 

@@ -2,7 +2,7 @@
 import ../livery
 import ../rules/clubs { Club, Counts, all_clubs }
 import ../world/spotlight { Subject }
-import ./labels { InLivery, are_long }
+import ./labels { InLivery, are_long, digits }
 import ./session
 import ./words
 
@@ -15,6 +15,7 @@ pub view Postcard(subject: Subject) {
     class="postcard"
     class.opened={@status == :opened}
     class.long={are_long(@read) or are_long(subject.card.counts)}
+    style.--digits={max(digits(@read), digits(subject.card.counts))}
     class.brief={not session.layout.wording.has_message}
     class.upright={session.layout.chart.is_upright}
     style.font-size="{session.layout.postcard_type()}px"
