@@ -1,0 +1,59 @@
+// Where the routes' delays are written, as Chromium lays them out.
+import shading { vec2 }
+import test_tabs { BoundingBox, BrowserTab, css, wait }
+import ./looking { open_world, play }
+import ./page/layout { Layout }
+import ./world/world { World }
+
+with test_tabs
+
+// Resizes the page and its twin.
+fn resize(tab: BrowserTab, edit twin: World, width: Int, height: Int) -> Layout {
+  tab.resize(width, height)
+  wait(200ms)
+  seen = Layout(vec2(F32(width), F32(height)))
+  twin.resize(seen.chart)
+  seen
+}
+
+// The box around a pinned bag's number takes in three digits, wherever the sack swings.
+fn expect_numbers_clear(tab: BrowserTab, twin: World, seen: Layout) {
+  pinned = twin.post.bags.filter(bag => twin.holds.stops(bag.number)).map(bag => {
+    at = seen.pixel_of(twin.place_of(bag) - vec2(12, 5)).to_f64()
+    BoundingBox { x: at.x, y: at.y, width: F64(24 * seen.scale()), height: F64(14 * seen.scale()) }
+  })
+
+  numbers = pinned + tab.bounding_boxes(css(".club"))
+  for delay in tab.bounding_boxes(css(".delay")) {
+    expect numbers.first_where(number => number.overlaps(delay)) is none
+  }
+}
+
+test "a delay keeps off a pinned bag's number, and goes back to its buoy once the bag has gone" {
+  set_time_limit(8m)
+  tab = open_world()
+  var twin = World.under_way()
+  seen = resize(tab, edit twin, 1280, 800)
+  before = tab.bounding_boxes(css(".delay"))
+  tab.press("b")
+  twin.toggle_pin()
+  expect_numbers_clear(tab, twin, seen)
+
+  // Only the "3 s" between Beryl and Coral has moved.
+  during = tab.bounding_boxes(css(".delay"))
+  expect during.size == 9 and during[0] == before[0] and during[2..] == before[2..]
+
+  tab.press("b")
+  twin.toggle_pin()
+  play(tab, edit twin, 10)
+  expect tab.bounding_boxes(css(".delay")) == before and tab.texts(css(".delay"))[1] == "3 s"
+}
+
+test "on the smallest phone, no delay touches a club's name or counts" {
+  set_time_limit(8m)
+  tab = open_world()
+  var twin = World.under_way()
+  seen = resize(tab, edit twin, 320, 568)
+  expect_numbers_clear(tab, twin, seen)
+  expect tab.count(css(".delay")) >= 7
+}
