@@ -1,6 +1,7 @@
 // Where the routes' delays are written, as Chromium lays them out.
 import shading { vec2 }
 import test_tabs { BoundingBox, BrowserTab, css, wait }
+import ./livery
 import ./looking { open_world, play }
 import ./page/layout { Layout }
 import ./world/world { World }
@@ -56,4 +57,35 @@ test "on the smallest phone, no delay touches a club's name or counts" {
   seen = resize(tab, edit twin, 320, 568)
   expect_numbers_clear(tab, twin, seen)
   expect tab.count(css(".delay")) >= 7
+}
+
+test "in any window, however the routes are pulled, no delay is on a club's or a pinned bag's number" {
+  set_time_limit(8m)
+  tab = open_world()
+  var twin = World.under_way()
+  for round in 0..4 {
+    tab.press("r")
+    for at, route in copy twin.network.routes {
+      seconds = 2 + (at * 5 + round * 7) % 23
+      tab.type(
+        "Delay between {livery.name(route.ends.low)} and {livery.name(route.ends.high)}",
+        "{seconds}",
+      )
+      twin.set_delay(route.ends, F32(seconds))
+    }
+
+    tab.press("escape")
+    play(tab, edit twin, 30)
+    tab.press("b")
+    twin.toggle_pin()
+    for (width, height) in [
+      (320, 568), (390, 760), (500, 568), (667, 375), (1280, 800), (960, 600),
+    ] {
+      seen = resize(tab, edit twin, width, height)
+      expect_numbers_clear(tab, twin, seen)
+    }
+
+    tab.press("b")
+    twin.toggle_pin()
+  }
 }

@@ -46,6 +46,8 @@ pub fn expect_all_in_sight(tab: BrowserTab, width: Int, height: Int) {
       == (width, height, none, box)
   }
 
+  labels = shown(tab, ".club")
+  for delay in shown(tab, ".delay") { expect not labels.any(label => label.overlaps(delay)) }
   expect shown(tab, "h1, .postcard h2, .count-row, .fate").size == 5
   expect not tab.overflows_horizontally(css("h1, .postcard, .count-row, .count-row b"))
 }
