@@ -31,7 +31,7 @@ canvas.grabbable:active { cursor: grabbing; }
 .counts { font-variant-numeric: tabular-nums; font-weight: 600; font-size: 0.92em; word-spacing: 0.2em; }
 .counts.long { font-size: calc(3.04em / var(--digits)); word-spacing: 0; }
 .counts.wrapped { max-width: max(8.4em, var(--digits) * 2.1em); white-space: normal; text-align: center; text-wrap: balance; }
-.delay { position: absolute; translate: -50% -50%; font-size: clamp(9px, 1.4vmin, 14px); color: var(--faded); white-space: nowrap; pointer-events: none; text-shadow: var(--halo); }
+.delay { position: absolute; translate: -50% -50%; color: var(--faded); white-space: nowrap; pointer-events: none; text-shadow: var(--halo); }
 
 .toolbar { position: absolute; top: 14.4px; right: var(--margin); display: flex; gap: 2px; padding: 3px; border-radius: 12px; background: var(--glass); border: 1px solid var(--edge); }
 .toolbar button { color: var(--paper); }

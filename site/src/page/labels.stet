@@ -1,34 +1,30 @@
 // The words on the chart: each route's delay, and each club's name and counts.
-import shading { Vec2, vec2 }
+import shading { vec2 }
 import ../livery
 import ../rules/clubs { Club, Counts, all_clubs }
-import ../rules/routes { Route }
-import ../world/chart { Arc }
+import ./delays { Delay }
 import ./layout { name_drop }
 import ./session
 
 pub view Labels() {
-  for route in session.world.network.routes key route.ends {
-    if route.is_open { <RouteLabel route={route}/> }
-  }
+  for delay in delays.placed(session.world, session.layout) { <RouteLabel delay={delay}/> }
   for club in all_clubs {
     <ClubLabel club={club}/>
     if session.world.clubhouses[club].tally >= 3 { <Tally club={club}/> }
   }
 }
 
-view RouteLabel(route: Route) {
-  live place = session.world.chart.to_window(beside_buoy(session.world.chart.arc(route)))
+view RouteLabel(delay: Delay) {
+  live place = delay.area.low.mix(delay.area.high, 0.5)
 
-  <div class="delay" style.left="{@place.x * 100}%" style.top="{@place.y * 100}%">
-    "{route.delay().to_fixed(0)} s"
+  <div
+    class="delay"
+    style.left="{@place.x}px"
+    style.top="{@place.y}px"
+    style.font-size="{session.layout.delay_type()}px"
+  >
+    {delay.words}
   </div>
-}
-
-// A delay is written on the outside of its route's curve.
-fn beside_buoy(arc: Arc) -> Vec2 {
-  across = arc.heading(0.5).perpendicular()
-  arc.at(0.5) + across * vec2(27, 19) * (if across.dot(arc.bow) < 0 { -1 } else { 1 })
 }
 
 view ClubLabel(club: Club) {

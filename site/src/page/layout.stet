@@ -2,7 +2,7 @@
 // the most that it can say, so that only the window's size decides. The style sheets keep the words
 // within that room, and windows.tests checks that they do.
 import shading { Vec2, vec2 }
-import ../rules/clubs { Club, all_clubs }
+import ../rules/clubs { Club, Counts, all_clubs }
 import ../world/chart { Chart }
 
 // How far below its mailbox a club's name is, on the chart.
@@ -97,6 +97,8 @@ pub fn Layout.wraps_counts(self) -> Bool { @is_low() or (@is_slim() and not @cha
 // Type grows and shrinks with the window, within reason.
 pub fn Layout.label_type(self) -> F32 { (min(@window.x, @window.y) * 0.016).clamp(10, 16) }
 
+pub fn Layout.delay_type(self) -> F32 { (min(@window.x, @window.y) * 0.014).clamp(9, 14) }
+
 pub fn Layout.guide_type(self) -> F32 {
   if @chart.is_upright { (@window.y * 0.014).clamp(12, 16) } else { @corner_type() }
 }
@@ -118,7 +120,7 @@ pub fn Layout.scale(self) -> F32 { @window.y / @chart.size.y }
 
 fn Layout.name_of(self, club: Club) -> Vec2 { @pixel_of(@chart.mailbox(club) + vec2(0, name_drop)) }
 
-fn Layout.club(self, club: Club) -> Area {
+pub fn Layout.club(self, club: Club) -> Area {
   Area(@name_of(club), club_size * @scale(), vec2(0.5, 1))
 }
 
@@ -126,6 +128,18 @@ fn Layout.club(self, club: Club) -> Area {
 fn Layout.club_label(self, club: Club) -> Area {
   ems = if @wraps_counts() { vec2(8, 3.7) } else { vec2(11.8, 2.6) }
   Area(@name_of(club), ems * @label_type(), vec2(0.5, 0))
+}
+
+// This is as much of that room as these counts may take.
+pub fn Layout.label_with(self, club: Club, counts: Counts) -> Area {
+  ems = vec2(F32(counts.sum(count => "{count}".size)) * 0.54 + 2.2, 2.6)
+  room = @club_label(club)
+  width = ems.x * @label_type()
+  if width > room.high.x - room.low.x {
+    room
+  } else {
+    Area(@name_of(club), ems * @label_type(), vec2(0.5, 0))
+  }
 }
 
 fn Layout.masthead(self) -> Area {
