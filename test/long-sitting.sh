@@ -27,6 +27,9 @@ test "after $seconds seconds, in any window, every count and name can be read in
   set_time_limit(20m)
   tab = open_world(has_touch_screen: true)
   expect count_at(tab, 0, 0) >= $least_count
+
+  // No card may be held just now, and then there's no postcard until one is chosen.
+  tab.press("n")
   for (width, height) in [
     (320, 568), (390, 800), (360, 640), (768, 1024), (900, 900), (667, 360), (800, 390), (1280, 800),
   ] {
