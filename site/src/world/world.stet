@@ -4,6 +4,7 @@ import random { Rng }
 import shading { Vec2, direction, saturate, sin, smoothstep, vec2 }
 import ../rules/bag { Bag, is_signposted, legs_left }
 import ../rules/clubs { Club, all_clubs, club_count }
+import ../rules/logbook { Logbook }
 import ../rules/post { Post, are_same_or_new }
 import ../rules/routes { Network, Pair, Route, has_route, pull_for }
 import ../rules/signposts { Signposts }
@@ -25,6 +26,7 @@ const stray_distance: F32 = 11
 // `longest_cascade` is the most cards that one straggler has freed.
 pub type World {
   pub readonly post: Post = Post(),
+  pub readonly logbook: Logbook = Logbook(),
   pub readonly network: Network = Network(),
   pub readonly clubhouses: List<Clubhouse>,
   pub readonly chart: Chart = Chart(1.6),
@@ -251,6 +253,7 @@ fn World.land_bags(edit self, edit events: List<Event>) {
     outcome = @post.land(at, @network.signposts())
     proof keep_to_routes(before[..at] + before[at + 1..], @post.bags, @network)
     proof one_fewer_has_arrived(before, @post.bags, at)
+    @logbook.note_landing(club, card.id, outcome, @post.mailboxes, @time)
     match outcome {
       :opened(cards) => {
         @clubhouses[club].take_in(card, cards, @time)
@@ -293,6 +296,7 @@ fn World.write_cards(edit self, edit events: List<Event>) {
     spec before = @post.bags
     card = @post.write(club, message, @network.signposts())
     proof keep_to_routes(before, @post.bags, @network)
+    @logbook.note_writing(card, @time)
     events.push(Event { club, what: :wrote(card) })
   }
 }

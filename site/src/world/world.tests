@@ -1,5 +1,6 @@
 import ../rules/card { CardId }
 import ../rules/game { table_count, table_of }
+import ../rules/logbook { Act }
 
 pub fn run_for(edit world: World, seconds: Int) -> List<Event> {
   var events = List<Event>()
@@ -40,11 +41,32 @@ pub fn expect_rules_kept(world: World, events: [Event]) {
     }
   }
 
+  expect_logged(world, events, seen)
   for clubhouse in world.clubhouses {
     expect seen[clubhouse.club].size == pasts.size and clubhouse.orbit.satellites.is_empty()
     for table in 0..table_count {
       expect clubhouse.tables[table].board == world.clubhouses[0].tables[table].board
     }
+  }
+}
+
+// Each club's line has what a viewer saw it do. `seen` has the cards that it wrote or read.
+fn expect_logged(world: World, events: [Event], seen: [List<CardId>]) {
+  kept = Set.of(world.logbook.cards.map(card => card.id))
+  expect kept.size == min(seen[0].size, 200)
+  for club in all_clubs {
+    line = world.logbook.marks.filter(mark => mark.club == club)
+    expect line.filter(mark => mark.act is :wrote | :opened(_)).map(mark => mark.id)
+      == seen[club].filter(id => kept.has(id))
+
+    var unopened = List<(CardId, Act)>()
+    for event in events.filter(one => one.club == club) {
+      if event.what is :held(card) { unopened.push((card.id, :held)) }
+      if event.what is :duplicate(card) { unopened.push((card.id, :thrown_away)) }
+    }
+
+    expect line.filter(mark => mark.act is :held | :thrown_away).map(mark => (mark.id, mark.act))
+      == unopened.filter(((id, _)) => kept.has(id))
   }
 }
 
