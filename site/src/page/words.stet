@@ -1,6 +1,9 @@
 // How cards and their fortunes are put into words.
 import ../livery
 import ../rules/card { Card, CardId }
+import ../rules/clubs { Club }
+import ../rules/comparison { Side, Verdict }
+import ../world/fates { Fate }
 import ../world/spotlight { Status }
 
 const greetings: List<Text> = [
@@ -42,4 +45,55 @@ fn also_held(ids: [CardId]) -> Text {
 fn listed(ids: [CardId]) -> Text {
   if ids.size > 2 { return "{title(ids[0])} and {ids.size - 1} more" }
   ids.map(id => title(id)).join(" and ")
+}
+
+pub fn fate(club: Club, of: Fate) -> Text {
+  story = match of {
+    :on_its_way => "on its way"
+    :opened_as_it_landed => "opened as it landed"
+    :held(missing) => "held, waiting for {listed(missing)}"
+    :freed(seconds, by) => "held for {seconds.to_fixed(1)} s, until {title(by)} landed"
+  }
+
+  "{livery.name(club)}: {story}."
+}
+
+// It's a sentence at a time.
+pub fn verdict(of: Verdict) -> List<Text> {
+  match of {
+    :in_order(earlier, later, overtaken_at) => {
+      var sentences: List<Text> = [
+        "{title(earlier.id)} came before {title(later.id)}, whose writer {had_seen(later, earlier)}.",
+      ]
+
+      if not overtaken_at.is_empty() {
+        sentences.push("{title(later.id)} landed first at {names(overtaken_at)}.")
+      }
+
+      sentences
+    }
+    :apart(leading, other) => {
+      (a, b) = (leading.card, other.card)
+      [
+        "Neither came before the other.",
+        "{writer(a)} {had_seen(a, b)}, and {writer(b)} {had_seen(b, a)}.",
+        was_first(leading),
+        was_first(other),
+      ]
+    }
+  }
+}
+
+fn writer(card: Card) -> Str { livery.name(card.id.writer) }
+
+fn had_seen(card: Card, other: Card) -> Text {
+  "had seen {card.counts[other.id.writer]} from {writer(other)}"
+}
+
+fn was_first(side: Side) -> Text { "{title(side.card.id)} was first at {names(side.first_at)}." }
+
+fn names(clubs: [Club]) -> Text {
+  all = clubs.map(club => "{livery.name(club)}")
+  if all.size < 2 { return all.join("") }
+  "{all[..all.size - 1].join(", ")} and {all[all.size - 1]}"
 }
