@@ -54,7 +54,8 @@ main.low { --margin: 8px; }
 main.low .toolbar { top: 5px; }
 
 /* The title takes two lines if it has to. */
-main.slim .masthead { top: 5px; left: 13px; display: grid; align-content: center; width: calc(100% - 217px); height: 44px; }
+main.slim { --button: min(8.75vw, 30.4px); }
+main.slim .masthead { top: 5px; left: 13px; display: grid; align-content: center; width: calc(100% - 7 * var(--button) - 34.6px); height: 44px; }
 main.slim .masthead h1 { font-size: min(4.6vw, 24.8px); white-space: normal; text-wrap: balance; }
 main.slim .toolbar { top: 5px; right: 8px; gap: 0; }
-main.slim .toolbar button { width: 30.4px; min-width: 0; padding: 0; }
+main.slim .toolbar button { width: var(--button); min-width: 0; padding: 0; }

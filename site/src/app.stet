@@ -3,6 +3,7 @@ import browser
 import widgets/toasts
 import ./page/guide { Guide }
 import ./page/labels { Labels }
+import ./page/logbook { LogbookDialog }
 import ./page/postcard { Postcard }
 import ./page/session
 import ./page/toolbar { Toolbar }
@@ -37,7 +38,12 @@ view Page() {
       }
     </hgroup>
     <Toolbar/>
-    <toasts.ToastList/>
+    // A toast would lie over the logbook.
+    if session.is_logbook_open {
+      <LogbookDialog world={session.world} on.close={session.close_logbook()}/>
+    } else {
+      <toasts.ToastList/>
+    }
     if session.has_gpu == false { <p class="no-gpu" role="alert">"This page needs WebGPU."</p> }
   </main>
 }

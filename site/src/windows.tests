@@ -122,7 +122,7 @@ fn given_way(tab: BrowserTab, width: Int, height: Int) -> List<Bool> {
 
 // These take in the smallest windows, and both sides of each size at which the styles change.
 pub fn expect_all_in_sight_in_any_window(tab: BrowserTab) {
-  for width in [320, 360, 390, 482, 483, 599, 600, 667, 680, 800, 960, 1280, 2400] {
+  for width in [320, 360, 390, 482, 483, 599, 600, 619, 620, 667, 680, 800, 960, 1280, 2400] {
     for height in [360, 450, 451, 568, 640, 800, 1300] {
       if width < 667 and height < 568 { continue }
       expect_all_in_sight(tab, width, height)

@@ -87,7 +87,7 @@ fn Layout.fits(self) -> Bool {
 }
 
 // A slim window has a smaller title and buttons, and a low one has smaller margins.
-pub fn Layout.is_slim(self) -> Bool { @chart.is_upright or @window.x < 600 }
+pub fn Layout.is_slim(self) -> Bool { @chart.is_upright or @window.x < 620 }
 
 pub fn Layout.is_low(self) -> Bool { @window.y <= 450 }
 
@@ -149,7 +149,8 @@ fn Layout.masthead(self) -> Area {
 
 // This is its size on a touch screen, where the buttons are largest.
 fn Layout.toolbar(self) -> Area {
-  size = vec2(if @is_slim() { 200 } else { 300 }, if @is_slim() or @is_low() { 57 } else { 67 })
+  width = if @is_slim() { 7 * min(@window.x * 0.0875, 30.4) + 17.6 } else { 346 }
+  size = vec2(width, if @is_slim() or @is_low() { 57 } else { 67 })
   Area(vec2(@window.x, 0), size, vec2(1, 0))
 }
 

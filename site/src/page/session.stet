@@ -29,6 +29,9 @@ pub var has_gpu: Bool? = none
 pub var is_paused = window.match_media("(prefers-reduced-motion: reduce)").matches
 pub var pace = Pace.usual
 
+// While it's open the world waits, whether or not it's paused.
+pub var is_logbook_open = false
+
 // What the learner has done so far.
 pub var deeds = Set<Deed>()
 
@@ -67,6 +70,13 @@ pub fn push_squall(toward: Vec2) {
   acknowledge(:moved_squall)
 }
 
+pub fn open_logbook() {
+  (@is_logbook_open, @finger) = (true, none)
+  @hand.withdraw(edit @world)
+}
+
+pub fn close_logbook() { @is_logbook_open = false }
+
 fn acknowledge(deed: Deed) {
   @deeds.add(deed)
   if deed == :kept_last_route {
@@ -84,8 +94,9 @@ pub fn press(event: PointerEvent) {
   @spotlight.point_at(@world, @hand.target(@world))
 }
 
+// A drag that began on the chart goes on sending it moves, even under the logbook.
 pub fn move(event: PointerEvent) {
-  if @finger is not none and @finger != event.id { return }
+  if @is_logbook_open or (@finger is not none and @finger != event.id) { return }
   @hand.move_to(edit @world, place_of(event))
   @spotlight.point_at(@world, @hand.target(@world))
 }
@@ -121,7 +132,7 @@ pub fn play(canvas: HTMLCanvasElement) {
     seconds = F32((now - last_frame).clamp(0, 100) / 1000)
     last_frame = now
     fit_to(size_of(F64(canvas.client_width), F64(canvas.client_height)))
-    if @has_gpu != true { continue }
+    if @has_gpu != true or @is_logbook_open { continue }
     graphics.resize_to_display(canvas)
     if not @is_paused { advance(seconds * @pace.factor) }
     @hand.step(edit @world, seconds)

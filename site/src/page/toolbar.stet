@@ -15,6 +15,7 @@ type Action =
   | change_pace
   | pin
   | edit_routes
+  | open_logbook
   | toggle_sound
   | explain
   | skip_spotlight(Int)
@@ -27,6 +28,7 @@ const commands: List<Command<Action>> = [
   Command { id: Action.change_pace, label: "Change the speed", keys: "s" },
   Command { id: Action.pin, label: "Pin a bag, or let them all go", keys: "b" },
   Command { id: Action.edit_routes, label: "Change the routes", keys: "r" },
+  Command { id: Action.open_logbook, label: "Open the logbook", keys: "l" },
   Command { id: Action.toggle_sound, label: "Turn the chimes on or off", keys: "m" },
   Command { id: Action.explain, label: "How it works", keys: "?" },
   Command { id: Action.skip_spotlight(1), label: "Read the next card or bag", keys: "n" },
@@ -49,6 +51,7 @@ var shows_routes = false
 
 // A key that's held down acts once, unless it's pushing the squall.
 pub fn press(event: KeyEvent) {
+  if session.is_logbook_open { return }
   chosen = @listener.press(event, commands) else return
   if not event.repeat or chosen is :push_squall(_) { run(chosen) }
 }
@@ -59,6 +62,7 @@ fn run(chosen: Action) {
     :change_pace => session.change_pace()
     :pin => session.toggle_pin()
     :edit_routes => @shows_routes = true
+    :open_logbook => session.open_logbook()
     :toggle_sound => chimes.toggle()
     :explain => @shows_help = true
     :skip_spotlight(steps) => session.skip_spotlight(steps)
@@ -80,6 +84,7 @@ pub view Toolbar() {
       if @has_pins { <Icon name={icons.pin_off}/> } else { <Icon name={icons.pin}/> }
     </Tool>
     <Tool does={:edit_routes} label="Change the routes"><Icon name={icons.route}/></Tool>
+    <Tool does={:open_logbook} label="Open the logbook"><Icon name={icons.book_open}/></Tool>
     <Tool
       does={:toggle_sound}
       label={if chimes.is_on { "Turn the chimes off" } else { "Turn the chimes on" }}

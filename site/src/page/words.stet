@@ -47,6 +47,12 @@ fn listed(ids: [CardId]) -> Text {
   ids.map(id => title(id)).join(" and ")
 }
 
+// Which cards the logbook has.
+pub fn span(cards: [Card]) -> Text {
+  (first, last) = (cards.first() else return "No cards", cards[cards.size - 1])
+  "{cards.size.with_noun("card", "cards")}, from {title(first.id)} to {title(last.id)}"
+}
+
 pub fn fate(club: Club, of: Fate) -> Text {
   story = match of {
     :on_its_way => "on its way"

@@ -123,6 +123,12 @@ pub fn Hand.cancel(edit self, edit world: World) {
   (@at, @grip) = (none, none)
 }
 
+// The learner has turned to the logbook. A bag in hand is let go, but keeps its pin if it has one.
+pub fn Hand.withdraw(edit self, edit world: World) {
+  world.holds.empty_hand()
+  @cancel(edit world)
+}
+
 // This goes by the clock, even while the world is paused.
 pub fn Hand.step(edit self, edit world: World, seconds: F32) {
   if edit @grip is some(grip) { grip.seconds += seconds }

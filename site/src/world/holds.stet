@@ -35,6 +35,9 @@ pub fn Holds.put_down(edit self, was_tap: Bool) {
   if was_tap { @toggle_pin(bag) } else { @pinned.swap_remove(bag) }
 }
 
+// Unlike `put_down`, this leaves every pin as it is.
+pub fn Holds.empty_hand(edit self) { @in_hand = none }
+
 // A bag that has been let go springs back to its route.
 pub fn Holds.step(edit self, seconds: F32) {
   in_hand = @in_hand

@@ -1,0 +1,100 @@
+// The logbook's six lines and their marks. lines.css sets the width of a column and the height of a
+// line, so places are given here in those.
+import browser
+import ../livery
+import ../rules/clubs { Club, all_clubs }
+import ../rules/logbook { Act }
+import ./labels { InLivery }
+import ./timeline { Spot, Timeline }
+import ./words
+
+table Shape | words: Str {
+  stamp     | "wrote"
+  disc      | "opened"
+  ring      | "held"
+  cross     | "threw away"
+}
+
+table shape_of(act: Act) -> Shape {
+  :wrote       => :stamp
+  :opened(_)   => :disc
+  :held        => :ring
+  :thrown_away => :cross
+}
+
+// Scrolls on by this many times what's in view.
+pub fn scroll(windows: F64) {
+  scroller = document.get_element_by_id("logbook-lines") else return
+  scroller.scroll_by(windows * F64(scroller.client_width), 0)
+}
+
+// Most mice have only an upright wheel.
+fn turn_wheel(event: PointerEvent) {
+  if event.ctrl or event.dy.abs() <= event.dx.abs() { return }
+  event.prevent_default()
+  scroll(event.dy / event.width)
+}
+
+pub view Lines(timeline: Timeline) {
+  live digits = "{timeline.spots.map(spot => spot.mark.id.number).max() else 0}".size
+
+  <div class="lines" style.--digits={@digits} style.--columns={timeline.width}>
+    <div class="names" aria-hidden="true">
+      for club in all_clubs { <InLivery club={club}><Name club={club}/></InLivery> }
+    </div>
+    <div
+      id="logbook-lines"
+      class="scroller"
+      role="group"
+      aria-label="What each mailbox did"
+      tabindex="0"
+      autofocus
+      on.wheel={turn_wheel(event)}
+    >
+      <div class="sheet">
+        for club in all_clubs {
+          (red, green, blue) = livery.channels(club)
+          <div
+            class="line"
+            role="group"
+            aria-label={livery.name(club)}
+            style.color="rgb({red} {green} {blue})"
+          >
+            for at, spot in timeline.line(club) key at { <MarkButton spot={spot}/> }
+          </div>
+        }
+      </div>
+    </div>
+  </div>
+}
+
+view Name(club: Club) {
+  <svg class="pillar" viewBox="0 0 20 34">
+    <path d="M2 10a8 8 0 0 1 16 0h1v3h-2v17H3V13H1v-3z" fill="currentColor"/>
+    <path d="M6 15h8v2H6zM1 30h18v3H1z" fill="#141a38"/>
+    <path d="M7 20h6v5H7z" fill="#f1e7d0"/>
+  </svg>
+  <span class="name">{livery.name(club)}</span>
+}
+
+view MarkButton(spot: Spot) {
+  (mark, shape) = (spot.mark, shape_of(spot.mark.act))
+  (red, green, blue) = livery.channels(mark.id.writer)
+
+  <button
+    class="mark"
+    tabindex="-1"
+    aria-label="{shape.words} {words.title(mark.id)}"
+    style.--column={spot.column}
+    style.color="rgb({red} {green} {blue})"
+  >
+    <b class="face {shape.name}">"{mark.id.number}"</b>
+  </button>
+}
+
+// What each shape of mark stands for.
+pub view Shapes() {
+  <ul class="shapes">
+    for shape in Shape.all { <li><b class="face {shape.name}"></b>{shape.words}</li> }
+  </ul>
+}
