@@ -10,6 +10,9 @@
   --glass: rgb(10 18 38 / 0.82);
   --edge: rgb(169 184 208 / 0.2);
   --halo: 0 0 3px var(--night), 0 1px 8px var(--night);
+  --airmail:
+    linear-gradient(#eadfc4, #dfd1b0) padding-box,
+    repeating-linear-gradient(135deg, #b8443c 0 0.7em, #eadfc4 0 1.2em, #34558f 0 1.9em, #eadfc4 0 2.4em) border-box;
 }
 
 html, body { margin: 0; height: 100%; overflow: hidden; background: var(--night); }

@@ -39,8 +39,8 @@ view Page() {
     </hgroup>
     <Toolbar/>
     // A toast would lie over the logbook.
-    if session.is_logbook_open {
-      <LogbookDialog world={session.world} on.close={session.close_logbook()}/>
+    if session.bookmark is some(start) {
+      <LogbookDialog world={session.world} start={start} on.close={session.close_logbook()}/>
     } else {
       <toasts.ToastList/>
     }

@@ -1,14 +1,27 @@
 // The logbook as a learner meets it. Without a GPU the world stays at its opening scene.
-import test_tabs { BrowserTab, css, open_tab, role, wait }
-import ./looking { cards_read, clear_bags, count_at, open_world, play, point_at }
+import test_tabs { BoundingBox, BrowserTab, css, open_tab, role, wait }
+import ./looking { cards_read, clear_bags, count_at, draw_line, open_world, play, point_at }
+import ./page/words
 import ./world/world { World }
 
 with test_tabs
 
 // What each mark on the club's line stands for, from left to right.
-fn line_of(tab: BrowserTab, club: Str, count: Int) -> List<Text> {
-  List.filled_by(count, at => tab.name_of(css(".line[aria-label={club}] > :nth-child({at + 1})")))
+fn line_of(tab: BrowserTab, club: Str) -> List<Text> {
+  marks = ".line[aria-label={club}] > .mark"
+  List.filled_by(tab.count(css(marks)), at => tab.name_of(css("{marks}:nth-child({at + 1})")))
 }
+
+pub fn mark(club: Str, name: Str) -> Text {
+  css(".line[aria-label={club}] > [aria-label='{name}']")
+}
+
+pub fn is_in_view(tab: BrowserTab, target: Str) -> Bool {
+  (box, view) = (tab.bounding_box(target), tab.bounding_box(css(".scroller")))
+  view.x - 1 <= box.x and box.x + box.width <= view.x + view.width + 1
+}
+
+pub fn heading(tab: BrowserTab) -> Text { tab.texts(css(".entry h3"))[0] }
 
 test "the logbook opens by L or its button, and closes by Escape, L or its button" {
   tab = open_tab("/")
@@ -41,7 +54,7 @@ test "holding L down opens the logbook once, or closes it once" {
 test "Erica's line begins with what her mailbox did before the page opened" {
   tab = open_tab("/")
   tab.press("l")
-  expect line_of(tab, "Erica", 10) == [
+  expect line_of(tab, "Erica")[..10] == [
     "wrote Erica 1", "opened Amber 1", "held Delft 1", "opened Frost 1", "wrote Erica 2",
     "wrote Erica 3", "held Amber 2", "held Delft 2", "opened Coral 1", "opened Delft 1",
   ]
@@ -137,4 +150,134 @@ test "opening the logbook lets go of a bag in hand, unless that bag is pinned" {
   tab.pointer_up()
   expect (count_at(tab, bag.to, bag.card.id.writer) < bag.card.id.number) == is_pinned
   expect tab.is_visible(if is_pinned { "Let the bags go" } else { "Pin a bag" })
+}
+
+test "it opens at the postcard's card, with its counts, its key and its fates" {
+  tab = open_tab("/")
+  tab.press("l")
+  expect tab.texts(css(".entry h3, .entry .count-row, .key"))
+    == ["36 before, 0 after, 8 neither", "Beryl 7", "Beryl had seen 7 6 6 6 6 5"]
+  expect tab.texts(css(".fates li")) == [
+    "Amber: held for 3.3 s, until Delft 6 landed.",
+    "Coral: opened as it landed.",
+    "Delft: held, waiting for Amber 6 and Amber 7.",
+    "Erica: on its way.",
+    "Frost: on its way.",
+  ]
+
+  // Each card has one stamp.
+  expect ["before", "after", "neither", "same"].map(order => tab.count(css(".{order} > .stamp")))
+    == [36, 0, 8, 1]
+  tab.press("n")
+  expect heading(tab) == "Coral 7"
+}
+
+fn middle(box: BoundingBox) -> (F64, F64) { (box.x + box.width / 2, box.y + box.height / 2) }
+
+fn is_within(point: (F64, F64), box: BoundingBox) -> Bool {
+  box.x <= point.0 <= box.x + box.width and box.y <= point.1 <= box.y + box.height
+}
+
+test "Beryl 7 is in view, with an arrow to each landing and a bar for as long as it was held" {
+  set_time_limit(2m)
+  tab = open_tab("/")
+  tab.press("l")
+  expect is_in_view(tab, mark("Beryl", "wrote Beryl 7"))
+  written = tab.bounding_box(mark("Beryl", "wrote Beryl 7"))
+  landings = [("Amber", "held"), ("Coral", "opened"), ("Delft", "held")].map(
+    ((club, act)) => tab.bounding_box(mark(club, "{act} Beryl 7"))
+  )
+  (arrows, heads) = (tab.bounding_boxes(css(".arrow")), tab.bounding_boxes(css(".head")))
+  expect arrows.size == 3
+  for at, arrow in arrows {
+    expect is_within((arrow.x, middle(written).1), written)
+      and is_within(middle(heads[at]), landings[at])
+    expect [arrow.y, arrow.y + arrow.height].any(y => (y - middle(written).1).abs() < 1)
+  }
+
+  [at_amber, at_delft] = tab.bounding_boxes(css(".bar")) else panic("two clubs have held it")
+  expect is_within((at_amber.x, at_amber.y), landings[0])
+    and is_within((at_delft.x, at_delft.y), landings[2])
+  expect is_within(
+    (at_amber.x + at_amber.width, at_amber.y),
+    tab.bounding_box(mark("Amber", "opened Beryl 7")),
+  )
+  expect tab.bounding_boxes(css(".mark"))
+    .all(box => box.x + box.width < at_delft.x + at_delft.width)
+}
+
+test "either mark of Delft 1 on Erica's line chooses it" {
+  tab = open_tab("/")
+  tab.press("l")
+  tab.click(mark("Erica", "{each("held", "opened")} Delft 1"))
+  expect heading(tab) == "Delft 1" and tab.texts(css(".key")) == ["1 before, 36 after, 7 neither"]
+  expect tab.texts(css(".fates li")).has("Erica: held for 7.0 s, until Coral 1 landed.")
+}
+
+test "N and Shift+N go through the cards as they were written, and keep each in view" {
+  set_time_limit(4m)
+  tab = open_tab("/")
+  tab.press("l")
+  tab.key_down("n")
+  for _ in 0..20 { tab.key_repeat("n") }
+  tab.key_up("n")
+
+  var world = World(1), written = List<Text>()
+  while written.size < 45 {
+    for event in world.step(0.05) {
+      if event.what is :wrote(card) { written.push(words.title(card.id)) }
+    }
+  }
+
+  for title in reverse written {
+    expect heading(tab) == title and is_in_view(tab, role(:button, "wrote {title}"))
+    tab.press("shift+n")
+  }
+
+  expect heading(tab) == "Amber 1"
+}
+
+// The page is playing, with Delft 7 pinned on its way to Beryl.
+pub fn open_with_pin(has_touch_screen: Bool = false) -> BrowserTab {
+  tab = open_world(has_touch_screen: has_touch_screen)
+  for key in ["b", "p"] { tab.press(key) }
+  tab
+}
+
+test "when Delft 7 is let go after 70 seconds, each card of its cascade has a mark, and names it" {
+  set_time_limit(8m)
+  tab = open_with_pin()
+  wait(70s)
+  tab.press("b")
+  wait(5s)
+  tab.press("l")
+
+  line = line_of(tab, "Beryl")
+  first = line.find("opened Delft 7") else panic("it has landed")
+  waited = line[..first]
+    .filter_map(name => name.strip_prefix("held ").map(title => "opened {title}"))
+    .filter(name => not line[..first].has(name))
+  cascade = line[first + 1..first + 1 + waited.size]
+  expect 26 <= waited.size < 40 and cascade.sorted() == waited.sorted()
+  for name in cascade {
+    tab.click(mark("Beryl", name))
+    expect tab.texts(css(".fates li")).any(
+      fate => fate.starts_with("Beryl: held for ") and fate.ends_with(" s, until Delft 7 landed.")
+    )
+  }
+}
+
+test "a spare copy of Delft 7 is opened once, and the pinned one is thrown away later" {
+  set_time_limit(8m)
+  tab = open_with_pin()
+  draw_line(tab, 3, 1)
+  wait(15s)
+  tab.press("b")
+  wait(5s)
+  tab.press("l")
+  expect line_of(tab, "Beryl").filter(name => name.ends_with(" Delft 7"))
+    == ["opened Delft 7", "threw away Delft 7"]
+  tab.click("threw away Delft 7")
+  opening = tab.bounding_box(mark("Beryl", "opened Delft 7"))
+  expect tab.bounding_boxes(css(".head")).count(head => is_within(middle(head), opening)) == 1
 }

@@ -40,7 +40,7 @@ view ClubLabel(club: Club) {
     <b><InLivery club={club}>{livery.name(club)}</InLivery></b>
     <span
       class="counts"
-      class.long={are_long(@counts)}
+      class.long={are_long(digits(@counts))}
       style.--digits={digits(@counts)}
       class.wrapped={session.layout.wraps_counts()}
     >
@@ -53,7 +53,7 @@ view ClubLabel(club: Club) {
 
 // Counts are set in smaller type once they have four digits, and then take no more room as they
 // grow.
-pub fn are_long(counts: Counts) -> Bool { digits(counts) >= 4 }
+pub fn are_long(longest: Int) -> Bool { longest >= 4 }
 
 pub fn digits(counts: Counts) -> Int { "{counts.max() else 0}".size }
 

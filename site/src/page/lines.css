@@ -38,6 +38,48 @@
   cursor: pointer;
 }
 
+/* A card that came before the chosen one lies on a tile that points back, and one that came after on
+   a tile that points on. */
+.mark::before { content: ""; position: absolute; inset: calc(50% - var(--mark) * 0.64) -0.13em; }
+.before::before { background: #2f5c9c; clip-path: polygon(0.35em 0, 100% 0, calc(100% - 0.35em) 50%, 100% 100%, 0.35em 100%, 0 50%); }
+.after::before { background: #a04a63; clip-path: polygon(0 0, calc(100% - 0.35em) 0, 100% 50%, calc(100% - 0.35em) 100%, 0 100%, 0.35em 50%); }
+.same .face { z-index: 3; box-shadow: 0 0 0 0.1em var(--night), 0 0 0 0.24em white, 0 0 0.9em 0.35em currentColor; }
+@media (hover: hover) { .mark:not(.same):hover .face { box-shadow: 0 0 0 0.1em var(--night), 0 0 0 0.18em var(--faded); } }
+
+.arrow, .bar { position: absolute; z-index: 1; box-sizing: border-box; pointer-events: none; }
+.bar {
+  top: calc((var(--line) + 0.5) * var(--row));
+  left: calc((var(--from) + 0.5) * var(--pitch));
+  width: calc((var(--to) - var(--from)) * var(--pitch));
+  height: 0.75em;
+  translate: 0 -50%;
+  background: currentColor;
+  box-shadow: 0 0 0 0.1em var(--night), 0 0 0.8em currentColor;
+}
+
+.bar.endless { width: calc((var(--to) - var(--from) + 0.5) * var(--pitch)); box-shadow: none; mask: linear-gradient(to left, transparent, black 2em); }
+
+/* An arrow keeps off the marks. It crosses the lines between two columns, runs along beside its
+   club's line at the height of `--lane`, and turns in at the landing. */
+.arrow {
+  --stroke: 0.2em;
+  --tip: calc(var(--mark) / 2 + 0.2em);
+  --lane: min(var(--row) / 2 + 0.2em, var(--tip) + 1.1em);
+  --bend: 0.55em;
+  top: calc((var(--line) + 0.5) * var(--row));
+  left: calc((var(--from) + 1) * var(--pitch) - var(--stroke) / 2);
+  width: calc((var(--to) - var(--from) - 0.5) * var(--pitch) + var(--stroke));
+  height: calc(var(--lines) * var(--row));
+}
+
+.arrow.rising { scale: 1 -1; }
+.arrow::before, .arrow::after { content: ""; position: absolute; box-sizing: border-box; border: 0 solid; }
+.arrow::before { inset: 0 var(--bend) calc(var(--lane) - var(--stroke)) 0; border-width: 0 0 var(--stroke) var(--stroke); border-bottom-left-radius: 0.8em; }
+.arrow::after { right: 0; bottom: calc(var(--tip) + 0.3em); width: var(--bend); height: calc(var(--lane) - var(--tip) - 0.3em); border-width: var(--stroke) var(--stroke) 0 0; border-top-right-radius: var(--bend); }
+.head { position: absolute; right: calc(var(--stroke) / 2 - 0.45em); bottom: var(--tip); width: 0.9em; height: 0.6em; background: currentColor; clip-path: polygon(0 0, 100% 0, 50% 100%); }
+
+.story { position: absolute; top: 0; left: calc(var(--column) * var(--pitch)); width: var(--pitch); height: 1px; scroll-margin-inline: var(--pitch); }
+
 /* A face takes its card's color from the color of text. */
 .face {
   position: relative;
@@ -70,3 +112,8 @@
 
 .shapes { --mark: 1.3em; --mark-width: 1.3em; display: flex; gap: 1.1em; margin: 0; padding: 0; list-style: none; }
 .shapes li { display: flex; align-items: center; gap: 0.4em; margin: 0; white-space: nowrap; }
+
+.key { margin: 0; color: inherit; white-space: nowrap; }
+.key span::before { content: ""; display: inline-block; box-sizing: border-box; width: 1.3em; height: 1.2em; margin-right: 0.35em; vertical-align: -0.25em; }
+.key span + span { margin-left: 0.4em; }
+.key .neither::before { background: linear-gradient(var(--faded) 0 0) center / 100% 1px no-repeat; }

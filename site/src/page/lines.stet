@@ -2,10 +2,13 @@
 // line, so places are given here in those.
 import browser
 import ../livery
+import ../rules/card { Card, CardId }
 import ../rules/clubs { Club, all_clubs }
-import ../rules/logbook { Act }
+import ../rules/comparison { Order, order }
+import ../rules/logbook { Act, Logbook }
+import ../world/reading { Reading }
 import ./labels { InLivery }
-import ./timeline { Spot, Timeline }
+import ./timeline { Spot, Timeline, Trip }
 import ./words
 
 table Shape | words: Str {
@@ -28,6 +31,12 @@ pub fn scroll(windows: F64) {
   scroller.scroll_by(windows * F64(scroller.client_width), 0)
 }
 
+// Brings the chosen card's writing into view, with as much of what followed as there's room for.
+pub fn show_chosen() {
+  Window.scroll_into_view("story-end")
+  Window.scroll_into_view("story-start")
+}
+
 // Most mice have only an upright wheel.
 fn turn_wheel(event: PointerEvent) {
   if event.ctrl or event.dy.abs() <= event.dx.abs() { return }
@@ -35,10 +44,13 @@ fn turn_wheel(event: PointerEvent) {
   scroll(event.dy / event.width)
 }
 
-pub view Lines(timeline: Timeline) {
-  live digits = "{timeline.spots.map(spot => spot.mark.id.number).max() else 0}".size
+pub view Lines(logbook: Logbook, reading: Reading, on.choose: CardId) {
+  live timeline = Timeline(logbook.marks)
+  live digits = "{logbook.cards.map(card => card.id.number).max() else 0}".size
+  live orders = Map.of(logbook.cards, card => (card.id, order(card, reading.chosen)))
+  live story = @timeline.story(reading.chosen)
 
-  <div class="lines" style.--digits={@digits} style.--columns={timeline.width}>
+  <div class="lines" style.--digits={@digits} style.--columns={@timeline.width}>
     <div class="names" aria-hidden="true">
       for club in all_clubs { <InLivery club={club}><Name club={club}/></InLivery> }
     </div>
@@ -60,9 +72,18 @@ pub view Lines(timeline: Timeline) {
             aria-label={livery.name(club)}
             style.color="rgb({red} {green} {blue})"
           >
-            for at, spot in timeline.line(club) key at { <MarkButton spot={spot}/> }
+            for at, spot in @timeline.line(club) key at {
+              <MarkButton
+                spot={spot}
+                order={@orders.get(spot.mark.id) else panic("each mark's card is kept")}
+                on.click={on.choose(spot.mark.id)}
+              />
+            }
           </div>
         }
+        <Trips timeline={@timeline} card={reading.chosen}/>
+        <div id="story-start" class="story" style.--column={@story.0}></div>
+        <div id="story-end" class="story" style.--column={@story.1}></div>
       </div>
     </div>
   </div>
@@ -77,19 +98,59 @@ view Name(club: Club) {
   <span class="name">{livery.name(club)}</span>
 }
 
-view MarkButton(spot: Spot) {
+view MarkButton(spot: Spot, order: Order, on.click) {
   (mark, shape) = (spot.mark, shape_of(spot.mark.act))
   (red, green, blue) = livery.channels(mark.id.writer)
 
   <button
-    class="mark"
+    class="mark {order.name}"
     tabindex="-1"
     aria-label="{shape.words} {words.title(mark.id)}"
     style.--column={spot.column}
     style.color="rgb({red} {green} {blue})"
+    on.click={on.click()}
   >
     <b class="face {shape.name}">"{mark.id.number}"</b>
   </button>
+}
+
+view Trips(timeline: Timeline, card: Card) {
+  <InLivery club={card.id.writer}>
+    for trip in timeline.trips(card) {
+      <Arrow trip={trip} writer={card.id.writer}/>
+      if trip.opened != trip.landed {
+        <div
+          class="bar"
+          class.endless={trip.opened is none}
+          style.--line={trip.club}
+          style.--from={trip.landed}
+          style.--to={trip.opened else timeline.width}
+        ></div>
+      }
+    }
+  </InLivery>
+}
+
+view Arrow(trip: Trip, writer: Club) {
+  <div
+    class="arrow"
+    class.rising={trip.club < writer}
+    style.--line={min(trip.club, writer)}
+    style.--lines={(trip.club - writer).abs()}
+    style.--from={trip.written}
+    style.--to={trip.landed}
+  >
+    <span class="head"></span>
+  </div>
+}
+
+// How the other cards stand to this one.
+pub view Key(logbook: Logbook, card: Card) {
+  <p class="key">
+    <span class="before">"{comparison.count(logbook, :before, card)} before, "</span>
+    <span class="after">"{comparison.count(logbook, :after, card)} after, "</span>
+    <span class="neither">"{comparison.count(logbook, :neither, card)} neither"</span>
+  </p>
 }
 
 // What each shape of mark stands for.

@@ -3,7 +3,7 @@ dialog.logbook {
   --side: 1em;
   inset: 0;
   display: grid;
-  grid-template: "head" auto "lines" minmax(0, 1fr) "legend" auto / minmax(0, 1fr);
+  grid-template: "head" auto "lines" minmax(0, 1fr) "legend" auto "entry" auto / minmax(0, 1fr);
   gap: 0;
   width: 100%;
   max-width: none;
@@ -21,7 +21,7 @@ dialog.logbook {
   transition: none;
 }
 
-.logbook > * { margin: 0; }
+dialog.logbook > header, dialog.logbook > :global(div) { margin: 0; }
 header { grid-area: head; display: flex; align-items: center; gap: 0.8em; min-height: 48px; padding: 0.3em 0.4em 0.3em var(--side); }
 header h2 { flex: 1; margin: 0; font-size: 1.7em; font-weight: 400; line-height: 1.2; color: var(--paper); }
 .span { flex: 100; margin: 0.3em 0 0; color: var(--faded); font-size: 0.85em; white-space: nowrap; }
@@ -36,6 +36,6 @@ header button :global(svg) { width: max(20px, 1.3em); height: max(20px, 1.3em); 
 }
 
 @media (max-height: 450px) and (min-width: 641px) {
-  dialog.logbook { --side: 0.7em; font-size: max(12px, min(3.5vh, 1.85vw)); }
+  dialog.logbook { --side: 0.7em; font-size: max(12px, min(3.5vh, 1.85vw)); grid-template: "lines head" auto "lines entry" minmax(0, 1fr) "legend entry" auto / minmax(0, 1fr) 23.5em; }
   .span { display: none; }
 }

@@ -3,14 +3,17 @@ import browser
 import icons { Icon }
 import widgets/dialog
 import widgets/shortcuts { Command }
+import ../world/reading { Reading }
 import ../world/world { World }
-import ./lines { Lines, Shapes }
-import ./timeline { Timeline }
+import ./entry { Entry }
+import ./lines { Key, Lines, Shapes }
 import ./words
 
-pub type Action = close | scroll(windows: F64)
+pub type Action = skip(Int) | close | scroll(windows: F64)
 
 pub const commands: List<Command<Action>> = [
+  Command { id: Action.skip(1), label: "Choose the next card", keys: "n" },
+  Command { id: Action.skip(-1), label: "Choose the one before", keys: "shift+n" },
   Command { id: Action.scroll(-0.25), label: "Scroll back", keys: "left" },
   Command { id: Action.scroll(0.25), label: "Scroll on", keys: "right" },
   Command { id: Action.scroll(-1e6), label: "Scroll to the beginning", keys: "home" },
@@ -18,13 +21,25 @@ pub const commands: List<Command<Action>> = [
   Command { id: Action.close, label: "Close the logbook", keys: "l" },
 ]
 
-pub view LogbookDialog(world: World, on.close) {
-  live timeline = Timeline(world.logbook.marks)
+pub view LogbookDialog(world: World, start: Reading, on.close) {
+  var reading = start
   var listener = shortcuts.Listener()
 
-  // A key that's held down goes on scrolling, but switches nothing again.
+  // The columns change their width with the window.
+  task keep_in_view {
+    loop {
+      lines.show_chosen()
+      await Window.wait_for(["resize"])
+    }
+  }
+
+  // A key that's held down goes on stepping or scrolling, but switches nothing again.
   fn press(event: KeyEvent) {
     match @listener.press(event, commands) else return {
+      :skip(steps) => {
+        @reading.skip(world.logbook, steps)
+        lines.show_chosen()
+      }
       :scroll(windows) => lines.scroll(windows)
       _ if event.repeat => return
       :close => on.close()
@@ -44,7 +59,12 @@ pub view LogbookDialog(world: World, on.close) {
         <Icon name={icons.x}/>
       </button>
     </header>
-    <Lines timeline={@timeline}/>
-    <div class="legend"><Shapes/></div>
+    <Lines
+      logbook={world.logbook}
+      reading={@reading}
+      on.choose={@reading.choose(world.logbook, value)}
+    />
+    <div class="legend"><Key logbook={world.logbook} card={@reading.chosen}/><Shapes/></div>
+    <Entry world={world} reading={@reading}/>
   </dialog.Dialog>
 }

@@ -13,9 +13,7 @@
   padding: 0.6em 0.8em;
   border: 0.4em solid transparent;
   border-radius: 0.35em;
-  background:
-    linear-gradient(#eadfc4, #dfd1b0) padding-box,
-    repeating-linear-gradient(135deg, #b8443c 0 0.7em, #eadfc4 0 1.2em, #34558f 0 1.9em, #eadfc4 0 2.4em) border-box;
+  background: var(--airmail);
   box-shadow: 0 0.4em 1.4em rgb(0 0 0 / 0.5);
   color: var(--ink);
   line-height: 1.3;
@@ -34,9 +32,9 @@ q { grid-column: 1; margin-bottom: 0.3em; font: italic 1.1em/1.2 var(--font-head
 
 /* A count's background is its club's color, which it inherits as the color of text. */
 b { background: currentColor; -webkit-text-fill-color: var(--ink); font-variant-numeric: tabular-nums; }
-.count-row { display: grid; min-width: max-content; grid-template-columns: 1fr repeat(6, auto); gap: 0.15em; align-items: center; white-space: nowrap; }
+.count-row { display: grid; margin: 0; color: inherit; min-width: max-content; grid-template-columns: 1fr repeat(6, auto); gap: 0.15em; align-items: center; white-space: nowrap; }
 .count-row b { display: block; min-width: 1.85em; border-radius: 0.25em; text-align: center; }
-.long .count-row b { font-size: calc(3.12em / var(--digits)); min-width: calc(0.5925em * var(--digits)); line-height: calc(0.4175 * var(--digits)); }
+.count-row.long b { font-size: calc(3.12em / var(--digits)); min-width: calc(0.5925em * var(--digits)); line-height: calc(0.4175 * var(--digits)); }
 .count-row b.short { background: var(--ink); -webkit-text-fill-color: currentColor; box-shadow: 0 0 0 2px #c4261b; }
 .postcard .fate { margin-top: 0.25em; font-weight: 600; }
 

@@ -10,12 +10,11 @@ pub view Postcard(subject: Subject) {
   live status = subject.status(session.world)
   live read = session.world.post.mailboxes[subject.reader].diary.counts
   live writer = subject.card.id.writer
+  live longest = max(digits(@read), digits(subject.card.counts))
 
   <article
     class="postcard"
     class.opened={@status == :opened}
-    class.long={are_long(@read) or are_long(subject.card.counts)}
-    style.--digits={max(digits(@read), digits(subject.card.counts))}
     class.brief={not session.layout.wording.has_message}
     class.upright={session.layout.chart.is_upright}
     style.font-size="{session.layout.postcard_type()}px"
@@ -28,19 +27,22 @@ pub view Postcard(subject: Subject) {
       label="{livery.name(@writer)} had seen"
       counts={subject.card.counts}
       needed={subject.card.counts}
+      longest={@longest}
     />
     <CountRow
       label="{livery.name(subject.reader)} has seen"
       counts={@read}
       needed={subject.card.counts}
+      longest={@longest}
     />
     <p class="fate">{words.status(@status)}</p>
   </article>
 }
 
-// A count is ringed if it's short of what the card needs.
-view CountRow(label: Str, counts: Counts, needed: Counts) {
-  <p class="count-row">
+// A count is ringed if it's short of what the card needs. `longest` is the most digits in this row
+// or the one beside it.
+pub view CountRow(label: Str, counts: Counts, needed: Counts, longest: Int) {
+  <p class="count-row" class.long={are_long(longest)} style.--digits={longest}>
     <span>"{label} "</span>
     for club in all_clubs {
       <InLivery club={club}>

@@ -8,6 +8,7 @@ import ../draw/picture
 import ../rules/clubs { Club }
 import ../rules/routes { Pair }
 import ../world/hand { Deed, Hand, toggle }
+import ../world/reading { Reading }
 import ../world/spotlight { Spotlight }
 import ../world/world { World }
 import ./chimes
@@ -29,8 +30,9 @@ pub var has_gpu: Bool? = none
 pub var is_paused = window.match_media("(prefers-reduced-motion: reduce)").matches
 pub var pace = Pace.usual
 
-// While it's open the world waits, whether or not it's paused.
-pub var is_logbook_open = false
+// Where the logbook was opened. While it's open the world waits, whether or not it's paused.
+pub var bookmark: Reading? = none
+pub live is_logbook_open = @bookmark is not none
 
 // What the learner has done so far.
 pub var deeds = Set<Deed>()
@@ -71,11 +73,12 @@ pub fn push_squall(toward: Vec2) {
 }
 
 pub fn open_logbook() {
-  (@is_logbook_open, @finger) = (true, none)
+  @bookmark = Reading.begin(@world.logbook, @spotlight.subject?.card.id)
+  @finger = none
   @hand.withdraw(edit @world)
 }
 
-pub fn close_logbook() { @is_logbook_open = false }
+pub fn close_logbook() { @bookmark = none }
 
 fn acknowledge(deed: Deed) {
   @deeds.add(deed)

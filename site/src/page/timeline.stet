@@ -43,3 +43,9 @@ pub fn Timeline.trips(self, card: Card) -> List<Trip> {
     some(Trip { club, written: own[0].column, landed, opened })
   })
 }
+
+// The columns from a card's writing to the end of its last arrow or bar.
+pub fn Timeline.story(self, card: Card) -> (Size, Size) {
+  written = @spots.first_where(spot => spot.mark.id == card.id)?.column else panic("it's kept")
+  (written, @trips(card).map(trip => trip.opened else @width).max() else written)
+}
