@@ -281,3 +281,60 @@ test "a spare copy of Delft 7 is opened once, and the pinned one is thrown away 
   opening = tab.bounding_box(mark("Beryl", "opened Delft 7"))
   expect tab.bounding_boxes(css(".head")).count(head => is_within(middle(head), opening)) == 1
 }
+
+pub const verdict_on_erica_4 = "Neither came before the other. Erica had seen 2 from Frost, and Frost had seen 3 from Erica. Erica 4 was first at Coral, Delft and Erica. Frost 3 was first at Amber, Beryl and Frost."
+
+fn compare(tab: BrowserTab, anchor: Str, second: Str) {
+  if tab.is_checked("Compare") { tab.click("Compare") }
+  tab.click("wrote {anchor}")
+  tab.click("Compare")
+  tab.click("wrote {second}")
+}
+
+test "Compare shows both rows of counts, and a verdict in place of the fates" {
+  set_time_limit(2m)
+  tab = open_tab("/")
+  tab.press("l")
+  for (anchor, second) in [("Beryl 7", "Amber 6"), ("Amber 6", "Beryl 7")] {
+    compare(tab, anchor, second)
+    expect tab.texts(css(".verdict")) == [
+      "Amber 6 came before Beryl 7, whose writer had seen 7 from Amber. Beryl 7 landed first at Delft.",
+    ]
+
+    expect tab.count(css(".fates")) == 0 and tab.count(css(".arrow")) == 3 + 4
+    expect tab.texts(css(".entry .short")) == ["5"]
+  }
+
+  compare(tab, "Erica 4", "Frost 3")
+  expect tab.texts(css(".entry .count-row, .verdict"))
+    == ["Erica 4 2 1 1 1 3 2", "Frost 3 2 1 1 1 3 2", verdict_on_erica_4]
+  expect tab.texts(css(".entry .short")) == ["2", "3"]
+
+  compare(tab, "Coral 7", "Beryl 7")
+  expect tab.texts(css(".entry .count-row, .verdict")) == [
+    "Coral 7 6 6 6 6 6 4",
+    "Beryl 7 7 6 6 6 6 5",
+    "Neither came before the other. Coral had seen 6 from Beryl, and Beryl had seen 6 from Coral. Coral 7 was first at Coral. Beryl 7 was first at Amber and Beryl.",
+  ]
+}
+
+test "the anchored card has its fates and keeps the key, and switching Compare off goes back to it" {
+  set_time_limit(2m)
+  tab = open_tab("/")
+  tab.press("l")
+  tab.key_down("c")
+  tab.key_repeat("c")
+  tab.key_up("c")
+  tab.click("wrote Amber 1")
+  expect tab.is_checked("Compare") and heading(tab) == "Beryl 7 and Amber 1"
+  expect tab.texts(css(".against b, .key")) == ["Beryl 7:", "36 before, 0 after, 8 neither"]
+
+  tab.click("wrote Beryl 7")
+  expect tab.count(css(".verdict")) == 0 and tab.count(css(".fates li")) == 5
+  expect tab.is_checked("Compare") and tab.count(css(".arrow")) == 3
+
+  tab.click("wrote Amber 1")
+  tab.press("c")
+  expect not tab.is_checked("Compare") and heading(tab) == "Beryl 7"
+  expect tab.count(css(".verdict")) == 0 and is_in_view(tab, role(:button, "wrote Beryl 7"))
+}

@@ -43,8 +43,8 @@
 .mark::before { content: ""; position: absolute; inset: calc(50% - var(--mark) * 0.64) -0.13em; }
 .before::before { background: #2f5c9c; clip-path: polygon(0.35em 0, 100% 0, calc(100% - 0.35em) 50%, 100% 100%, 0.35em 100%, 0 50%); }
 .after::before { background: #a04a63; clip-path: polygon(0 0, calc(100% - 0.35em) 0, 100% 50%, calc(100% - 0.35em) 100%, 0 100%, 0.35em 50%); }
-.same .face { z-index: 3; box-shadow: 0 0 0 0.1em var(--night), 0 0 0 0.24em white, 0 0 0.9em 0.35em currentColor; }
-@media (hover: hover) { .mark:not(.same):hover .face { box-shadow: 0 0 0 0.1em var(--night), 0 0 0 0.18em var(--faded); } }
+.chosen .face { z-index: 3; box-shadow: 0 0 0 0.1em var(--night), 0 0 0 0.24em white, 0 0 0.9em 0.35em currentColor; }
+@media (hover: hover) { .mark:not(.chosen):hover .face { box-shadow: 0 0 0 0.1em var(--night), 0 0 0 0.18em var(--faded); } }
 
 .arrow, .bar { position: absolute; z-index: 1; box-sizing: border-box; pointer-events: none; }
 .bar {
@@ -64,7 +64,7 @@
 .arrow {
   --stroke: 0.2em;
   --tip: calc(var(--mark) / 2 + 0.2em);
-  --lane: min(var(--row) / 2 + 0.2em, var(--tip) + 1.1em);
+  --lane: calc(min(var(--row) / 2 + 0.1em, var(--tip) + 1.1em) + var(--raised, 0em) * var(--way, 1));
   --bend: 0.55em;
   top: calc((var(--line) + 0.5) * var(--row));
   left: calc((var(--from) + 1) * var(--pitch) - var(--stroke) / 2);
@@ -72,11 +72,18 @@
   height: calc(var(--lines) * var(--row));
 }
 
-.arrow.rising { scale: 1 -1; }
+.arrow.rising { --way: -1; scale: 1 -1; }
 .arrow::before, .arrow::after { content: ""; position: absolute; box-sizing: border-box; border: 0 solid; }
 .arrow::before { inset: 0 var(--bend) calc(var(--lane) - var(--stroke)) 0; border-width: 0 0 var(--stroke) var(--stroke); border-bottom-left-radius: 0.8em; }
 .arrow::after { right: 0; bottom: calc(var(--tip) + 0.3em); width: var(--bend); height: calc(var(--lane) - var(--tip) - 0.3em); border-width: var(--stroke) var(--stroke) 0 0; border-top-right-radius: var(--bend); }
 .head { position: absolute; right: calc(var(--stroke) / 2 - 0.45em); bottom: var(--tip); width: 0.9em; height: 0.6em; background: currentColor; clip-path: polygon(0 0, 100% 0, 50% 100%); }
+
+/* With two cards, the second's arrows are dashed, and each card has a lane and a side of the line. */
+.trips:has(+ .second) { --raised: 0.2em; }
+.second { --raised: -0.2em; }
+.second .arrow::before { border-style: dashed; }
+.trips:has(+ .second) .bar { height: 0.5em; translate: 0 -120%; }
+.second .bar { height: 0.5em; translate: 0 20%; }
 
 .story { position: absolute; top: 0; left: calc(var(--column) * var(--pitch)); width: var(--pitch); height: 1px; scroll-margin-inline: var(--pitch); }
 

@@ -47,7 +47,7 @@ fn turn_wheel(event: PointerEvent) {
 pub view Lines(logbook: Logbook, reading: Reading, on.choose: CardId) {
   live timeline = Timeline(logbook.marks)
   live digits = "{logbook.cards.map(card => card.id.number).max() else 0}".size
-  live orders = Map.of(logbook.cards, card => (card.id, order(card, reading.chosen)))
+  live orders = Map.of(logbook.cards, card => (card.id, order(card, reading.leading())))
   live story = @timeline.story(reading.chosen)
 
   <div class="lines" style.--digits={@digits} style.--columns={@timeline.width}>
@@ -76,12 +76,16 @@ pub view Lines(logbook: Logbook, reading: Reading, on.choose: CardId) {
               <MarkButton
                 spot={spot}
                 order={@orders.get(spot.mark.id) else panic("each mark's card is kept")}
+                is_chosen={spot.mark.id == reading.chosen.id or spot.mark.id == reading.anchor?.id}
                 on.click={on.choose(spot.mark.id)}
               />
             }
           </div>
         }
-        <Trips timeline={@timeline} card={reading.chosen}/>
+        <div class="trips"><Trips timeline={@timeline} card={reading.leading()}/></div>
+        if reading.second() is some(card) {
+          <div class="trips second"><Trips timeline={@timeline} card={card}/></div>
+        }
         <div id="story-start" class="story" style.--column={@story.0}></div>
         <div id="story-end" class="story" style.--column={@story.1}></div>
       </div>
@@ -98,12 +102,13 @@ view Name(club: Club) {
   <span class="name">{livery.name(club)}</span>
 }
 
-view MarkButton(spot: Spot, order: Order, on.click) {
+view MarkButton(spot: Spot, order: Order, is_chosen: Bool, on.click) {
   (mark, shape) = (spot.mark, shape_of(spot.mark.act))
   (red, green, blue) = livery.channels(mark.id.writer)
 
   <button
     class="mark {order.name}"
+    class.chosen={is_chosen}
     tabindex="-1"
     aria-label="{shape.words} {words.title(mark.id)}"
     style.--column={spot.column}

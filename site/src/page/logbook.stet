@@ -9,11 +9,12 @@ import ./entry { Entry }
 import ./lines { Key, Lines, Shapes }
 import ./words
 
-pub type Action = skip(Int) | close | scroll(windows: F64)
+pub type Action = skip(Int) | toggle_compare | close | scroll(windows: F64)
 
 pub const commands: List<Command<Action>> = [
   Command { id: Action.skip(1), label: "Choose the next card", keys: "n" },
   Command { id: Action.skip(-1), label: "Choose the one before", keys: "shift+n" },
+  Command { id: Action.toggle_compare, label: "Turn Compare on or off", keys: "c" },
   Command { id: Action.scroll(-0.25), label: "Scroll back", keys: "left" },
   Command { id: Action.scroll(0.25), label: "Scroll on", keys: "right" },
   Command { id: Action.scroll(-1e6), label: "Scroll to the beginning", keys: "home" },
@@ -33,6 +34,12 @@ pub view LogbookDialog(world: World, start: Reading, on.close) {
     }
   }
 
+  fn toggle_compare() {
+    had_second = @reading.second() is not none
+    @reading.toggle_compare()
+    if had_second { lines.show_chosen() }
+  }
+
   // A key that's held down goes on stepping or scrolling, but switches nothing again.
   fn press(event: KeyEvent) {
     match @listener.press(event, commands) else return {
@@ -42,6 +49,7 @@ pub view LogbookDialog(world: World, start: Reading, on.close) {
       }
       :scroll(windows) => lines.scroll(windows)
       _ if event.repeat => return
+      :toggle_compare => toggle_compare()
       :close => on.close()
     }
   }
@@ -55,6 +63,15 @@ pub view LogbookDialog(world: World, start: Reading, on.close) {
     <header>
       <h2>"Logbook"</h2>
       <p class="span">{words.span(world.logbook.cards)}</p>
+      <label>
+        <input
+          type="checkbox"
+          role="switch"
+          checked={@reading.anchor is not none}
+          on.change={toggle_compare()}
+        />
+        "Compare"
+      </label>
       <button class="ghost icon" aria-label="Close the logbook" on.click={on.close()}>
         <Icon name={icons.x}/>
       </button>
@@ -64,7 +81,13 @@ pub view LogbookDialog(world: World, start: Reading, on.close) {
       reading={@reading}
       on.choose={@reading.choose(world.logbook, value)}
     />
-    <div class="legend"><Key logbook={world.logbook} card={@reading.chosen}/><Shapes/></div>
+    <div class="legend">
+      <div class="against">
+        if @reading.anchor is some(anchor) { <b>"{words.title(anchor.id)}:"</b> }
+        <Key logbook={world.logbook} card={@reading.leading()}/>
+      </div>
+      <Shapes/>
+    </div>
     <Entry world={world} reading={@reading}/>
   </dialog.Dialog>
 }
