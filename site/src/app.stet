@@ -40,7 +40,12 @@ view Page() {
     <Toolbar/>
     // A toast would lie over the logbook.
     if session.bookmark is some(start) {
-      <LogbookDialog world={session.world} start={start} on.close={session.close_logbook()}/>
+      <LogbookDialog
+        world={session.world}
+        start={start}
+        on.verdict={session.note_verdict()}
+        on.close={session.close_logbook()}
+      />
     } else {
       <toasts.ToastList/>
     }

@@ -414,6 +414,8 @@ test "the help opens by its button or its key, and lists the keys" {
   tab.click("How it works")
   expect tab.has_text(role(:dialog), "vector clock")
     and tab.has_text(role(:dialog), "Pause or play")
+  expect tab.has_text(role(:dialog), "The logbook has a line for each club")
+    and tab.has_text(role(:dialog), "Turn Compare on or off")
   tab.click("Back to the post")
   expect tab.count(role(:dialog)) == 0
   tab.press("?")

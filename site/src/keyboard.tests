@@ -17,8 +17,8 @@ test "everything that the page suggests can be tried with the keyboard" {
   for key in ["b", "left", "r"] { tab.press(key) }
   tab.press_in("Amber and Coral", "space")
   tab.press_in("Delay between Amber and Coral", "right")
-  tab.press("escape")
-  expect tab.count(css(".guide li")) == 4 and tab.count(css(".guide .done")) == 4
+  for key in ["escape", "l", "c", "n", "l"] { tab.press(key) }
+  expect tab.count(css(".guide li")) == 5 and tab.count(css(".guide .done")) == 5
 }
 
 // The postcard's heading when the pointer is on this.

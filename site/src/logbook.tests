@@ -338,3 +338,14 @@ test "the anchored card has its fates and keeps the key, and switching Compare o
   expect not tab.is_checked("Compare") and heading(tab) == "Beryl 7"
   expect tab.count(css(".verdict")) == 0 and is_in_view(tab, role(:button, "wrote Beryl 7"))
 }
+
+test "the fifth suggestion is ticked by a verdict, and by nothing less" {
+  set_time_limit(8m)
+  tab = open_world()
+  for key in ["l", "n", "c", "l"] { tab.press(key) }
+  expect tab.count(css(".guide li")) == 5 and tab.count(css(".guide .done")) == 0
+  for key in ["l", "c"] { tab.press(key) }
+  tab.click("wrote Coral 7")
+  tab.press("l")
+  expect tab.texts(css(".guide .done")) == ["Compare two cards in the logbook"]
+}

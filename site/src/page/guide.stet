@@ -8,6 +8,7 @@ table Suggestion | deed: Deed       | words: Str {
   stretch        | :stretched_route | "Pull a buoy to slow its route"
   draw           | :opened_route    | "Drag from club to club for a new route"
   storm          | :moved_squall    | "Drag the squall over a busy route"
+  compare        | :compared_cards  | "Compare two cards in the logbook"
 }
 
 pub view Guide() {

@@ -18,6 +18,23 @@ pub view Help(on.close, children: view()) {
     <p>
       "Computers keep messages in order in just this way. They call the counts a vector clock, and the rule causal delivery."
     </p>
+    <h3>"The logbook"</h3>
+    <p>
+      "The logbook has a line for each club, with time running to the right, though not to scale. "
+      "Each mark has its card’s color and number. "
+      "A stamp is a card that was written, a disc one that was opened, a ring one that landed and was held, and a cross a later copy that was thrown away. "
+      "It keeps every card that some club hasn’t opened, and the last 200 that all have. The world waits while it’s open."
+    </p>
+    <p>
+      "Tap a mark to choose its card. An arrow goes to each place where it landed, and a bar goes on for as long as it was held. "
+      "One card came before another if the other’s writer had read or sent it before writing. "
+      "Cards that came before the chosen one lie on blue tiles that point back, and those that came after on red tiles that point on. The rest are neither."
+    </p>
+    <p>
+      "Turn on Compare to anchor that card, and then choose a second, whose arrows are dashed. The counts decide: "
+      "Amber 6 came before any card that counts 6 or more from Amber. A count that falls short of the other card is ringed. "
+      "If both do, neither came first, and the clubs may open them in either order."
+    </p>
     <h3>"More to try"</h3>
     <ul>
       <li>"Point at any bag or orbiting card to read it."</li>

@@ -162,7 +162,7 @@ fn Layout.guide(self) -> Area {
     return Area(vec2(0, 57), vec2(@window.x, lines * 1.2 * em), Vec2.zero())
   }
 
-  ems = if @wording.has_every_suggestion { vec2(22, 12.2) } else { vec2(14, 10) }
+  ems = if @wording.has_every_suggestion { vec2(22, 13.9) } else { vec2(14, 10) }
   Area(vec2(20, @window.y - 16), ems * em, vec2(0, 1))
 }
 

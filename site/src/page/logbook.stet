@@ -3,6 +3,7 @@ import browser
 import icons { Icon }
 import widgets/dialog
 import widgets/shortcuts { Command }
+import ../rules/card { CardId }
 import ../world/reading { Reading }
 import ../world/world { World }
 import ./entry { Entry }
@@ -22,7 +23,7 @@ pub const commands: List<Command<Action>> = [
   Command { id: Action.close, label: "Close the logbook", keys: "l" },
 ]
 
-pub view LogbookDialog(world: World, start: Reading, on.close) {
+pub view LogbookDialog(world: World, start: Reading, on.verdict, on.close) {
   var reading = start
   var listener = shortcuts.Listener()
 
@@ -34,6 +35,19 @@ pub view LogbookDialog(world: World, start: Reading, on.close) {
     }
   }
 
+  fn choose(id: CardId) {
+    @reading.choose(world.logbook, id)
+    report_verdict()
+  }
+
+  fn skip(steps: Int) {
+    @reading.skip(world.logbook, steps)
+    lines.show_chosen()
+    report_verdict()
+  }
+
+  fn report_verdict() { if @reading.second() is not none { on.verdict() } }
+
   fn toggle_compare() {
     had_second = @reading.second() is not none
     @reading.toggle_compare()
@@ -43,10 +57,7 @@ pub view LogbookDialog(world: World, start: Reading, on.close) {
   // A key that's held down goes on stepping or scrolling, but switches nothing again.
   fn press(event: KeyEvent) {
     match @listener.press(event, commands) else return {
-      :skip(steps) => {
-        @reading.skip(world.logbook, steps)
-        lines.show_chosen()
-      }
+      :skip(steps) => skip(steps)
       :scroll(windows) => lines.scroll(windows)
       _ if event.repeat => return
       :toggle_compare => toggle_compare()
@@ -79,7 +90,7 @@ pub view LogbookDialog(world: World, start: Reading, on.close) {
     <Lines
       logbook={world.logbook}
       reading={@reading}
-      on.choose={@reading.choose(world.logbook, value)}
+      on.choose={choose(value)}
     />
     <div class="legend">
       <div class="against">

@@ -80,6 +80,8 @@ pub fn open_logbook() {
 
 pub fn close_logbook() { @bookmark = none }
 
+pub fn note_verdict() { acknowledge(:compared_cards) }
+
 fn acknowledge(deed: Deed) {
   @deeds.add(deed)
   if deed == :kept_last_route {

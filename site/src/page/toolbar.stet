@@ -7,6 +7,7 @@ import ../livery
 import ../rules/clubs { Club, all_clubs }
 import ./chimes
 import ./help { Help }
+import ./logbook
 import ./session
 import ./timetable { Timetable }
 
@@ -96,7 +97,11 @@ pub view Toolbar() {
   <tooltips.Tooltips/>
   if @shows_routes { <Timetable on.close={@shows_routes = false}/> }
   if @shows_help {
-    <Help on.close={@shows_help = false}><shortcuts.Sheet commands={commands}/></Help>
+    <Help on.close={@shows_help = false}>
+      <shortcuts.Sheet commands={commands}/>
+      <h3>"Keys in the logbook"</h3>
+      <shortcuts.Sheet commands={logbook.commands}/>
+    </Help>
   }
 }
 

@@ -38,6 +38,7 @@ pub type Deed =
   | kept_last_route
   | greeted
   | moved_squall
+  | compared_cards
 
 // `at` is none while the pointer is off the chart.
 pub type Hand { pub readonly at: Vec2? = none, pub readonly grip: Grip? = none }

@@ -2,12 +2,14 @@
 // frame and each deed, and again once the learner has let go.
 import random { Rng }
 import shading { Vec2, direction, vec2 }
-import ../rules/clubs { Club, all_clubs, club_count }
+import ../rules/clubs { Club, all_clubs, club_count, others }
 import ../rules/routes { Pair }
 import ./cascade { Stopwatch }
 import ./chart { Chart }
 import ./events { Event }
+import ./fates
 import ./hand { Deed, Hand, Pointer, toggle }
+import ./reading { Reading }
 import ./spotlight { Spotlight }
 import ./squall
 import ./threads { expect_exact_threads }
@@ -48,6 +50,7 @@ type Meddling =
   | push_squall(u8)
   | resize(Window)
   | watch(Frame)
+  | look_back(u8)
   | look_away
   | pause
 
@@ -113,11 +116,30 @@ fn Learner.act(edit self, meddling: Meddling) {
     :push_squall(angle) => @world.squall.push(direction(F32(angle)), @world.chart)
     :resize(window) => @world.resize(Chart(window.aspect))
     :watch(frame) => for _ in 0..5 { @play(frame.seconds) }
+    :look_back(pick) => @look_back(pick)
     :look_away => for _ in 0..100 { @play(0.2) }
     :pause => @hand.step(edit @world, 0.5)
   }
 
   @spotlight.point_at(@world, @hand.target(@world))
+}
+
+// Opens the logbook, reads the first card's fates, and compares it with another.
+fn Learner.look_back(edit self, pick: u8) {
+  pinned = copy @world.holds.pinned
+  @hand.withdraw(edit @world)
+  expect @world.holds.in_hand is none and @world.holds.pinned == pinned
+
+  var reading = Reading.begin(@world.logbook, @spotlight.subject?.card.id) else return
+  for club in others(reading.chosen.id.writer) {
+    fate = fates.at_club(@world, reading.chosen, club)
+    expect (fate is :opened_as_it_landed | :freed(_, _))
+      == @world.post.mailboxes[club].diary.has(reading.chosen.id)
+  }
+
+  reading.toggle_compare()
+  reading.choose(@world.logbook, (one_of(@world.logbook.cards, pick) else panic("it has some")).id)
+  if reading.verdict(@world.logbook) is not none { @deeds.add(:compared_cards) }
 }
 
 // One frame, in which each bag moves on unless it's held up. None stays at the end of its leg, and
@@ -205,6 +227,7 @@ fn any_meddling(edit rng: Rng) -> Meddling {
     :push_squall(u8(rng.below(256))),
     :resize(Window.all[rng.below(Window.all.size)]),
     :watch(Frame.all[rng.below(Frame.all.size)]),
+    :look_back(u8(rng.below(256))),
     :look_away,
     :pause,
   ]
