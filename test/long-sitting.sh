@@ -18,6 +18,7 @@ look_after() {
 
   cat > "$copy/site/src/long_sitting.tests" <<TEST
 import test_tabs
+import ./logbook_windows { expect_logbook_in_sight }
 import ./looking { count_at, open_world }
 import ./windows { expect_all_in_sight, expect_all_in_sight_in_any_window, fill_a_mailbox }
 
@@ -36,6 +37,15 @@ test "after $seconds seconds, in any window, every count and name can be read in
     expect_all_in_sight(tab, width, height)
   }
 
+  // The logbook is full by now. This looks at a card's fates, and then at a verdict.
+  for keys in [["l", "shift+n"], ["c", "shift+n"]] {
+    for key in keys { tab.press(key) }
+    for (width, height) in [(320, 568), (667, 360), (641, 568), (1280, 800)] {
+      expect_logbook_in_sight(tab, width, height)
+    }
+  }
+
+  tab.press("l")
   if not $is_thorough { return }
   fill_a_mailbox(tab)
   expect_all_in_sight_in_any_window(tab)

@@ -7,7 +7,7 @@ import ./world/chart { Chart }
 
 with test_tabs
 
-const ticket_windows = [(320, 568), (390, 760), (667, 375), (760, 360), (1280, 800)]
+pub const ticket_windows = [(320, 568), (390, 760), (667, 375), (760, 360), (1280, 800)]
 const notice = "A mailbox is full. Nobody will write until its missing bag lands."
 
 // Where the clubs are in the window, going by their names. `scale` is in pixels to a unit.
@@ -26,7 +26,7 @@ fn Sighting.box(self, club: Club, low: Vec2, high: Vec2) -> BoundingBox {
   BoundingBox { x: at.x, y: at.y, width: size.x, height: size.y }
 }
 
-fn shown(tab: BrowserTab, selector: Literal) -> List<BoundingBox> {
+pub fn shown(tab: BrowserTab, selector: Literal) -> List<BoundingBox> {
   if not tab.is_visible(css(selector)) { return [] }
   tab.bounding_boxes(css(selector)).filter(box => box.height > 0)
 }

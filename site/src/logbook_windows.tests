@@ -1,0 +1,129 @@
+// The logbook in windows of every size, by finger and by keys.
+import test_tabs { BoundingBox, BrowserTab, css, open_blank_tab, role, wait }
+import ./logbook { heading, is_in_view, verdict_on_erica_4 }
+import ./looking { open_world }
+import ./windows { expect_all_in_sight, shown, ticket_windows }
+
+with test_tabs
+
+// All that the logbook says is in the window at once, and no words lie on the lines or each other.
+pub fn expect_logbook_in_sight(tab: BrowserTab, width: Int, height: Int) {
+  tab.resize(width, height)
+  wait(200ms)
+  all = shown(
+    tab,
+    ".logbook :is(header > *, .name, .scroller, .against > *, .shapes li, h3, q, .hint, .count-row, .fates li, .verdict span)",
+  )
+
+  for at, box in all {
+    expect (width, height, box.x >= 0 and box.x + box.width <= F64(width) + 0.1)
+      == (width, height, true)
+    expect (width, height, box.y >= 0 and box.y + box.height <= F64(height) + 0.1)
+      == (width, height, true)
+    inner = BoundingBox {
+      x: box.x + 0.1,
+      y: box.y + 0.1,
+      width: box.width - 0.2,
+      height: box.height - 0.2,
+    }
+
+    expect (width, height, all[..at].first_where(other => other.overlaps(inner)), box)
+      == (width, height, none, box)
+  }
+
+  expect shown(tab, ".name, .logbook header :is(input, button)").size == 6 + 2
+  expect not tab.overflows_horizontally(
+    css(
+      ".logbook :is(header, .legend, .entry, .subject, .count-row, .count-row b, .mark .face:not(.cross))"
+    )
+  )
+
+  // Each line is beside its name, and is tall enough for its marks and a finger.
+  (names, face) = (shown(tab, ".name"), tab.bounding_boxes(css(".chosen .face"))[0])
+  for club, line in shown(tab, ".line") {
+    expect line.y < names[club].y and names[club].y + names[club].height < line.y + line.height
+    expect (width, height, line.height >= max(face.height * 1.4, 34)) == (width, height, true)
+  }
+}
+
+// Swipes along the lines until the card's writing is in view, and taps that.
+fn swipe_to(tab: BrowserTab, title: Str) {
+  (target, view) = (role(:button, "wrote {title}"), tab.bounding_box(css(".scroller")))
+  for _ in 0..60 {
+    if is_in_view(tab, target) { break }
+    way = if tab.bounding_box(target).x < view.x { 0.35 } else { -0.35 }
+    tab.finger_down(css(".scroller"), view.width * (0.5 - way), view.height / 2)
+    tab.finger_move(css(".scroller"), view.width * (0.5 + way), view.height / 2)
+    tab.finger_up()
+  }
+
+  expect is_in_view(tab, target)
+  tab.tap(target)
+}
+
+fn step_to(tab: BrowserTab, key: Str, title: Str) {
+  for _ in 0..45 {
+    if not heading(tab).ends_with(title) { tab.press(key) }
+  }
+
+  expect is_in_view(tab, role(:button, "wrote {title}"))
+}
+
+fn expect_verdict_in_sight(tab: BrowserTab, width: Int, height: Int) {
+  expect tab.texts(css(".entry .count-row, .verdict"))
+    == ["Erica 4 2 1 1 1 3 2", "Frost 3 2 1 1 1 3 2", verdict_on_erica_4]
+  expect_logbook_in_sight(tab, width, height)
+}
+
+test "on a phone or a desk, a verdict can be had by touch alone, and again by keys alone" {
+  set_time_limit(8m)
+  (width, height) = each(ticket_windows)
+  tab = open_world(has_touch_screen: true)
+  tab.resize(width, height)
+
+  // The button may now be where Pause was just pressed, and the page ignores a double press.
+  wait(1s)
+  tab.tap("Open the logbook")
+  swipe_to(tab, "Erica 4")
+  tab.tap("Compare")
+  swipe_to(tab, "Frost 3")
+  expect_verdict_in_sight(tab, width, height)
+  tab.tap("Close the logbook")
+  expect tab.count(css(".guide li:nth-child(5).done")) == 1
+  expect_all_in_sight(tab, width, height)
+
+  tab.press_in("Open the logbook", "enter")
+  step_to(tab, "shift+n", "Erica 4")
+  tab.press("c")
+  step_to(tab, "n", "Frost 3")
+  expect_verdict_in_sight(tab, width, height)
+  tab.press("escape")
+  expect tab.is_focused("Open the logbook")
+}
+
+test "in any window, the fates, an anchored card and a verdict are all in sight" {
+  set_time_limit(8m)
+  tab = open_blank_tab()
+  tab.add_touch_screen()
+  tab.visit("/")
+  for key in ["l", "c", "n"] {
+    tab.press(key)
+
+    // These take in the smallest windows, and both sides of each size at which the styles change.
+    for width in [320, 390, 640, 641, 667, 800, 1280, 2400] {
+      for height in [360, 450, 451, 568, 640, 800, 1300] {
+        if width >= 667 or height >= 568 { expect_logbook_in_sight(tab, width, height) }
+      }
+    }
+  }
+}
+
+test "no mark touches another" {
+  set_time_limit(2m)
+  tab = open_blank_tab()
+  tab.resize(667, 360)
+  tab.visit("/")
+  tab.press("l")
+  faces = tab.bounding_boxes(css(".mark .face"))
+  for at, face in faces { expect not faces[..at].any(other => other.overlaps(face)) }
+}
