@@ -489,6 +489,25 @@ test "a pinned bag fills a mailbox until nobody writes, and they go on when it's
   expect becomes_true(20s, () => not tab.is_visible(notice)) and tab.is_visible("Pin a bag")
 }
 
+test "with a full orbit, every disc on Beryl's three boards can be seen" {
+  set_time_limit(8m)
+  tab = open_world()
+  var twin = World.under_way()
+  tab.press("b")
+  twin.toggle_pin()
+  for frames in [700, 23] {
+    play(tab, edit twin, frames)
+    draw(tab)
+    expect twin.clubhouses[1].orbit.satellites.size >= 26
+    for table in twin.clubhouses[1].tables {
+      expect table.board.moves.size >= 3
+      for move in table.board.moves {
+        expect owner(color_at(tab, layout.cell(1, table.board.table, move.cell))) == move.player
+      }
+    }
+  }
+}
+
 test "a bag that's pinned before it has left its mailbox can be seen" {
   set_time_limit(8m)
   tab = open_world()

@@ -27,6 +27,9 @@ pub fn draw(canvas: HTMLCanvasElement, world: World, hand: Hand, spotlight: Spot
     routes.draw(edit pass, world, hand, light)
     villages.draw(edit pass, world, light)
     weather.draw(edit pass, world.squall.place(world.chart), target == :squall, light)
+
+    // A thick bundle of threads would hide the boards if it lay over them.
+    postcards.draw_threads(edit pass, world, light)
     boards.draw(edit pass, world, light)
     postcards.draw(edit pass, world, light)
     bags.draw(edit pass, world, target, light)

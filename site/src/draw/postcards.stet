@@ -27,7 +27,6 @@ data Sprite {
 }
 
 pub fn draw(edit pass: RenderPass, world: World, light: Light) {
-  draw_threads(edit pass, world, light)
   sprites = world.clubhouses.flat_map(
     clubhouse => clubhouse.orbit.satellites.map(
       satellite => sprite_of(satellite, clubhouse.club, world)
@@ -88,7 +87,7 @@ fn paint_card(at: Vec2, sprite: Sprite, light: Light) -> Paint {
 }
 
 // The more threads a club has, the fainter each one is, so that a thick bundle doesn't dazzle.
-fn draw_threads(edit pass: RenderPass, world: World, light: Light) {
+pub fn draw_threads(edit pass: RenderPass, world: World, light: Light) {
   var lines = List<Ribbon>()
   for club in all_clubs {
     bundle = threads.at_club(world, club)
