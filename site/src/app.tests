@@ -508,6 +508,32 @@ test "with a full orbit, every disc on Beryl's three boards can be seen" {
   }
 }
 
+test "with a full orbit, the frame is white, its card is bright, and those around it are dark" {
+  set_time_limit(8m)
+  tab = open_world()
+  var twin = World.under_way()
+  tab.press("b")
+  twin.toggle_pin()
+  play(tab, edit twin, 700)
+  for at in [2, 14, 25] {
+    place = layout.mailbox(1) + twin.clubhouses[1].orbit.satellites[at].offset()
+    point_at(tab, place)
+    draw(tab)
+
+    // This is blank paper, below a number of two digits.
+    expect brightness(color_at(tab, place + vec2(1, 4.5))) > 215
+    for corner in [vec2(-1, -1), vec2(1, -1), vec2(-1, 1), vec2(1, 1)] {
+      arm = [17, 18, 19].map(y => color_at(tab, place + vec2(17, F32(y)) * corner))
+      expect arm.any(color => min(color.r, min(color.g, color.b)) > 235)
+    }
+
+    // Paper is pale, with more red than blue. The threads, which may show here, are blue.
+    for side in [vec2(-24, 0), vec2(24, 0), vec2(0, -20), vec2(0, 20)] {
+      expect color_at(tab, place + side).r < 150
+    }
+  }
+}
+
 test "a bag that's pinned before it has left its mailbox can be seen" {
   set_time_limit(8m)
   tab = open_world()

@@ -31,7 +31,7 @@ pub fn draw(canvas: HTMLCanvasElement, world: World, hand: Hand, spotlight: Spot
     // A thick bundle of threads would hide the boards if it lay over them.
     postcards.draw_threads(edit pass, world, light)
     boards.draw(edit pass, world, light)
-    postcards.draw(edit pass, world, light)
+    postcards.draw(edit pass, world, spotlight.subject, light)
     bags.draw(edit pass, world, target, light)
     if spotlight.subject?.place(world) is some(place) { marker.draw(edit pass, place, light) }
     sparks.draw(edit pass, world.sparks, light)

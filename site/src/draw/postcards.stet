@@ -5,9 +5,11 @@ import shading { Quad, Rgb, Vec2, abs, cos, direction, fract, sin, smoothstep, v
 import ../livery
 import ../rules/clubs { Club, all_clubs, club_count }
 import ../world/orbit { Satellite }
+import ../world/spotlight { Subject }
 import ../world/threads
 import ../world/world { World }
 import ./light { Light, ink, lamplight, paper }
+import ./marker
 import ./numerals { Numeral }
 import ./ribbons { Ribbon }
 import ./shapes { Paint, box, circle }
@@ -24,27 +26,33 @@ data Sprite {
   numeral: Numeral,
   lacking: [Rgb; club_count],
   lacks: F32,
+  is_framed: Bool,
 }
 
-pub fn draw(edit pass: RenderPass, world: World, light: Light) {
+// The card in the frame lies on top, and the others are shaded as they pass it.
+pub fn draw(edit pass: RenderPass, world: World, framed: Subject?, light: Light) {
   sprites = world.clubhouses.flat_map(
     clubhouse => clubhouse.orbit.satellites.map(
-      satellite => sprite_of(satellite, clubhouse.club, world)
+      satellite => sprite_of(satellite, clubhouse.club, world, framed)
     )
   )
 
+  frame = framed?.place(world)
+  (has_frame, frame_at) = (frame is not none, frame else Vec2.zero())
   pass.draw_quads(
-    gpu.Buffer.of(sprites.sorted_by(sprite => sprite.at.y)),
+    gpu.Buffer.of(sprites.sorted_by(sprite => (sprite.is_framed, sprite.at.y))),
     :premultiplied,
     sprite => Quad.square(sprite.at, 30),
     (pixel, sprite) => {
       at = (pixel.position_2d() - sprite.at).rotate(direction(sprite.tilt)) / sprite.scale
-      paint_card(at, sprite, light).color
+      color = paint_card(at, sprite, light).color
+      if sprite.is_framed or not has_frame { return color }
+      (color.rgb() * marker.light_at(pixel.position_2d() - frame_at)).with_alpha(color.a)
     },
   )
 }
 
-fn sprite_of(satellite: Satellite, club: Club, world: World) -> Sprite {
+fn sprite_of(satellite: Satellite, club: Club, world: World, framed: Subject?) -> Sprite {
   (card, read) = (satellite.card, world.post.mailboxes[club].diary.counts)
   behind = all_clubs.filter(writer => card.counts[writer] > read[writer])
   var lacking = [ink; club_count]
@@ -57,6 +65,7 @@ fn sprite_of(satellite: Satellite, club: Club, world: World) -> Sprite {
     numeral: Numeral(card.id.number),
     lacking,
     lacks: F32(behind.size),
+    is_framed: framed is some(subject) and subject.reader == club and subject.card.id == card.id,
   }
 }
 

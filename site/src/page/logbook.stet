@@ -46,7 +46,9 @@ pub view LogbookDialog(world: World, start: Reading, on.verdict, on.close) {
     report_verdict()
   }
 
-  fn report_verdict() { if @reading.second() is not none { on.verdict() } }
+  fn report_verdict() {
+    if @reading.second() is not none { on.verdict() }
+  }
 
   fn toggle_compare() {
     had_second = @reading.second() is not none
@@ -87,11 +89,7 @@ pub view LogbookDialog(world: World, start: Reading, on.verdict, on.close) {
         <Icon name={icons.x}/>
       </button>
     </header>
-    <Lines
-      logbook={world.logbook}
-      reading={@reading}
-      on.choose={choose(value)}
-    />
+    <Lines logbook={world.logbook} reading={@reading} on.choose={choose(value)}/>
     <div class="legend">
       <div class="against">
         if @reading.anchor is some(anchor) { <b>"{words.title(anchor.id)}:"</b> }
