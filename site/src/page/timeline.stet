@@ -13,6 +13,20 @@ pub data Trip { key club: Club, written: Size, landed: Size, opened: Size? }
 pub type Timeline { pub readonly spots: List<Spot>, pub readonly width: Size }
 
 pub fn Timeline.new(marks: [Mark]) -> Timeline {
+  claim identical(result.spots.map(spot => spot.mark), marks)
+
+  // Nothing is to the left of what happened before it. Marks on one line never share a column, and
+  // a card's writing is to the left of all that then happens to it.
+  claim every later, spot in result.spots {
+    spot.column < result.width and every earlier in result.spots[..later] {
+      earlier.column <= spot.column
+        and if earlier.mark.club == spot.mark.club
+            or (earlier.mark.id == spot.mark.id and earlier.mark.act == :wrote) {
+              earlier.column < spot.column
+            }
+    }
+  }
+
   var spots = List<Spot>(), column: Size = 0, first: Size = 0
   for at, mark in marks {
     if marks[first..at].any(earlier => must_precede(earlier, mark)) {

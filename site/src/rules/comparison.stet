@@ -1,6 +1,7 @@
 // Whether one card came before another, which their counts are enough to tell.
 import ./card { Card }
 import ./clubs { Club, all_clubs }
+import ./diary { Diary }
 import ./logbook { Act, Logbook }
 
 pub type Order = before | after | neither | same
@@ -8,9 +9,19 @@ pub type Order = before | after | neither | same
 // Where `card` stands to `other`. The rows of counts can't just be set side by side, since a card's
 // counts leave out the card itself.
 pub fn order(card: Card, other: Card) -> Order {
+  claim (result == :before) == other.past.has(card.id)
+
   if other.follows(card.id) { return :before }
   if card.follows(other.id) { return :after }
   if card.id == other.id { :same } else { :neither }
+}
+
+// No two cards that were really written each came before the other, so the rest is exact too.
+pub proof fn order_is_exact(ledger: Diary, card: Card, other: Card) {
+  require ledger.entries.has(card) and ledger.entries.has(other)
+  claim (order(card, other) == :after) == card.past.has(other.id)
+  claim (order(card, other) == :neither)
+    == (card.id != other.id and not card.past.has(other.id) and not other.past.has(card.id))
 }
 
 // How many of the cards that are kept stand that way to this one.
@@ -28,6 +39,15 @@ pub type Verdict =
 
 // There's none on a card and itself.
 pub fn verdict(logbook: Logbook, leading: Card, other: Card) -> Verdict? {
+  claim match result {
+    some(:in_order(earlier, later, _)) => later.past.has(earlier.id)
+      and ((earlier, later) == (leading, other) or (earlier, later) == (other, leading))
+    some(:apart(first, second)) => (first.card, second.card) == (leading, other)
+      and not leading.past.has(other.id)
+      and not other.past.has(leading.id)
+    none => leading.id == other.id
+  }
+
   match order(leading, other) {
     :before => :in_order(leading, other, ahead_at(logbook, other, leading, is_arrival))
     :after => :in_order(other, leading, ahead_at(logbook, leading, other, is_arrival))

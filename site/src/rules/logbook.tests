@@ -23,8 +23,9 @@ pub data Office {
 
 pub fn Office.write(edit self, club: Club) {
   @time += 1
+  spec before = @post
   card = @post.write(club, :greeting, roundabout)
-  @logbook.note_writing(card, @time)
+  @logbook.note_writing(card, @time, @post, proof_only(before))
 
   @pasts[card.id] = @done[club]
   @done[club].add(card.id)
@@ -35,8 +36,9 @@ pub fn Office.land(edit self, at: Size) {
   @time += 1
   bag = copy @post.bags[at]
   (club, id, time) = (bag.to, bag.card.id, @time)
+  spec before = @post
   outcome = @post.land(at, roundabout)
-  @logbook.note_landing(club, id, outcome, @post.mailboxes, time)
+  @logbook.note_landing(club, id, outcome, time, @post, proof_only(before))
 
   if not bag.addressees.has(club) { return }
   if @done[club].has(id) or @waiting[club].has(id) {

@@ -1,5 +1,5 @@
 // What has become of a card in the logbook, at each club that it's addressed to.
-import ../rules/card { Card, CardId }
+import ../rules/card { Card, CardId, includes }
 import ../rules/clubs { Club }
 import ./spotlight { Subject }
 import ./world { World }
@@ -12,6 +12,10 @@ pub type Fate =
   | freed(seconds: F64, set_off_by: CardId)
 
 pub fn at_club(world: World, card: Card, reader: Club) -> Fate {
+  spec mailbox = world.post.mailboxes[reader]
+  claim (result is :opened_as_it_landed | :freed(_, _)) == includes(mailbox.diary.entries, card.id)
+  claim (result is :held(_)) == includes(mailbox.held, card.id)
+
   match Subject { card, reader }.status(world) {
     :on_its_way(_) => return :on_its_way
     :held(missing, _) => return :held(missing)

@@ -126,6 +126,9 @@ pub fn Hand.cancel(edit self, edit world: World) {
 
 // The learner has turned to the logbook. A bag in hand is let go, but keeps its pin if it has one.
 pub fn Hand.withdraw(edit self, edit world: World) {
+  claim identical(world.post, old world.post) and identical(world.logbook, old world.logbook)
+  claim world.holds.in_hand is none and identical(world.holds.pinned, old world.holds.pinned)
+
   world.holds.empty_hand()
   @cancel(edit world)
 }

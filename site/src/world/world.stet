@@ -4,7 +4,7 @@ import random { Rng }
 import shading { Vec2, direction, saturate, sin, smoothstep, vec2 }
 import ../rules/bag { Bag, is_signposted, legs_left }
 import ../rules/clubs { Club, all_clubs, club_count }
-import ../rules/logbook { Logbook }
+import ../rules/logbook { Logbook, is_log_of }
 import ../rules/post { Post, are_same_or_new }
 import ../rules/routes { Network, Pair, Route, has_route, pull_for }
 import ../rules/signposts { Signposts }
@@ -41,6 +41,8 @@ pub type World {
   claim every bag in @post.bags { has_route(@network.routes, bag.from, bag.to) }
   // What each club shows is what its mailbox has.
   claim show_the_post(@clubhouses, @post)
+  // And so is what the logbook says of it.
+  claim is_log_of(@logbook, @post.mailboxes, @post.ledger)
 
 spec fn show_the_post(clubhouses: [Clubhouse], post: Post) -> Bool {
   clubhouses.size == club_count
@@ -241,19 +243,19 @@ fn World.land_bags(edit self, edit events: List<Event>) {
 
   while @post.bags.find_where(has_arrived) is some(at) {
     decreases @post.bags.count(has_arrived)
-    invariant keeps_flying(@post, old @post)
+    invariant keeps_flying(@post, old @post) and is_log_of(@logbook, @post.mailboxes, @post.ledger)
     invariant identical(@network, old @network) and show_the_post(@clubhouses, @post)
     invariant every club: Club {
       legs_beyond(@post.bags, club, signposts) == legs_beyond(old @post.bags, club, signposts)
     }
 
     (club, card) = (@post.bags[at].to, @post.bags[at].card)
-    spec before = @post.bags
+    spec before = @post
     proof only_arrivals_orbit(@clubhouses[club], @post.mailboxes[club], card.id)
     outcome = @post.land(at, @network.signposts())
-    proof keep_to_routes(before[..at] + before[at + 1..], @post.bags, @network)
-    proof one_fewer_has_arrived(before, @post.bags, at)
-    @logbook.note_landing(club, card.id, outcome, @post.mailboxes, @time)
+    proof keep_to_routes(before.bags[..at] + before.bags[at + 1..], @post.bags, @network)
+    proof one_fewer_has_arrived(before.bags, @post.bags, at)
+    @logbook.note_landing(club, card.id, outcome, @time, @post, proof_only(before))
     match outcome {
       :opened(cards) => {
         @clubhouses[club].take_in(card, cards, @time)
@@ -293,10 +295,10 @@ fn World.write_cards(edit self, edit events: List<Event>) {
 
   for club in all_clubs {
     message = @clubhouses[club].compose(edit @rng, edit events) else continue
-    spec before = @post.bags
+    spec before = @post
     card = @post.write(club, message, @network.signposts())
-    proof keep_to_routes(before, @post.bags, @network)
-    @logbook.note_writing(card, @time)
+    proof keep_to_routes(before.bags, @post.bags, @network)
+    @logbook.note_writing(card, @time, @post, proof_only(before))
     events.push(Event { club, what: :wrote(card) })
   }
 }
