@@ -17,9 +17,6 @@ proof fn writing_extends_line(
     entries_in(history + [mark], club),
     entries_in(history, club) + entries_in([mark], club),
   )
-  prove every id: CardId {
-    holdings_in(history + [mark], club, id) == holdings_in(history, club, id)
-  }
 }
 
 proof fn landing_extends_line(
@@ -58,12 +55,6 @@ proof fn landing_adds(made: [Mark], line: Club, club: Club, id: CardId, outcome:
   claim every other: CardId {
     holdings_in(made, line, other)
       == if line == club and other == id and outcome is :held { 1 } else { 0 }
-  }
-
-  if line == club and outcome is :opened(_) {
-    filter_all(made, mark => mark.club == line and mark.act is :wrote | :opened(_))
-  } else {
-    filter_none(made, mark => mark.club == line and mark.act is :wrote | :opened(_))
   }
 }
 
