@@ -97,6 +97,7 @@
   width: calc(var(--mark-width) / 1.1);
   height: calc(var(--mark) / 1.1);
   border-radius: 2em;
+  box-shadow: 0 0 0 0.07em var(--night);
   font: 700 1.1em/1 var(--font-sans);
   font-variant-numeric: tabular-nums;
 }
