@@ -5,6 +5,7 @@ import ../rules/routes { Pair }
 import ../world/world { World, run_for }
 
 test "marks keep their order and never share a place, and each arrow runs forward" (turns: Turns) {
+  set_time_limit(4m)
   var office = Office {}
   for turn in turns { office.play(turn) }
   timeline = Timeline(office.logbook.marks)

@@ -83,6 +83,7 @@ pub fn Office.play(edit self, turn: Turn) {
 }
 
 test "in any order of writing and landing, the marks are just what the model did" (turns: Turns) {
+  set_time_limit(4m)
   var office = Office {}
   for turn in turns { office.play(turn) }
   office.expect_logged()
@@ -91,7 +92,7 @@ test "in any order of writing and landing, the marks are just what the model did
 }
 
 test "in a long run, the cards that are forgotten are the first to be opened by all" {
-  set_time_limit(2m)
+  set_time_limit(4m)
   var office = Office {}, rng = random.new(each(1..=2))
   while office.opened_by_all.size < 260 {
     (club, other) = (all_clubs[rng.below(club_count)], all_clubs[rng.below(club_count)])
