@@ -28,7 +28,7 @@ view OneCard(world: World, card: Card, is_anchored: Bool) {
         if is_anchored { <Icon name={icons.anchor}/> } {words.title(card.id)}
       </h3>
       if is_anchored {
-        <p class="hint">"Now choose a second card."</p>
+        <p class="hint">"Now choose another."</p>
       } else {
         <q>{words.message(card)}</q>
       }
