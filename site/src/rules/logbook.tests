@@ -40,7 +40,21 @@ pub fn Office.land(edit self, at: Size) {
   outcome = @post.land(at, roundabout)
   @logbook.note_landing(club, id, outcome, time, @post, proof_only(before))
 
-  if not bag.addressees.has(club) { return }
+  if bag.addressees.has(club) { @receive(club, id) }
+}
+
+fn Office.deliver(edit self, at: Size, club: Club) {
+  @time += 1
+  id = copy @post.bags[at].card.id
+  spec before = @post
+  outcome = @post.deliver(at, club, roundabout)
+  @logbook.note_landing(club, id, outcome, @time, @post, proof_only(before))
+
+  @receive(club, id)
+}
+
+fn Office.receive(edit self, club: Club, id: CardId) {
+  time = @time
   if @done[club].has(id) or @waiting[club].has(id) {
     return @story.push(Mark { club, id, act: :thrown_away, time })
   }
@@ -69,7 +83,7 @@ fn Office.expect_logged(self) {
   expect @logbook.marks == @story.filter(mark => not forgotten.has(mark.id))
 }
 
-pub type Turn = write(Club) | land(u8) | land_newest | send_spares(Club, Club)
+pub type Turn = write(Club) | land(u8) | land_newest | deliver(u8, Club) | send_spares(Club, Club)
 pub type Turns = List<Turn> where it.size <= 100
 
 pub fn Office.play(edit self, turn: Turn) {
@@ -79,6 +93,7 @@ pub fn Office.play(edit self, turn: Turn) {
     _ if @post.bags.is_empty() => return
     :land(pick) => @land(Int(pick) % @post.bags.size)
     :land_newest => @land(@post.bags.size - 1)
+    :deliver(pick, club) => @deliver(Int(pick) % @post.bags.size, club)
   }
 }
 

@@ -204,6 +204,28 @@ pub fn Post.land(edit self, at: Size, signposts: Signposts) -> Outcome {
   if opened.is_empty() { :held } else { :opened(opened) }
 }
 
+// A bag is handed in at a club, wherever it was bound, and lands there as if it were addressed
+// there. Its card goes on only to the clubs that would otherwise never get it.
+pub fn Post.deliver(edit self, at: Size, club: Club, signposts: Signposts) -> Outcome {
+  require at < @bags.size
+
+  @redirect(at, club)
+  @land(at, signposts)
+}
+
+fn Post.redirect(edit self, at: Size, club: Club) {
+  require at < @bags.size
+
+  stranded = @bags[at].addressees.filter(other => other != club and @relies_on(@bags[at], other))
+  @bags[at] = Bag { ..@bags[at], to: club, addressees: [club] + stranded }
+}
+
+// Whether the club lacks this bag's card, and no other bag is bringing it.
+fn Post.relies_on(self, bag: Bag, club: Club) -> Bool {
+  not @mailboxes[club].has_received(bag.card.id)
+    and not @bags.any(other => other.number != bag.number and other.is_taking(bag.card.id, club))
+}
+
 // Sends `to` a spare copy of each card that `from` has opened and that's still on its way there by
 // another route. They leave one after another, and whichever copy lands second is dropped.
 pub fn Post.send_spares(edit self, from: Club, to: Club) {

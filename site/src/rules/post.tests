@@ -29,7 +29,20 @@ fn land(edit post: Post, edit model: Model, at: Size, signposts: Signposts) {
   (club, id, is_for_club) =
     (post.bags[at].to, post.bags[at].card.id, post.bags[at].addressees.has(post.bags[at].to))
   if is_for_club and not model.opened[club].has(id) { model.waiting[club].add(id) }
-  if post.land(at, signposts) is :opened(cards) {
+  outcome = post.land(at, signposts)
+  expect_followed(post, edit model, club, outcome)
+}
+
+// Whichever club is handed a card has it, whoever the bag was for.
+fn deliver(edit post: Post, edit model: Model, at: Size, club: Club, signposts: Signposts) {
+  id = copy post.bags[at].card.id
+  if not model.opened[club].has(id) { model.waiting[club].add(id) }
+  outcome = post.deliver(at, club, signposts)
+  expect_followed(post, edit model, club, outcome)
+}
+
+fn expect_followed(post: Post, edit model: Model, club: Club, outcome: Outcome) {
+  if outcome is :opened(cards) {
     for card in cards {
       expect model.is_ready(club, card.id) and not model.opened[club].has(card.id)
       expect model.waiting[club].has(card.id)
@@ -42,7 +55,7 @@ fn land(edit post: Post, edit model: Model, at: Size, signposts: Signposts) {
   for card in post.mailboxes[club].held { expect not model.is_ready(club, card.id) }
 }
 
-type Turn = write(Club) | land(u8) | land_newest | send_spares(Club, Club)
+type Turn = write(Club) | land(u8) | land_newest | deliver(u8, Club) | send_spares(Club, Club)
 
 test "in any order of writing and landing, the clubs do just what the model says" (
   turns: List<Turn>,
@@ -57,6 +70,8 @@ test "in any order of writing and landing, the clubs do just what the model says
       _ if post.bags.is_empty() => continue
       :land(pick) => land(edit post, edit model, Int(pick) % post.bags.size, signposts)
       :land_newest => land(edit post, edit model, post.bags.size - 1, signposts)
+      :deliver(pick, club) =>
+        deliver(edit post, edit model, Int(pick) % post.bags.size, club, signposts)
     }
   }
 
@@ -119,4 +134,49 @@ test "a card that's on its way follows new signposts from its next stop" {
   expect post.land(0, [[2; club_count]; club_count]) is :opened(_)
   expect post.land(3, direct) is :passed_on and post.mailboxes[2].diary.counts[0] == 0
   expect post.land(3, direct) is :opened(_) and post.mailboxes[5].diary.counts[0] == 1
+}
+
+fn legs(post: Post) -> List<(Club, Club, List<Club>)> {
+  post.bags.map(bag => (bag.from, bag.to, bag.addressees))
+}
+
+test "a bag that's handed to its only addressee goes no farther" {
+  var post = Post()
+  _ = post.write(0, :greeting, direct)
+  expect post.deliver(2, 3, direct) is :opened(_) and post.mailboxes[3].diary.counts[0] == 1
+  expect legs(post) == [(0, 1, [1]), (0, 2, [2]), (0, 4, [4]), (0, 5, [5])]
+}
+
+test "a shared bag that's handed in goes on from there to the rest of its addressees" {
+  var post = Post()
+  _ = post.write(0, :greeting, ring)
+  expect post.deliver(0, 3, ring) is :opened(_) and legs(post) == [(3, 4, [1, 2, 4, 5])]
+}
+
+test "a club that a bag wasn't for takes its card, sends it on, and throws away its own copy" {
+  var post = Post()
+  _ = post.write(0, :greeting, direct)
+  expect post.deliver(0, 5, direct) is :opened(_)
+  expect legs(post)[3..] == [(0, 5, [5]), (5, 1, [1])]
+  expect post.land(3, direct) is :duplicate and post.land(3, direct) is :opened(_)
+}
+
+test "a card that's handed in too soon is held, and one that's handed back isn't opened again" {
+  var post = Post()
+  for _ in 0..2 { _ = post.write(0, :greeting, ring) }
+  expect post.deliver(1, 1, ring) is :held and post.mailboxes[1].diary.counts[0] == 0
+  expect post.deliver(0, 0, ring) is :duplicate and post.mailboxes[0].diary.counts[0] == 2
+  expect post.land(1, ring) is :opened([_, _])
+}
+
+test "nothing is sent on to a club that has another copy coming, or has the card already" {
+  var post = Post()
+  _ = post.write(0, :greeting, direct)
+  expect post.land(0, direct) is :opened(_)
+  for to in [2, 3] { post.send_spares(1, to) }
+  expect post.deliver(4, 5, direct) is :opened(_)
+  expect legs(post) == [(0, 2, [2]), (0, 3, [3]), (0, 4, [4]), (0, 5, [5]), (1, 3, [3])]
+
+  expect post.land(4, direct) is :opened(_) and post.deliver(1, 4, direct) is :opened(_)
+  expect legs(post) == [(0, 2, [2]), (0, 4, [4]), (0, 5, [5])]
 }
