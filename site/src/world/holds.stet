@@ -38,6 +38,12 @@ pub fn Holds.put_down(edit self, was_tap: Bool) {
 // Unlike `put_down`, this leaves every pin as it is.
 pub fn Holds.empty_hand(edit self) { @in_hand = none }
 
+// The bag has been delivered, so there's nothing left to hold.
+pub fn Holds.forget(edit self, bag: Int) {
+  if @in_hand == bag { @in_hand = none }
+  @pinned.swap_remove(bag)
+}
+
 // A bag that has been let go springs back to its route.
 pub fn Holds.step(edit self, seconds: F32) {
   in_hand = @in_hand

@@ -3,9 +3,10 @@ import math { pi }
 import random { Rng }
 import shading { Vec2, direction, saturate, sin, smoothstep, vec2 }
 import ../rules/bag { Bag, is_signposted, legs_left }
+import ../rules/card { Card }
 import ../rules/clubs { Club, all_clubs, club_count }
 import ../rules/logbook { Logbook, is_log_of }
-import ../rules/post { Post, are_same_or_new }
+import ../rules/post { Outcome, Post, are_same_or_new }
 import ../rules/routes { Network, Pair, Route, has_route, pull_for }
 import ../rules/signposts { Signposts }
 import ./chart { Arc, Chart }
@@ -23,7 +24,8 @@ pub const full_mailbox = 26
 const lane_width: F32 = 14
 const stray_distance: F32 = 11
 
-// `longest_cascade` is the most cards that one straggler has freed.
+// `longest_cascade` is the most cards that one straggler has freed. `untold` has what has happened
+// since the last step, which the next one tells of. So nothing flashes or chimes in a pause.
 pub type World {
   pub readonly post: Post = Post(),
   pub readonly logbook: Logbook = Logbook(),
@@ -35,6 +37,7 @@ pub type World {
   pub readonly sparks: Sparks = Sparks(),
   pub readonly time: F64 = 0,
   pub readonly longest_cascade: Int = 0,
+  untold: List<Event> = [],
   rng: Rng,
 }
   // Every bag is on a route, though that may have closed since it set off.
@@ -128,6 +131,17 @@ pub fn World.toggle_pin(edit self) {
 
 pub fn World.greet(edit self, club: Club) { @clubhouses[club].greet() }
 
+// The bag with this number lands at once, at this club, wherever it was bound.
+pub fn World.deliver(edit self, number: Int, club: Club) {
+  at = @post.bags.find_where(bag => bag.number == number) else panic("that bag isn't out")
+  card = @post.bags[at].card
+  spec before = @post
+  outcome = @post.deliver(at, club, @network.signposts())
+  @logbook.note_landing(club, card.id, outcome, @time, @post, proof_only(before))
+  show_landing(edit @clubhouses[club], card, outcome, @time, edit @longest_cascade, edit @untold)
+  @holds.forget(number)
+}
+
 // Moves the world on by a short time, and returns what happened in it.
 pub fn World.step(edit self, seconds: F32) -> List<Event> {
   // Each bag either lands or moves on, unless it's held up.
@@ -158,7 +172,7 @@ pub fn World.step(edit self, seconds: F32) -> List<Event> {
     every next in clubhouse.unread { @time - next.opened_at < 2.8 }
   }
 
-  var events = List<Event>()
+  var events = replace(edit @untold, [])
   @time += seconds
   @squall.step(seconds)
   @carry_bags(seconds)
@@ -256,21 +270,33 @@ fn World.land_bags(edit self, edit events: List<Event>) {
     proof keep_to_routes(before.bags[..at] + before.bags[at + 1..], @post.bags, @network)
     proof one_fewer_has_arrived(before.bags, @post.bags, at)
     @logbook.note_landing(club, card.id, outcome, @time, @post, proof_only(before))
-    match outcome {
-      :opened(cards) => {
-        @clubhouses[club].take_in(card, cards, @time)
-        @longest_cascade = max(@longest_cascade, cards.size - 1)
-        if cards.size > 1 {
-          events.push(Event { club, what: :straggler(card, cards.size - 1) })
-        }
+    show_landing(edit @clubhouses[club], card, outcome, @time, edit @longest_cascade, edit events)
+  }
+}
+
+fn show_landing(
+  edit clubhouse: Clubhouse,
+  card: Card,
+  outcome: Outcome,
+  now: F64,
+  edit longest_cascade: Int,
+  edit events: List<Event>,
+) {
+  club = clubhouse.club
+  match outcome {
+    :opened(cards) => {
+      clubhouse.take_in(card, cards, now)
+      longest_cascade = max(longest_cascade, cards.size - 1)
+      if cards.size > 1 {
+        events.push(Event { club, what: :straggler(card, cards.size - 1) })
       }
-      :held => {
-        @clubhouses[club].take_in(card, [], @time)
-        events.push(Event { club, what: :held(card) })
-      }
-      :duplicate => events.push(Event { club, what: :duplicate(card) })
-      :passed_on => continue
     }
+    :held => {
+      clubhouse.take_in(card, [], now)
+      events.push(Event { club, what: :held(card) })
+    }
+    :duplicate => events.push(Event { club, what: :duplicate(card) })
+    :passed_on => return
   }
 }
 

@@ -10,7 +10,7 @@ pub fn run_for(edit world: World, seconds: Int) -> List<Event> {
 
 // Lets the bags land and the cascades finish, with nobody writing any more.
 pub fn settle(edit world: World) -> List<Event> {
-  var events = List<Event>(), seconds = 0.0
+  var events = replace(edit world.untold, []), seconds = 0.0
   while not world.post.bags.is_empty() or world.clubhouses.any(one => not one.unread.is_empty()) {
     expect seconds < 300
     seconds += 0.1
@@ -22,6 +22,16 @@ pub fn settle(edit world: World) -> List<Event> {
   }
 
   events
+}
+
+// Has one bag finish its leg and land, while no time passes.
+pub fn fly_home(edit world: World, number: Int) {
+  world.post.carry(
+    world.post.bags.find_where(bag => bag.number == number) else panic("it's out"),
+    2,
+  )
+  var events = List<Event>()
+  world.land_bags(edit events)
 }
 
 // Checks the three rules against the events that a viewer sees. The order isn't judged by the
@@ -80,7 +90,14 @@ test "left alone, replies overtake moves, games are won, and every club reads ev
   expect events.any(event => event.what is :wrote(card) and card.message is :cheer(_))
 }
 
-type Meddling = open(Pair) | close(Pair) | stretch(Pair, i8) | pin(u8) | greet(Club)
+type Meddling =
+  | open(Pair)
+  | close(Pair)
+  | stretch(Pair, i8)
+  | pin(u8)
+  | deliver(u8, Club)
+  | greet(Club)
+
 type Meddlings = List<Meddling> where it.size <= 100
 
 test "whatever a learner does, every club opens every card once, and in order" (
@@ -99,6 +116,10 @@ test "whatever a learner does, every club opens every card once, and in order" (
       :pin(pick) => {
         bag = world.post.bags.get(Int(pick) % max(world.post.bags.size, 1)) else continue
         world.holds.pin(bag.number)
+      }
+      :deliver(pick, club) => {
+        bag = world.post.bags.get(Int(pick) % max(world.post.bags.size, 1)) else continue
+        world.deliver(bag.number, club)
       }
     }
   }
