@@ -1,5 +1,7 @@
 // The learner's pointer, and what it does to the world.
 import shading { Vec2, vec2 }
+import ../rules/bag { Bag }
+import ../rules/clubs { Club }
 import ../rules/routes { Pair }
 import ./chart { Arc }
 import ./targets { Target }
@@ -16,18 +18,23 @@ pub table Pointer | reach: F32 | slip: F32 {
   finger          | 1.6        | 24
 }
 
-// `pull` is how far a route was already stretched when it was gripped.
+// `pull` is how far a route was already stretched when it was gripped. `still_on` is the club that
+// the press was on, until the pointer first leaves it.
 pub data Grip {
   target: Target,
   pointer: Pointer,
   from: Vec2,
   pull: Vec2?,
+  still_on: Club?,
   seconds: F32 = 0,
   has_moved: Bool = false,
 }
 
 // A line that's being drawn from a club. It has `ends` once it reaches another.
 pub data Sketch { arc: Arc, ends: Pair? }
+
+// The bag in hand, and the club that it would be delivered to if it were let go.
+pub data Delivery { bag: Bag, club: Club }
 
 // What a learner has just done, or tried to.
 pub type Deed =
@@ -55,7 +62,8 @@ pub fn Hand.press(edit self, edit world: World, at: Vec2, pointer: Pointer = :mo
   @cancel(edit world)
   target = targets.at(world, at, pointer.reach)
   pull = if target is :route(ends) { world.network.route(ends)?.pull } else { none }
-  (@at, @grip) = (at, Grip { target, pointer, from: at, pull })
+  (@at, @grip) =
+    (at, Grip { target, pointer, from: at, pull, still_on: targets.club_near(world, at) })
   if target is :bag(number) { world.holds.pick_up(number) }
 }
 
@@ -64,6 +72,7 @@ pub fn Hand.move_to(edit self, edit world: World, at: Vec2) {
   @at = at
   if edit @grip is some(grip) {
     if (at - grip.from).length() * world.chart.zoom > grip.pointer.slip { grip.has_moved = true }
+    if targets.club_near(world, at) != grip.still_on { grip.still_on = none }
     match grip.target {
       :bag(_) => world.holds.drag_by(moved)
       :route(ends) => stretch(edit world, ends, grip.pull else Vec2.zero(), at - grip.from)
@@ -89,12 +98,22 @@ pub fn Hand.sketch(self, world: World) -> Sketch? {
   Sketch { arc: Arc { from: world.chart.mailbox(club), to, bow: Vec2.zero() }, ends }
 }
 
+// A tap that slips onto a club delivers nothing, and nor does a bag that has yet to leave one.
+pub fn Hand.delivery(self, world: World) -> Delivery? {
+  (grip, at) = (try @grip, try @at)
+  :bag(number) = grip.target else return none
+  club = try targets.club_near(world, at)
+  if not grip.has_moved or grip.still_on == club { return none }
+  Delivery { bag: try world.post.bags.first_where(bag => bag.number == number), club }
+}
+
 pub fn Hand.release(edit self, edit world: World) -> Deed? {
-  sketch = @sketch(world)
+  (sketch, delivery) = (@sketch(world), @delivery(world))
   grip = try @grip.take()
   match grip.target {
     :bag(_) => {
       world.holds.put_down(was_tap: grip.seconds < tap_seconds and not grip.has_moved)
+      if delivery is some(drop) { world.deliver(drop.bag.number, drop.club) }
       :held_bag
     }
     :route(_) if grip.has_moved => :stretched_route

@@ -1,5 +1,6 @@
 import ../rules/bag { Bag }
 import ./chart { Chart }
+import ./delivery { bag_with }
 import ./events { Event }
 
 fn run_for(edit world: World, edit hand: Hand, seconds: Int) -> List<Event> {
@@ -206,4 +207,79 @@ test "on any screen, a finger that slips by ten pixels has tapped, and one that 
   bag = copy world.post.bags[0]
   expect slide(edit world, world.place_of(bag), F32(pixels), screen.y) == :held_bag
   expect world.holds.pinned.size == if is_tap { 1 } else { 0 }
+}
+
+// Presses on Amber 6, which is in the open sea on its way to Delft, and carries it to this place.
+fn carry_amber_6(edit world: World, edit hand: Hand, to: Vec2, pointer: Pointer = :mouse) -> Bag {
+  bag = bag_with(world, 0, 6, 3)
+  hand.press(edit world, world.place_of(bag) - vec2(0, 10), pointer: pointer)
+  hand.move_to(edit world, to)
+  expect world.holds.in_hand == bag.number
+  bag
+}
+
+test "a bag is delivered, and says so first, just where a drawn route would end" {
+  set_time_limit(2m)
+  (start, pointer) = (World.under_way(), each(Pointer.all))
+  var deliveries = 0
+  for k in 0..14 * 14 {
+    place = start.chart.mailbox(3) + vec2(F32(k % 14) - 6.5, F32(k / 14) - 5) * 15
+    var world = copy start, hand = Hand()
+    hand.press(edit world, world.chart.mailbox(0))
+    hand.move_to(edit world, place)
+    is_on_delft = hand.sketch(world)?.ends == Pair { low: 0, high: 3 }
+    expect hand.delivery(world) is none
+
+    bag = carry_amber_6(edit world, edit hand, place, pointer: pointer)
+    expect (hand.delivery(world)?.club == 3) == is_on_delft
+    expect hand.release(edit world) == :held_bag and hand.delivery(world) is none
+    expect world.post.mailboxes[3].diary.has(bag.card.id) == is_on_delft
+    expect (find(world, bag.number) is none) == is_on_delft and not world.holds.stops(bag.number)
+    if is_on_delft { deliveries += 1 }
+  }
+
+  expect 75 < deliveries < 95
+}
+
+test "a bag isn't delivered by waiting on a club, crossing it, an interruption or the logbook" {
+  ending = each("cross", "interrupt", "look back")
+  var world = World.under_way(), hand = Hand()
+  bag = carry_amber_6(edit world, edit hand, world.chart.mailbox(3))
+  _ = run_for(edit world, edit hand, 5)
+  expect hand.delivery(world)?.club == 3
+  match ending {
+    "cross" => hand.move_to(edit world, vec2(500, 250))
+    "interrupt" => hand.cancel(edit world)
+    else => hand.withdraw(edit world)
+  }
+
+  expect hand.delivery(world) is none
+  _ = hand.release(edit world)
+  expect find(world, bag.number)?.progress == bag.progress and not world.holds.stops(bag.number)
+}
+
+test "a bag that's picked up on a club can be dropped there only once it has been off it" {
+  (detour, club, is_delivered) =
+    each((vec2(0, 40), 4, false), (vec2(-120, 0), 4, true), (vec2(0, 40), 3, true))
+  var world = World.under_way(), hand = Hand()
+  bag = bag_with(world, 5, 7, 4)
+  hand.press(edit world, world.place_of(bag) - vec2(0, 10))
+  hand.move_to(edit world, world.chart.mailbox(4) + detour)
+  hand.move_to(edit world, world.chart.mailbox(club))
+  expect world.holds.in_hand == bag.number and (hand.delivery(world) is not none) == is_delivered
+  _ = hand.release(edit world)
+  expect world.post.mailboxes[club].has_received(bag.card.id) == is_delivered
+}
+
+test "a tap or a hold that slips over a club's edge delivers nothing" {
+  (seconds, is_tap) = each((0.1, true), (2.0, false))
+  var world = World.under_way(), hand = Hand()
+  bag = bag_with(world, 5, 7, 4)
+  (off, on) = (world.place_of(bag) - vec2(25, 10), world.place_of(bag) - vec2(10, 10))
+  expect targets.club_near(world, off) is none and targets.club_near(world, on) == 4
+  hand.press(edit world, off, pointer: :finger)
+  hand.move_to(edit world, on)
+  hand.step(edit world, F32(seconds))
+  _ = hand.release(edit world)
+  expect find(world, bag.number) is not none and world.holds.pinned.has(bag.number) == is_tap
 }

@@ -43,6 +43,7 @@ type Meddling =
   | drag(Aim, Aim)
   | drag_squall(Aim)
   | draw_line(Club, Club)
+  | drop_bag(u8, Club)
   | toggle_route(Pair)
   | set_delay(Pair, u8)
   | toggle_pin
@@ -106,6 +107,7 @@ fn Learner.act(edit self, meddling: Meddling) {
     }
     :drag_squall(to) => @act(:drag(:cloud, to))
     :draw_line(from, to) => @act(:drag(:club(from), :club(to)))
+    :drop_bag(pick, club) => @act(:drag(:bag(pick), :club(club)))
     :toggle_route(ends) => @deeds.add(toggle(edit @world, ends))
     :set_delay(ends, seconds) => @world.set_delay(ends, F32(2 + seconds % 23))
     :toggle_pin => @world.toggle_pin()
@@ -122,6 +124,9 @@ fn Learner.act(edit self, meddling: Meddling) {
   }
 
   @spotlight.point_at(@world, @hand.target(@world))
+
+  // A delivery by hand opens cards between frames, and they're timed from then.
+  @stopwatch.expect_none_late(@world, [])
 }
 
 // Opens the logbook, reads the first card's fates, and compares it with another.
@@ -220,6 +225,7 @@ fn any_meddling(edit rng: Rng) -> Meddling {
     :drag(from, to),
     :drag_squall(to),
     :draw_line(ends.high, ends.low),
+    :drop_bag(u8(rng.below(256)), any_club(edit rng)),
     :toggle_route(ends),
     :set_delay(ends, u8(rng.below(23))),
     :toggle_pin,
