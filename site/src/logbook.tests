@@ -7,7 +7,7 @@ import ./world/world { World }
 with test_tabs
 
 // What each mark on the club's line stands for, from left to right.
-fn line_of(tab: BrowserTab, club: Str) -> List<Text> {
+pub fn line_of(tab: BrowserTab, club: Str) -> List<Text> {
   marks = ".line[aria-label={club}] > .mark"
   List.filled_by(tab.count(css(marks)), at => tab.name_of(css("{marks}:nth-child({at + 1})")))
 }

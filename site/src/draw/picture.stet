@@ -11,6 +11,7 @@ import ./boards
 import ./light { Light }
 import ./marker
 import ./postcards
+import ./ring
 import ./routes
 import ./sea
 import ./sparks
@@ -32,6 +33,7 @@ pub fn draw(canvas: HTMLCanvasElement, world: World, hand: Hand, spotlight: Spot
     postcards.draw_threads(edit pass, world, light)
     boards.draw(edit pass, world, light)
     postcards.draw(edit pass, world, spotlight.subject, light)
+    if hand.delivery(world) is some(delivery) { ring.draw(edit pass, delivery, world.chart, light) }
     bags.draw(edit pass, world, target, light)
     if spotlight.subject?.place(world) is some(place) { marker.draw(edit pass, place, light) }
     sparks.draw(edit pass, world.sparks, light)
