@@ -416,6 +416,8 @@ test "the help opens by its button or its key, and lists the keys" {
     and tab.has_text(role(:dialog), "Pause or play")
   expect tab.has_text(role(:dialog), "The logbook has a line for each club")
     and tab.has_text(role(:dialog), "Turn Compare on or off")
+  expect tab.has_text(role(:dialog), "Drop a bag on any club")
+    and tab.has_text(role(:dialog), "Deliver that bag")
   tab.click("Back to the post")
   expect tab.count(role(:dialog)) == 0
   tab.press("?")

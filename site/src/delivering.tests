@@ -1,6 +1,7 @@
 // Delivering a bag by hand, as a learner does it.
 import shading { Vec2, direction, vec2 }
 import test_tabs { BrowserTab, TestColor, becomes_true, css, wait }
+import ./keyboard { step_to }
 import ./logbook { line_of }
 import ./looking { brightness, draw, open_world, owner, play }
 import ./page/layout { Layout }
@@ -209,4 +210,53 @@ test "Amber 6 is thrown away by a club that has it, or wrote it, and Delft still
     == ["Amber 6, to Delft", "On its way. 5 cards are waiting for it."]
   scene.tab.press("p")
   expect becomes_true(30s, () => not scene.counts()[3].starts_with("5 "))
+}
+
+const no_bag = "That card isn’t in a bag. Press N until a bag is framed."
+
+test "D delivers the framed bag and no other, or says what H says" {
+  set_time_limit(8m)
+  scene = Scene()
+  scene.tab.press("d")
+  expect scene.tab.is_visible(no_bag) and scene.counts() == opening_counts
+  expect scene.tab.texts(css(".postcard h2")) == ["Beryl 7, to Delft"]
+
+  step_to(scene.tab, "Amber 6, to Delft")
+  scene.tab.press("h")
+  step_to(scene.tab, "Delft 7, to Beryl")
+  scene.tab.press("d")
+  expect scene.counts() == opening_counts[..1] + ["7 7 8 7 7 6"] + opening_counts[2..]
+  draw(scene.tab)
+  expect [1, 0, 5].map(to => owner(scene.sack(bag_with(scene.twin, 3, 7, to)))) == [none, 3, 3]
+
+  // Amber 6 has the only pin.
+  expect scene.tab.is_visible("Let the bags go")
+  step_to(scene.tab, "Amber 6, to Delft")
+  scene.tab.press("h")
+  expect scene.tab.is_visible("Pin a bag")
+}
+
+test "D does nothing in the logbook, and acts once however long it's held down" {
+  set_time_limit(8m)
+  scene = Scene()
+  step_to(scene.tab, "Amber 6, to Delft")
+  for key in ["l", "d", "l"] { scene.tab.press(key) }
+  expect scene.counts() == opening_counts
+
+  scene.tab.key_down("d")
+  scene.tab.key_repeat("d")
+  step_to(scene.tab, "Amber 7, to Delft")
+  scene.tab.key_repeat("d")
+  expect scene.counts()[3] == "6 6 8 7 8 6" and not scene.tab.is_visible(no_bag)
+}
+
+test "D can deliver the bag that's being dragged, and letting go then does nothing more" {
+  set_time_limit(8m)
+  scene = Scene()
+  line = scene.line("Coral")
+  scene.drag_onto(bag_with(scene.twin, 0, 6, 3), 2)
+  scene.tab.press("d")
+  scene.let_go()
+  expect scene.counts()[3] == "6 6 8 7 8 6" and scene.line("Coral") == line
+  expect scene.tab.is_visible("Pin a bag")
 }

@@ -53,7 +53,7 @@ test "N comes round to every bag and card that can be pointed at, and Shift goes
   }
 }
 
-fn step_to(tab: BrowserTab, wanted: Str) {
+pub fn step_to(tab: BrowserTab, wanted: Str) {
   for _ in 0..100 {
     if heading(tab) != wanted { tab.press("n") }
   }

@@ -18,6 +18,15 @@ pub view Help(on.close, children: view()) {
     <p>
       "Computers keep messages in order in just this way. They call the counts a vector clock, and the rule causal delivery."
     </p>
+    <h3>"Delivering by hand"</h3>
+    <p>
+      "Drop a bag on any club to deliver it there at once, wherever it was bound. The club is ringed while letting go would do that. "
+      "A bag that you pick up on a club has to be taken off it first. D delivers the framed bag to the club that the postcard is addressed to."
+    </p>
+    <p>
+      "The mailbox treats it like any other landing: it opens the card and those that were waiting for it, holds one that’s too soon, and throws away a second copy. "
+      "If another club was relying on that bag, the card is sent on from there. In a pause the counts change at once, and the cascade is shown when you play."
+    </p>
     <h3>"The logbook"</h3>
     <p>
       "The logbook has a line for each club, with time running to the right, though not to scale. "

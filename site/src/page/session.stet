@@ -7,7 +7,7 @@ import widgets/toasts
 import ../draw/picture
 import ../rules/clubs { Club }
 import ../rules/routes { Pair }
-import ../world/hand { Deed, Hand, toggle }
+import ../world/hand { Deed, Delivery, Hand, toggle }
 import ../world/reading { Reading }
 import ../world/spotlight { Spotlight }
 import ../world/world { World }
@@ -56,11 +56,18 @@ pub fn toggle_pin() {
 pub fn skip_spotlight(steps: Int) { @spotlight.skip(@world, steps) }
 
 pub fn toggle_pin_in_spotlight() {
-  bag = @spotlight.subject?.bag(@world)
-    else return toasts.show("That card isn’t in a bag. Press N until a bag is framed.")
+  bag = @spotlight.subject?.bag(@world) else return ask_for_a_bag()
   @world.holds.toggle_pin(bag.number)
   acknowledge(:held_bag)
 }
+
+pub fn deliver_in_spotlight() {
+  subject = @spotlight.subject else return ask_for_a_bag()
+  bag = subject.bag(@world) else return ask_for_a_bag()
+  @hand.deliver(edit @world, Delivery { bag, club: subject.reader })
+}
+
+fn ask_for_a_bag() { toasts.show("That card isn’t in a bag. Press N until a bag is framed.") }
 
 pub fn greet(club: Club) {
   @world.greet(club)

@@ -21,6 +21,7 @@ type Action =
   | explain
   | skip_spotlight(Int)
   | pin_in_spotlight
+  | deliver_in_spotlight
   | push_squall(Vec2)
   | greet(Club)
 
@@ -35,6 +36,7 @@ const commands: List<Command<Action>> = [
   Command { id: Action.skip_spotlight(1), label: "Read the next card or bag", keys: "n" },
   Command { id: Action.skip_spotlight(-1), label: "Read the one before", keys: "shift+n" },
   Command { id: Action.pin_in_spotlight, label: "Pin that bag, or let it go", keys: "h" },
+  Command { id: Action.deliver_in_spotlight, label: "Deliver that bag", keys: "d" },
   Command { id: Action.push_squall(vec2(-1, 0)), label: "Push the squall left", keys: "left" },
   Command { id: Action.push_squall(vec2(1, 0)), label: "Push the squall right", keys: "right" },
   Command { id: Action.push_squall(vec2(0, -1)), label: "Push the squall up", keys: "up" },
@@ -68,6 +70,7 @@ fn run(chosen: Action) {
     :explain => @shows_help = true
     :skip_spotlight(steps) => session.skip_spotlight(steps)
     :pin_in_spotlight => session.toggle_pin_in_spotlight()
+    :deliver_in_spotlight => session.deliver_in_spotlight()
     :push_squall(toward) => session.push_squall(toward)
     :greet(club) => session.greet(club)
   }

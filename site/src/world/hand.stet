@@ -33,7 +33,7 @@ pub data Grip {
 // A line that's being drawn from a club. It has `ends` once it reaches another.
 pub data Sketch { arc: Arc, ends: Pair? }
 
-// The bag in hand, and the club that it would be delivered to if it were let go.
+// A bag, and the club that it's to be handed to.
 pub data Delivery { bag: Bag, club: Club }
 
 // What a learner has just done, or tried to.
@@ -98,7 +98,8 @@ pub fn Hand.sketch(self, world: World) -> Sketch? {
   Sketch { arc: Arc { from: world.chart.mailbox(club), to, bow: Vec2.zero() }, ends }
 }
 
-// A tap that slips onto a club delivers nothing, and nor does a bag that has yet to leave one.
+// What letting go would deliver. A tap that slips onto a club delivers nothing, and nor does a bag
+// that has yet to leave the club where it was picked up.
 pub fn Hand.delivery(self, world: World) -> Delivery? {
   (grip, at) = (try @grip, try @at)
   :bag(number) = grip.target else return none
@@ -113,7 +114,7 @@ pub fn Hand.release(edit self, edit world: World) -> Deed? {
   match grip.target {
     :bag(_) => {
       world.holds.put_down(was_tap: grip.seconds < tap_seconds and not grip.has_moved)
-      if delivery is some(drop) { world.deliver(drop.bag.number, drop.club) }
+      if delivery is some(drop) { @deliver(edit world, drop) }
       :held_bag
     }
     :route(_) if grip.has_moved => :stretched_route
@@ -125,6 +126,12 @@ pub fn Hand.release(edit self, edit world: World) -> Deed? {
     :squall if grip.has_moved => :moved_squall
     :card(_, _) | :route(_) | :squall | :nothing => none
   }
+}
+
+// A key can deliver the very bag that's being dragged, which leaves the hand empty.
+pub fn Hand.deliver(edit self, edit world: World, delivery: Delivery) {
+  if @grip?.target == Target.bag(delivery.bag.number) { @grip = none }
+  world.deliver(delivery.bag.number, delivery.club)
 }
 
 // Opens the route if it's closed, and closes it if it's open.

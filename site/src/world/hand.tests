@@ -283,3 +283,13 @@ test "a tap or a hold that slips over a club's edge delivers nothing" {
   _ = hand.release(edit world)
   expect find(world, bag.number) is not none and world.holds.pinned.has(bag.number) == is_tap
 }
+
+test "a key that delivers the bag in hand empties the hand, and one that delivers another doesn't" {
+  var world = World.under_way(), hand = Hand()
+  bag = carry_amber_6(edit world, edit hand, world.chart.mailbox(2))
+  hand.deliver(edit world, Delivery { bag: bag_with(world, 3, 7, 1), club: 1 })
+  expect world.holds.in_hand == bag.number and hand.delivery(world)?.club == 2
+
+  hand.deliver(edit world, Delivery { bag, club: 3 })
+  expect world.holds.in_hand is none and hand.grip is none and hand.release(edit world) is none
+}

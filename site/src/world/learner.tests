@@ -8,7 +8,7 @@ import ./cascade { Stopwatch }
 import ./chart { Chart }
 import ./events { Event }
 import ./fates
-import ./hand { Deed, Hand, Pointer, toggle }
+import ./hand { Deed, Delivery, Hand, Pointer, toggle }
 import ./reading { Reading }
 import ./spotlight { Spotlight }
 import ./squall
@@ -48,6 +48,7 @@ type Meddling =
   | set_delay(Pair, u8)
   | toggle_pin
   | skip_and_pin(i8)
+  | skip_and_deliver(i8)
   | push_squall(u8)
   | resize(Window)
   | watch(Frame)
@@ -114,6 +115,12 @@ fn Learner.act(edit self, meddling: Meddling) {
     :skip_and_pin(steps) => {
       @spotlight.skip(@world, steps)
       if @spotlight.subject?.bag(@world) is some(bag) { @world.holds.toggle_pin(bag.number) }
+    }
+    :skip_and_deliver(steps) => {
+      @spotlight.skip(@world, steps)
+      if @spotlight.subject is some(subject) and subject.bag(@world) is some(bag) {
+        @hand.deliver(edit @world, Delivery { bag, club: subject.reader })
+      }
     }
     :push_squall(angle) => @world.squall.push(direction(F32(angle)), @world.chart)
     :resize(window) => @world.resize(Chart(window.aspect))
@@ -230,6 +237,7 @@ fn any_meddling(edit rng: Rng) -> Meddling {
     :set_delay(ends, u8(rng.below(23))),
     :toggle_pin,
     :skip_and_pin(i8(rng.below(30))),
+    :skip_and_deliver(i8(rng.below(30))),
     :push_squall(u8(rng.below(256))),
     :resize(Window.all[rng.below(Window.all.size)]),
     :watch(Frame.all[rng.below(Frame.all.size)]),
