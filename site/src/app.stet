@@ -7,6 +7,12 @@ import ./page/logbook { LogbookDialog }
 import ./page/postcard { Postcard }
 import ./page/session
 import ./page/toolbar { Toolbar }
+import ./rules/post { Post }
+import ./world/hand { Hand }
+
+// A bag is delivered by hand only when the pointer is lifted, or by D.
+claim never uses Post.deliver except [Hand.release, session.deliver_in_spotlight]
+claim never uses Hand.release except [session.release]
 
 view Page() {
   <main

@@ -107,7 +107,10 @@ test "the world waits under the logbook, hears no keys, and then goes on as if i
     if looks_back {
       tab.press("l")
       wait(10s)
-      for key in ["b", "p", "1", "s", "h", "d", "r", "left", "up", "right", "down"] { tab.press(key) }
+      for key in ["b", "p", "1", "s", "h", "d", "r", "left", "up", "right", "down"] {
+        tab.press(key)
+      }
+
       tab.press("escape")
     }
 

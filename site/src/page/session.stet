@@ -67,7 +67,9 @@ pub fn deliver_in_spotlight() {
   @hand.deliver(edit @world, Delivery { bag, club: subject.reader })
 }
 
-fn ask_for_a_bag() { toasts.show("That card isn’t in a bag. Press N until a bag is framed.") }
+fn ask_for_a_bag() {
+  toasts.show("That card isn’t in a bag. Press N until a bag is framed.")
+}
 
 pub fn greet(club: Club) {
   @world.greet(club)

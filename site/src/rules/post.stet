@@ -165,6 +165,7 @@ pub fn Post.land(edit self, at: Size, signposts: Signposts) -> Outcome {
       and bag.from == landing.to
       and bag.progress == 0
       and is_signposted(bag, signposts)
+      and every club in bag.addressees { landing.addressees.has(club) }
   }
 
   // Each of the bag's addressees has one leg fewer to wait for, so no card goes round in circles.
@@ -208,6 +209,49 @@ pub fn Post.land(edit self, at: Size, signposts: Signposts) -> Outcome {
 // there. Its card goes on only to the clubs that would otherwise never get it.
 pub fn Post.deliver(edit self, at: Size, club: Club, signposts: Signposts) -> Outcome {
   require at < @bags.size
+  spec handed = old @bags[at]
+  spec before = (old @mailboxes)[club]
+  spec is_new = not before.has_received(handed.card.id)
+  spec others = (old @bags)[..at] + (old @bags)[at + 1..]
+
+  // The club gets this card and no other, and no other club gets any.
+  claim every id: CardId {
+    @mailboxes[club].has_received(id) == (before.has_received(id) or id == handed.card.id)
+  }
+
+  claim every other: Club {
+    (other == club and is_new) or identical(@mailboxes[other], (old @mailboxes)[other])
+  }
+
+  claim identical(@ledger, old @ledger)
+
+  // The outcome says what happened, as for any landing.
+  claim match result {
+    :passed_on => false
+    :duplicate => not is_new
+    :held => is_new and includes(@mailboxes[club].held, handed.card.id)
+    :opened(cards) => is_new and cards.first() == handed.card
+  }
+
+  claim identical(@mailboxes[club].diary.entries, before.diary.entries + opened_by(result))
+  claim every card: Card {
+    (@mailboxes[club].held.has(card) or opened_by(result).has(card))
+      == (before.held.has(card) or (is_new and card == handed.card))
+  }
+
+  // The other bags are left alone. A new one is only for clubs that had no other way to get the
+  // card.
+  claim @bags.size >= others.size and identical(@bags[..others.size], others)
+  claim every bag in @bags[others.size..] {
+    bag.number >= old @bags_sent
+      and bag.card == handed.card
+      and bag.from == club
+      and is_signposted(bag, signposts)
+      and every other in bag.addressees {
+        not @mailboxes[other].has_received(handed.card.id)
+          and not is_on_its_way(others, handed.card.id, other)
+      }
+  }
 
   @redirect(at, club)
   @land(at, signposts)

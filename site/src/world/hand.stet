@@ -101,6 +101,10 @@ pub fn Hand.sketch(self, world: World) -> Sketch? {
 // What letting go would deliver. A tap that slips onto a club delivers nothing, and nor does a bag
 // that has yet to leave the club where it was picked up.
 pub fn Hand.delivery(self, world: World) -> Delivery? {
+  claim if result is some(drop) {
+    @grip is some(grip) and grip.target == :bag(drop.bag.number) and grip.still_on != drop.club
+  }
+
   (grip, at) = (try @grip, try @at)
   :bag(number) = grip.target else return none
   club = try targets.club_near(world, at)
@@ -109,6 +113,19 @@ pub fn Hand.delivery(self, world: World) -> Delivery? {
 }
 
 pub fn Hand.release(edit self, edit world: World) -> Deed? {
+  // It delivers the bag that the ring was for, and without a ring it changes no mailbox.
+  claim match (old self).delivery(old world) {
+    some(drop) => world.post.mailboxes[drop.club].has_received(drop.bag.card.id)
+    none => identical(world.post.mailboxes, old world.post.mailboxes)
+  }
+
+  // No pin changes but that of the bag in hand.
+  claim every bag: Int {
+    bag == old world.holds.in_hand
+      or old @grip?.target == Target.bag(bag)
+      or world.holds.pinned.has(bag) == (old world.holds).pinned.has(bag)
+  }
+
   (sketch, delivery) = (@sketch(world), @delivery(world))
   grip = try @grip.take()
   match grip.target {

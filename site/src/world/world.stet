@@ -3,16 +3,17 @@ import math { pi }
 import random { Rng }
 import shading { Vec2, direction, saturate, sin, smoothstep, vec2 }
 import ../rules/bag { Bag, is_signposted, legs_left }
-import ../rules/card { Card }
+import ../rules/card { Card, includes }
 import ../rules/clubs { Club, all_clubs, club_count }
 import ../rules/logbook { Logbook, is_log_of }
-import ../rules/post { Outcome, Post, are_same_or_new }
+import ../rules/post { Outcome, Post, are_same_or_new, opened_by }
 import ../rules/routes { Network, Pair, Route, has_route, pull_for }
 import ../rules/signposts { Signposts }
 import ./chart { Arc, Chart }
-import ./clubhouse { Clubhouse, keeps_up_with, only_arrivals_orbit }
+import ./clubhouse { Clubhouse, cards_in, keeps_up_with, only_arrivals_orbit }
 import ./events { Event }
 import ./holds { Holds }
+import ./orbit { cards_of }
 import ./sparks { Sparks }
 import ./squall { Squall }
 
@@ -133,10 +134,33 @@ pub fn World.greet(edit self, club: Club) { @clubhouses[club].greet() }
 
 // The bag with this number lands at once, at this club, wherever it was bound.
 pub fn World.deliver(edit self, number: Int, club: Club) {
+  // The club has the bag's card, and the bag has gone.
+  claim every bag in old @post.bags {
+    if bag.number == number { @post.mailboxes[club].has_received(bag.card.id) }
+  }
+
+  claim every bag in @post.bags { bag.number != number }
+  claim every other: Club {
+    other == club or identical(@post.mailboxes[other], (old @post.mailboxes)[other])
+  }
+
+  // Every other bag is where it was, and only this one's pin comes out.
+  claim every bag in old @post.bags {
+    bag.number == number or any kept in @post.bags { identical(kept, bag) }
+  }
+
+  claim identical(@network, old @network) and identical(@chart, old @chart)
+  claim every other: Int {
+    @holds.pinned.has(other) == (other != number and (old @holds).pinned.has(other))
+      and identical(@holds.lift_of(other), (old @holds).lift_of(other))
+  }
+
   at = @post.bags.find_where(bag => bag.number == number) else panic("that bag isn't out")
   card = @post.bags[at].card
   spec before = @post
+  proof only_arrivals_orbit(@clubhouses[club], @post.mailboxes[club], card.id)
   outcome = @post.deliver(at, club, @network.signposts())
+  proof keep_to_routes(before.bags[..at] + before.bags[at + 1..], @post.bags, @network)
   @logbook.note_landing(club, card.id, outcome, @time, @post, proof_only(before))
   show_landing(edit @clubhouses[club], card, outcome, @time, edit @longest_cascade, edit @untold)
   @holds.forget(number)
@@ -282,6 +306,22 @@ fn show_landing(
   edit longest_cascade: Int,
   edit events: List<Event>,
 ) {
+  spec is_new = outcome is :opened(_) | :held
+  proved require if outcome is :opened(_) | :held {
+    not includes(cards_of(clubhouse.orbit.satellites), card.id)
+  }
+
+  claim clubhouse.club == old clubhouse.club
+  claim identical(cards_in(clubhouse.unread), cards_in(old clubhouse.unread) + opened_by(outcome))
+  claim if is_new {
+    identical(
+      cards_of(clubhouse.orbit.satellites),
+      cards_of(old clubhouse.orbit.satellites) + [card],
+    )
+  } else {
+    identical(clubhouse, old clubhouse)
+  }
+
   club = clubhouse.club
   match outcome {
     :opened(cards) => {
