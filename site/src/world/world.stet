@@ -163,6 +163,9 @@ pub fn World.deliver(edit self, number: Int, club: Club) {
   proof keep_to_routes(before.bags[..at] + before.bags[at + 1..], @post.bags, @network)
   @logbook.note_landing(club, card.id, outcome, @time, @post, proof_only(before))
   show_landing(edit @clubhouses[club], card, outcome, @time, edit @longest_cascade, edit @untold)
+
+  // Only this club's mailbox and orbit have changed, and by the same cards.
+  prove keeps_up_with(@clubhouses[club], @post.mailboxes[club])
   @holds.forget(number)
 }
 
