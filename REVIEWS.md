@@ -1,0 +1,46 @@
+# Reviews
+
+## 2027-01-09, at 61a5a88
+
+I found four bugs, all small, and nothing that breaks SPEC.md's three rules. Each input below opens the page afresh at 1280x800, paused at its opening scene, unless it says otherwise. Times are at ten frames a second.
+
+**What I tried.**
+
+- The built page in headless Chromium, with the browser's own mouse and touch events: drags over the toolbar and the postcard and out of the window, a right click, a second finger, an interrupted touch, and a resize or a dialog in mid-drag.
+- Keys inside each dialog, 150 random steps, and a full logbook of 1,503 marks.
+- Eight runs of 600 random deeds in the world, with up to 39 deliveries to any clubs between two frames, among pins and route changes. Nothing panicked, no club played an illegal move, the logbook's fates made sense, and every card was opened in the end.
+- The gaps that README.md names, and the cases that the claims leave out. I didn't try a real GPU, a real finger or the chimes.
+
+### Bugs, worst first
+
+**1. H and D say that a card isn't in a bag when it is, and can't act on that bag.**
+
+- Input: this is the last thing that "How it works" suggests trying. Press N until the postcard says "Amber 6, to Delft", and press H. Draw a route from Beryl to Delft, play for ten seconds so that the spare lands, and pause. Press N until the postcard says "Amber 6, to Delft" again, and press H or D.
+- Right answer: the pinned airship is framed. H lets it go, and D delivers it, so that Delft throws the copy away. README.md says that "there are keys to read any card or bag, pin it, deliver it", and the ticket has D refuse only "if that card isn't in a bag".
+- What it did: nothing is framed, and both keys say "That card isn’t in a bag. Press N until a bag is framed." The airship with Amber 6 is in plain sight, and stays pinned. The only key that frees it is B, which takes out every other pin too.
+
+**2. A route that's opened again sends no spare of a card that's pinned on it.**
+
+- Input: press B, which pins Delft 7 between Coral and Beryl, and play for 70 seconds. Drag from Beryl to Coral to close their route, and again to open it. Play for 30 seconds.
+- Right answer: Coral sends a spare of Delft 7, and Beryl's cards open. README.md says, "When a route opens, each of its clubs sends a spare copy of any card that it has opened and the other is waiting for", and makes no exception.
+- What it did: no spare is sent. Coral's counts stay at 14 12 15 14 14 13 and Beryl's at 9 12 8 6 8 7. The postcard still says "Held, waiting for Delft 7", and nobody writes.
+
+**3. A finished game can be wiped almost at once.**
+
+- Input: play for 109.5 seconds without touching anything, and watch Frost's right-hand board, which is its own game, for the next half second.
+- Right answer: README.md says, "A club leaves a finished game up for four seconds."
+- What it did: Frost reads the game's last move in a cascade, and 0.4 seconds later reads the next game's first, which clears the board. In 1,000 seconds of the world left alone, at 20 steps a second, 48 of the 192 finished boards were cleared early, some after 0.2 seconds. Six of those were the club's own game.
+
+**4. A passing message covers the postcard, and in a small window a club's counts.**
+
+- Input: press D, as in the ticket's case 4, at 667x375, 320x568 or 1280x800.
+- Right answer: README.md says that in such windows "the words and buttons cover neither each other nor a club's mailbox, boards, name or counts".
+- What it did: "That card isn’t in a bag. Press N until a bag is framed." stays for about five seconds. At 667x375 it hides Erica's counts and nearly all of the postcard, and at 320x568 nearly all of the postcard. At 1280x800 it hides the reader's counts and the fate, and a second press hides the heading too, which says where D would deliver.
+
+### For the owner to decide
+
+README.md gives each of these as a choice, but each could catch a learner out.
+
+- **A bag that's over an island can be delivered without leaving it,** since "picked up on a club" goes by the pointer. In the ticket's case 6, press on the tip of the pigeon's tail, at (760, 587), and drag it to Erica's mailbox. It's delivered, and the logbook gains "held Frost 7". One pixel to the right, it springs back as the ticket says. Holding it from (755, 595), just behind the tail, and slipping nine pixels to the right delivers it too.
+- **With a spare in hand, D delivers the other bag.** Pin Amber 6, draw a route from Beryl to Delft, and play for a second. Pick up the spare of Amber 6, and press D. The pinned airship is delivered and its pin goes, while the spare stays in hand. No key can choose a spare while the older bag is out.
+- **A drop on the wrong club takes out the pin, but doesn't end the journey.** Pin Amber 6, and drop it on Coral. Its pin goes, and the card is still on its way to Delft, so a pile that a teacher was saving will open by itself.
