@@ -44,3 +44,41 @@ README.md gives each of these as a choice, but each could catch a learner out.
 - **A bag that's over an island can be delivered without leaving it,** since "picked up on a club" goes by the pointer. In the ticket's case 6, press on the tip of the pigeon's tail, at (760, 587), and drag it to Erica's mailbox. It's delivered, and the logbook gains "held Frost 7". One pixel to the right, it springs back as the ticket says. Holding it from (755, 595), just behind the tail, and slipping nine pixels to the right delivers it too.
 - **With a spare in hand, D delivers the other bag.** Pin Amber 6, draw a route from Beryl to Delft, and play for a second. Pick up the spare of Amber 6, and press D. The pinned airship is delivered and its pin goes, while the spare stays in hand. No key can choose a spare while the older bag is out.
 - **A drop on the wrong club takes out the pin, but doesn't end the journey.** Pin Amber 6, and drop it on Coral. Its pin goes, and the card is still on its way to Delft, so a pile that a teacher was saving will open by itself.
+
+## 2027-01-09, at e6bfd87
+
+A second review of the same code, which looks where the first didn't. I found three more small bugs, all of one thing hiding another, and nothing that breaks SPEC.md's three rules. They're numbered on from those above, and their inputs start in the same way.
+
+**What I tried,** all on the built page in headless Chromium, apart from counting the rings.
+
+- The list of routes: refusing to close a club's last route, and each open route's slider at 24 seconds in four windows.
+- A cascade at each club in twelve windows, and a full mailbox at clubs other than Beryl.
+- Two hours of the world's time. Memory stayed near 5 MB, frames didn't slow, and the logbook opened in a third of a second.
+- A chain of 24-second routes with every club writing each second, and then all fifteen routes opened at once. The clubs caught up within 50 seconds, with a cascade of 139. At the peak a frame took some 44 ms of CPU, where it usually takes 2.
+- The GPU lost in mid-drag and in the logbook, leaving the page and coming back, windows from 1x1 to 5120x300, Caps Lock, larger browser fonts and forced colors.
+- The chimes, rendered to samples. A cascade of 30 peaks at a quarter of full scale, so it doesn't clip. I didn't hear them, or try a real GPU or a real finger.
+
+### Bugs, worst first
+
+**5. On a phone that's on its side, the buttons cover Coral's held cards and the frame.**
+
+- Input: at 667x375 with a touch screen, press N until the postcard says "Erica 8, to Coral", and press H. Play for 70 seconds, and pause. Press Shift+N until it says "Delft 12, to Coral". Tap that card at (398, 47), and then the one at (438, 53).
+- Right answer: README.md says, "A club's boards and the frame stay plainly visible, however many cards are held." A tap on a card shows it on the postcard.
+- What it did: the top of Coral's orbit is under the buttons' dark panel, where the whole frame is a faint gray shadow. The first tap changes the speed to 2×. The second presses "Let the bags go", so the pin comes out, and on playing, the 30 cards that were being saved all open.
+
+**6. On a phone, a cascade's count runs into the title, the buttons or the suggestion.**
+
+- Input: at 667x375 with a touch screen, press B and play for 70 seconds. Press N until the postcard says "Delft 7, to Beryl", press D, and watch for two seconds.
+- Right answer: "28 opened" can be read. README.md says that in such a window "the whole title can be read, and the words and buttons cover neither each other nor" a club.
+- What it did: "28 opened" and the title's "First" are written on top of each other, and the number can't be made out. Any cascade of three or more shows such a count, so it also happens when the page is left alone. Coral's is wholly under the buttons at 667x375, 760x360 and 844x390, and Amber's runs into the suggestion at 320x568, 375x667 and 390x760.
+
+**7. A slow route's bags, buoy and delay go behind the postcard and the words, even in a large window.**
+
+- Input: press R, move the slider of Delft – Erica to 24 s, and close the list. Play for 20 seconds, pause, and press B. Press N until the postcard says "Erica 10, to Delft".
+- Right answer: the pinned bag, its frame and the route's delay can be seen. README.md says that the frame stays plainly visible, and that the words don't cover each other. The page chose this curve, and the learner only chose the delay.
+- What it did: the postcard hides the bag's sack and number, nearly all of the frame, and "24 s". Play on for 70 seconds, and all of Delft's threads run in behind the postcard. With Amber – Frost at 24 s, the buoy and the delay lie in the suggestions, and Amber – Beryl's delay lies in the subtitle. At 667x375, Coral – Delft's buoy and delay are under the buttons.
+
+### For the owner to decide
+
+- **A held move has no ring if it belongs to the next game.** "How it works" says of a held card that "its move hangs on the board as a ring", and README.md gives no exception. Play for 41.9 seconds: Coral holds Beryl 14, "Our disc goes in column 3.", but its board still has the last game, and no ring. In 1,000 seconds of the world left alone, 72 of the 744 held moves were without a ring for some or all of their wait.
+- **With forced colors, as in Windows' high contrast, the logbook can't be read.** Every mark is white, so nothing shows whose card it is. The bars and the tiles for before and after are gone, and so are the postcard's rings on counts that are short.
