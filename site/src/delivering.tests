@@ -18,9 +18,9 @@ const opening_counts: List<Text> = [
 ]
 
 // The page, paused at its opening scene, beside a twin of its world that says where things are.
-type Scene { tab: BrowserTab, twin: World, layout: Layout, pointer: Pointer }
+pub data Scene { tab: BrowserTab, twin: World, layout: Layout, pointer: Pointer }
 
-fn Scene.new(width: Int = 1280, height: Int = 800, pointer: Pointer = :mouse) -> Scene {
+pub fn Scene.new(width: Int = 1280, height: Int = 800, pointer: Pointer = :mouse) -> Scene {
   tab = open_world(has_touch_screen: pointer == :finger)
   tab.resize(width, height)
   wait(200ms)
@@ -37,7 +37,7 @@ fn Scene.pick_up(self, bag: Bag) {
   @tab.pointer_down()
 }
 
-fn Scene.carry_to(self, place: Vec2) {
+pub fn Scene.carry_to(self, place: Vec2) {
   pixel = @layout.pixel_of(place).to_f64()
   if @pointer == :finger { return @tab.finger_move(css("canvas"), pixel.x, pixel.y) }
   @tab.point_at(css("canvas"), pixel.x, pixel.y)
@@ -78,7 +78,7 @@ fn Scene.rings(self) -> List<(Club, Club)> {
 // The color of the sack, if the bag is on its route where the twin has it.
 fn Scene.sack(self, bag: Bag) -> TestColor { @color_at(@twin.place_of(bag) + vec2(7, 3)) }
 
-fn Scene.line(self, club: Str) -> List<Text> {
+pub fn Scene.line(self, club: Str) -> List<Text> {
   @tab.press("l")
   line = line_of(@tab, club)
   @tab.press("l")
