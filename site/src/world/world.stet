@@ -106,9 +106,25 @@ pub fn World.is_backed_up(self) -> Bool {
 
 // The two clubs use a new route at once, for spare copies of what the other is still waiting for.
 pub fn World.open_route(edit self, ends: Pair) {
+  claim is_catching_up(self, ends.low, ends.high, old self)
+  claim is_catching_up(self, ends.high, ends.low, old self)
+
   @network.open(ends)
   @post.send_spares(ends.low, ends.high)
   @post.send_spares(ends.high, ends.low)
+}
+
+// Each card that `from` has opened and `to` lacks is going straight there, in a bag that's free to
+// fly: one that's new, or that no hand or pin is holding up.
+spec fn is_catching_up(world: World, from: Club, to: Club, earlier: World) -> Bool {
+  every card in world.post.mailboxes[from].diary.entries {
+    world.post.mailboxes[to].has_received(card.id) or any bag in world.post.bags {
+      bag.from == from
+        and bag.to == to
+        and bag.is_taking(card.id, to)
+        and (bag.number >= earlier.post.bags_sent or not is_held_up(bag, world.holds))
+    }
+  }
 }
 
 // Returns false if the route has to stay, because it's the only way between some clubs.

@@ -224,3 +224,44 @@ test "a new route carries spare copies in both directions" {
     expect spares.map(bag => (bag.card.id, bag.addressees)) == [(card.id, [waiter])]
   }
 }
+
+// How each bag that's on the route already is treated.
+type Hindrance = left_alone | pinned | in_hand
+
+test "a route that opens sends a spare of just those cards that aren't flying freely along it" (
+  hindrances: [Hindrance; 8],
+  seed: u8,
+) {
+  set_time_limit(8m)
+  var world = World(seed)
+  _ = run_for(edit world, 15)
+  for ends in world.network.routes.map(route => route.ends) {
+    for at, bag in world.post.bags.filter(bag => world.route_of(bag).ends == ends) {
+      match hindrances[at % 8] {
+        :left_alone => continue
+        :pinned => world.holds.pin(bag.number)
+        :in_hand => world.holds.pick_up(bag.number)
+      }
+    }
+
+    _ = world.close_route(ends)
+    before = copy world
+    world.open_route(ends)
+    for (from, to) in [(ends.low, ends.high), (ends.high, ends.low)] {
+      for card in world.logbook.cards {
+        free = free_bags(before, card.id, from, to)
+        is_due = world.post.mailboxes[from].diary.has(card.id)
+          and not world.post.mailboxes[to].has_received(card.id)
+        expect free_bags(world, card.id, from, to) == if is_due { max(free, 1) } else { free }
+      }
+    }
+  }
+}
+
+fn free_bags(world: World, id: CardId, from: Club, to: Club) -> Int {
+  world.post.bags.count(
+    bag => (bag.from, bag.to) == (from, to)
+      and bag.is_taking(id, to)
+      and not world.holds.stops(bag.number)
+  )
+}
