@@ -89,7 +89,7 @@ pub type Turns = List<Turn> where it.size <= 100
 pub fn Office.play(edit self, turn: Turn) {
   match turn {
     :write(club) => @write(club)
-    :send_spares(from, to) => @post.send_spares(from, to)
+    :send_spares(from, to) => @post.send_spares(from, to, Set())
     _ if @post.bags.is_empty() => return
     :land(pick) => @land(Int(pick) % @post.bags.size)
     :land_newest => @land(@post.bags.size - 1)

@@ -270,25 +270,33 @@ fn Post.relies_on(self, bag: Bag, club: Club) -> Bool {
     and not @bags.any(other => other.number != bag.number and other.is_taking(bag.card.id, club))
 }
 
-// Sends `to` a spare copy of each card that `from` has opened and that's still on its way there by
-// another route. They leave one after another, and whichever copy lands second is dropped.
-pub fn Post.send_spares(edit self, from: Club, to: Club) {
+// Sends `to` a spare copy of each card that `from` has opened and it lacks, unless one is flying
+// straight there already. `held_up` has the numbers of the bags that aren't flying. The spares
+// leave one after another, and whichever copy lands second is dropped.
+pub fn Post.send_spares(edit self, from: Club, to: Club, held_up: Set<Int>) {
   claim identical(@mailboxes, old @mailboxes) and identical(@ledger, old @ledger)
-  claim identical(@bags[..old @bags.size], old @bags)
+  claim identical(@bags[..old @bags.size], old @bags) and @bags_sent >= old @bags_sent
   claim every spare in @bags[old @bags.size..] {
-    spare.from == from
+    spare.number >= old @bags_sent
+      and spare.from == from
       and spare.to == to
       and spare.addressees == [to]
       and includes(@mailboxes[from].diary.entries, spare.card.id)
       and not @mailboxes[to].has_received(spare.card.id)
   }
 
-  claim every bag in old @bags {
-    if @mailboxes[from].diary.has(bag.card.id) and not @mailboxes[to].has_received(bag.card.id) {
-      is_sent_straight(@bags, bag.card.id, from, to)
-    }
+  // A spare goes only if no bag was flying straight there.
+  claim every spare in @bags[old @bags.size..] {
+    not is_flying_straight(old @bags, spare.card.id, from, to, held_up)
   }
 
+  claim every card in @mailboxes[from].diary.entries {
+    @mailboxes[to].has_received(card.id)
+      or is_flying_straight(old @bags, card.id, from, to, held_up)
+      or any spare in @bags[old @bags.size..] { spare.card.id == card.id }
+  }
+
+  flying = @bags.filter(bag => bag.from == from and bag.to == to and not held_up.has(bag.number))
   var spares = List<Bag>()
   for at, bag in @bags {
     invariant every spare in spares {
@@ -297,22 +305,20 @@ pub fn Post.send_spares(edit self, from: Club, to: Club) {
         and spare.addressees == [to]
         and @mailboxes[from].diary.has(spare.card.id)
         and not @mailboxes[to].has_received(spare.card.id)
+        and not is_flying_straight(@bags, spare.card.id, from, to, held_up)
     }
 
     invariant every done in @bags[..at] {
       if @mailboxes[from].diary.has(done.card.id)
           and not @mailboxes[to].has_received(done.card.id) {
-        is_sent_straight(@bags, done.card.id, from, to)
-          or is_sent_straight(spares, done.card.id, from, to)
+        is_flying_straight(@bags, done.card.id, from, to, held_up)
+          or any spare in spares { spare.card.id == done.card.id }
       }
     }
 
     id = bag.card.id
     if not @mailboxes[from].diary.has(id) or @mailboxes[to].has_received(id) { continue }
-    if @bags.any(other => other.from == from and other.to == to and other.is_taking(id, to)) {
-      continue
-    }
-
+    if flying.any(other => other.is_taking(id, to)) { continue }
     if spares.any(spare => spare.card.id == id) { continue }
     spares.push(Bag {
       card: bag.card,
@@ -326,9 +332,19 @@ pub fn Post.send_spares(edit self, from: Club, to: Club) {
   send(edit @bags, edit @bags_sent, spares)
 }
 
-spec fn is_sent_straight(bags: [Bag], id: CardId, from: Club, to: Club) -> Bool {
+spec fn is_flying_straight(
+  bags: [Bag],
+  id: CardId,
+  from: Club,
+  to: Club,
+  held_up: Set<Int>,
+) -> Bool {
   any bag in bags {
-    bag.card.id == id and bag.from == from and bag.to == to and bag.addressees.has(to)
+    bag.card.id == id
+      and bag.from == from
+      and bag.to == to
+      and bag.addressees.has(to)
+      and not held_up.has(bag.number)
   }
 }
 

@@ -66,7 +66,7 @@ test "in any order of writing and landing, the clubs do just what the model says
   for turn in turns {
     match turn {
       :write(writer) => write(edit post, edit model, writer, signposts)
-      :send_spares(from, to) => post.send_spares(from, to)
+      :send_spares(from, to) => post.send_spares(from, to, Set())
       _ if post.bags.is_empty() => continue
       :land(pick) => land(edit post, edit model, Int(pick) % post.bags.size, signposts)
       :land_newest => land(edit post, edit model, post.bags.size - 1, signposts)
@@ -94,9 +94,9 @@ test "a spare copy opens in place of a slow card, which is then dropped" {
   expect post.bags[0].to == 1 and post.land(0, direct) is :opened(_)
 
   // Club 3 hasn't got the card, so it has no copy to send. Club 1 sends one, and only once.
-  post.send_spares(3, 2)
-  post.send_spares(1, 2)
-  post.send_spares(1, 2)
+  post.send_spares(3, 2, Set())
+  post.send_spares(1, 2, Set())
+  post.send_spares(1, 2, Set())
   expect post.bags.map(bag => (bag.from, bag.to)) == [(0, 2), (0, 3), (0, 4), (0, 5), (1, 2)]
   expect Set.of(post.bags.map(bag => bag.number)).size == 5
   expect post.land(4, direct) is :opened(_)
@@ -173,7 +173,7 @@ test "nothing is sent on to a club that has another copy coming, or has the card
   var post = Post()
   _ = post.write(0, :greeting, direct)
   expect post.land(0, direct) is :opened(_)
-  for to in [2, 3] { post.send_spares(1, to) }
+  for to in [2, 3] { post.send_spares(1, to, Set()) }
   expect post.deliver(4, 5, direct) is :opened(_)
   expect legs(post) == [(0, 2, [2]), (0, 3, [3]), (0, 4, [4]), (0, 5, [5]), (1, 3, [3])]
 

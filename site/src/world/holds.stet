@@ -12,6 +12,14 @@ pub fn Holds.new() -> Holds { Holds {} }
 
 pub fn Holds.stops(self, bag: Int) -> Bool { @in_hand == bag or @pinned.has(bag) }
 
+pub fn Holds.stopped(self) -> Set<Int> {
+  claim every bag: Int { result.has(bag) == @stops(bag) }
+
+  var bags = copy @pinned
+  if @in_hand is some(bag) { bags.add(bag) }
+  bags
+}
+
 pub fn Holds.lift_of(self, bag: Int) -> Vec2 { @lifts.get(bag) else Vec2.zero() }
 
 pub fn Holds.pick_up(edit self, bag: Int) { @in_hand = bag }

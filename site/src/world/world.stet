@@ -110,8 +110,10 @@ pub fn World.open_route(edit self, ends: Pair) {
   claim is_catching_up(self, ends.high, ends.low, old self)
 
   @network.open(ends)
-  @post.send_spares(ends.low, ends.high)
-  @post.send_spares(ends.high, ends.low)
+  held_up = @holds.stopped()
+  @post.send_spares(ends.low, ends.high, held_up)
+  prove is_catching_up(self, ends.low, ends.high, old self)
+  @post.send_spares(ends.high, ends.low, held_up)
 }
 
 // Each card that `from` has opened and `to` lacks is going straight there, in a bag that's free to
