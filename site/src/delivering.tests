@@ -30,7 +30,7 @@ pub fn Scene.new(width: Int = 1280, height: Int = 800, pointer: Pointer = :mouse
   Scene { tab, twin, layout, pointer }
 }
 
-fn Scene.pick_up(self, bag: Bag) {
+pub fn Scene.pick_up(self, bag: Bag) {
   pixel = @layout.pixel_of(@twin.place_of(bag) - vec2(0, 10)).to_f64()
   if @pointer == :finger { return @tab.finger_down(css("canvas"), pixel.x, pixel.y) }
   @tab.point_at(css("canvas"), pixel.x, pixel.y)
@@ -57,9 +57,9 @@ fn Scene.drop_on(self, bag: Bag, club: Club) {
   @let_go()
 }
 
-fn Scene.counts(self) -> List<Text> { @tab.texts(css(".club .counts")) }
+pub fn Scene.counts(self) -> List<Text> { @tab.texts(css(".club .counts")) }
 
-fn Scene.color_at(self, place: Vec2) -> TestColor {
+pub fn Scene.color_at(self, place: Vec2) -> TestColor {
   pixel = @layout.pixel_of(place).to_f64()
   @tab.color_at(css("canvas"), pixel.x, pixel.y)
 }
@@ -85,7 +85,7 @@ pub fn Scene.line(self, club: Str) -> List<Text> {
   line
 }
 
-fn Scene.line_end(self, club: Str, size: Int) -> List<Text> {
+pub fn Scene.line_end(self, club: Str, size: Int) -> List<Text> {
   line = @line(club)
   line[line.size - size..]
 }
@@ -212,7 +212,7 @@ test "Amber 6 is thrown away by a club that has it, or wrote it, and Delft still
   expect becomes_true(30s, () => not scene.counts()[3].starts_with("5 "))
 }
 
-const no_bag = "That card isn’t in a bag. Press N until a bag is framed."
+pub const no_bag = "That card isn’t in a bag. Press N until a bag is framed."
 
 test "D delivers the framed bag and no other, or says what H says" {
   set_time_limit(8m)
