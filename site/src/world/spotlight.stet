@@ -32,7 +32,9 @@ pub fn Spotlight.new(world: World) -> Spotlight { Spotlight { subject: last_in_l
 // This is for a pointer that moves. Otherwise each card that drifted under it would take over.
 pub fn Spotlight.point_at(edit self, world: World, target: Target) {
   claim every bag in world.post.bags {
-    if target == :bag(bag.number) { @subject is some(subject) and tells_of(subject, bag, world) }
+    if target == :bag(bag.number) {
+      frames(self, bag, world) and @subject is some(subject) and tells_of(subject, bag, world)
+    }
   }
 
   if pointed_at(world, target) is some(subject) { (@subject, @lingered) = (subject, 0) }
@@ -40,6 +42,13 @@ pub fn Spotlight.point_at(edit self, world: World, target: Target) {
 
 // Goes forward or back through all the cards that are in orbit or in a bag, for the keyboard.
 pub fn Spotlight.skip(edit self, world: World, steps: Int) {
+  // It goes from each bag to the next, and passes over none.
+  claim every at, bag in world.post.bags {
+    if frames(old self, bag, world) and 0 <= at + steps < world.post.bags.size {
+      frames(self, world.post.bags[at + steps], world)
+    }
+  }
+
   all = subjects(world)
   if all.is_empty() { return }
   at = all.find_where(one => @subject?.is_same_as(one) == true)
@@ -68,6 +77,13 @@ pub fn Spotlight.step(edit self, world: World, seconds: F32) {
   if @subject is none or @lingered > lingering_seconds {
     if last_in_line(world) is some(subject) { (@subject, @lingered) = (subject, 0) }
   }
+}
+
+// Whether this is the bag that H and D would act on, and the frame is drawn around it.
+spec fn frames(spotlight: Spotlight, bag: Bag, world: World) -> Bool {
+  spotlight.subject is some(subject)
+    and subject.bag(world)?.number == bag.number
+    and identical(subject.place(world), some(world.place_of(bag)))
 }
 
 // A bag is shown for one of its addressees, and as on its way for as long as any of them lacks it.

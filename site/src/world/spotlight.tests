@@ -1,4 +1,5 @@
 import ../rules/routes { Pair }
+import ./world { run_for }
 
 test "by itself it follows a held card until it opens, and then finds another" {
   var world = World.under_way(), spotlight = Spotlight(world)
@@ -87,4 +88,59 @@ test "skipping comes to a card once though it has a spare, and does nothing if t
 
   expect seen.size == subjects(world).size and seen.size >= before
   expect seen.size < world.post.bags.size + world.clubhouses.sum(one => one.orbit.satellites.size)
+}
+
+// Pins some bags and opens some routes, a second apart, which leaves second copies in the air.
+fn with_spares(meddlings: [(u8, Pair)]) -> World {
+  var world = World.under_way()
+  for (pick, ends) in meddlings {
+    world.holds.pin(world.post.bags[Int(pick) % world.post.bags.size].number)
+    world.open_route(ends)
+    _ = run_for(edit world, 1)
+  }
+
+  world
+}
+
+// The bag that H and D would act on, which has to be where the frame is.
+fn framed_bag(spotlight: Spotlight, world: World) -> Int? {
+  subject = try spotlight.subject
+  bag = try subject.bag(world)
+  expect subject.place(world) == world.place_of(bag) and subject.card.id == bag.card.id
+  bag.number
+}
+
+test "whatever spares are out, a round of N or Shift+N frames each bag and orbiting card once" (
+  meddlings: [(u8, Pair); 6],
+  is_forward: Bool,
+) {
+  set_time_limit(8m)
+  world = with_spares(meddlings)
+  var spotlight = Spotlight(world), bags = List<Int>(), cards = Set<(CardId, Club)>()
+  in_orbit = world.clubhouses.sum(clubhouse => clubhouse.orbit.satellites.size)
+  for _ in 0..world.post.bags.size + in_orbit {
+    spotlight.skip(world, if is_forward { 1 } else { -1 })
+    subject = spotlight.subject else panic("there are cards")
+    match framed_bag(spotlight, world) {
+      some(bag) => bags.push(bag)
+      none => cards.add((subject.card.id, subject.reader))
+    }
+  }
+
+  expect bags.sorted() == world.post.bags.map(bag => bag.number) and cards.size == in_orbit
+}
+
+test "whatever spares are out, a bag that's chosen keeps the frame for as long as it's out" (
+  meddlings: [(u8, Pair); 6],
+) {
+  set_time_limit(8m)
+  var world = with_spares(meddlings)
+  var spotlights = world.post.bags.map(bag => (bag.number, Spotlight(world)))
+  for edit one in spotlights { one.1.point_at(world, :bag(one.0)) }
+  for _ in 0..25 {
+    spotlights.retain(one => world.post.bags.any(bag => bag.number == one.0))
+    for (number, spotlight) in spotlights { expect framed_bag(spotlight, world) == number }
+    _ = world.step(0.2)
+    for edit one in spotlights { one.1.step(world, 0.2) }
+  }
 }
