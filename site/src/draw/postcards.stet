@@ -31,9 +31,11 @@ data Sprite {
 
 // The card in the frame lies on top, and the others are shaded as they pass it.
 pub fn draw(edit pass: RenderPass, world: World, framed: Subject?, light: Light) {
+  // The frame may be on a second copy of a card that's in orbit.
+  framed_card = if framed?.bag(world) is none { framed } else { none }
   sprites = world.clubhouses.flat_map(
     clubhouse => clubhouse.orbit.satellites.map(
-      satellite => sprite_of(satellite, clubhouse.club, world, framed)
+      satellite => sprite_of(satellite, clubhouse.club, world, framed_card)
     )
   )
 

@@ -1,5 +1,6 @@
-// The one card that the page shows in full. It's whichever the learner last pointed at, and
-// otherwise one that's being held. Either way it's followed until it opens.
+// The one card that the page shows in full. It's whichever the learner last chose, and otherwise
+// one that's being held. A bag that's chosen is followed for as long as it's out, and a card until
+// it opens.
 import shading { Vec2 }
 import ../rules/bag { Bag }
 import ../rules/card { Card, CardId, includes }
@@ -11,12 +12,9 @@ import ./world { World }
 
 const lingering_seconds: F32 = 2.5
 
-// A card has several addressees, and its story is different for each.
-pub data Subject { card: Card, reader: Club }
-
-fn Subject.is_same_as(self, other: Subject) -> Bool {
-  @card.id == other.card.id and @reader == other.reader
-}
+// A card has several addressees, and its story is different for each. It can be in several bags at
+// once, so `chosen_bag` has the number of the one that the learner chose it in, if they did.
+pub data Subject { card: Card, reader: Club, chosen_bag: Int? = none }
 
 // `keeps_waiting` counts the reader's held cards that need this one. `held_too` has the cards that
 // this one needs which have come, but are held in the same mailbox.
@@ -40,7 +38,7 @@ pub fn Spotlight.point_at(edit self, world: World, target: Target) {
   if pointed_at(world, target) is some(subject) { (@subject, @lingered) = (subject, 0) }
 }
 
-// Goes forward or back through all the cards that are in orbit or in a bag, for the keyboard.
+// Goes forward or back through all the cards in orbit and then all the bags, for the keyboard.
 pub fn Spotlight.skip(edit self, world: World, steps: Int) {
   // It goes from each bag to the next, and passes over none.
   claim every at, bag in world.post.bags {
@@ -49,31 +47,34 @@ pub fn Spotlight.skip(edit self, world: World, steps: Int) {
     }
   }
 
-  all = subjects(world)
+  all = cards_in_orbit(world) + world.post.bags.map(bag => subject_of(bag, world))
   if all.is_empty() { return }
-  at = all.find_where(one => @subject?.is_same_as(one) == true)
-  next = if at is some(found) { found + steps } else { min(steps, 0) }
+  next = if @subject?.position(world) is some(at) { at + steps } else { min(steps, 0) }
   (@subject, @lingered) = (all[next.floor_mod(all.size)], 0)
 }
 
-fn subjects(world: World) -> List<Subject> {
-  var all = world.clubhouses.flat_map(
-    clubhouse => clubhouse.orbit.satellites.map(satellite => Subject {
-      card: satellite.card,
-      reader: clubhouse.club,
-    })
-  )
+fn cards_in_orbit(world: World) -> List<Subject> {
+  world.clubhouses.flat_map(clubhouse => clubhouse.orbit.satellites.map(satellite => Subject {
+    card: satellite.card,
+    reader: clubhouse.club,
+  }))
+}
 
-  for bag in world.post.bags {
-    subject = subject_of(bag, world)
-    if not all.any(one => one.is_same_as(subject)) { all.push(subject) }
+// How far the frame has got in that round.
+fn Subject.position(self, world: World) -> Int? {
+  cards = cards_in_orbit(world)
+  if @bag(world) is some(framed) {
+    return cards.size + try world.post.bags.find_where(bag => bag.number == framed.number)
   }
 
-  all
+  cards.find_where(one => one.card.id == @card.id and one.reader == @reader)
 }
 
 pub fn Spotlight.step(edit self, world: World, seconds: F32) {
-  if @subject?.status(world) == Status.opened { @lingered += seconds }
+  if @subject?.status(world) == Status.opened and @subject?.bag(world) is none {
+    @lingered += seconds
+  }
+
   if @subject is none or @lingered > lingering_seconds {
     if last_in_line(world) is some(subject) { (@subject, @lingered) = (subject, 0) }
   }
@@ -109,7 +110,8 @@ fn pointed_at(world: World, target: Target) -> Subject? {
 fn subject_of(bag: Bag, world: World) -> Subject {
   lacking = bag.addressees.filter(club => not world.post.mailboxes[club].has_received(bag.card.id))
   readers = if lacking.is_empty() { bag.addressees } else { lacking }
-  Subject { card: bag.card, reader: if readers.has(bag.to) { bag.to } else { readers[0] } }
+  reader = if readers.has(bag.to) { bag.to } else { readers[0] }
+  Subject { card: bag.card, reader, chosen_bag: bag.number }
 }
 
 // The newest card in the fullest mailbox, which is likely to wait the longest.
@@ -191,15 +193,16 @@ fn held_before(card: Card, mailbox: Mailbox) -> List<CardId> {
 
 fn in_order(ids: [CardId]) -> List<CardId> { ids.sorted_by(id => (id.writer, id.number)) }
 
-// Where it is on the chart, which is nowhere once it has been read.
+// Where it is on the chart, which is nowhere once it has been read and its chosen bag has gone.
 pub fn Subject.place(self, world: World) -> Vec2? {
+  if @bag(world) is some(bag) { return world.place_of(bag) }
   in_orbit = world.clubhouses[@reader].orbit.satellites.first_where(one => one.card.id == @card.id)
-  if in_orbit is some(satellite) { return world.chart.mailbox(@reader) + satellite.offset() }
-  world.place_of(try @bag(world))
+  world.chart.mailbox(@reader) + (try in_orbit).offset()
 }
 
-// The bag that it's coming in. If there's a spare too, this is the older one.
+// The bag that was chosen. Once that has gone, it's the oldest that the card is still coming in.
 pub fn Subject.bag(self, world: World) -> Bag? {
+  if world.post.bags.first_where(bag => bag.number == @chosen_bag) is some(bag) { return bag }
   if world.post.mailboxes[@reader].has_received(@card.id) { return none }
   world.post.bags.first_where(bag => bag.is_taking(@card.id, @reader))
 }

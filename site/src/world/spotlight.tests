@@ -1,4 +1,5 @@
 import ../rules/routes { Pair }
+import ./delivery { bag_with }
 import ./world { run_for }
 
 test "by itself it follows a held card until it opens, and then finds another" {
@@ -71,23 +72,30 @@ test "a pinned bag is shown for the club that still waits for it, once the other
   expect subject.reader == 4 and subject.place(world) == world.place_of(bag)
 }
 
-test "skipping comes to a card once though it has a spare, and does nothing if there are no cards" {
+test "skipping does nothing if there are no cards" {
   var world = World(1), spotlight = Spotlight(world)
   spotlight.skip(world, 1)
   expect spotlight.subject is none
+}
 
-  world = World.under_way()
-  before = subjects(world).size
+test "once a chosen spare has gone, the frame follows its card, and skipping goes on from there" {
+  var world = World.under_way(), spotlight = Spotlight(world)
+  airship = copy bag_with(world, 0, 6, 3)
   world.open_route(Pair { low: 1, high: 3 })
-  var seen = Set<(CardId, Club)>()
-  for _ in subjects(world) {
-    spotlight.skip(world, -1)
-    subject = spotlight.subject else panic("there are cards")
-    seen.add((subject.card.id, subject.reader))
-  }
+  spare = copy (world.post.bags.last_where(bag => bag.is_taking(airship.card.id, 3))
+    else panic("Beryl has sent one"))
+  spotlight.point_at(world, :bag(spare.number))
+  world.deliver(spare.number, 2)
+  expect spare.number != airship.number and framed_bag(spotlight, world) == airship.number
 
-  expect seen.size == subjects(world).size and seen.size >= before
-  expect seen.size < world.post.bags.size + world.clubhouses.sum(one => one.orbit.satellites.size)
+  var skipped = copy spotlight
+  skipped.skip(world, 1)
+  expect framed_bag(skipped, world)
+    == world.post.bags.first_where(bag => bag.number > airship.number)?.number
+
+  world.deliver(airship.number, 3)
+  expect framed_bag(spotlight, world) is none
+  expect spotlight.subject?.place(world) == world.chart.mailbox(3)
 }
 
 // Pins some bags and opens some routes, a second apart, which leaves second copies in the air.
