@@ -8,7 +8,7 @@ import ./world/chart { Chart }
 with test_tabs
 
 pub const ticket_windows = [(320, 568), (390, 760), (667, 375), (760, 360), (1280, 800)]
-const notice = "A mailbox is full. Nobody will write until its missing bag lands."
+pub const notice = "A mailbox is full. Nobody will write until its missing bag lands."
 
 // Where the clubs are in the window, going by their names. `scale` is in pixels to a unit.
 data Sighting { mailboxes: List<Vec2>, scale: F32 }

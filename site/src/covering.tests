@@ -1,0 +1,68 @@
+// What the words and buttons must leave in sight as a learner plays.
+import shading { Vec2, vec2 }
+import test_tabs { BoundingBox, css }
+import ./delivering { Scene }
+import ./keyboard { step_to }
+import ./looking { brightness, draw, play }
+import ./page/words
+import ./rules/clubs { Club }
+import ./windows { notice, shown }
+import ./world/delivery { bag_with }
+
+with test_tabs
+
+// The box that a frame would take up around this place.
+fn frame_at(scene: Scene, place: Vec2) -> BoundingBox {
+  (low, size) = (scene.layout.pixel_of(place - vec2(26, 22)), vec2(52, 44) * scene.layout.scale())
+  BoundingBox { x: F64(low.x), y: F64(low.y), width: F64(size.x), height: F64(size.y) }
+}
+
+fn expect_uncovered(scene: Scene, boxes: [BoundingBox]) {
+  for cover in shown(scene.tab, ".masthead > *, .toolbar, .guide li, .guide p, .postcard") {
+    expect (cover, boxes.first_where(box => box.overlaps(cover))) == (cover, none)
+  }
+}
+
+fn cards_at(scene: Scene, club: Club) -> List<Vec2> {
+  scene.twin.clubhouses[club].orbit.satellites.map(
+    satellite => scene.layout.chart.mailbox(club) + satellite.offset()
+  )
+}
+
+// Pins a writer's card on its way to a club, and plays until that club's mailbox is full.
+fn pile_up(edit scene: Scene, heading: Str, writer: Club, number: Int, club: Club) {
+  step_to(scene.tab, heading)
+  scene.tab.press("h")
+  scene.twin.holds.pin(bag_with(scene.twin, writer, number, club).number)
+  play(scene.tab, edit scene.twin, 700)
+  expect scene.tab.is_visible(notice) and cards_at(scene, club).size >= 26
+}
+
+test "on a sideways phone, Coral's held cards are clear of the buttons, and the topmost can be tapped" {
+  set_time_limit(8m)
+  var scene = Scene(width: 667, height: 375, pointer: :finger)
+  pile_up(edit scene, "Erica 8, to Coral", 4, 8, 2)
+  expect_uncovered(scene, cards_at(scene, 2).map(place => frame_at(scene, place)))
+
+  topmost = scene.twin.clubhouses[2].orbit.satellites.min_by(satellite => satellite.offset().y)
+    else panic("Coral holds some")
+  place = scene.layout.chart.mailbox(2) + topmost.offset()
+  pixel = scene.layout.pixel_of(place).to_f64()
+  scene.tab.finger_down(css("canvas"), pixel.x, pixel.y)
+  scene.tab.finger_up()
+  expect scene.tab.texts(css(".postcard h2")) == ["{words.title(topmost.card.id)}, to Coral"]
+  expect scene.tab.is_visible("Speed 1×") and scene.tab.is_visible("Let the bags go")
+
+  draw(scene.tab)
+  for side in [vec2(-17, 0), vec2(17, 0)] {
+    arm = [16, 18, 20].map(y => scene.color_at(place + side - vec2(0, F32(y))))
+    expect arm.any(color => brightness(color) > 235)
+  }
+}
+
+test "on the smallest phone, Amber's held cards are clear of the notice of a full mailbox" {
+  set_time_limit(8m)
+  var scene = Scene(width: 320, height: 568, pointer: :finger)
+  pile_up(edit scene, "Delft 7, to Amber", 3, 7, 0)
+  expect_uncovered(scene, cards_at(scene, 0).map(place => frame_at(scene, place)))
+}
