@@ -2,6 +2,7 @@
 import shading { Vec2, vec2 }
 import test_tabs { BoundingBox, BrowserTab, becomes_true, css, wait }
 import ./looking { count_at, open_world, owner }
+import ./page/layout { frame_reach, orbit_corners }
 import ./rules/clubs { Club, all_clubs }
 import ./world/chart { Chart }
 
@@ -44,6 +45,12 @@ pub fn expect_all_in_sight(tab: BrowserTab, width: Int, height: Int) {
     expect box.y >= 0 and box.y + box.height <= F64(height)
     expect (width, height, all[..at].first_where(other => other.overlaps(box)), box)
       == (width, height, none, box)
+  }
+
+  // However many cards are held, they and the frame keep within these.
+  for club in all_clubs {
+    cards = sighting.box(club, orbit_corners.0 - frame_reach, orbit_corners.1 + frame_reach)
+    expect (width, height, club, words.first_where(box => box.overlaps(cards))) == (width, height, club, none)
   }
 
   labels = shown(tab, ".club")

@@ -1,10 +1,23 @@
 import ../rules/routes { Network }
+import ../world/orbit { farthest_places }
+
+// A card's frame reaches this far from its middle, and is larger than the card.
+pub const frame_reach = vec2(26.2, 22.2)
+pub const orbit_corners = farthest_places()
 
 fn expect_room(width: Int, height: Int) {
   layout = Layout(vec2(F32(width), F32(height)))
   expect (width, height, layout.fits() and layout.chart.zoom >= 0.7) == (width, height, true)
   for club in all_clubs {
-    label = layout.club_label(club)
+    (label, mailbox) = (layout.club_label(club), layout.chart.mailbox(club))
+    cards = Area {
+      low: layout.pixel_of(mailbox + orbit_corners.0 - frame_reach),
+      high: layout.pixel_of(mailbox + orbit_corners.1 + frame_reach),
+    }
+
+    covers = [layout.masthead(), layout.toolbar(), layout.guide(), layout.postcard()]
+    expect (width, height, covers.first_where(cover => cover.overlaps(cards)))
+      == (width, height, none)
     expect label.high.x <= layout.window.x
     for other in all_clubs.filter(one => one != club) {
       expect not label.overlaps(layout.club(other)) and not label.overlaps(layout.club_label(other))
@@ -41,4 +54,24 @@ test "nothing gives way on a laptop, and a tablet or a tall phone keeps what it 
 test "a window that's too small for any layout still gets a chart" {
   window = each(vec2(1, 1), vec2(200, 200), vec2(20, 900), vec2(3000, 40))
   expect Layout(window) == Layout { window, chart: Chart(window.x / window.y), wording: :least }
+}
+
+// Each digit is a place in `Wording`, from 0 for everything to 3 for the least.
+test "a window keeps all the words that fit around its whole chart, whatever the orbits need" {
+  heights = [360, 375, 390, 430, 480, 568, 600, 650, 720, 768, 800, 900, 1080]
+  for (width, expected) in [
+    (320, "33333322"),
+    (375, "33332232"),
+    (412, "33332223"),
+    (600, "33332222"),
+    (667, "3333333333222"),
+    (844, "3332333333332"),
+    (932, "3332000000033"),
+    (1024, "3332000000000"),
+    (1280, "0000000000000"),
+  ] {
+    layouts =
+      heights[heights.size - expected.size..].map(height => Layout(vec2(F32(width), F32(height))))
+    expect (width, layouts.map(layout => "{Int(layout.wording)}").join("")) == (width, "{expected}")
+  }
 }
