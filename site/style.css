@@ -39,7 +39,7 @@ canvas.grabbable:active { cursor: grabbing; }
 .toolbar { position: absolute; top: 14.4px; right: var(--margin); display: flex; gap: 2px; padding: 3px; border-radius: 12px; background: var(--glass); border: 1px solid var(--edge); }
 .toolbar button { color: var(--paper); }
 
-.tally { position: absolute; translate: -50% -50%; font: italic 400 clamp(14px, 3vmin, 32px) var(--font-heading); color: var(--gold); white-space: nowrap; pointer-events: none; text-shadow: var(--halo), 0 0 0.6em var(--night); }
+.tally { position: absolute; translate: -50% -50%; font: italic 400 1em var(--font-heading); color: var(--gold); white-space: nowrap; pointer-events: none; text-shadow: var(--halo), 0 0 0.6em var(--night); }
 
 dialog.help { width: min(38rem, 100vw - 2rem); max-width: none; font-size: 0.9rem; user-select: text; }
 dialog.help h2 { outline: none; }

@@ -56,7 +56,7 @@ test "on the smallest phone, no delay touches a club's name or counts" {
   var twin = World.under_way()
   seen = resize(tab, edit twin, 320, 568)
   expect_numbers_clear(tab, twin, seen)
-  expect tab.count(css(".delay")) >= 7
+  expect tab.count(css(".delay")) == 9
 }
 
 test "in any window, however the routes are pulled, no delay is on a club's or a pinned bag's number" {

@@ -98,7 +98,10 @@ test "each club writes when its number is pressed" {
 test "the arrows move the squall, for as long as they're held, and keep it in view" {
   set_time_limit(8m)
   tab = open_world()
-  for (keys, cloud) in [(["left", "up"], vec2(-560, -370)), (["right", "down"], vec2(540, 170))] {
+  for (keys, cloud) in [
+    (["left", "up"], layout.from_window(vec2(0, 0)) + vec2(80, 30)),
+    (["right", "down"], layout.from_window(vec2(1, 1)) - vec2(100, 230)),
+  ] {
     draw(tab)
     expect color_at(tab, cloud).r < 60
     for key in keys {

@@ -2,15 +2,16 @@
 // makes a twin of that world, which says where to look.
 import shading { Vec2, vec2, vec3 }
 import test_tabs { BrowserTab, TestColor, css, open_blank_tab, wait }
+import ./page/layout as page_layout { Layout }
 import ./rules/bag { Bag }
 import ./rules/clubs { Club, all_clubs }
-import ./world/chart { Arc, Chart }
+import ./world/chart { Arc }
 import ./world/sparks { Spark }
 import ./world/threads
 import ./world/world { World }
 
 const window_size = vec2(960, 600)
-pub const layout = Chart(1.6)
+pub const layout = Layout(window_size).chart
 
 // The page is paused before its first frame, so that it matches a twin of its world exactly.
 // Drawing is slow in software, so it's off except when a test looks.

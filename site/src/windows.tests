@@ -2,7 +2,7 @@
 import shading { Vec2, vec2 }
 import test_tabs { BoundingBox, BrowserTab, becomes_true, css, wait }
 import ./looking { count_at, open_world, owner }
-import ./page/layout { frame_reach, orbit_corners }
+import ./page/layout { half_frame, orbit_corners }
 import ./rules/clubs { Club, all_clubs }
 import ./world/chart { Chart }
 
@@ -49,8 +49,9 @@ pub fn expect_all_in_sight(tab: BrowserTab, width: Int, height: Int) {
 
   // However many cards are held, they and the frame keep within these.
   for club in all_clubs {
-    cards = sighting.box(club, orbit_corners.0 - frame_reach, orbit_corners.1 + frame_reach)
-    expect (width, height, club, words.first_where(box => box.overlaps(cards))) == (width, height, club, none)
+    cards = sighting.box(club, orbit_corners.0 - half_frame, orbit_corners.1 + half_frame)
+    expect (width, height, club, words.first_where(box => box.overlaps(cards)))
+      == (width, height, club, none)
   }
 
   labels = shown(tab, ".club")
@@ -111,19 +112,14 @@ test "on small phones, Erica's mailbox is drawn above her name, and a tap on it 
   expect count_at(tab, 4, 4) == before + 1
 }
 
-// Whether each has given way, in the order that they should.
-fn given_way(tab: BrowserTab, width: Int, height: Int) -> List<Bool> {
-  chart = Chart(F32(width) / F32(height))
-  (window, seen) = (vec2(F32(width), F32(height)), sight(tab, width, height).mailboxes)
+// Whether each of the words has given way, in the order that they should.
+fn given_way(tab: BrowserTab) -> List<Bool> {
   expect shown(tab, ".postcard q").size == shown(tab, ".stamp").size
   expect shown(tab, ".guide li").size >= 1
   [
     shown(tab, ".masthead p").is_empty(),
     shown(tab, ".guide li").size == 1,
     shown(tab, ".postcard q").is_empty(),
-    all_clubs.any(
-      club => (chart.to_window(chart.mailbox(club)) * window - seen[club]).length() > 1
-    ),
   ]
 }
 
@@ -133,7 +129,7 @@ pub fn expect_all_in_sight_in_any_window(tab: BrowserTab) {
     for height in [360, 450, 451, 568, 640, 800, 1300] {
       if width < 667 and height < 568 { continue }
       expect_all_in_sight(tab, width, height)
-      gone = given_way(tab, width, height)
+      gone = given_way(tab)
       expect (width, height, gone) == (width, height, gone.sorted().reversed())
     }
   }

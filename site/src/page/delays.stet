@@ -36,8 +36,9 @@ pub fn placed(world: World, layout: Layout) -> List<Delay> {
       continue
     }
 
-    others =
-      [1, 1.8].flat_map(reach => turns.map(turn => beside_buoy(route, layout, turn, F32(reach))))
+    others = [1, 1.8, 2.6].flat_map(
+      reach => turns.map(turn => beside_buoy(route, layout, turn, F32(reach)))
+    )
     moved = others.first_where(delay => is_clear(delay, kept_clear) and is_clear(delay, taken))
       else continue
     taken.push(moved.area)

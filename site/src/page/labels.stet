@@ -3,7 +3,7 @@ import shading { vec2 }
 import ../livery
 import ../rules/clubs { Club, Counts, all_clubs }
 import ./delays { Delay }
-import ./layout { name_drop }
+import ./layout { name_drop, tally_rise }
 import ./session
 
 pub view Labels() {
@@ -58,9 +58,15 @@ pub fn are_long(longest: Int) -> Bool { longest >= 4 }
 pub fn digits(counts: Counts) -> Int { "{counts.max() else 0}".size }
 
 view Tally(club: Club) {
-  live place = session.world.chart.to_window(session.world.chart.mailbox(club) - vec2(0, 105))
+  live place =
+    session.world.chart.to_window(session.world.chart.mailbox(club) - vec2(0, tally_rise))
 
-  <div class="tally" style.left="{@place.x * 100}%" style.top="{@place.y * 100}%">
+  <div
+    class="tally"
+    style.left="{@place.x * 100}%"
+    style.top="{@place.y * 100}%"
+    style.font-size="{session.layout.tally_type()}px"
+  >
     "{session.world.clubhouses[club].tally} opened"
   </div>
 }

@@ -4,12 +4,18 @@
 import shading { Vec2, vec2 }
 import ../rules/clubs { Club, Counts, all_clubs }
 import ../world/chart { Chart }
+import ../world/orbit
 
-// How far below its mailbox a club's name is, on the chart.
+// How far below its mailbox a club's name is on the chart, and how far above it a cascade's count
+// is.
 pub const name_drop: F32 = 89
+pub const tally_rise: F32 = 105
 
 // A club's mailbox and boards lie within this much of the chart, from its name up to its flag.
 const club_size = vec2(138, 119)
+
+// The frame reaches this far from the middle of a card or a bag, with its dark edge.
+const frame_reach = vec2(27, 23)
 
 // The words give way in this order.
 pub table Wording | has_subtitle: Bool | has_every_suggestion: Bool | has_message: Bool {
@@ -35,41 +41,82 @@ pub fn Area.overlaps(self, other: Area) -> Bool {
 
 pub data Layout { window: Vec2, chart: Chart, wording: Wording }
 
-// A window that's too small for any layout gets the whole chart and the fewest words.
+// The words give way until they're clear of the clubs on the whole chart. The chart then moves or
+// shrinks, if it has to, until they cover nothing that must be seen. A window that's too small for
+// that gets the whole chart.
 pub fn Layout.new(window: Vec2) -> Layout {
-  // The chart gives way only when all the words that can have done so.
-  claim result.wording == :least or identical(result.chart, Chart(window.x / window.y))
+  spec whole_chart = Chart(window.x / window.y)
+  claim result.fits() or identical(result.chart, whole_chart)
 
-  chart = Chart(window.x / window.y)
-  for wording in Wording.all {
-    layout = Layout { window, chart, wording }
-    if layout.fits() { return layout }
-  }
-
-  cramped = Layout { window, chart, wording: :least }
-  Layout { ..cramped, chart: cramped.largest_chart() else chart }
-}
-
-// The clubs start just below the words at the top, and slide left to get clear of the postcard.
-fn Layout.largest_chart(self) -> Chart? {
-  top = if @chart.is_upright { @guide().high.y } else { @toolbar().high.y }
-  highest = all_clubs.map(club => @club(club).low.y).min() else panic("there are clubs")
-  for percent in reverse 50..=100 {
-    zoom = F32(percent) / 100
-    y = top + 1 + (@window.y / 2 - highest) * zoom
-    var x = @window.x / 2
-    loop {
-      chart = @chart.shrunk(zoom, vec2(x, y) / @window)
-      if not all_clubs.all(club => chart.shows(chart.mailbox(club) - vec2(90, 0))) { break }
-      if (Layout { ..self, chart }).fits() { return chart }
-      x -= 4
+  // The orbits cost a window none of its words.
+  claim every wording: Wording {
+    if (Layout { window, chart: whole_chart, wording }).has_room_for_words() {
+      Int(result.wording) <= Int(wording)
     }
   }
 
-  none
+  chart = Chart(window.x / window.y)
+  wording =
+    Wording.all.first_where(wording => (Layout { window, chart, wording }).has_room_for_words())
+  whole = Layout { window, chart, wording: wording else :least }
+  if whole.fits() { return whole }
+  for percent in reverse 40..=100 {
+    zoom = F32(percent) / 100
+    shift =
+      (Layout { ..whole, chart: chart.shrunk(zoom, chart.middle) }).least_shift() else continue
+    moved = Layout { ..whole, chart: chart.shrunk(zoom, chart.middle + shift / window) }
+    if moved.fits() { return moved }
+  }
+
+  whole
+}
+
+// The shortest move of the chart that leaves no sight under any words. It keeps them in the window,
+// and the cascades' counts too.
+fn Layout.least_shift(self) -> Vec2? {
+  sights = @sights()
+
+  // These two are areas of moves: those that keep to the window, and those that hide a sight.
+  var leeway = Area { low: @window * -1, high: @window }
+  for area in sights + all_clubs.map(club => @tally(club)) {
+    leeway.low = leeway.low.max(area.low * -1)
+    leeway.high = leeway.high.min(@window - area.high)
+  }
+
+  barred = @words()
+    .flat_map(cover => sights.map(sight => moves_under(cover, sight)))
+    .filter(area => area.overlaps(leeway))
+
+  // In each direction, the shortest move is either nothing or just to the edge of one of those.
+  edges = [Vec2.zero(), leeway.low, leeway.high] + barred.flat_map(area => [area.low, area.high])
+  across = edges.map(edge => edge.x).filter(x => leeway.low.x <= x <= leeway.high.x)
+  down = edges.map(edge => edge.y).filter(y => leeway.low.y <= y <= leeway.high.y)
+  across
+    .flat_map(x => down.map(y => vec2(x, y)))
+    .filter(shift => not barred.any(area => area.overlaps(Area { low: shift, high: shift })))
+    .min_by(shift => shift.length())
+}
+
+// A tenth of a pixel allows for rounding.
+fn moves_under(cover: Area, sight: Area) -> Area {
+  Area { low: cover.low - sight.high - 0.1, high: cover.high - sight.low + 0.1 }
 }
 
 fn Layout.fits(self) -> Bool {
+  words = @words()
+  @has_room_for_words() and not @sights().any(sight => words.any(cover => cover.overlaps(sight)))
+}
+
+// The room that's kept for the words and the buttons.
+fn Layout.words(self) -> List<Area> { [@masthead(), @toolbar(), @guide(), @postcard()] }
+
+// What they must leave in sight.
+fn Layout.sights(self) -> List<Area> {
+  all_clubs.flat_map(club => [@club(club), @club_label(club), @held_cards(club)])
+}
+
+// Whether the words are clear of each other, and of each club's mailbox, boards and label.
+fn Layout.has_room_for_words(self) -> Bool {
   if @is_slim() and @wording.has_subtitle { return false }
   if @chart.is_upright and @wording.has_every_suggestion { return false }
   var taken = List<Area>()
@@ -99,6 +146,8 @@ pub fn Layout.label_type(self) -> F32 { (min(@window.x, @window.y) * 0.016).clam
 
 pub fn Layout.delay_type(self) -> F32 { (min(@window.x, @window.y) * 0.014).clamp(9, 14) }
 
+pub fn Layout.tally_type(self) -> F32 { (min(@window.x, @window.y) * 0.03).clamp(14, 32) }
+
 pub fn Layout.guide_type(self) -> F32 {
   if @chart.is_upright { (@window.y * 0.014).clamp(12, 16) } else { @corner_type() }
 }
@@ -122,6 +171,21 @@ fn Layout.name_of(self, club: Club) -> Vec2 { @pixel_of(@chart.mailbox(club) + v
 
 pub fn Layout.club(self, club: Club) -> Area {
   Area(@name_of(club), club_size * @scale(), vec2(0.5, 1))
+}
+
+fn Layout.held_cards(self, club: Club) -> Area {
+  @framed(@chart.mailbox(club) + orbit.top_left, @chart.mailbox(club) + orbit.bottom_right)
+}
+
+// The room for the frame, wherever it is between these corners on the chart. On a small chart its
+// lines are up to a pixel thicker.
+fn Layout.framed(self, low: Vec2, high: Vec2) -> Area {
+  Area { low: @pixel_of(low - frame_reach) - 1, high: @pixel_of(high + frame_reach) + 1 }
+}
+
+fn Layout.tally(self, club: Club) -> Area {
+  at = @pixel_of(@chart.mailbox(club) - vec2(0, tally_rise))
+  Area(at, vec2(5, 1.2) * @tally_type(), vec2(0.5, 0.5))
 }
 
 // This is the room for its name and its longest counts.

@@ -2,23 +2,23 @@ import ../rules/routes { Network }
 import ../world/orbit { farthest_places }
 
 // A card's frame reaches this far from its middle, and is larger than the card.
-pub const frame_reach = vec2(26.2, 22.2)
+pub const half_frame = vec2(26.2, 22.2)
 pub const orbit_corners = farthest_places()
 
 fn expect_room(width: Int, height: Int) {
   layout = Layout(vec2(F32(width), F32(height)))
-  expect (width, height, layout.fits() and layout.chart.zoom >= 0.7) == (width, height, true)
+  expect (width, height, layout.fits() and layout.chart.zoom >= 0.66) == (width, height, true)
   for club in all_clubs {
     (label, mailbox) = (layout.club_label(club), layout.chart.mailbox(club))
     cards = Area {
-      low: layout.pixel_of(mailbox + orbit_corners.0 - frame_reach),
-      high: layout.pixel_of(mailbox + orbit_corners.1 + frame_reach),
+      low: layout.pixel_of(mailbox + orbit_corners.0 - half_frame),
+      high: layout.pixel_of(mailbox + orbit_corners.1 + half_frame),
     }
 
     covers = [layout.masthead(), layout.toolbar(), layout.guide(), layout.postcard()]
     expect (width, height, covers.first_where(cover => cover.overlaps(cards)))
       == (width, height, none)
-    expect label.high.x <= layout.window.x
+    expect label.high.x <= layout.window.x and layout.tally(club).low.y >= -0.01
     for other in all_clubs.filter(one => one != club) {
       expect not label.overlaps(layout.club(other)) and not label.overlaps(layout.club_label(other))
     }
@@ -39,7 +39,7 @@ test "and in any that's larger" (wider: u16, taller: u16, is_on_its_side: Bool) 
   expect_room(width + wider, height + taller)
 }
 
-test "nothing gives way on a laptop, and a tablet or a tall phone keeps what it can show" {
+test "no words give way on a laptop, and a tablet or a tall phone keeps what it can show" {
   for (window, wording) in [
     (vec2(960, 600), Wording.everything),
     (vec2(1280, 800), Wording.everything),
@@ -47,8 +47,13 @@ test "nothing gives way on a laptop, and a tablet or a tall phone keeps what it 
     (vec2(768, 1024), Wording.one_suggestion),
     (vec2(390, 760), Wording.one_suggestion),
   ] {
-    expect Layout(window) == Layout { window, chart: Chart(window.x / window.y), wording }
+    expect Layout(window).wording == wording and Layout(window).chart.zoom >= 0.85
   }
+}
+
+test "the chart stays as it is in a window that has room for everything" {
+  window = each(vec2(1440, 650), vec2(1920, 1080), vec2(390, 1080))
+  expect Layout(window).chart == Chart(window.x / window.y)
 }
 
 test "a window that's too small for any layout still gets a chart" {

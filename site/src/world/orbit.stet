@@ -17,6 +17,10 @@ const speeds: [F32; 2] = [0.7, 0.28]
 // The rings are seen from a slant, so they look flattened.
 pub const flattening: F32 = 0.6
 
+// However many cards there are, their middles keep between these corners.
+pub const top_left = vec2(-1, -flattening) * (inner_radius + ring_gap * 2)
+pub const bottom_right = top_left * vec2(-1, outer_reach.cos())
+
 pub data Satellite { card: Card, angle: F32, radius: F32 = 0 }
 
 // Its place, measured from the mailbox.

@@ -49,7 +49,8 @@ test "a card in the outer ring goes from one side of the mailbox to the other, w
   for at in 1..places.size { expect (places[at] - places[at - 1]).length() < 1.5 }
 }
 
-// The corners of the least box that has every card in it, as an orbit fills to 100 cards and drains.
+// The corners of the least box that has every card in it, as an orbit fills to 100 cards and
+// drains.
 pub fn farthest_places() -> (Vec2, Vec2) {
   var orbit = Orbit(), writer = Mailbox(0), low = Vec2.zero(), high = Vec2.zero()
   for frame in 0..800 {
