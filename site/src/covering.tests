@@ -3,9 +3,11 @@ import shading { Vec2, vec2 }
 import test_tabs { BoundingBox, css }
 import ./delivering { Scene }
 import ./keyboard { step_to }
+import ./livery
 import ./looking { brightness, draw, play }
 import ./page/words
 import ./rules/clubs { Club }
+import ./rules/routes { Pair }
 import ./windows { notice, shown }
 import ./world/delivery { bag_with }
 
@@ -65,4 +67,36 @@ test "on the smallest phone, Amber's held cards are clear of the notice of a ful
   var scene = Scene(width: 320, height: 568, pointer: :finger)
   pile_up(edit scene, "Delft 7, to Amber", 3, 7, 0)
   expect_uncovered(scene, cards_at(scene, 0).map(place => frame_at(scene, place)))
+}
+
+test "a route that the list has slowed to 24 seconds keeps its buoy, delay and bags in sight" {
+  set_time_limit(8m)
+  (width, height, slowed) = each(
+    (
+      1280,
+      800,
+      [Pair { low: 3, high: 4 }, Pair { low: 0, high: 5 }, Pair { low: 0, high: 1 }].list(),
+    ),
+    (667, 375, [Pair { low: 2, high: 3 }].list()),
+  )
+
+  var scene = Scene(width: width, height: height)
+  scene.tab.press("r")
+  for ends in slowed {
+    scene.tab.type("Delay between {livery.name(ends.low)} and {livery.name(ends.high)}", "24")
+    scene.twin.set_delay(ends, 24)
+  }
+
+  scene.tab.press("escape")
+  play(scene.tab, edit scene.twin, 200)
+  draw(scene.tab)
+  expect scene.tab.count(css(".delay", text: "24 s")) == slowed.size
+  expect_uncovered(scene, scene.tab.bounding_boxes(css(".delay")))
+  for route in scene.twin.network.routes.filter(route => slowed.has(route.ends)) {
+    buoy = scene.layout.chart.arc(route).at(0.5)
+    bags = scene.twin.post.bags.filter(bag => scene.twin.route_of(bag).ends == route.ends)
+    expect bags.size >= 3 and brightness(scene.color_at(buoy)) > 120
+    places = [buoy] + bags.map(bag => scene.twin.place_of(bag))
+    expect_uncovered(scene, places.map(place => frame_at(scene, place)))
+  }
 }
