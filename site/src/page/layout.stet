@@ -108,7 +108,7 @@ fn Layout.fits(self) -> Bool {
 }
 
 // The room that's kept for the words and the buttons.
-fn Layout.words(self) -> List<Area> { [@masthead(), @toolbar(), @guide(), @postcard()] }
+pub fn Layout.words(self) -> List<Area> { [@masthead(), @toolbar(), @guide(), @postcard()] }
 
 // What they must leave in sight.
 fn Layout.sights(self) -> List<Area> {
