@@ -5,6 +5,7 @@ import ./delivering { Scene }
 import ./keyboard { step_to }
 import ./livery
 import ./looking { brightness, draw, play }
+import ./page/delays
 import ./page/words
 import ./rules/clubs { Club }
 import ./rules/routes { Pair }
@@ -84,7 +85,7 @@ test "a route that the list has slowed to 24 seconds keeps its buoy, delay and b
   scene.tab.press("r")
   for ends in slowed {
     scene.tab.type("Delay between {livery.name(ends.low)} and {livery.name(ends.high)}", "24")
-    scene.twin.set_delay(ends, 24)
+    delays.set(edit scene.twin, ends, 24, scene.layout)
   }
 
   scene.tab.press("escape")

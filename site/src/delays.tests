@@ -3,6 +3,7 @@ import shading { vec2 }
 import test_tabs { BoundingBox, BrowserTab, css, wait }
 import ./livery
 import ./looking { open_world, play }
+import ./page/delays as page_delays
 import ./page/layout { Layout }
 import ./world/world { World }
 
@@ -71,7 +72,7 @@ test "in any window, however the routes are pulled, no delay is on a club's or a
         "Delay between {livery.name(route.ends.low)} and {livery.name(route.ends.high)}",
         "{seconds}",
       )
-      twin.set_delay(route.ends, F32(seconds))
+      page_delays.set(edit twin, route.ends, F32(seconds), Layout(vec2(960, 600)))
     }
 
     tab.press("escape")

@@ -1,8 +1,9 @@
-// Where each route's delay is written, in pixels.
+// Which way a route bends for a delay that the list sets, and where each delay is written, in
+// pixels.
 import math { tau }
 import shading { Vec2, direction, vec2 }
 import ../rules/clubs { all_clubs }
-import ../rules/routes { Pair, Route }
+import ../rules/routes { Pair, Route, pull_for }
 import ../world/world { World }
 import ./layout { Area, Layout }
 
@@ -17,6 +18,27 @@ const turns: [F32; 8] = [0.5, 0.375, 0.625, 0.25, 0.75, 0.125, 0.875, 0]
 
 pub data Delay { key ends: Pair, words: Text, area: Area }
 
+// The route keeps bowing the same way, unless that would hide its buoy, its delay or its bags, or
+// leave no room to write the delay. Then it tries the opposite way, and straight out to either
+// side.
+pub fn set(edit world: World, ends: Pair, seconds: F32, layout: Layout) {
+  route = copy (world.network.route(ends) else return)
+  way = route.pull.normalize() else vec2(0, 1)
+  pulls = [way, way * -1, vec2(0, 1), vec2(0, -1)].map(one => one * pull_for(seconds))
+  best = pulls.min_by(pull => {
+    world.stretch(ends, pull)
+    is_left_out = not placed(world, layout).any(delay => delay.ends == ends)
+    (hidden_parts(Route { ..route, pull }, layout), is_left_out)
+  })
+
+  world.stretch(ends, best else panic("there are four"))
+}
+
+fn hidden_parts(route: Route, layout: Layout) -> Int {
+  parts = layout.bags_on(route) + [beside_buoy(route, layout, turn: 0, reach: 1).area]
+  parts.count(area => not layout.shows(area))
+}
+
 pub fn placed(world: World, layout: Layout) -> List<Delay> {
   // No delay lies on a club's name and counts, or on the number of a bag that's held up.
   claim every delay in result { is_clear(delay, numbers(world, layout)) }
@@ -25,7 +47,7 @@ pub fn placed(world: World, layout: Layout) -> List<Delay> {
   kept_clear = numbers(world, layout)
   usual = open.map(route => beside_buoy(route, layout, turn: 0, reach: 1))
 
-  // One that moves keeps off the mailboxes, the boards and the other delays too.
+  // One that moves keeps off the words, the mailboxes, the boards and the other delays too.
   var taken = all_clubs.map(club => layout.club(club)), found = List<Delay>()
   taken.append(usual.filter(delay => is_clear(delay, kept_clear)).map(delay => delay.area))
   for at, route in open {
@@ -39,8 +61,9 @@ pub fn placed(world: World, layout: Layout) -> List<Delay> {
     others = [1, 1.8, 2.6].flat_map(
       reach => turns.map(turn => beside_buoy(route, layout, turn, F32(reach)))
     )
-    moved = others.first_where(delay => is_clear(delay, kept_clear) and is_clear(delay, taken))
-      else continue
+    moved = others.first_where(
+      delay => is_clear(delay, kept_clear) and is_clear(delay, taken) and layout.shows(delay.area)
+    ) else continue
     taken.push(moved.area)
     found.push(moved)
   }

@@ -12,7 +12,7 @@ fn expect_in_sight(area: Area, layout: Layout) {
 // Sets the delay as the list does, and then looks at the buoy, the delay, and the frame of a bag
 // that goes each way along the route.
 fn expect_set_in_sight(edit world: World, ends: Pair, seconds: Int, layout: Layout) {
-  world.set_delay(ends, F32(seconds))
+  set(edit world, ends, F32(seconds), layout)
   route = world.network.route(ends) else panic("it's open")
   expect (route.delay() - F32(seconds)).abs() < 0.01
   delay = placed(world, layout).first_where(one => one.ends == ends)
@@ -90,11 +90,25 @@ test "a delay that moves off a pinned bag's number doesn't go under any words" (
   layout = Layout((if is_on_its_side { vec2(667, 360) } else { vec2(320, 568) }) + F32(wider))
   var world = World.under_way()
   world.resize(layout.chart)
-  for at, route in copy world.network.routes { world.set_delay(route.ends, F32(delays[at])) }
+  for at, route in copy world.network.routes {
+    set(edit world, route.ends, F32(delays[at]), layout)
+  }
+
   for _ in 0..30 {
     _ = world.step(0.2)
     for bag in world.post.bags { world.holds.pin(bag.number) }
     for delay in placed(world, layout) { expect_in_sight(delay.area, layout) }
     world.holds.unpin_all()
   }
+}
+
+test "a route goes on bowing the same way while there's room for it" {
+  layout = Layout(vec2(1280, 800))
+  var world = World(1)
+  world.resize(layout.chart)
+  (ends, pulled) = (Pair { low: 1, high: 4 }, each(vec2(30, -40), vec2(0, 50)))
+  world.open_route(ends)
+  world.stretch(ends, pulled)
+  set(edit world, ends, 24, layout)
+  expect ((world.network.route(ends)?.pull else Vec2.zero()) - pulled * 4.4).length() < 0.01
 }

@@ -2,9 +2,11 @@
 // the most that it can say, so that only the window's size decides. The style sheets keep the words
 // within that room, and windows.tests checks that they do.
 import shading { Vec2, vec2 }
-import ../rules/clubs { Club, Counts, all_clubs }
+import ../rules/clubs { Club, Counts, all_clubs, club_count }
+import ../rules/routes { Pair, Route }
 import ../world/chart { Chart }
 import ../world/orbit
+import ../world/world { widest_swerve }
 
 // How far below its mailbox a club's name is on the chart, and how far above it a cascade's count
 // is.
@@ -102,6 +104,15 @@ fn moves_under(cover: Area, sight: Area) -> Area {
   Area { low: cover.low - sight.high - 0.1, high: cover.high - sight.low + 0.1 }
 }
 
+// Whether all of it is in the window, and none under any words.
+pub fn Layout.shows(self, area: Area) -> Bool {
+  area.low.x >= 0
+    and area.low.y >= 0
+    and area.high.x <= @window.x
+    and area.high.y <= @window.y
+    and not @words().any(cover => cover.overlaps(area))
+}
+
 fn Layout.fits(self) -> Bool {
   words = @words()
   @has_room_for_words() and not @sights().any(sight => words.any(cover => cover.overlaps(sight)))
@@ -110,9 +121,12 @@ fn Layout.fits(self) -> Bool {
 // The room that's kept for the words and the buttons.
 pub fn Layout.words(self) -> List<Area> { [@masthead(), @toolbar(), @guide(), @postcard()] }
 
-// What they must leave in sight.
+// What they must leave in sight. That takes in the straight routes round the ring, since a route
+// with the shortest delay has no bend to dodge them by.
 fn Layout.sights(self) -> List<Area> {
+  ring = all_clubs.filter_map(club => Pair.of_clubs(club, (club + 1) % club_count))
   all_clubs.flat_map(club => [@club(club), @club_label(club), @held_cards(club)])
+    + ring.flat_map(ends => @bags_on(Route { ends }))
 }
 
 // Whether the words are clear of each other, and of each club's mailbox, boards and label.
@@ -175,6 +189,15 @@ pub fn Layout.club(self, club: Club) -> Area {
 
 fn Layout.held_cards(self, club: Club) -> Area {
   @framed(@chart.mailbox(club) + orbit.top_left, @chart.mailbox(club) + orbit.bottom_right)
+}
+
+// The room for a route's buoy and bags, a short stretch at a time.
+pub fn Layout.bags_on(self, route: Route) -> List<Area> {
+  arc = @chart.arc(route)
+  List.filled_by(24, at => {
+    (from, to) = (arc.at(F32(at) / 24), arc.at(F32(at + 1) / 24))
+    @framed(from.min(to) - widest_swerve, from.max(to) + widest_swerve)
+  })
 }
 
 // The room for the frame, wherever it is between these corners on the chart. On a small chart its

@@ -12,6 +12,7 @@ import ../world/reading { Reading }
 import ../world/spotlight { Spotlight }
 import ../world/world { World }
 import ./chimes
+import ./delays
 import ./layout { Layout }
 
 pub table Pace | factor: F32 | label: Str {
@@ -44,7 +45,7 @@ pub fn change_pace() { @pace = Pace.all[(Int(@pace) + 1) % Pace.all.size] }
 pub fn toggle_route(ends: Pair) { acknowledge(toggle(edit @world, ends)) }
 
 pub fn set_delay(ends: Pair, seconds: F32) {
-  @world.set_delay(ends, seconds)
+  delays.set(edit @world, ends, seconds, @layout)
   acknowledge(:stretched_route)
 }
 

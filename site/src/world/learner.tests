@@ -2,10 +2,11 @@
 // frame and each deed, and again once the learner has let go.
 import random { Rng }
 import shading { Vec2, direction, vec2 }
+import ../page/delays
+import ../page/layout { Layout }
 import ../rules/clubs { Club, all_clubs, club_count, others }
 import ../rules/routes { Pair }
 import ./cascade { Stopwatch }
-import ./chart { Chart }
 import ./events { Event }
 import ./fates
 import ./hand { Deed, Delivery, Hand, Pointer, toggle }
@@ -26,12 +27,12 @@ table Frame | seconds: F32 {
   short     | 0.002
 }
 
-table Window | aspect: F32 {
-  sliver     | 0.1
-  phone      | 0.46
-  square     | 1
-  laptop     | 1.6
-  strip      | 9
+table Window | width: F32 | height: F32 {
+  sliver     | 80         | 800
+  phone      | 368        | 800
+  square     | 800        | 800
+  laptop     | 1280       | 800
+  strip      | 1800       | 200
 }
 
 type Meddling =
@@ -59,6 +60,7 @@ type Meddling =
 type Learner {
   world: World,
   spotlight: Spotlight,
+  layout: Layout = Layout(vec2(1920, 1200)),
   hand: Hand = Hand(),
   events: List<Event> = [],
   stopwatch: Stopwatch = Stopwatch {},
@@ -110,7 +112,7 @@ fn Learner.act(edit self, meddling: Meddling) {
     :draw_line(from, to) => @act(:drag(:club(from), :club(to)))
     :drop_bag(pick, club) => @act(:drag(:bag(pick), :club(club)))
     :toggle_route(ends) => @deeds.add(toggle(edit @world, ends))
-    :set_delay(ends, seconds) => @world.set_delay(ends, F32(2 + seconds % 23))
+    :set_delay(ends, seconds) => delays.set(edit @world, ends, F32(2 + seconds % 23), @layout)
     :toggle_pin => @world.toggle_pin()
     :skip_and_pin(steps) => {
       @spotlight.skip(@world, steps)
@@ -123,7 +125,10 @@ fn Learner.act(edit self, meddling: Meddling) {
       }
     }
     :push_squall(angle) => @world.squall.push(direction(F32(angle)), @world.chart)
-    :resize(window) => @world.resize(Chart(window.aspect))
+    :resize(window) => {
+      @layout = Layout(vec2(window.width, window.height))
+      @world.resize(@layout.chart)
+    }
     :watch(frame) => for _ in 0..5 { @play(frame.seconds) }
     :look_back(pick) => @look_back(pick)
     :look_away => for _ in 0..100 { @play(0.2) }

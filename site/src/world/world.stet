@@ -7,7 +7,7 @@ import ../rules/card { Card, includes }
 import ../rules/clubs { Club, all_clubs, club_count }
 import ../rules/logbook { Logbook, is_log_of }
 import ../rules/post { Outcome, Post, are_same_or_new, opened_by }
-import ../rules/routes { Network, Pair, Route, has_route, pull_for }
+import ../rules/routes { Network, Pair, Route, has_route }
 import ../rules/signposts { Signposts }
 import ./chart { Arc, Chart }
 import ./clubhouse { Clubhouse, cards_in, keeps_up_with, only_arrivals_orbit }
@@ -24,6 +24,9 @@ pub const full_mailbox = 26
 
 const lane_width: F32 = 14
 const stray_distance: F32 = 11
+
+// No bag is farther than this from its route, unless it has been lifted.
+pub const widest_swerve = lane_width + stray_distance
 
 // `longest_cascade` is the most cards that one straggler has freed. `untold` has what has happened
 // since the last step, which the next one tells of. So nothing flashes or chimes in a pause.
@@ -133,14 +136,6 @@ spec fn is_catching_up(world: World, from: Club, to: Club, earlier: World) -> Bo
 pub fn World.close_route(edit self, ends: Pair) -> Bool { @network.close(ends) }
 
 pub fn World.stretch(edit self, ends: Pair, pull: Vec2) { @network.stretch(ends, pull) }
-
-// The route keeps bowing the same way, unless that would take its buoy out of view.
-pub fn World.set_delay(edit self, ends: Pair, seconds: F32) {
-  route = @network.route(ends) else return
-  pull = (route.pull.normalize() else vec2(0, 1)) * pull_for(seconds)
-  is_in_view = @chart.shows(@chart.arc(Route { ..route, pull }).at(0.5))
-  @network.stretch(ends, if is_in_view { pull } else { pull * -1 })
-}
 
 // Pins the bag that's nearest to halfway, or if any are pinned already, lets them all go.
 pub fn World.toggle_pin(edit self) {

@@ -1,6 +1,7 @@
 import ../rules/card { CardId }
 import ../rules/game { table_count, table_of }
 import ../rules/logbook { Act }
+import ../rules/routes { pull_for }
 
 pub fn run_for(edit world: World, seconds: Int) -> List<Event> {
   var events = List<Event>()
@@ -165,18 +166,6 @@ test "a club that wins leaves the game on its board for four seconds, even if it
   }
 }
 
-test "a route that's set to any delay has that delay, and its buoy stays in view" {
-  var world = World(1)
-  for route in copy world.network.routes {
-    for seconds in [24, 2, 11] {
-      world.set_delay(route.ends, F32(seconds))
-      changed = world.network.route(route.ends) else panic("it's still there")
-      expect (changed.delay() - F32(seconds)).abs() < 0.01
-      expect (world.chart.arc(changed).at(0.5).abs() - vec2(640, 400)).max(vec2(0, 0)) == vec2(0, 0)
-    }
-  }
-}
-
 test "a bag leaves its sender's mailbox and ends at the next club's, after its route's delay" {
   var world = World(1)
   world.squall = Squall { spot: vec2(9, 9), is_held: true }
@@ -199,7 +188,7 @@ test "a bag leaves its sender's mailbox and ends at the next club's, after its r
 test "a bag on the slowest route gets there, even with the squall held over it all the way" {
   var world = World(1)
   ends = Pair { low: 2, high: 4 }
-  world.set_delay(ends, 24)
+  world.stretch(ends, vec2(0, pull_for(24)))
   _ = world.post.write(4, :greeting, world.network.signposts())
   var seconds = 0, events = List<Event>()
   while world.post.bags.first_where(bag => bag.from == 4 and bag.to == 2) is some(bag) {
