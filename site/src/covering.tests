@@ -1,7 +1,7 @@
 // What the words and buttons must leave in sight as a learner plays.
 import shading { Vec2, vec2 }
-import test_tabs { BoundingBox, css }
-import ./delivering { Scene }
+import test_tabs { BoundingBox, css, wait }
+import ./delivering { Scene, no_bag }
 import ./keyboard { step_to }
 import ./livery
 import ./looking { brightness, draw, play }
@@ -9,7 +9,7 @@ import ./page/delays
 import ./page/words
 import ./rules/clubs { Club }
 import ./rules/routes { Pair }
-import ./windows { notice, shown }
+import ./windows { expect_all_in_sight, notice, shown }
 import ./world/delivery { bag_with }
 
 with test_tabs
@@ -100,4 +100,42 @@ test "a route that the list has slowed to 24 seconds keeps its buoy, delay and b
     places = [buoy] + bags.map(bag => scene.twin.place_of(bag))
     expect_uncovered(scene, places.map(place => frame_at(scene, place)))
   }
+}
+
+test "D says once that the card isn't in a bag, and hides neither the postcard nor a club" {
+  set_time_limit(8m)
+  (width, height) = each((1280, 800), (667, 375), (320, 568))
+  tab = Scene(width: width, height: height).tab
+  suggestions = shown(tab, ".guide li")
+  for _ in 0..3 {
+    tab.press("d")
+    wait(1s)
+  }
+
+  expect tab.is_visible(no_bag) and shown(tab, ".toast, .message").size == 1
+  message = tab.bounding_box(css(".toast, .message"))
+  expect not shown(tab, ".postcard, .club").any(box => box.overlaps(message))
+  expect_all_in_sight(tab, width, height)
+
+  // It stays for five seconds after the last press.
+  wait(3500ms)
+  expect tab.is_visible(no_bag)
+  wait(1s)
+  expect not tab.is_visible(no_bag) and shown(tab, ".guide li") == suggestions
+}
+
+test "that a route has to stay can be read, once, while the list of routes is open" {
+  set_time_limit(8m)
+  (width, height) = each((320, 568), (667, 375), (1280, 800))
+  tab = Scene(width: width, height: height).tab
+  for key in ["d", "r"] { tab.press(key) }
+  for other in ["Beryl", "Delft", "Frost"] { tab.click("Amber and {other}") }
+  wait(500ms)
+  expect tab.is_checked("Amber and Frost") and shown(tab, ".toast, .message").size == 1
+  expect tab.is_visible("That route has to stay, or some clubs would be cut off.")
+
+  // Only what's inside the list can be in front of it.
+  box = tab.bounding_box(css("dialog .toast, dialog .message"))
+  expect box.x >= 0 and box.x + box.width <= F64(width)
+  expect box.y >= 0 and box.y + box.height <= F64(height)
 }
