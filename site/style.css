@@ -41,10 +41,12 @@ canvas.grabbable:active { cursor: grabbing; }
 
 .tally { position: absolute; translate: -50% -50%; font: italic 400 1em var(--font-heading); color: var(--gold); white-space: nowrap; pointer-events: none; text-shadow: var(--halo), 0 0 0.6em var(--night); }
 
+p.message { border-radius: 0.3em; background: var(--gold); color: var(--night); text-shadow: none; }
+
 dialog.help { width: min(38rem, 100vw - 2rem); max-width: none; font-size: 0.9rem; user-select: text; }
 dialog.help h2 { outline: none; }
 dialog.help p { color: inherit; }
-dialog, .toast { background: #101a33; border-color: var(--edge); color: var(--paper); }
+dialog { background: #101a33; border-color: var(--edge); color: var(--paper); }
 dialog h2, dialog h3 { font-family: var(--font-heading); font-style: italic; color: var(--gold); }
 
 /* The chart stays in view behind the routes, so that a change can be watched. */
@@ -52,6 +54,7 @@ dialog.timetable { width: min(22rem, 100vw); font-size: 0.85rem; }
 dialog.timetable::backdrop { background: none; backdrop-filter: none; }
 .timetable ul { margin: 0; padding: 0; list-style: none; }
 .timetable li { display: grid; grid-template-columns: 8.5rem minmax(0, 1fr) 2.2rem; gap: 0.5rem; align-items: center; min-height: 2.1rem; margin: 0; }
+.timetable .message { position: sticky; bottom: 0; padding: 0.4em 0.6em; }
 
 main.low { --margin: 8px; }
 main.low .toolbar { top: 5px; }

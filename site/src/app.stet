@@ -1,6 +1,5 @@
 // The page: a canvas that fills the window, with the words and controls that lie over it.
 import browser
-import widgets/toasts
 import ./page/guide { Guide }
 import ./page/labels { Labels }
 import ./page/logbook { LogbookDialog }
@@ -35,8 +34,8 @@ view Page() {
     if session.has_gpu == true {
       <Labels/>
       if session.spotlight.subject is some(subject) { <Postcard subject={subject}/> }
-      <Guide/>
     }
+    if session.has_gpu == true or session.message is not none { <Guide/> }
     <hgroup class="masthead">
       <h1>"The Reply Came First"</h1>
       if session.layout.wording.has_subtitle {
@@ -44,7 +43,6 @@ view Page() {
       }
     </hgroup>
     <Toolbar/>
-    // A toast would lie over the logbook.
     if session.bookmark is some(start) {
       <LogbookDialog
         world={session.world}
@@ -52,8 +50,6 @@ view Page() {
         on.verdict={session.note_verdict()}
         on.close={session.close_logbook()}
       />
-    } else {
-      <toasts.ToastList/>
     }
     if session.has_gpu == false { <p class="no-gpu" role="alert">"This page needs WebGPU."</p> }
   </main>

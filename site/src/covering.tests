@@ -112,8 +112,8 @@ test "D says once that the card isn't in a bag, and hides neither the postcard n
     wait(1s)
   }
 
-  expect tab.is_visible(no_bag) and shown(tab, ".toast, .message").size == 1
-  message = tab.bounding_box(css(".toast, .message"))
+  expect tab.is_visible(no_bag) and shown(tab, ".message").size == 1
+  message = tab.bounding_box(css(".message"))
   expect not shown(tab, ".postcard, .club").any(box => box.overlaps(message))
   expect_all_in_sight(tab, width, height)
 
@@ -131,11 +131,11 @@ test "that a route has to stay can be read, once, while the list of routes is op
   for key in ["d", "r"] { tab.press(key) }
   for other in ["Beryl", "Delft", "Frost"] { tab.click("Amber and {other}") }
   wait(500ms)
-  expect tab.is_checked("Amber and Frost") and shown(tab, ".toast, .message").size == 1
+  expect tab.is_checked("Amber and Frost") and shown(tab, ".message").size == 1
   expect tab.is_visible("That route has to stay, or some clubs would be cut off.")
 
   // Only what's inside the list can be in front of it.
-  box = tab.bounding_box(css("dialog .toast, dialog .message"))
+  box = tab.bounding_box(css("dialog .message"))
   expect box.x >= 0 and box.x + box.width <= F64(width)
   expect box.y >= 0 and box.y + box.height <= F64(height)
 }

@@ -63,12 +63,12 @@ test "Erica's line begins with what her mailbox did before the page opened" {
   expect tab.count(css(".stamp.face")) == 45 + 1  // One is in the legend.
 }
 
-test "no toast lies over the logbook" {
+test "no message lies over the logbook" {
   tab = open_tab("/")
   tab.press("h")
-  expect tab.count(css(".toast")) == 1
+  expect tab.count(css(".message")) == 1
   tab.press("l")
-  expect tab.count(css(".toast")) == 0
+  expect tab.count(css("dialog")) == 1 and tab.count(css("dialog .message")) == 0
 }
 
 test "the wheel and the keys scroll it" {

@@ -38,7 +38,7 @@ pub fn expect_all_in_sight(tab: BrowserTab, width: Int, height: Int) {
   sighting = sight(tab, width, height)
   mailboxes = all_clubs.map(club => sighting.box(club, vec2(-14, -28), vec2(24, 22)))
   boards = all_clubs.map(club => sighting.box(club, vec2(-68, 49), vec2(68, 87)))
-  words = shown(tab, ".masthead > *, .toolbar, .guide li, .guide p, .postcard, .toast")
+  words = shown(tab, ".masthead > *, .toolbar, .guide li, .guide p, .postcard")
   all = words + mailboxes + boards + shown(tab, ".club")
   for at, box in all {
     expect box.x >= 0 and box.x + box.width <= F64(width)
@@ -149,12 +149,12 @@ test "in any window, a passing message is clear of the other words, the clubs an
   tab = open_world(has_touch_screen: true)
   fill_a_mailbox(tab)
   for (width, height) in [
-    (320, 568), (330, 640), (338, 568), (340, 800), (360, 640), (434, 568), (435, 568), (483, 568),
+    (320, 568), (330, 640), (349, 568), (350, 568), (360, 640), (434, 568), (435, 568), (483, 568),
     (619, 568), (667, 360), (667, 451), (960, 360), (960, 600), (768, 1300), (1280, 800),
     (2400, 1300),
   ] {
     tab.press("d")
     expect_all_in_sight(tab, width, height)
-    expect shown(tab, ".toast, .message").size == 1 and tab.is_visible(notice)
+    expect shown(tab, ".message").size == 1 and tab.is_visible(notice)
   }
 }

@@ -1,7 +1,9 @@
-// Things for a learner to try, which are ticked off as they're done.
+// Things for a learner to try, which are ticked off as they're done. A passing message takes their
+// place.
 import icons { Icon }
 import ../world/hand { Deed }
 import ./session
+import ./toolbar
 
 table Suggestion | deed: Deed       | words: Str {
   hold           | :held_bag        | "Hold a bag back, or tap to pin it"
@@ -19,15 +21,20 @@ pub view Guide() {
     style.font-size="{session.layout.guide_type()}px"
     aria-label="Things to try"
   >
-    <ul>
-      for suggestion in Suggestion.all {
-        is_done = session.deeds.has(suggestion.deed)
-        <li class.done={is_done}>
-          if is_done { <Icon name={icons.circle_check}/> } else { <Icon name={icons.circle}/> }
-          {suggestion.words}
-        </li>
-      }
-    </ul>
+    // The list of routes can cover all this, so while that's open it has the message.
+    if session.message is some(message) and not toolbar.shows_routes {
+      <p class="message" role="alert">{message}</p>
+    } else {
+      <ul>
+        for suggestion in Suggestion.all {
+          is_done = session.deeds.has(suggestion.deed)
+          <li class.done={is_done}>
+            if is_done { <Icon name={icons.circle_check}/> } else { <Icon name={icons.circle}/> }
+            {suggestion.words}
+          </li>
+        }
+      </ul>
+    }
     <p class="record">
       "Longest cascade: " <b>{session.world.longest_cascade.with_noun("card", "cards")}</b>
     </p>

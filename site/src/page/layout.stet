@@ -119,7 +119,9 @@ fn Layout.fits(self) -> Bool {
 }
 
 // The room that's kept for the words and the buttons.
-pub fn Layout.words(self) -> List<Area> { [@masthead(), @toolbar(), @guide(), @postcard()] }
+pub fn Layout.words(self) -> List<Area> {
+  [@masthead(), @toolbar(), @guide_with_message(), @postcard()]
+}
 
 // What they must leave in sight. That takes in the straight routes round the ring, since a route
 // with the shortest delay has no bend to dodge them by.
@@ -251,6 +253,14 @@ fn Layout.guide(self) -> Area {
 
   ems = if @wording.has_every_suggestion { vec2(22, 13.9) } else { vec2(14, 10) }
   Area(vec2(20, @window.y - 16), ems * em, vec2(0, 1))
+}
+
+// A passing message is 27 ems long. In a tall window it takes the place of a single line.
+fn Layout.guide_with_message(self) -> Area {
+  (room, em) = (@guide(), @guide_type())
+  if not @chart.is_upright { return room }
+  more_lines = (27 * em / (@window.x - 26)).ceil() - 1
+  Area { ..room, high: room.high + vec2(0, more_lines * 1.2 * em) }
 }
 
 // The longest fate takes 58 ems, with what's lost at the ends of its lines.

@@ -15,7 +15,7 @@ fn expect_room(width: Int, height: Int) {
       high: layout.pixel_of(mailbox + orbit_corners.1 + half_frame),
     }
 
-    covers = [layout.masthead(), layout.toolbar(), layout.guide(), layout.postcard()]
+    covers = [layout.masthead(), layout.toolbar(), layout.guide_with_message(), layout.postcard()]
     expect (width, height, covers.first_where(cover => cover.overlaps(cards)))
       == (width, height, none)
     expect label.high.x <= layout.window.x and layout.tally(club).low.y >= -0.01
@@ -52,7 +52,7 @@ test "no words give way on a laptop, and a tablet or a tall phone keeps what it 
 }
 
 test "the chart stays as it is in a window that has room for everything" {
-  window = each(vec2(1440, 650), vec2(1920, 1080), vec2(390, 1080))
+  window = each(vec2(1440, 650), vec2(1920, 1080), vec2(412, 1200))
   expect Layout(window).chart == Chart(window.x / window.y)
 }
 

@@ -3,7 +3,6 @@ import browser
 import gpu
 import graphics
 import shading { Vec2, vec2 }
-import widgets/toasts
 import ../draw/picture
 import ../rules/clubs { Club }
 import ../rules/routes { Pair }
@@ -38,6 +37,17 @@ pub live is_logbook_open = @bookmark is not none
 // What the learner has done so far.
 pub var deeds = Set<Deed>()
 
+// There's one passing message at a time, so a new one takes the place of the last.
+pub var message: Text? = none
+
+action say(words: Text) {
+  restart if running
+
+  @message = words
+  await sleep(5s)
+  @message = none
+}
+
 pub fn toggle_pause() { @is_paused = not @is_paused }
 
 pub fn change_pace() { @pace = Pace.all[(Int(@pace) + 1) % Pace.all.size] }
@@ -69,7 +79,7 @@ pub fn deliver_in_spotlight() {
 }
 
 fn ask_for_a_bag() {
-  toasts.show("That card isn’t in a bag. Press N until a bag is framed.")
+  say("That card isn’t in a bag. Press N until a bag is framed.")
 }
 
 pub fn greet(club: Club) {
@@ -95,7 +105,7 @@ pub fn note_verdict() { acknowledge(:compared_cards) }
 fn acknowledge(deed: Deed) {
   @deeds.add(deed)
   if deed == :kept_last_route {
-    toasts.show("That route has to stay, or some clubs would be cut off.")
+    say("That route has to stay, or some clubs would be cut off.")
   }
 }
 

@@ -16,6 +16,7 @@ pub view Timetable(on.close) {
         }
       }
     </ul>
+    if session.message is some(message) { <p class="message" role="alert">{message}</p> }
     <footer><button on.click={on.close()}>"Done"</button></footer>
   </dialog.Sheet>
 }

@@ -50,7 +50,7 @@ const commands: List<Command<Action>> = [
 
 var listener = shortcuts.Listener()
 var shows_help = false
-var shows_routes = false
+pub var shows_routes = false
 
 // A key that's held down acts once, unless it's pushing the squall.
 pub fn press(event: KeyEvent) {
