@@ -19,7 +19,7 @@ test "each club has a mailbox in its color, on a green island in a blue sea" {
   tab = open_world()
   draw(tab)
   for club in all_clubs {
-    expect owner(color_at(tab, layout.mailbox(club) + vec2(3, 10))) == club
+    expect owner(color_at(tab, layout.mailbox(club) + vec2(3, 12))) == club
     grass = color_at(tab, layout.mailbox(club) + vec2(22, 24))
     expect grass.g > grass.b and grass.g > grass.r
   }
@@ -106,9 +106,14 @@ test "the routes have buoys and delays, and bags fly along them in their writers
 test "a bag shows its card's number, so an 8 has more ink than a 7" {
   set_time_limit(8m)
   (tab, twin) = (open_world(), World.under_way())
+
+  // In a smaller window a stroke is thinner than a pixel, and it's luck whether it's found.
+  tab.resize(1920, 1200)
+  wait(200ms)
+  seen = Layout(vec2(1920, 1200))
   draw(tab)
   inks = clear_bags(twin)
-    .map(bag => (bag.card.id.number, ink_around(tab, twin.place_of(bag) + vec2(0, 2))))
+    .map(bag => (bag.card.id.number, ink_around(tab, seen, twin.place_of(bag) + vec2(0, 2))))
   sevens = inks.filter(ink => ink.0 == 7).map(ink => ink.1).max() else panic("there's a 7")
   eights = inks.filter(ink => ink.0 == 8).map(ink => ink.1).min() else panic("there's an 8")
   expect 0 < sevens and sevens * 3 / 2 < eights

@@ -47,9 +47,10 @@ const hues = [
 pub fn brightness(color: TestColor) -> Int { max(color.r, max(color.g, color.b)) }
 
 // How many places in a small box are dark.
-pub fn ink_around(tab: BrowserTab, center: Vec2) -> Int {
+pub fn ink_around(tab: BrowserTab, seen: Layout, center: Vec2) -> Int {
   places = List.filled_by(63, k => center + vec2(F32(k % 7 - 3), F32(k / 7 - 4)) * 1.3)
-  places.count(place => brightness(color_at(tab, place)) < 150)
+  pixels = places.map(place => seen.pixel_of(place).to_f64())
+  pixels.count(pixel => brightness(tab.color_at(css("canvas"), pixel.x, pixel.y)) < 150)
 }
 
 // The club whose color this is most like, however bright it is. It's none for anything dark.
