@@ -1,5 +1,6 @@
 import shading { vec2 }
 import test_tabs { becomes_true, css, open_blank_tab, open_tab, role, wait }
+import ./kit/names { full_mailbox_notice, last_route_message }
 import ./looking {
   brightness, cards_read, clear_bags, color_at, count_at, draw, draw_line, ink_around, is_behind,
   is_covered, layout, open_world, owner, play, play_until, point_at, shows_line, touch,
@@ -257,7 +258,7 @@ test "a drag between two clubs draws a route, which can be stretched and closed 
   expect tab.count(css(".delay")) == 9
   for other in [1, 3, 5] { draw_line(tab, 0, other) }
   expect tab.count(css(".delay")) == 7
-  expect tab.is_visible("That route has to stay, or some clubs would be cut off.")
+  expect tab.is_visible(last_route_message)
 }
 
 test "a second copy is thrown out of the mailbox, crossed in red" {
@@ -490,10 +491,10 @@ test "a pinned bag fills a mailbox until nobody writes, and they go on when it's
   tab.press("b")
   tab.press("s")
   tab.press("p")
-  notice = "A mailbox is full. Nobody will write until its missing bag lands."
-  expect becomes_true(60s, () => tab.is_visible(notice))
+  expect becomes_true(60s, () => tab.is_visible(full_mailbox_notice))
   tab.click("Let the bags go")
-  expect becomes_true(20s, () => not tab.is_visible(notice)) and tab.is_visible("Pin a bag")
+  expect becomes_true(20s, () => not tab.is_visible(full_mailbox_notice))
+    and tab.is_visible("Pin a bag")
 }
 
 test "with a full orbit, every disc on Beryl's three boards can be seen" {

@@ -1,16 +1,17 @@
 // What the words and buttons must leave in sight as a learner plays.
 import shading { Vec2, vec2 }
 import test_tabs { BoundingBox, css, wait }
-import ./delivering { Scene, no_bag }
+import ./delivering { Scene }
 import ./keyboard { step_to }
+import ./kit/names {
+  bag_with, full_mailbox_notice, heading_for, last_route_message, no_bag_message,
+}
 import ./livery
 import ./looking { brightness, draw, play }
 import ./page/delays
-import ./page/words
 import ./rules/clubs { Club }
 import ./rules/routes { Pair }
-import ./windows { expect_all_in_sight, notice, shown }
-import ./world/delivery { bag_with }
+import ./windows { expect_all_in_sight, shown }
 
 with test_tabs
 
@@ -33,18 +34,18 @@ fn cards_at(scene: Scene, club: Club) -> List<Vec2> {
 }
 
 // Pins a writer's card on its way to a club, and plays until that club's mailbox is full.
-fn pile_up(edit scene: Scene, heading: Str, writer: Club, number: Int, club: Club) {
+fn pile_up(edit scene: Scene, heading: Str, club: Club) {
   step_to(scene.tab, heading)
   scene.tab.press("h")
-  scene.twin.holds.pin(bag_with(scene.twin, writer, number, club).number)
+  scene.twin.holds.pin(bag_with(scene.twin, heading).number)
   play(scene.tab, edit scene.twin, 700)
-  expect scene.tab.is_visible(notice) and cards_at(scene, club).size >= 26
+  expect scene.tab.is_visible(full_mailbox_notice) and cards_at(scene, club).size >= 26
 }
 
 test "on a sideways phone, Coral's held cards are clear of the buttons, and the topmost can be tapped" {
   set_time_limit(8m)
   var scene = Scene(width: 667, height: 375, pointer: :finger)
-  pile_up(edit scene, "Erica 8, to Coral", 4, 8, 2)
+  pile_up(edit scene, "Erica 8, to Coral", 2)
   expect_uncovered(scene, cards_at(scene, 2).map(place => frame_at(scene, place)))
 
   topmost = scene.twin.clubhouses[2].orbit.satellites.min_by(satellite => satellite.offset().y)
@@ -53,7 +54,7 @@ test "on a sideways phone, Coral's held cards are clear of the buttons, and the 
   pixel = scene.layout.pixel_of(place).to_f64()
   scene.tab.finger_down(css("canvas"), pixel.x, pixel.y)
   scene.tab.finger_up()
-  expect scene.tab.texts(css(".postcard h2")) == ["{words.title(topmost.card.id)}, to Coral"]
+  expect scene.tab.texts(css(".postcard h2")) == [heading_for(topmost.card.id, 2)]
   expect scene.tab.is_visible("Speed 1×") and scene.tab.is_visible("Let the bags go")
 
   draw(scene.tab)
@@ -66,7 +67,7 @@ test "on a sideways phone, Coral's held cards are clear of the buttons, and the 
 test "on the smallest phone, Amber's held cards are clear of the notice of a full mailbox" {
   set_time_limit(8m)
   var scene = Scene(width: 320, height: 568, pointer: :finger)
-  pile_up(edit scene, "Delft 7, to Amber", 3, 7, 0)
+  pile_up(edit scene, "Delft 7, to Amber", 0)
   expect_uncovered(scene, cards_at(scene, 0).map(place => frame_at(scene, place)))
 }
 
@@ -112,16 +113,16 @@ test "D says once that the card isn't in a bag, and hides neither the postcard n
     wait(1s)
   }
 
-  expect tab.is_visible(no_bag) and shown(tab, ".message").size == 1
+  expect tab.is_visible(no_bag_message) and shown(tab, ".message").size == 1
   message = tab.bounding_box(css(".message"))
   expect not shown(tab, ".postcard, .club").any(box => box.overlaps(message))
   expect_all_in_sight(tab, width, height)
 
   // It stays for five seconds after the last press.
   wait(3500ms)
-  expect tab.is_visible(no_bag)
+  expect tab.is_visible(no_bag_message)
   wait(1s)
-  expect not tab.is_visible(no_bag) and shown(tab, ".guide li") == suggestions
+  expect not tab.is_visible(no_bag_message) and shown(tab, ".guide li") == suggestions
 }
 
 test "that a route has to stay can be read, once, while the list of routes is open" {
@@ -132,7 +133,7 @@ test "that a route has to stay can be read, once, while the list of routes is op
   for other in ["Beryl", "Delft", "Frost"] { tab.click("Amber and {other}") }
   wait(500ms)
   expect tab.is_checked("Amber and Frost") and shown(tab, ".message").size == 1
-  expect tab.is_visible("That route has to stay, or some clubs would be cut off.")
+  expect tab.is_visible(last_route_message)
 
   // Only what's inside the list can be in front of it.
   box = tab.bounding_box(css("dialog .message"))

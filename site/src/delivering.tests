@@ -2,12 +2,12 @@
 import shading { Vec2, direction, vec2 }
 import test_tabs { BrowserTab, TestColor, becomes_true, css, wait }
 import ./keyboard { step_to }
+import ./kit/names { bag_with, full_mailbox_notice, no_bag_message }
 import ./logbook { line_of }
 import ./looking { brightness, draw, open_world, owner, play }
 import ./page/layout { Layout }
 import ./rules/bag { Bag }
 import ./rules/clubs { Club, all_clubs }
-import ./world/delivery { bag_with }
 import ./world/hand { Pointer }
 import ./world/world { World }
 
@@ -93,7 +93,8 @@ pub fn Scene.line_end(self, club: Str, size: Int) -> List<Text> {
 test "Amber 6 rings Delft and opens there with its cascade, and then so does Amber 7" {
   set_time_limit(8m)
   var scene = Scene()
-  (amber_6, amber_7) = (bag_with(scene.twin, 0, 6, 3), bag_with(scene.twin, 0, 7, 3))
+  (amber_6, amber_7) =
+    (bag_with(scene.twin, "Amber 6, to Delft"), bag_with(scene.twin, "Amber 7, to Delft"))
   others = scene.twin.post.bags.filter(bag => bag.number != amber_6.number)
   expect scene.rings().is_empty() and others.size == 21 and owner(scene.sack(amber_6)) == 0
   sacks = others.map(bag => owner(scene.sack(bag)))
@@ -135,18 +136,17 @@ test "a pinned Delft 7 that's dropped on Beryl after 70 seconds gets the post go
   scene.twin.toggle_pin()
   play(scene.tab, edit scene.twin, 700)
   scene.tab.press("p")
-  notice = "A mailbox is full. Nobody will write until its missing bag lands."
   others = copy scene.counts()[0]
-  expect scene.tab.is_visible(notice)
+  expect scene.tab.is_visible(full_mailbox_notice)
   expect scene.counts().map(counts => counts == others) == [true, false, true, true, true, true]
 
-  scene.drag_onto(bag_with(scene.twin, 3, 7, 1), 1)
+  scene.drag_onto(bag_with(scene.twin, "Delft 7, to Beryl"), 1)
   expect scene.rings() == [(1, 3)]
 
   // The other five write in the very next frame, so Beryl is set against what they had.
   scene.let_go()
   expect scene.counts()[1] == others
-  expect not scene.tab.is_visible(notice) and scene.tab.is_visible("Pin a bag")
+  expect not scene.tab.is_visible(full_mailbox_notice) and scene.tab.is_visible("Pin a bag")
   cascade = "{scene.twin.post.mailboxes[1].held.size} opened"
   expect 26 <= scene.twin.post.mailboxes[1].held.size < 40
   expect becomes_true(3s, () => scene.tab.texts(css(".tally")).has(cascade))
@@ -158,7 +158,7 @@ test "Amber 6 isn't delivered if it's carried on, the touch is interrupted or th
   (ending, pointer) =
     each(("sea", Pointer.mouse), ("interrupt", Pointer.finger), ("logbook", Pointer.mouse))
   scene = Scene(pointer: pointer)
-  bag = bag_with(scene.twin, 0, 6, 3)
+  bag = bag_with(scene.twin, "Amber 6, to Delft")
   scene.drag_onto(bag, 3)
   expect scene.rings() == [(3, 0)] and owner(scene.sack(bag)) is none
   match ending {
@@ -177,7 +177,7 @@ test "Amber 6 isn't delivered if it's carried on, the touch is interrupted or th
 test "Frost 7 isn't delivered by a drag that stays on Erica, and a tap pins it" {
   set_time_limit(8m)
   scene = Scene()
-  (bag, line) = (bag_with(scene.twin, 5, 7, 4), scene.line("Erica"))
+  (bag, line) = (bag_with(scene.twin, "Frost 7, to Erica"), scene.line("Erica"))
   scene.drag_onto(bag, 4)
   expect scene.rings().is_empty() and scene.tab.texts(css(".postcard h2")) == ["Frost 7, to Erica"]
   scene.let_go()
@@ -194,7 +194,7 @@ test "Frost 7 isn't delivered by a drag that stays on Erica, and a tap pins it" 
 test "Amber 7 is held if it's dropped on Delft too soon" {
   set_time_limit(8m)
   scene = Scene()
-  scene.drop_on(bag_with(scene.twin, 0, 7, 3), 3)
+  scene.drop_on(bag_with(scene.twin, "Amber 7, to Delft"), 3)
   expect scene.counts() == opening_counts and scene.line_end("Delft", 1) == ["held Amber 7"]
   expect scene.tab.texts(css(".postcard h2, .fate"))
     == ["Amber 7, to Delft", "Held, waiting for Amber 6. Beryl 6 has come, but is held too."]
@@ -204,7 +204,7 @@ test "Amber 6 is thrown away by a club that has it, or wrote it, and Delft still
   set_time_limit(8m)
   (club, name) = each((2, "Coral"), (0, "Amber"))
   scene = Scene()
-  scene.drop_on(bag_with(scene.twin, 0, 6, 3), club)
+  scene.drop_on(bag_with(scene.twin, "Amber 6, to Delft"), club)
   expect scene.counts() == opening_counts and scene.line_end(name, 1) == ["threw away Amber 6"]
   expect scene.tab.texts(css(".postcard h2, .fate"))
     == ["Amber 6, to Delft", "On its way. 5 cards are waiting for it."]
@@ -212,13 +212,11 @@ test "Amber 6 is thrown away by a club that has it, or wrote it, and Delft still
   expect becomes_true(30s, () => not scene.counts()[3].starts_with("5 "))
 }
 
-pub const no_bag = "That card isn’t in a bag. Press N until a bag is framed."
-
 test "D delivers the framed bag and no other, or says what H says" {
   set_time_limit(8m)
   scene = Scene()
   scene.tab.press("d")
-  expect scene.tab.is_visible(no_bag) and scene.counts() == opening_counts
+  expect scene.tab.is_visible(no_bag_message) and scene.counts() == opening_counts
   expect scene.tab.texts(css(".postcard h2")) == ["Beryl 7, to Delft"]
 
   step_to(scene.tab, "Amber 6, to Delft")
@@ -227,7 +225,8 @@ test "D delivers the framed bag and no other, or says what H says" {
   scene.tab.press("d")
   expect scene.counts() == opening_counts[..1] + ["7 7 8 7 7 6"] + opening_counts[2..]
   draw(scene.tab)
-  expect [1, 0, 5].map(to => owner(scene.sack(bag_with(scene.twin, 3, 7, to)))) == [none, 3, 3]
+  copies = ["Beryl", "Amber", "Frost"].map(to => bag_with(scene.twin, "Delft 7, to {to}"))
+  expect copies.map(bag => owner(scene.sack(bag))) == [none, 3, 3]
 
   // Amber 6 has the only pin.
   expect scene.tab.is_visible("Let the bags go")
@@ -247,14 +246,14 @@ test "D does nothing in the logbook, and acts once however long it's held down" 
   scene.tab.key_repeat("d")
   step_to(scene.tab, "Amber 7, to Delft")
   scene.tab.key_repeat("d")
-  expect scene.counts()[3] == "6 6 8 7 8 6" and not scene.tab.is_visible(no_bag)
+  expect scene.counts()[3] == "6 6 8 7 8 6" and not scene.tab.is_visible(no_bag_message)
 }
 
 test "D can deliver the bag that's being dragged, and letting go then does nothing more" {
   set_time_limit(8m)
   scene = Scene()
   line = scene.line("Coral")
-  scene.drag_onto(bag_with(scene.twin, 0, 6, 3), 2)
+  scene.drag_onto(bag_with(scene.twin, "Amber 6, to Delft"), 2)
   scene.tab.press("d")
   scene.let_go()
   expect scene.counts()[3] == "6 6 8 7 8 6" and scene.line("Coral") == line

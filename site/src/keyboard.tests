@@ -1,9 +1,8 @@
 // Whatever the pointer can do or find out, the keyboard can too.
 import shading { vec2 }
 import test_tabs { BrowserTab, css }
-import ./livery
+import ./kit/names { heading_for }
 import ./looking { clear_bags, color_at, count_at, draw, layout, open_world, play }
-import ./page/words
 import ./rules/clubs { all_clubs }
 import ./world/spotlight { Spotlight }
 import ./world/targets { Target }
@@ -22,11 +21,11 @@ test "everything that the page suggests can be tried with the keyboard" {
 }
 
 // The postcard's heading when the pointer is on this.
-fn heading_for(target: Target, world: World) -> Text {
+fn heading_at(target: Target, world: World) -> Text {
   var spotlight = Spotlight(world)
   spotlight.point_at(world, target)
   subject = spotlight.subject else panic("it was pointed at")
-  "{words.title(subject.card.id)}, to {livery.name(subject.reader)}"
+  heading_for(subject.card.id, subject.reader)
 }
 
 fn heading(tab: BrowserTab) -> Text { tab.texts(css(".postcard h2"))[0] }
@@ -39,7 +38,7 @@ test "N comes round to every bag and card that can be pointed at, and Shift goes
     clubhouse => clubhouse.orbit.satellites.map(one => Target.card(clubhouse.club, one.card.id))
   )
 
-  expected = (bags + cards).map(target => heading_for(target, twin))
+  expected = (bags + cards).map(target => heading_at(target, twin))
   var seen = List<Text>()
   for _ in expected {
     tab.press("n")
@@ -69,7 +68,7 @@ test "H pins the bags that are chosen, and frees them one at a time" {
   kept = bags[0]
   freed = bags.first_where(bag => bag.to != kept.to) else panic("not all go to one club")
   for bag in [kept, freed, freed] {
-    step_to(tab, heading_for(:bag(bag.number), twin))
+    step_to(tab, heading_at(:bag(bag.number), twin))
     tab.press("h")
   }
 

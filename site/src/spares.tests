@@ -1,14 +1,14 @@
 // Spare copies, as a learner sends them and meets them.
 import shading { Vec2, vec2 }
 import test_tabs { css }
-import ./delivering { Scene, no_bag }
+import ./delivering { Scene }
 import ./keyboard { step_to }
+import ./kit/names { bag_with, full_mailbox_notice, no_bag_message }
 import ./looking { count_at, draw, play }
 import ./rules/bag { Bag }
 import ./rules/card { CardId }
 import ./rules/clubs { Club, all_clubs }
 import ./rules/routes { Pair }
-import ./world/delivery { bag_with }
 
 with test_tabs
 
@@ -23,11 +23,10 @@ fn draw_line(scene: Scene, from: Club, to: Club) {
 test "a route that's opened again sends one spare of the card that's pinned on it" {
   set_time_limit(8m)
   var scene = Scene()
-  (tab, notice) =
-    (copy scene.tab, "A mailbox is full. Nobody will write until its missing bag lands.")
+  tab = copy scene.tab
   tab.press("b")
   play(tab, edit scene.twin, 700)
-  expect tab.is_visible(notice) and count_at(tab, 1, 3) == 6
+  expect tab.is_visible(full_mailbox_notice) and count_at(tab, 1, 3) == 6
   written = all_clubs.map(club => count_at(tab, club, club))
 
   for routes in [8, 9, 8, 9] {
@@ -36,7 +35,7 @@ test "a route that's opened again sends one spare of the card that's pinned on i
   }
 
   play(tab, edit scene.twin, 300)
-  expect not tab.is_visible(notice) and tab.is_visible("Let the bags go")
+  expect not tab.is_visible(full_mailbox_notice) and tab.is_visible("Let the bags go")
   for club in all_clubs { expect count_at(tab, 1, club) > written[club] }
 
   // A second spare would have been thrown away.
@@ -45,7 +44,7 @@ test "a route that's opened again sends one spare of the card that's pinned on i
 
 // Pins the airship with Amber 6, has Beryl send a spare, and plays for a while.
 fn race_amber_6(edit scene: Scene, frames: Int) -> Bag {
-  airship = copy bag_with(scene.twin, 0, 6, 3)
+  airship = copy bag_with(scene.twin, "Amber 6, to Delft")
   step_to(scene.tab, "Amber 6, to Delft")
   scene.tab.press("h")
   scene.twin.holds.pin(airship.number)
@@ -75,7 +74,7 @@ test "once its spare has landed, the pinned Amber 6 is framed, let go by H and d
   expect is_framed(scene, place)
 
   tab.press("h")
-  expect not tab.is_visible(no_bag) and tab.is_visible("Pin a bag")
+  expect not tab.is_visible(no_bag_message) and tab.is_visible("Pin a bag")
   tab.press("d")
   expect scene.counts() == counts and scene.line_end("Delft", 1) == ["threw away Amber 6"]
   expect not is_framed(scene, place)

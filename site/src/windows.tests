@@ -1,6 +1,7 @@
 // What covers what, in windows of every size. The boxes are those that Chromium lays out.
 import shading { Vec2, vec2 }
 import test_tabs { BoundingBox, BrowserTab, becomes_true, css, wait }
+import ./kit/names { full_mailbox_notice }
 import ./looking { count_at, open_world, owner }
 import ./page/layout { half_frame, orbit_corners }
 import ./rules/clubs { Club, all_clubs }
@@ -9,7 +10,6 @@ import ./world/chart { Chart }
 with test_tabs
 
 pub const ticket_windows = [(320, 568), (390, 760), (667, 375), (760, 360), (1280, 800)]
-pub const notice = "A mailbox is full. Nobody will write until its missing bag lands."
 
 // Where the clubs are in the window, going by their names. `scale` is in pixels to a unit.
 data Sighting { mailboxes: List<Vec2>, scale: F32 }
@@ -63,7 +63,7 @@ pub fn expect_all_in_sight(tab: BrowserTab, width: Int, height: Int) {
 // Leaves the page paused, with the notice showing and the longest fate that's to be had.
 pub fn fill_a_mailbox(tab: BrowserTab) {
   for key in ["b", "s", "p"] { tab.press(key) }
-  expect becomes_true(60s, () => tab.is_visible(notice))
+  expect becomes_true(60s, () => tab.is_visible(full_mailbox_notice))
   tab.press("p")
   var longest = 0
   for _ in 0..60 {
@@ -155,6 +155,6 @@ test "in any window, a passing message is clear of the other words, the clubs an
   ] {
     tab.press("d")
     expect_all_in_sight(tab, width, height)
-    expect shown(tab, ".message").size == 1 and tab.is_visible(notice)
+    expect shown(tab, ".message").size == 1 and tab.is_visible(full_mailbox_notice)
   }
 }

@@ -1,25 +1,19 @@
 // What a delivery by hand does to the world. hand.tests has the drops that make one.
-import ../rules/bag { Bag }
+import ../kit/names { bag_with }
 import ../rules/card { CardId }
-import ../rules/clubs { Club, all_clubs }
+import ../rules/clubs { all_clubs }
 import ./events { Event }
 import ./threads { expect_exact_threads }
 import ./world { World, expect_rules_kept, fly_home, run_for, settle }
 
-// The bag that's taking that writer's card of that number to that club.
-pub fn bag_with(world: World, writer: Club, number: Int, to: Club) -> Bag {
-  world.post.bags.first_where(bag => bag.is_taking(CardId { writer, number }, to))
-    else panic("it's in a bag")
-}
-
 test "Amber 6 and Amber 7 open at Delft at once, and their cascades wait for the world to go on" {
   var world = World.under_way()
-  world.deliver(bag_with(world, 0, 6, 3).number, 3)
+  world.deliver(bag_with(world, "Amber 6, to Delft").number, 3)
   expect world.post.mailboxes[3].diary.counts == [6, 6, 8, 7, 8, 6] and world.longest_cascade == 4
   expect threads.at_club(world, 3).map(thread => (thread.held, thread.missing))
     == [(CardId { writer: 1, number: 7 }, CardId { writer: 0, number: 7 })]
 
-  world.deliver(bag_with(world, 0, 7, 3).number, 3)
+  world.deliver(bag_with(world, "Amber 7, to Delft").number, 3)
   expect world.post.mailboxes[3].diary.counts == [7, 7, 8, 7, 8, 6]
   expect world.post.mailboxes[3].held.is_empty() and threads.at_club(world, 3).is_empty()
   expect world.clubhouses[3].orbit.satellites.size == 7 and world.sparks.all.is_empty()

@@ -1,6 +1,6 @@
+import ../kit/names { bag_with }
 import ../rules/bag { Bag }
 import ./chart { Chart }
-import ./delivery { bag_with }
 import ./events { Event }
 
 fn run_for(edit world: World, edit hand: Hand, seconds: Int) -> List<Event> {
@@ -211,7 +211,7 @@ test "on any screen, a finger that slips by ten pixels has tapped, and one that 
 
 // Presses on Amber 6, which is in the open sea on its way to Delft, and carries it to this place.
 fn carry_amber_6(edit world: World, edit hand: Hand, to: Vec2, pointer: Pointer = :mouse) -> Bag {
-  bag = bag_with(world, 0, 6, 3)
+  bag = bag_with(world, "Amber 6, to Delft")
   hand.press(edit world, world.place_of(bag) - vec2(0, 10), pointer: pointer)
   hand.move_to(edit world, to)
   expect world.holds.in_hand == bag.number
@@ -262,7 +262,7 @@ test "a bag that's picked up on a club can be dropped there only once it has bee
   (detour, club, is_delivered) =
     each((vec2(0, 40), 4, false), (vec2(-120, 0), 4, true), (vec2(0, 40), 3, true))
   var world = World.under_way(), hand = Hand()
-  bag = bag_with(world, 5, 7, 4)
+  bag = bag_with(world, "Frost 7, to Erica")
   hand.press(edit world, world.place_of(bag) - vec2(0, 10))
   hand.move_to(edit world, world.chart.mailbox(4) + detour)
   hand.move_to(edit world, world.chart.mailbox(club))
@@ -274,7 +274,7 @@ test "a bag that's picked up on a club can be dropped there only once it has bee
 test "a tap or a hold that slips over a club's edge delivers nothing" {
   (seconds, is_tap) = each((0.1, true), (2.0, false))
   var world = World.under_way(), hand = Hand()
-  bag = bag_with(world, 5, 7, 4)
+  bag = bag_with(world, "Frost 7, to Erica")
   (off, on) = (world.place_of(bag) - vec2(25, 10), world.place_of(bag) - vec2(10, 10))
   expect targets.club_near(world, off) is none and targets.club_near(world, on) == 4
   hand.press(edit world, off, pointer: :finger)
@@ -287,7 +287,7 @@ test "a tap or a hold that slips over a club's edge delivers nothing" {
 test "a key that delivers the bag in hand empties the hand, and one that delivers another doesn't" {
   var world = World.under_way(), hand = Hand()
   bag = carry_amber_6(edit world, edit hand, world.chart.mailbox(2))
-  hand.deliver(edit world, Delivery { bag: bag_with(world, 3, 7, 1), club: 1 })
+  hand.deliver(edit world, Delivery { bag: bag_with(world, "Delft 7, to Beryl"), club: 1 })
   expect world.holds.in_hand == bag.number and hand.delivery(world)?.club == 2
 
   hand.deliver(edit world, Delivery { bag, club: 3 })

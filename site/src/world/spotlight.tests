@@ -1,5 +1,5 @@
+import ../kit/names { bag_with }
 import ../rules/routes { Pair }
-import ./delivery { bag_with }
 import ./world { run_for }
 
 test "by itself it follows a held card until it opens, and then finds another" {
@@ -80,7 +80,7 @@ test "skipping does nothing if there are no cards" {
 
 test "once a chosen spare has gone, the frame follows its card, and skipping goes on from there" {
   var world = World.under_way(), spotlight = Spotlight(world)
-  airship = copy bag_with(world, 0, 6, 3)
+  airship = copy bag_with(world, "Amber 6, to Delft")
   world.open_route(Pair { low: 1, high: 3 })
   spare = copy (world.post.bags.last_where(bag => bag.is_taking(airship.card.id, 3))
     else panic("Beryl has sent one"))
