@@ -2,7 +2,7 @@
 import shading { Vec2, vec2 }
 import test_tabs { BoundingBox, css, wait }
 import ./delivering { Scene }
-import ./keyboard { step_to }
+import ./kit/page { step_to }
 import ./kit/names {
   bag_with, full_mailbox_notice, heading_for, last_route_message, no_bag_message,
 }

@@ -1,7 +1,7 @@
 // Delivering a bag by hand, as a learner does it.
 import shading { Vec2, direction, vec2 }
 import test_tabs { BrowserTab, TestColor, becomes_true, css, wait }
-import ./keyboard { step_to }
+import ./kit/page { step_to }
 import ./kit/names { bag_with, full_mailbox_notice, no_bag_message }
 import ./logbook { line_of }
 import ./looking { brightness, draw, open_world, owner, play }

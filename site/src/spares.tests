@@ -2,7 +2,7 @@
 import shading { Vec2, vec2 }
 import test_tabs { css }
 import ./delivering { Scene }
-import ./keyboard { step_to }
+import ./kit/page { step_to }
 import ./kit/names { bag_with, full_mailbox_notice, no_bag_message }
 import ./looking { count_at, draw, play }
 import ./rules/bag { Bag }
