@@ -1,14 +1,13 @@
 // What the words and buttons must leave in sight as a learner plays.
 import shading { Vec2, vec2 }
 import test_tabs { BoundingBox, css, wait }
-import ./delivering { Scene }
-import ./kit/page { step_to }
+import ./kit/colors { brightness }
 import ./kit/names {
-  bag_with, full_mailbox_notice, heading_for, last_route_message, no_bag_message,
+  amber, beryl, coral, delft, erica, frost, full_mailbox_notice, heading_for, last_route_message,
+  no_bag_message,
 }
-import ./livery
-import ./looking { brightness, draw, play }
-import ./page/delays
+import ./kit/page { draw, laptop, open_paused, postcard_heading, sideways_phone, smallest_phone }
+import ./kit/scene { Scene }
 import ./rules/clubs { Club }
 import ./rules/routes { Pair }
 import ./windows { expect_all_in_sight, shown }
@@ -29,32 +28,28 @@ fn expect_uncovered(scene: Scene, boxes: [BoundingBox]) {
 
 fn cards_at(scene: Scene, club: Club) -> List<Vec2> {
   scene.twin.clubhouses[club].orbit.satellites.map(
-    satellite => scene.layout.chart.mailbox(club) + satellite.offset()
+    satellite => scene.mailbox(club) + satellite.offset()
   )
 }
 
-// Pins a writer's card on its way to a club, and plays until that club's mailbox is full.
+// Pins a card on its way to a club, and plays until that club's mailbox is full.
 fn pile_up(edit scene: Scene, heading: Str, club: Club) {
-  step_to(scene.tab, heading)
-  scene.tab.press("h")
-  scene.twin.holds.pin(bag_with(scene.twin, heading).number)
-  play(scene.tab, edit scene.twin, 700)
+  scene.pin(heading)
+  scene.play(700)
   expect scene.tab.is_visible(full_mailbox_notice) and cards_at(scene, club).size >= 26
 }
 
 test "on a sideways phone, Coral's held cards are clear of the buttons, and the topmost can be tapped" {
   set_time_limit(8m)
-  var scene = Scene(width: 667, height: 375, pointer: :finger)
-  pile_up(edit scene, "Erica 8, to Coral", 2)
-  expect_uncovered(scene, cards_at(scene, 2).map(place => frame_at(scene, place)))
+  var scene = Scene(window: sideways_phone, pointer: :finger)
+  pile_up(edit scene, "Erica 8, to Coral", coral)
+  expect_uncovered(scene, cards_at(scene, coral).map(place => frame_at(scene, place)))
 
-  topmost = scene.twin.clubhouses[2].orbit.satellites.min_by(satellite => satellite.offset().y)
+  topmost = scene.twin.clubhouses[coral].orbit.satellites.min_by(satellite => satellite.offset().y)
     else panic("Coral holds some")
-  place = scene.layout.chart.mailbox(2) + topmost.offset()
-  pixel = scene.layout.pixel_of(place).to_f64()
-  scene.tab.finger_down(css("canvas"), pixel.x, pixel.y)
-  scene.tab.finger_up()
-  expect scene.tab.texts(css(".postcard h2")) == [heading_for(topmost.card.id, 2)]
+  place = scene.mailbox(coral) + topmost.offset()
+  scene.tap(place)
+  expect postcard_heading(scene.tab) == heading_for(topmost.card.id, coral)
   expect scene.tab.is_visible("Speed 1×") and scene.tab.is_visible("Let the bags go")
 
   draw(scene.tab)
@@ -66,31 +61,30 @@ test "on a sideways phone, Coral's held cards are clear of the buttons, and the 
 
 test "on the smallest phone, Amber's held cards are clear of the notice of a full mailbox" {
   set_time_limit(8m)
-  var scene = Scene(width: 320, height: 568, pointer: :finger)
-  pile_up(edit scene, "Delft 7, to Amber", 0)
-  expect_uncovered(scene, cards_at(scene, 0).map(place => frame_at(scene, place)))
+  var scene = Scene(window: smallest_phone, pointer: :finger)
+  pile_up(edit scene, "Delft 7, to Amber", amber)
+  expect_uncovered(scene, cards_at(scene, amber).map(place => frame_at(scene, place)))
 }
 
 test "a route that the list has slowed to 24 seconds keeps its buoy, delay and bags in sight" {
   set_time_limit(8m)
-  (width, height, slowed) = each(
+  (window, slowed) = each(
     (
-      1280,
-      800,
-      [Pair { low: 3, high: 4 }, Pair { low: 0, high: 5 }, Pair { low: 0, high: 1 }].list(),
+      laptop,
+      [
+        Pair { low: delft, high: erica },
+        Pair { low: amber, high: frost },
+        Pair { low: amber, high: beryl },
+      ].list(),
     ),
-    (667, 375, [Pair { low: 2, high: 3 }].list()),
+    (sideways_phone, [Pair { low: coral, high: delft }].list()),
   )
 
-  var scene = Scene(width: width, height: height)
+  var scene = Scene(window: window)
   scene.tab.press("r")
-  for ends in slowed {
-    scene.tab.type("Delay between {livery.name(ends.low)} and {livery.name(ends.high)}", "24")
-    delays.set(edit scene.twin, ends, 24, scene.layout)
-  }
-
+  for ends in slowed { scene.set_delay(ends, 24) }
   scene.tab.press("escape")
-  play(scene.tab, edit scene.twin, 200)
+  scene.play(200)
   draw(scene.tab)
   expect scene.tab.count(css(".delay", text: "24 s")) == slowed.size
   expect_uncovered(scene, scene.tab.bounding_boxes(css(".delay")))
@@ -105,8 +99,8 @@ test "a route that the list has slowed to 24 seconds keeps its buoy, delay and b
 
 test "D says once that the card isn't in a bag, and hides neither the postcard nor a club" {
   set_time_limit(8m)
-  (width, height) = each((1280, 800), (667, 375), (320, 568))
-  tab = Scene(width: width, height: height).tab
+  (width, height) = each(laptop, sideways_phone, smallest_phone)
+  tab = open_paused(window: (width, height))
   suggestions = shown(tab, ".guide li")
   for _ in 0..3 {
     tab.press("d")
@@ -127,8 +121,8 @@ test "D says once that the card isn't in a bag, and hides neither the postcard n
 
 test "that a route has to stay can be read, once, while the list of routes is open" {
   set_time_limit(8m)
-  (width, height) = each((320, 568), (667, 375), (1280, 800))
-  tab = Scene(width: width, height: height).tab
+  (width, height) = each(smallest_phone, sideways_phone, laptop)
+  tab = open_paused(window: (width, height))
   for key in ["d", "r"] { tab.press(key) }
   for other in ["Beryl", "Delft", "Frost"] { tab.click("Amber and {other}") }
   wait(500ms)

@@ -1,16 +1,11 @@
 // The logbook as a learner meets it. Without a GPU the world stays at its opening scene.
 import test_tabs { BoundingBox, BrowserTab, css, open_tab, role, wait }
+import ./kit/logbook { line_of }
 import ./looking { cards_read, clear_bags, count_at, draw_line, open_world, play, point_at }
 import ./page/words
 import ./world/world { World }
 
 with test_tabs
-
-// What each mark on the club's line stands for, from left to right.
-pub fn line_of(tab: BrowserTab, club: Str) -> List<Text> {
-  marks = ".line[aria-label={club}] > .mark"
-  List.filled_by(tab.count(css(marks)), at => tab.name_of(css("{marks}:nth-child({at + 1})")))
-}
 
 pub fn mark(club: Str, name: Str) -> Text {
   css(".line[aria-label={club}] > [aria-label='{name}']")
