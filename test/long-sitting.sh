@@ -19,22 +19,22 @@ look_after() {
   cat > "$copy/site/src/long_sitting.tests" <<TEST
 import test_tabs
 import ./logbook_windows { expect_logbook_in_sight }
-import ./looking { count_at, open_world }
-import ./windows { expect_all_in_sight, expect_all_in_sight_in_any_window, fill_a_mailbox }
+import ./kit/page { count_at, open_paused }
+import ./kit/sight { expect_all_in_sight, expect_all_in_sight_in_any_window, fill_a_mailbox }
 
 with test_tabs
 
 test "after $seconds seconds, in any window, every count and name can be read in full" {
   set_time_limit(20m)
-  tab = open_world(has_touch_screen: true)
+  tab = open_paused(has_touch_screen: true)
   expect count_at(tab, 0, 0) >= $least_count
 
   // No card may be held just now, and then there's no postcard until one is chosen.
   tab.press("n")
-  for (width, height) in [
+  for window in [
     (320, 568), (390, 800), (360, 640), (768, 1024), (900, 900), (667, 360), (800, 390), (1280, 800),
   ] {
-    expect_all_in_sight(tab, width, height)
+    expect_all_in_sight(tab, window)
   }
 
   // The logbook is full by now. This looks at a card's fates, and then at a verdict.

@@ -455,23 +455,6 @@ test "in any window, each dialog opens with its heading in view, and its button 
   }
 }
 
-test "on a phone or a desk, no club's name is covered or cut off" {
-  set_time_limit(8m)
-  tab = open_world()
-  for (width, height) in [
-    (390, 800), (360, 640), (768, 1024), (900, 900), (800, 390), (1280, 800),
-  ] {
-    tab.resize(width, height)
-    wait(200ms)
-    covers =
-      [".postcard", ".guide", ".toolbar", ".masthead"].map(part => tab.bounding_box(css(part)))
-    for name in tab.bounding_boxes(css(".club")) {
-      expect name.x > 0 and name.x + name.width < F64(width) and name.y + name.height < F64(height)
-      expect not covers.any(cover => cover.overlaps(name))
-    }
-  }
-}
-
 test "the routes can be changed without a pointer" {
   tab = open_tab("/")
   tab.press("r")

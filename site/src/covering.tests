@@ -8,9 +8,9 @@ import ./kit/names {
 }
 import ./kit/page { draw, laptop, open_paused, postcard_heading, sideways_phone, smallest_phone }
 import ./kit/scene { Scene }
+import ./kit/sight { expect_all_in_sight, shown, words_shown }
 import ./rules/clubs { Club }
 import ./rules/routes { Pair }
-import ./windows { expect_all_in_sight, shown }
 
 with test_tabs
 
@@ -21,7 +21,7 @@ fn frame_at(scene: Scene, place: Vec2) -> BoundingBox {
 }
 
 fn expect_uncovered(scene: Scene, boxes: [BoundingBox]) {
-  for cover in shown(scene.tab, ".masthead > *, .toolbar, .guide li, .guide p, .postcard") {
+  for cover in words_shown(scene.tab) {
     expect (cover, boxes.first_where(box => box.overlaps(cover))) == (cover, none)
   }
 }
@@ -99,8 +99,8 @@ test "a route that the list has slowed to 24 seconds keeps its buoy, delay and b
 
 test "D says once that the card isn't in a bag, and hides neither the postcard nor a club" {
   set_time_limit(8m)
-  (width, height) = each(laptop, sideways_phone, smallest_phone)
-  tab = open_paused(window: (width, height))
+  window = each(laptop, sideways_phone, smallest_phone)
+  tab = open_paused(window: window)
   suggestions = shown(tab, ".guide li")
   for _ in 0..3 {
     tab.press("d")
@@ -110,7 +110,7 @@ test "D says once that the card isn't in a bag, and hides neither the postcard n
   expect tab.is_visible(no_bag_message) and shown(tab, ".message").size == 1
   message = tab.bounding_box(css(".message"))
   expect not shown(tab, ".postcard, .club").any(box => box.overlaps(message))
-  expect_all_in_sight(tab, width, height)
+  expect_all_in_sight(tab, window)
 
   // It stays for five seconds after the last press.
   wait(3500ms)

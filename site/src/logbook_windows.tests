@@ -1,8 +1,9 @@
 // The logbook in windows of every size, by finger and by keys.
 import test_tabs { BoundingBox, BrowserTab, css, open_blank_tab, role, wait }
+import ./kit/page { phones_and_laptop }
+import ./kit/sight { expect_all_in_sight, shown }
 import ./logbook { heading, is_in_view, verdict_on_erica_4 }
 import ./looking { open_world }
-import ./windows { expect_all_in_sight, shown, ticket_windows }
 
 with test_tabs
 
@@ -77,7 +78,7 @@ fn expect_verdict_in_sight(tab: BrowserTab, width: Int, height: Int) {
 
 test "on a phone or a desk, a verdict can be had by touch alone, and again by keys alone" {
   set_time_limit(8m)
-  (width, height) = each(ticket_windows)
+  (width, height) = each(phones_and_laptop)
   tab = open_world(has_touch_screen: true)
   tab.resize(width, height)
 
@@ -90,7 +91,7 @@ test "on a phone or a desk, a verdict can be had by touch alone, and again by ke
   expect_verdict_in_sight(tab, width, height)
   tab.tap("Close the logbook")
   expect tab.count(css(".guide li:nth-child(5).done")) == 1
-  expect_all_in_sight(tab, width, height)
+  expect_all_in_sight(tab, (width, height))
 
   tab.press_in("Open the logbook", "enter")
   step_to(tab, "shift+n", "Erica 4")

@@ -11,6 +11,7 @@ pub const small_laptop: WindowSize = (960, 600)
 pub const laptop: WindowSize = (1280, 800)
 pub const smallest_phone: WindowSize = (320, 568)
 pub const sideways_phone: WindowSize = (667, 375)
+pub const phones_and_laptop = [smallest_phone, (390, 760), sideways_phone, (760, 360), laptop]
 
 // The page is paused before its first frame, so it's always at the same opening scene, and it plays
 // at ten frames a second. It gets to any other window by a resize, which tests that too.

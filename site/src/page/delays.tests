@@ -1,6 +1,6 @@
+import ../kit/frames { half_frame }
 import ../rules/bag { Bag }
 import ../rules/clubs { club_count }
-import ./layout { half_frame }
 
 fn expect_in_sight(area: Area, layout: Layout) {
   expect (layout.window, layout.words().first_where(cover => cover.overlaps(area)))

@@ -1,9 +1,5 @@
+import ../kit/frames { half_frame, orbit_corners }
 import ../rules/routes { Network }
-import ../world/orbit { farthest_places }
-
-// A card's frame reaches this far from its middle, and is larger than the card.
-pub const half_frame = vec2(26.2, 22.2)
-pub const orbit_corners = farthest_places()
 
 fn expect_room(width: Int, height: Int) {
   layout = Layout(vec2(F32(width), F32(height)))

@@ -48,19 +48,3 @@ test "a card in the outer ring goes from one side of the mailbox to the other, w
   expect places.any(place => place.x < -100) and places.any(place => place.x > 100)
   for at in 1..places.size { expect (places[at] - places[at - 1]).length() < 1.5 }
 }
-
-// The corners of the least box that has every card in it, as an orbit fills to 100 cards and
-// drains.
-pub fn farthest_places() -> (Vec2, Vec2) {
-  var orbit = Orbit(), writer = Mailbox(0), low = Vec2.zero(), high = Vec2.zero()
-  for frame in 0..800 {
-    if frame < 400 and frame % 4 == 0 { orbit.add(writer.write(:greeting)) }
-    if frame >= 500 and frame % 3 == 0 { _ = orbit.remove(orbit.satellites[0].card.id) }
-    orbit.step(0.1, frame / 50 % 3 == 0)
-    for place in orbit.satellites.map(satellite => satellite.offset()) {
-      (low, high) = (low.min(place), high.max(place))
-    }
-  }
-
-  (low, high)
-}
