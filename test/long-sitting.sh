@@ -18,7 +18,7 @@ look_after() {
 
   cat > "$copy/site/src/long_sitting.tests" <<TEST
 import test_tabs
-import ./logbook_windows { expect_logbook_in_sight }
+import ./kit/logbook { expect_logbook_in_sight }
 import ./kit/page { count_at, open_paused }
 import ./kit/sight { expect_all_in_sight, expect_all_in_sight_in_any_window, fill_a_mailbox }
 
@@ -40,8 +40,8 @@ test "after $seconds seconds, in any window, every count and name can be read in
   // The logbook is full by now. This looks at a card's fates, and then at a verdict.
   for keys in [["l", "shift+n"], ["c", "shift+n"]] {
     for key in keys { tab.press(key) }
-    for (width, height) in [(320, 568), (667, 360), (641, 568), (1280, 800)] {
-      expect_logbook_in_sight(tab, width, height)
+    for window in [(320, 568), (667, 360), (641, 568), (1280, 800)] {
+      expect_logbook_in_sight(tab, window)
     }
   }
 

@@ -1,22 +1,13 @@
 // The logbook as a learner meets it. Without a GPU the world stays at its opening scene.
-import test_tabs { BoundingBox, BrowserTab, css, open_tab, role, wait }
-import ./kit/logbook { line_of }
-import ./looking { cards_read, clear_bags, count_at, draw_line, open_world, play, point_at }
+import test_tabs { BoundingBox, BrowserTab, TestColor, css, open_tab, role, wait }
+import ./kit/logbook { chosen_title, is_in_view, line_of, mark }
+import ./kit/names { beryl, delft, verdict_on_erica_4 }
+import ./kit/page { cards_read, count_at, draw, open_paused, ticked_suggestions }
+import ./kit/scene { Scene }
 import ./page/words
 import ./world/world { World }
 
 with test_tabs
-
-pub fn mark(club: Str, name: Str) -> Text {
-  css(".line[aria-label={club}] > [aria-label='{name}']")
-}
-
-pub fn is_in_view(tab: BrowserTab, target: Str) -> Bool {
-  (box, view) = (tab.bounding_box(target), tab.bounding_box(css(".scroller")))
-  view.x - 1 <= box.x and box.x + box.width <= view.x + view.width + 1
-}
-
-pub fn heading(tab: BrowserTab) -> Text { tab.texts(css(".entry h3"))[0] }
 
 test "the logbook opens by L or its button, and closes by Escape, L or its button" {
   tab = open_tab("/")
@@ -84,8 +75,8 @@ test "the wheel and the keys scroll it" {
 }
 
 // The page's words, and the colors of a grid of places on its chart.
-fn sight(tab: BrowserTab) -> (Text, List<test_tabs.TestColor>) {
-  looking.draw(tab)
+fn snapshot(tab: BrowserTab) -> (Text, List<TestColor>) {
+  draw(tab)
   (
     tab.screen(),
     List.filled_by(240, k => tab.color_at(css("canvas"), F64(k % 20 * 48), F64(k / 20 * 50))),
@@ -94,9 +85,9 @@ fn sight(tab: BrowserTab) -> (Text, List<test_tabs.TestColor>) {
 
 test "the world waits under the logbook, hears no keys, and then goes on as if it hadn't been open" {
   set_time_limit(8m)
-  var sights = List<(Text, List<test_tabs.TestColor>)>()
+  var snapshots = List<(Text, List<TestColor>)>()
   for looks_back in [false, true] {
-    tab = open_world()
+    tab = open_paused()
     tab.press("p")
     wait(2s)
     if looks_back {
@@ -111,16 +102,16 @@ test "the world waits under the logbook, hears no keys, and then goes on as if i
 
     wait(2s)
     tab.click("Pause")
-    sights.push(sight(tab))
+    snapshots.push(snapshot(tab))
     tab.close()
   }
 
-  expect sights[0] == sights[1]
+  expect snapshots[0] == snapshots[1]
 }
 
 test "a world that was paused is still paused when the logbook closes" {
   set_time_limit(8m)
-  tab = open_world()
+  tab = open_paused()
   before = cards_read(tab)
   for key in ["l", "p", "l"] { tab.press(key) }
   wait(3s)
@@ -130,22 +121,17 @@ test "a world that was paused is still paused when the logbook closes" {
 test "opening the logbook lets go of a bag in hand, unless that bag is pinned" {
   set_time_limit(8m)
   is_pinned = each(false, true)
-  tab = open_world()
-  var twin = World.under_way()
-  bag = clear_bags(twin).first() else panic("some bags are in the open")
-  point_at(tab, twin.place_of(bag))
-  if is_pinned {
-    tab.pointer_down()
-    tab.pointer_up()
-  }
+  var scene = Scene()
+  (tab, bag) = (copy scene.tab, scene.clear_bag())
+  if is_pinned { scene.tap(scene.twin.place_of(bag)) }
 
   // The pointer stays down all the while.
-  tab.pointer_down()
+  scene.press_at(scene.twin.place_of(bag))
   tab.press("l")
   tab.point_at(role(:dialog), 100, 100)
   tab.press("l")
-  play(tab, edit twin, 150)
-  tab.pointer_up()
+  scene.play(150)
+  scene.let_go()
   expect (count_at(tab, bag.to, bag.card.id.writer) < bag.card.id.number) == is_pinned
   expect tab.is_visible(if is_pinned { "Let the bags go" } else { "Pin a bag" })
 }
@@ -167,7 +153,7 @@ test "it opens at the postcard's card, with its counts, its key and its fates" {
   expect ["before", "after", "neither", "same"].map(order => tab.count(css(".{order} > .stamp")))
     == [36, 0, 8, 1]
   tab.press("n")
-  expect heading(tab) == "Coral 7"
+  expect chosen_title(tab) == "Coral 7"
 }
 
 fn middle(box: BoundingBox) -> (F64, F64) { (box.x + box.width / 2, box.y + box.height / 2) }
@@ -208,7 +194,8 @@ test "either mark of Delft 1 on Erica's line chooses it" {
   tab = open_tab("/")
   tab.press("l")
   tab.click(mark("Erica", "{each("held", "opened")} Delft 1"))
-  expect heading(tab) == "Delft 1" and tab.texts(css(".key")) == ["1 before, 36 after, 7 neither"]
+  expect chosen_title(tab) == "Delft 1"
+    and tab.texts(css(".key")) == ["1 before, 36 after, 7 neither"]
   expect tab.texts(css(".fates li")).has("Erica: held for 7.0 s, until Coral 1 landed.")
 }
 
@@ -228,23 +215,17 @@ test "N and Shift+N go through the cards as they were written, and keep each in 
   }
 
   for title in reverse written {
-    expect heading(tab) == title and is_in_view(tab, role(:button, "wrote {title}"))
+    expect chosen_title(tab) == title and is_in_view(tab, role(:button, "wrote {title}"))
     tab.press("shift+n")
   }
 
-  expect heading(tab) == "Amber 1"
-}
-
-// The page is playing, with Delft 7 pinned on its way to Beryl.
-pub fn open_with_pin(has_touch_screen: Bool = false) -> BrowserTab {
-  tab = open_world(has_touch_screen: has_touch_screen)
-  for key in ["b", "p"] { tab.press(key) }
-  tab
+  expect chosen_title(tab) == "Amber 1"
 }
 
 test "when Delft 7 is let go after 70 seconds, each card of its cascade has a mark, and names it" {
   set_time_limit(8m)
-  tab = open_with_pin()
+  tab = open_paused()
+  for key in ["b", "p"] { tab.press(key) }
   wait(70s)
   tab.press("b")
   wait(5s)
@@ -267,8 +248,11 @@ test "when Delft 7 is let go after 70 seconds, each card of its cascade has a ma
 
 test "a spare copy of Delft 7 is opened once, and the pinned one is thrown away later" {
   set_time_limit(8m)
-  tab = open_with_pin()
-  draw_line(tab, 3, 1)
+  var scene = Scene()
+  tab = copy scene.tab
+  scene.toggle_pin()
+  tab.press("p")
+  scene.draw_line(delft, beryl)
   wait(15s)
   tab.press("b")
   wait(5s)
@@ -279,8 +263,6 @@ test "a spare copy of Delft 7 is opened once, and the pinned one is thrown away 
   opening = tab.bounding_box(mark("Beryl", "opened Delft 7"))
   expect tab.bounding_boxes(css(".head")).count(head => is_within(middle(head), opening)) == 1
 }
-
-pub const verdict_on_erica_4 = "Neither came before the other. Erica had seen 2 from Frost, and Frost had seen 3 from Erica. Erica 4 was first at Coral, Delft and Erica. Frost 3 was first at Amber, Beryl and Frost."
 
 fn compare(tab: BrowserTab, anchor: Str, second: Str) {
   if tab.is_checked("Compare") { tab.click("Compare") }
@@ -324,7 +306,7 @@ test "the anchored card has its fates and keeps the key, and switching Compare o
   tab.key_repeat("c")
   tab.key_up("c")
   tab.click("wrote Amber 1")
-  expect tab.is_checked("Compare") and heading(tab) == "Beryl 7 and Amber 1"
+  expect tab.is_checked("Compare") and chosen_title(tab) == "Beryl 7 and Amber 1"
   expect tab.texts(css(".against b, .key")) == ["Beryl 7:", "36 before, 0 after, 8 neither"]
 
   tab.click("wrote Beryl 7")
@@ -333,17 +315,17 @@ test "the anchored card has its fates and keeps the key, and switching Compare o
 
   tab.click("wrote Amber 1")
   tab.press("c")
-  expect not tab.is_checked("Compare") and heading(tab) == "Beryl 7"
+  expect not tab.is_checked("Compare") and chosen_title(tab) == "Beryl 7"
   expect tab.count(css(".verdict")) == 0 and is_in_view(tab, role(:button, "wrote Beryl 7"))
 }
 
 test "the fifth suggestion is ticked by a verdict, and by nothing less" {
   set_time_limit(8m)
-  tab = open_world()
+  tab = open_paused()
   for key in ["l", "n", "c", "l"] { tab.press(key) }
-  expect tab.count(css(".guide li")) == 5 and tab.count(css(".guide .done")) == 0
+  expect tab.count(css(".guide li")) == 5 and ticked_suggestions(tab).is_empty()
   for key in ["l", "c"] { tab.press(key) }
   tab.click("wrote Coral 7")
   tab.press("l")
-  expect tab.texts(css(".guide .done")) == ["Compare two cards in the logbook"]
+  expect ticked_suggestions(tab) == ["Compare two cards in the logbook"]
 }

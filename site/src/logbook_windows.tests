@@ -1,51 +1,11 @@
 // The logbook in windows of every size, by finger and by keys.
-import test_tabs { BoundingBox, BrowserTab, css, open_blank_tab, role, wait }
-import ./kit/page { phones_and_laptop }
-import ./kit/sight { expect_all_in_sight, shown }
-import ./logbook { heading, is_in_view, verdict_on_erica_4 }
-import ./looking { open_world }
+import test_tabs { BrowserTab, css, open_blank_tab, role, wait }
+import ./kit/logbook { chosen_title, expect_logbook_in_sight, is_in_view }
+import ./kit/names { verdict_on_erica_4 }
+import ./kit/page { WindowSize, open_paused, phones_and_laptop }
+import ./kit/sight { expect_all_in_sight }
 
 with test_tabs
-
-// All that the logbook says is in the window at once, and no words lie on the lines or each other.
-pub fn expect_logbook_in_sight(tab: BrowserTab, width: Int, height: Int) {
-  tab.resize(width, height)
-  wait(200ms)
-  all = shown(
-    tab,
-    ".logbook :is(header > *, .name, .scroller, .against > *, .shapes li, h3, q, .hint, .count-row, .fates li, .verdict span)",
-  )
-
-  for at, box in all {
-    expect (width, height, box.x >= 0 and box.x + box.width <= F64(width) + 0.1)
-      == (width, height, true)
-    expect (width, height, box.y >= 0 and box.y + box.height <= F64(height) + 0.1)
-      == (width, height, true)
-    inner = BoundingBox {
-      x: box.x + 0.1,
-      y: box.y + 0.1,
-      width: box.width - 0.2,
-      height: box.height - 0.2,
-    }
-
-    expect (width, height, all[..at].first_where(other => other.overlaps(inner)), box)
-      == (width, height, none, box)
-  }
-
-  expect shown(tab, ".name, .logbook header :is(input, button)").size == 6 + 2
-  expect not tab.overflows_horizontally(
-    css(
-      ".logbook :is(header, .legend, .entry, .subject, .count-row, .count-row b, .mark .face:not(.cross))"
-    )
-  )
-
-  // Each line is beside its name, and is tall enough for its marks and a finger.
-  (names, face) = (shown(tab, ".name"), tab.bounding_boxes(css(".chosen .face"))[0])
-  for club, line in shown(tab, ".line") {
-    expect line.y < names[club].y and names[club].y + names[club].height < line.y + line.height
-    expect (width, height, line.height >= max(face.height * 1.4, 34)) == (width, height, true)
-  }
-}
 
 // Swipes along the lines until the card's writing is in view, and taps that.
 fn swipe_to(tab: BrowserTab, title: Str) {
@@ -62,25 +22,24 @@ fn swipe_to(tab: BrowserTab, title: Str) {
   tab.tap(target)
 }
 
-fn step_to(tab: BrowserTab, key: Str, title: Str) {
+fn choose_by_key(tab: BrowserTab, key: Str, title: Str) {
   for _ in 0..45 {
-    if not heading(tab).ends_with(title) { tab.press(key) }
+    if not chosen_title(tab).ends_with(title) { tab.press(key) }
   }
 
   expect is_in_view(tab, role(:button, "wrote {title}"))
 }
 
-fn expect_verdict_in_sight(tab: BrowserTab, width: Int, height: Int) {
+fn expect_verdict_in_sight(tab: BrowserTab, window: WindowSize) {
   expect tab.texts(css(".entry .count-row, .verdict"))
     == ["Erica 4 2 1 1 1 3 2", "Frost 3 2 1 1 1 3 2", verdict_on_erica_4]
-  expect_logbook_in_sight(tab, width, height)
+  expect_logbook_in_sight(tab, window)
 }
 
 test "on a phone or a desk, a verdict can be had by touch alone, and again by keys alone" {
   set_time_limit(8m)
-  (width, height) = each(phones_and_laptop)
-  tab = open_world(has_touch_screen: true)
-  tab.resize(width, height)
+  window = each(phones_and_laptop)
+  tab = open_paused(window: window, has_touch_screen: true)
 
   // The button may now be where Pause was just pressed, and the page ignores a double press.
   wait(1s)
@@ -88,16 +47,16 @@ test "on a phone or a desk, a verdict can be had by touch alone, and again by ke
   swipe_to(tab, "Erica 4")
   tab.tap("Compare")
   swipe_to(tab, "Frost 3")
-  expect_verdict_in_sight(tab, width, height)
+  expect_verdict_in_sight(tab, window)
   tab.tap("Close the logbook")
   expect tab.count(css(".guide li:nth-child(5).done")) == 1
-  expect_all_in_sight(tab, (width, height))
+  expect_all_in_sight(tab, window)
 
   tab.press_in("Open the logbook", "enter")
-  step_to(tab, "shift+n", "Erica 4")
+  choose_by_key(tab, "shift+n", "Erica 4")
   tab.press("c")
-  step_to(tab, "n", "Frost 3")
-  expect_verdict_in_sight(tab, width, height)
+  choose_by_key(tab, "n", "Frost 3")
+  expect_verdict_in_sight(tab, window)
   tab.press("escape")
   expect tab.is_focused("Open the logbook")
 }
@@ -113,7 +72,7 @@ test "in any window, the fates, an anchored card and a verdict are all in sight"
     // These take in the smallest windows, and both sides of each size at which the styles change.
     for width in [320, 390, 640, 641, 667, 800, 1280, 2400] {
       for height in [360, 450, 451, 568, 640, 800, 1300] {
-        if width >= 667 or height >= 568 { expect_logbook_in_sight(tab, width, height) }
+        if width >= 667 or height >= 568 { expect_logbook_in_sight(tab, (width, height)) }
       }
     }
   }

@@ -17,6 +17,9 @@ pub const full_mailbox_notice = "A mailbox is full. Nobody will write until its 
 pub const no_bag_message = "That card isn’t in a bag. Press N until a bag is framed."
 pub const last_route_message = "That route has to stay, or some clubs would be cut off."
 
+// What the logbook says when Erica 4 is compared with Frost 3.
+pub const verdict_on_erica_4 = "Neither came before the other. Erica had seen 2 from Frost, and Frost had seen 3 from Erica. Erica 4 was first at Coral, Delft and Erica. Frost 3 was first at Amber, Beryl and Frost."
+
 // What the postcard is headed, such as "Amber 6, to Delft".
 pub fn heading_for(id: CardId, reader: Club) -> Text {
   "{words.title(id)}, to {livery.name(reader)}"
