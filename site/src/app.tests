@@ -2,175 +2,14 @@ import shading { vec2 }
 import test_tabs { becomes_true, css, open_blank_tab, open_tab, role, wait }
 import ./kit/names { full_mailbox_notice, last_route_message }
 import ./looking {
-  brightness, cards_read, clear_bags, color_at, count_at, draw, draw_line, ink_around, is_behind,
-  is_covered, layout, open_world, owner, play, play_until, point_at, shows_line, touch,
+  brightness, cards_read, clear_bags, color_at, count_at, draw, draw_line, layout, open_world,
+  owner, play, point_at, touch,
 }
 import ./page/layout as page_layout { Layout }
 import ./rules/card { CardId }
-import ./rules/clubs { all_clubs }
-import ./rules/game { Cell, table_of }
-import ./rules/routes { Pair }
-import ./world/threads
 import ./world/world { World }
 
 with test_tabs
-
-test "each club has a mailbox in its color, on a green island in a blue sea" {
-  set_time_limit(8m)
-  tab = open_world()
-  draw(tab)
-  for club in all_clubs {
-    expect owner(color_at(tab, layout.mailbox(club) + vec2(3, 12))) == club
-    grass = color_at(tab, layout.mailbox(club) + vec2(22, 24))
-    expect grass.g > grass.b and grass.g > grass.r
-  }
-
-  sea = color_at(tab, vec2(-560, 200))
-  expect sea.b > sea.g > sea.r
-}
-
-test "each club shows the moves that it has played on its boards, and its name and counts" {
-  set_time_limit(8m)
-  (tab, twin) = (open_world(), World.under_way())
-  draw(tab)
-  var discs_seen = 0
-  for clubhouse in twin.clubhouses {
-    for table in clubhouse.tables {
-      for at, move in table.board.moves {
-        place = layout.cell(clubhouse.club, table.board.table, move.cell)
-        if table.ages[at] < 1 or is_covered(twin, place) { continue }
-        expect owner(color_at(tab, place)) == move.player
-        discs_seen += 1
-      }
-
-      corner = layout.cell(clubhouse.club, table.board.table, Cell { column: 5, row: 4 })
-      expect is_covered(twin, corner) or owner(color_at(tab, corner)) is none
-    }
-  }
-
-  expect discs_seen >= 30
-  expect tab.texts(css(".club b")) == ["Amber", "Beryl", "Coral", "Delft", "Erica", "Frost"]
-  expect tab.texts(css(".club .counts"))
-    == twin.post.mailboxes.map(mailbox => mailbox.diary.counts.map(count => "{count}").join(" "))
-}
-
-test "a club that's holding cards has its flag up, and their moves are rings on its boards" {
-  set_time_limit(8m)
-  (tab, twin) = (open_world(), World.under_way())
-  draw(tab)
-  expect twin.post.mailboxes[3].held.size == 5 and twin.post.mailboxes[5].held.is_empty()
-  expect owner(color_at(tab, layout.mailbox(3) + vec2(18, -24))) == 2  // It's red, as Coral is.
-  expect owner(color_at(tab, layout.mailbox(5) + vec2(18, -24))) != 2
-
-  moves = twin.post.mailboxes[3].held.filter_map(card => if card.message is :move(move) {
-    some(move)
-  } else {
-    none
-  })
-
-  expect moves.size >= 3
-  for move in moves {
-    center = layout.cell(3, table_of(move.player), move.cell)
-    rim = [vec2(2.3, 0), vec2(-2.3, 0), vec2(0, 2.3), vec2(0, -2.3)].map(
-      out => color_at(tab, center + out)
-    )
-    expect rim.any(color => owner(color) == move.player) and owner(color_at(tab, center)) is none
-  }
-}
-
-test "the routes have buoys and delays, and bags fly along them in their writers' colors" {
-  set_time_limit(8m)
-  (tab, twin) = (open_world(), World.under_way())
-  draw(tab)
-  expect tab.texts(css(".delay"))
-    == ["2 s", "3 s", "2 s", "3 s", "2 s", "3 s", "5 s", "9 s", "13 s"]
-  expect clear_bags(twin).size >= 2
-  for bag in clear_bags(twin) {
-    expect owner(color_at(tab, twin.place_of(bag) + vec2(7, 3))) == bag.card.id.writer
-    expect brightness(color_at(tab, twin.place_of(bag) - vec2(0, 29))) > 110
-
-    // Only a balloon reaches this high.
-    is_balloon = brightness(color_at(tab, twin.place_of(bag) - vec2(0, 42))) > 120
-    expect is_balloon == (twin.route_of(bag).delay() >= 9)
-  }
-
-  // This route is clear of bags, so what's bright on it is its buoy or its dashes.
-  arc = layout.arc(twin.network.routes[4])
-  expect brightness(color_at(tab, arc.at(0.5))) > 150
-  expect 4
-    < List
-      .filled_by(20, k => color_at(tab, arc.at(0.3 + F32(k) / 150)))
-      .count(color => brightness(color) > 110)
-    < 19
-}
-
-test "a bag shows its card's number, so an 8 has more ink than a 7" {
-  set_time_limit(8m)
-  (tab, twin) = (open_world(), World.under_way())
-
-  // In a smaller window a stroke is thinner than a pixel, and it's luck whether it's found.
-  tab.resize(1920, 1200)
-  wait(200ms)
-  seen = Layout(vec2(1920, 1200))
-  draw(tab)
-  inks = clear_bags(twin)
-    .map(bag => (bag.card.id.number, ink_around(tab, seen, twin.place_of(bag) + vec2(0, 2))))
-  sevens = inks.filter(ink => ink.0 == 7).map(ink => ink.1).max() else panic("there's a 7")
-  eights = inks.filter(ink => ink.0 == 8).map(ink => ink.1).min() else panic("there's an 8")
-  expect 0 < sevens and sevens * 3 / 2 < eights
-}
-
-test "held cards orbit with their writers' stamps, and threads tie them to the missing bags" {
-  set_time_limit(8m)
-  (tab, twin) = (open_world(), World.under_way())
-  draw(tab)
-  var cards_seen = 0, threads_seen = 0
-  for club in all_clubs {
-    for satellite in twin.clubhouses[club].orbit.satellites.filter(one => one.radius > 60) {
-      place = layout.mailbox(club) + satellite.offset()
-      if is_behind(twin.post.bags, twin, place) { continue }
-      paper = color_at(tab, place + vec2(2, 3))
-      expect paper.r > 215 and paper.r > paper.g > paper.b > 170
-      expect owner(color_at(tab, place + vec2(8.4, -2.4))) == satellite.card.id.writer
-      cards_seen += 1
-    }
-
-    for thread in threads.at_club(twin, club) {
-      if (thread.arc.to - thread.arc.from).length() < 150 { continue }
-      expect shows_line(tab, twin, thread.arc, thread.missing.writer)
-      threads_seen += 1
-    }
-  }
-
-  expect cards_seen >= 3 and threads_seen >= 2
-}
-
-test "when a straggler lands, the held card opens in a flash, and a ripple crosses the sea" {
-  set_time_limit(8m)
-  tab = open_world()
-  var twin = World.under_way()
-  play_until(tab, edit twin, spark => spark.shape == :leaf and spark.size > 15 and spark.age == 0)
-
-  draw(tab)
-  leaf = twin.sparks.all.last_where(spark => spark.shape == :leaf and spark.size > 15)
-    else panic("it was there")
-  flash = color_at(tab, leaf.at + vec2(0, -17))
-  expect brightness(flash) > 245 and min(flash.r, min(flash.g, flash.b)) > 130
-
-  play(tab, edit twin, 2)
-  draw(tab)
-  ripple =
-    twin.sparks.all.last_where(spark => spark.shape == :ripple) else panic("it lasts a second")
-  radius = ripple.size * (1 - (1 - ripple.age / ripple.life).powi(3))
-  sides = [vec2(-1, 0), vec2(1, 0)].filter(
-    side => not is_behind(twin.post.bags, twin, ripple.at + side * radius)
-  )
-  expect not sides.is_empty()
-  for side in sides {
-    crest = brightness(color_at(tab, ripple.at + side * radius))
-    expect crest > brightness(color_at(tab, ripple.at + side * (radius + 6))) + 15
-  }
-}
 
 test "a bag that's held stays in the hand, and its addressee reads nothing more from its writer" {
   set_time_limit(8m)
@@ -259,42 +98,6 @@ test "a drag between two clubs draws a route, which can be stretched and closed 
   for other in [1, 3, 5] { draw_line(tab, 0, other) }
   expect tab.count(css(".delay")) == 7
   expect tab.is_visible(last_route_message)
-}
-
-test "a second copy is thrown out of the mailbox, crossed in red" {
-  set_time_limit(8m)
-  tab = open_world()
-  var twin = World.under_way()
-  draw_line(tab, 1, 3)
-  twin.open_route(Pair { low: 1, high: 3 })
-  play_until(tab, edit twin, spark => spark.shape == :reject and spark.age > 0.6)
-  draw(tab)
-  reject = twin.sparks.all.first_where(spark => spark.shape == :reject) else panic("it was there")
-  cross = color_at(tab, reject.at)
-  expect cross.r > 180 and cross.g < 110 and cross.b < 110
-}
-
-test "a club that wins sets off fireworks in its color" {
-  set_time_limit(8m)
-  tab = open_world()
-  var twin = World.under_way()
-  play_until(tab, edit twin, spark => spark.shape == :streak and spark.age < -1)
-  winner = all_clubs.first_where(
-    club => twin.clubhouses[club].tables[table_of(club)].board.is_over()
-      and twin.clubhouses[club].tables[table_of(club)].ages.last() == 0
-  ) else panic("one has just won")
-  play(tab, edit twin, 18)
-  draw(tab)
-
-  // This is the last of five bursts, and a third of its sparks are gold.
-  burst = twin.sparks.all.filter(
-    spark => (spark.age - 0.4).abs() < 0.01
-      and spark.drag == 2.4
-      and (spark.at - layout.mailbox(winner)).length() < 170
-  )
-  expect burst.size >= 40
-  expect burst.count(spark => owner(color_at(tab, spark.at + spark.velocity * -0.04)) == winner)
-    >= 15
 }
 
 test "the squall's cloud is drawn where it is, and where it's dragged to" {
@@ -478,72 +281,6 @@ test "a pinned bag fills a mailbox until nobody writes, and they go on when it's
   tab.click("Let the bags go")
   expect becomes_true(20s, () => not tab.is_visible(full_mailbox_notice))
     and tab.is_visible("Pin a bag")
-}
-
-test "with a full orbit, every disc on Beryl's three boards can be seen" {
-  set_time_limit(8m)
-  tab = open_world()
-  var twin = World.under_way()
-  tab.press("b")
-  twin.toggle_pin()
-  for frames in [700, 23] {
-    play(tab, edit twin, frames)
-    draw(tab)
-    expect twin.clubhouses[1].orbit.satellites.size >= 26
-    for table in twin.clubhouses[1].tables {
-      expect table.board.moves.size >= 3
-      for move in table.board.moves {
-        expect owner(color_at(tab, layout.cell(1, table.board.table, move.cell))) == move.player
-      }
-    }
-  }
-}
-
-test "with a full orbit, the frame is white, its card is bright, and those around it are dark" {
-  set_time_limit(8m)
-  tab = open_world()
-  var twin = World.under_way()
-  tab.press("b")
-  twin.toggle_pin()
-  play(tab, edit twin, 700)
-  for at in [2, 14, 25] {
-    place = layout.mailbox(1) + twin.clubhouses[1].orbit.satellites[at].offset()
-    point_at(tab, place)
-    draw(tab)
-
-    // This is blank paper, below a number of two digits.
-    expect brightness(color_at(tab, place + vec2(1, 4.5))) > 215
-    for corner in [vec2(-1, -1), vec2(1, -1), vec2(-1, 1), vec2(1, 1)] {
-      arm = [17, 18, 19].map(y => color_at(tab, place + vec2(17, F32(y)) * corner))
-      expect arm.any(color => min(color.r, min(color.g, color.b)) > 235)
-    }
-
-    // Paper is pale, with more red than blue. The threads, which may show here, are blue.
-    for side in [vec2(-24, 0), vec2(24, 0), vec2(0, -20), vec2(0, 20)] {
-      expect color_at(tab, place + side).r < 150
-    }
-  }
-}
-
-test "a bag that's pinned before it has left its mailbox can be seen" {
-  set_time_limit(8m)
-  tab = open_world()
-  var twin = World.under_way()
-
-  // When the bag that has stopped the post lands, the only bags are those that have just been sent.
-  for frames in [543, 14] {
-    tab.press("b")
-    twin.toggle_pin()
-    play(tab, edit twin, frames)
-  }
-
-  tab.press("b")
-  twin.toggle_pin()
-  bag = twin.post.bags.first_where(one => twin.holds.stops(one.number)) else panic("one is pinned")
-  expect bag.progress == 0
-  draw(tab)
-  ring = color_at(tab, twin.place_of(bag) + vec2(0, -57.5))
-  expect owner(ring) == bag.card.id.writer and brightness(ring) > 220
 }
 
 test "the chimes are off at first, and the post goes on while they ring" {

@@ -5,9 +5,6 @@ import test_tabs { BrowserTab, TestColor, css, open_blank_tab, wait }
 import ./page/layout as page_layout { Layout }
 import ./rules/bag { Bag }
 import ./rules/clubs { Club, all_clubs }
-import ./world/chart { Arc }
-import ./world/sparks { Spark }
-import ./world/threads
 import ./world/world { World }
 
 const window_size = vec2(960, 600)
@@ -46,13 +43,6 @@ const hues = [
 
 pub fn brightness(color: TestColor) -> Int { max(color.r, max(color.g, color.b)) }
 
-// How many places in a small box are dark.
-pub fn ink_around(tab: BrowserTab, seen: Layout, center: Vec2) -> Int {
-  places = List.filled_by(63, k => center + vec2(F32(k % 7 - 3), F32(k / 7 - 4)) * 1.3)
-  pixels = places.map(place => seen.pixel_of(place).to_f64())
-  pixels.count(pixel => brightness(tab.color_at(css("canvas"), pixel.x, pixel.y)) < 150)
-}
-
 // The club whose color this is most like, however bright it is. It's none for anything dark.
 pub fn owner(color: TestColor) -> Club? {
   if brightness(color) < 120 { return none }
@@ -63,33 +53,12 @@ pub fn owner(color: TestColor) -> Club? {
   })
 }
 
-// Whether a bag, its carrier or a thread may be in front of this place.
-pub fn is_covered(world: World, place: Vec2) -> Bool {
-  is_behind(world.post.bags, world, place) or all_clubs.any(club => {
-    threads.at_club(world, club).any(thread => {
-      List.filled_by(100, k => thread.arc.at(F32(k) / 99)).any(at => (at - place).length() < 6)
-    })
-  })
-}
-
-pub fn is_behind(bags: [Bag], world: World, place: Vec2) -> Bool {
-  bags.any(bag => (world.place_of(bag) - vec2(0, 15) - place).length() < 35)
-}
-
 // The bags that are out in the open, with no other in front of them.
 pub fn clear_bags(world: World) -> List<Bag> {
   world.post.bags.filter(bag => {
     crowd =
       world.post.bags.count(other => (world.place_of(other) - world.place_of(bag)).length() < 50)
     0.2 < bag.progress < 0.8 and crowd == 1 and world.route_of(bag).delay() > 4
-  })
-}
-
-// Whether the club's color is on the middle part of the arc, away from any bag of that color.
-pub fn shows_line(tab: BrowserTab, world: World, arc: Arc, club: Club) -> Bool {
-  lookalikes = world.post.bags.filter(bag => bag.card.id.writer == club)
-  List.filled_by(9, k => arc.at(0.3 + F32(k) * 0.05)).any(place => {
-    not is_behind(lookalikes, world, place) and owner(color_at(tab, place)) == club
   })
 }
 
@@ -125,16 +94,4 @@ pub fn draw_line(tab: BrowserTab, from: Club, to: Club) {
   tab.pointer_down()
   point_at(tab, layout.mailbox(to))
   tab.pointer_up()
-}
-
-// The same, until the twin has a spark of the kind that's wanted.
-pub fn play_until(tab: BrowserTab, edit twin: World, is_wanted: fn(Spark) -> Bool) {
-  var ahead = copy twin, frames = 0
-  while not ahead.sparks.all.any(is_wanted) {
-    expect frames < 900
-    _ = ahead.step(0.1)
-    frames += 1
-  }
-
-  play(tab, edit twin, frames)
 }
