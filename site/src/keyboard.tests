@@ -1,6 +1,6 @@
 // Whatever the pointer can do or find out, the keyboard can too.
 import shading { vec2 }
-import test_tabs { css }
+import test_tabs { css, open_tab }
 import ./kit/names { heading_for }
 import ./kit/page { count_at, draw, open_paused, postcard_heading, step_to, ticked_suggestions }
 import ./kit/scene { Scene }
@@ -100,5 +100,26 @@ test "the arrows move the squall, for as long as they're held, and keep it in vi
 
     draw(tab)
     expect scene.color_at(cloud).r > 70
+  }
+}
+
+test "a bag stays pinned if B is held down for a moment" {
+  tab = open_tab("/")
+  tab.key_down("b")
+  tab.key_repeat("b")
+  tab.key_up("b")
+  expect tab.is_visible("Let the bags go")
+}
+
+test "each key that switches something does so once, however long it's held down" {
+  key = each("p", "s", "b", "m")
+  tab = open_tab("/")
+  before = tab.screen()
+  tab.key_down(key)
+  after = tab.screen()
+  expect after != before
+  for _ in 0..3 {
+    tab.key_repeat(key)
+    expect tab.screen() == after
   }
 }

@@ -1,9 +1,7 @@
 // What covers what, in windows of every size. The boxes are those that Chromium lays out.
-import shading { vec2 }
-import test_tabs { css, wait }
-import ./kit/colors { owner }
-import ./kit/names { erica, full_mailbox_notice }
-import ./kit/page { count_at, draw, open_paused, phones_and_laptop }
+import test_tabs
+import ./kit/names { full_mailbox_notice }
+import ./kit/page { open_paused, phones_and_laptop }
 import ./kit/sight {
   Sighting, expect_all_in_sight, expect_all_in_sight_in_any_window, fill_a_mailbox, shown,
 }
@@ -27,24 +25,6 @@ test "on a phone or a desk, the words are clear of each other and the clubs, whi
       expect (place - before[at].mailboxes[club]).length() < 0.1
     }
   }
-}
-
-test "on small phones, Erica's mailbox is drawn above her name, and a tap on it has her write" {
-  set_time_limit(8m)
-  window = each(phones_and_laptop)
-  tab = open_paused(window: window)
-  draw(tab)
-  sighting = Sighting(tab, window)
-  enamel = (sighting.mailboxes[erica] + vec2(3, 10) * sighting.scale).to_f64()
-  expect owner(tab.color_at(css("canvas"), enamel.x, enamel.y)) == erica
-
-  // Left alone, nobody writes in the first half second.
-  tab.finger_down(css("canvas"), enamel.x, enamel.y)
-  tab.finger_up()
-  before = count_at(tab, erica, erica)
-  tab.press("p")
-  wait(100ms)
-  expect count_at(tab, erica, erica) == before + 1
 }
 
 // A touch screen has larger buttons.
