@@ -1,6 +1,6 @@
 // How the words and the chart share the window, in pixels. Each block of words has room kept for
 // the most that it can say, so that only the window's size decides. The style sheets keep the words
-// within that room, and windows.tests checks that they do.
+// within that room, and covering.tests checks that they do.
 import shading { Vec2, vec2 }
 import ../rules/clubs { Club, Counts, all_clubs, club_count }
 import ../rules/routes { Pair, Route }
