@@ -4,7 +4,9 @@ import test_tabs { becomes_true, css, wait }
 import ./kit/colors { brightness, owner }
 import ./kit/logbook { last_marks, look_up_line }
 import ./kit/names { amber, beryl, coral, delft, erica, frost, full_mailbox_notice, no_bag_message }
-import ./kit/page { counts, draw, laptop, postcard_heading, smallest_phone, step_to }
+import ./kit/page {
+  counts, draw, laptop, postcard_heading, smallest_phone, step_to, ticked_suggestions,
+}
 import ./kit/scene { Scene }
 import ./rules/clubs { Club, all_clubs }
 import ./world/hand { Pointer }
@@ -194,4 +196,28 @@ test "D can deliver the bag that's being dragged, and letting go then does nothi
   scene.let_go()
   expect counts(scene.tab)[delft] == "6 6 8 7 8 6" and look_up_line(scene.tab, "Coral") == line
   expect scene.tab.is_visible("Pin a bag")
+}
+
+test "D ticks no suggestion, and a drop ticks the one to hold a bag" {
+  set_time_limit(8m)
+  scene = Scene(window: laptop)
+  step_to(scene.tab, "Amber 6, to Delft")
+  scene.tab.press("d")
+  expect counts(scene.tab)[delft] == "6 6 8 7 8 6" and ticked_suggestions(scene.tab).is_empty()
+
+  scene.drop_on(scene.bag("Amber 7, to Delft"), delft)
+  expect counts(scene.tab)[delft] == "7 7 8 7 8 6"
+  expect ticked_suggestions(scene.tab) == ["Hold a bag back, or tap to pin it"]
+}
+
+test "a pinned Amber 6 that's dropped on Coral goes on to Delft without its pin" {
+  set_time_limit(8m)
+  var scene = Scene(window: laptop)
+  scene.pin("Amber 6, to Delft")
+  scene.drop_on(scene.bag("Amber 6, to Delft"), coral)
+  expect counts(scene.tab) == opening_counts and scene.tab.is_visible("Pin a bag")
+  expect scene.tab.texts(css(".fate")) == ["On its way. 5 cards are waiting for it."]
+
+  scene.play(50)
+  expect counts(scene.tab)[delft] == "6 6 8 8 8 6"
 }

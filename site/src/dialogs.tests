@@ -1,5 +1,8 @@
 // The help and the list of routes. The logbook has logbook.tests.
 import test_tabs { css, open_tab, role, wait }
+import ./kit/names { delft, no_bag_message }
+import ./kit/page { counts, laptop, open_paused }
+import ./kit/scene { Scene }
 
 with test_tabs
 
@@ -54,4 +57,41 @@ test "the routes can be changed without a pointer" {
 
   for other in ["Beryl", "Coral", "Delft", "Frost"] { tab.click("Amber and {other}") }
   expect not tab.is_checked("Amber and Delft") and tab.is_checked("Amber and Frost")
+}
+
+test "a bag finishes its leg on a route that the list has closed, and the route keeps its delay" {
+  set_time_limit(8m)
+  var scene = Scene(window: laptop)
+  tab = copy scene.tab
+  tab.press("r")
+  tab.click("Amber and Delft")
+  tab.click("Done")
+  expect tab.count(css(".delay")) == 8 and not tab.texts(css(".delay")).has("5 s")
+
+  scene.play(30)
+  expect counts(tab)[delft] == "6 6 8 7 8 6"
+  tab.press("r")
+  tab.click("Amber and Delft")
+  expect tab.value("Delay between Amber and Delft") == "5" and tab.texts(css(".delay")).has("5 s")
+}
+
+test "a passing message moves to the list of routes while that's open, and then back" {
+  set_time_limit(8m)
+  tab = open_paused(window: laptop)
+  for key in ["d", "r"] { tab.press(key) }
+  expect tab.texts(css(".message")) == [no_bag_message] and tab.count(css("dialog .message")) == 1
+  expect tab.count(css(".guide li")) == 5
+
+  tab.press("escape")
+  expect tab.texts(css(".message")) == [no_bag_message] and tab.count(css(".guide .message")) == 1
+  expect tab.count(css(".guide li")) == 0
+}
+
+test "while one dialog is open, no key opens another" {
+  set_time_limit(2m)
+  (key, heading) = each(("r", "Routes"), ("?", "How it works"), ("l", "Logbook"))
+  tab = open_tab("/")
+  tab.press(key)
+  for other in ["r", "?", "l"].filter(other => other != key) { tab.press(other) }
+  expect tab.texts(css("dialog h2")) == [heading]
 }

@@ -1,8 +1,10 @@
 // Whatever the pointer can do or find out, the keyboard can too.
 import shading { vec2 }
 import test_tabs { css, open_tab }
-import ./kit/names { heading_for }
-import ./kit/page { count_at, draw, open_paused, postcard_heading, step_to, ticked_suggestions }
+import ./kit/names { amber, beryl, delft, full_mailbox_notice, heading_for }
+import ./kit/page {
+  count_at, counts, draw, laptop, open_paused, postcard_heading, step_to, ticked_suggestions,
+}
 import ./kit/scene { Scene }
 import ./rules/clubs { all_clubs }
 import ./world/spotlight { Spotlight }
@@ -67,6 +69,21 @@ test "H pins the bags that are chosen, and frees them one at a time" {
   expect count_at(scene.tab, freed.to, freed.card.id.writer) >= freed.card.id.number
 }
 
+test "one press of B takes out both of the pins that H has put in" {
+  set_time_limit(8m)
+  var scene = Scene(window: laptop)
+  scene.pin("Amber 6, to Delft")
+  scene.pin("Delft 7, to Beryl")
+  scene.play(200)
+  expect counts(scene.tab)[beryl] == "9 10 8 6 8 7" and counts(scene.tab)[delft] == "5 5 6 9 7 6"
+
+  scene.toggle_pin()
+  expect scene.tab.is_visible("Pin a bag")
+  scene.play(100)
+  expect counts(scene.tab)[beryl] == "12 11 11 9 10 9"
+  expect counts(scene.tab)[delft] == "12 11 11 10 12 10"
+}
+
 test "each club writes when its number is pressed" {
   set_time_limit(8m)
   var scene = Scene()
@@ -80,6 +97,24 @@ test "each club writes when its number is pressed" {
       expect count_at(scene.tab, other, other) == scene.twin.post.ledger.counts[other]
     }
   }
+}
+
+test "a club that's asked three times while a mailbox is full writes once, when the post goes on" {
+  set_time_limit(8m)
+  var scene = Scene(window: laptop)
+  scene.toggle_pin()
+  scene.play(700)
+  for _ in 0..3 { scene.tab.press("1") }
+  scene.play(50)
+  expect scene.tab.is_visible(full_mailbox_notice)
+  expect counts(scene.tab)[amber] == "14 12 15 14 14 13"
+
+  scene.toggle_pin()
+  scene.play(50)
+  expect count_at(scene.tab, amber, amber) == 15
+  scene.tab.press("l")
+  scene.tab.click("wrote Amber 15")
+  expect scene.tab.texts(css(".entry q")) == ["Wish you were here!"]
 }
 
 test "the arrows move the squall, for as long as they're held, and keep it in view" {

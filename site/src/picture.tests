@@ -1,9 +1,9 @@
 // Each kind of thing that's drawn, looked for in the picture where the twin says that it is.
 import shading { Vec2, vec2 }
-import test_tabs { css }
+import test_tabs { TestColor, css }
 import ./kit/colors { brightness, owner }
 import ./kit/names { beryl, coral, delft, frost }
-import ./kit/page { counts, draw }
+import ./kit/page { counts, draw, laptop, step_to }
 import ./kit/scene { Scene }
 import ./rules/bag { Bag }
 import ./rules/clubs { Club, all_clubs }
@@ -33,6 +33,13 @@ fn shows_line(scene: Scene, arc: Arc, club: Club) -> Bool {
   List.filled_by(9, k => arc.at(0.3 + F32(k) * 0.05)).any(place => {
     not is_behind(lookalikes, scene.twin, place) and owner(scene.color_at(place)) == club
   })
+}
+
+// The colors where a held move's ring would be, around the middle of a cell.
+fn rim_of(scene: Scene, center: Vec2) -> List<TestColor> {
+  [vec2(2.3, 0), vec2(-2.3, 0), vec2(0, 2.3), vec2(0, -2.3)].map(
+    out => scene.color_at(center + out)
+  )
 }
 
 // How many places in a small box are dark.
@@ -100,11 +107,28 @@ test "a club that's holding cards has its flag up, and their moves are rings on 
   expect moves.size >= 3
   for move in moves {
     center = scene.layout.chart.cell(delft, table_of(move.player), move.cell)
-    rim = [vec2(2.3, 0), vec2(-2.3, 0), vec2(0, 2.3), vec2(0, -2.3)].map(
-      out => scene.color_at(center + out)
-    )
+    rim = rim_of(scene, center)
     expect rim.any(color => owner(color) == move.player) and owner(scene.color_at(center)) is none
   }
+}
+
+test "a held move has no ring on a board that still shows the last game" {
+  set_time_limit(8m)
+  var scene = Scene(window: laptop)
+  scene.play(419)
+  step_to(scene.tab, "Beryl 14, to Coral")
+  expect scene.tab.texts(css(".postcard q")) == ["Our disc goes in column 3."]
+  expect scene.tab.texts(css(".fate"))[0].starts_with("Held, ")
+
+  // The last game has Amber's disc in that cell, and Beryl's in the bottom row's first.
+  draw(scene.tab)
+  (chart, played, corner) =
+    (scene.layout.chart, Cell { column: 2, row: 0 }, Cell { column: 0, row: 0 })
+  expect [played, corner].map(cell => owner(scene.color_at(chart.cell(beryl, 0, cell))))
+    == [beryl, none]
+  expect owner(scene.color_at(chart.cell(coral, 0, corner))) == beryl
+  expect owner(scene.color_at(chart.cell(coral, 0, played))) is not none
+  expect not rim_of(scene, chart.cell(coral, 0, played)).any(color => owner(color) == beryl)
 }
 
 test "the routes have buoys and delays, and bags fly along them in their writers' colors" {

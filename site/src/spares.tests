@@ -81,3 +81,19 @@ test "while Amber 6 is in two bags, N stops at both, and D delivers the one that
   scene.let_go()
   expect counts(tab)[delft] == "6 6 8 7 8 6" and tab.is_visible("Let the bags go")
 }
+
+test "a chosen second copy keeps the postcard, and isn't sent on if it's dropped on another club" {
+  set_time_limit(8m)
+  var scene = Scene(window: laptop)
+  airship = race_amber_6(edit scene, 100)
+  scene.tab.press("n")
+  step_to(scene.tab, "Amber 6, to Delft")
+  scene.play(200)
+  expect scene.tab.texts(css(".postcard h2, .fate"))
+    == ["Amber 6, to Delft", "Opened, after all that came before it."]
+
+  scene.drop_on(airship, coral)
+  expect last_marks(scene.tab, "Coral", 1) == ["threw away Amber 6"]
+  scene.tab.press("d")
+  expect scene.tab.is_visible(no_bag_message)
+}
