@@ -1,9 +1,12 @@
 // The logbook as a learner meets it. Without a GPU the world stays at its opening scene.
 import test_tabs { BoundingBox, BrowserTab, TestColor, css, open_tab, role, wait }
 import ./kit/logbook { chosen_title, is_in_view, line_of, mark }
-import ./kit/names { beryl, delft, verdict_on_erica_4 }
-import ./kit/page { cards_read, count_at, draw, open_paused, ticked_suggestions }
+import ./kit/names { beryl, delft, no_bag_message, verdict_on_erica_4 }
+import ./kit/page {
+  cards_read, count_at, draw, laptop, open_paused, smallest_phone, ticked_suggestions,
+}
 import ./kit/scene { Scene }
+import ./kit/sight { shown }
 import ./page/words
 import ./world/world { World }
 
@@ -49,12 +52,24 @@ test "Erica's line begins with what her mailbox did before the page opened" {
   expect tab.count(css(".stamp.face")) == 45 + 1  // One is in the legend.
 }
 
+// test/hidden-message.sh checks that nothing shows through the logbook, which takes a screenshot.
 test "no message lies over the logbook" {
-  tab = open_tab("/")
-  tab.press("h")
-  expect tab.count(css(".message")) == 1
+  set_time_limit(8m)
+  (window, key) = each((laptop, "d"), (smallest_phone, "h"))
+  tab = open_paused(window: window)
+  for press in [key, "r", "escape"] { tab.press(press) }
+  expect tab.texts(css(".message")) == [no_bag_message]
   tab.press("l")
   expect tab.count(css("dialog")) == 1 and tab.count(css("dialog .message")) == 0
+
+  // Only a popover can be in front of a modal dialog, so a message that's left is behind it.
+  expect tab.count(css("dialog.logbook:modal")) == 1
+  expect tab.count(css(".message:popover-open, :popover-open .message")) == 0
+  logbook = tab.bounding_box(role(:dialog))
+  for box in shown(tab, ".message") {
+    expect is_within((box.x, box.y), logbook)
+    expect is_within((box.x + box.width, box.y + box.height), logbook)
+  }
 }
 
 test "the wheel and the keys scroll it" {
