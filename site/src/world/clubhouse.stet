@@ -5,6 +5,7 @@ import ../rules/card { Card, CardId, Message, includes }
 import ../rules/clubs { Club }
 import ../rules/game { Board, Move, table_count, table_of }
 import ../rules/mailbox { Mailbox }
+import ../rules/post { Outcome, opened_by }
 import ./events { Event, Opening }
 import ./orbit { Orbit, cards_of }
 
@@ -73,8 +74,45 @@ pub fn Clubhouse.new(club: Club) -> Clubhouse {
   Clubhouse { club, tables, thinking_time: F32(club) * 0.3 }
 }
 
+// Shows what the mailbox did with a card that has just landed.
+pub fn Clubhouse.show_landing(
+  edit self,
+  card: Card,
+  outcome: Outcome,
+  now: F64,
+  edit events: List<Event>,
+) {
+  spec is_new = outcome is :opened(_) | :held
+  proved require if outcome is :opened(_) | :held {
+    not includes(cards_of(@orbit.satellites), card.id)
+  }
+
+  claim @club == old @club
+  claim identical(cards_in(@unread), cards_in(old @unread) + opened_by(outcome))
+  claim if is_new {
+    identical(cards_of(@orbit.satellites), cards_of(old @orbit.satellites) + [card])
+  } else {
+    identical(self, old self)
+  }
+
+  match outcome {
+    :opened(cards) => {
+      @take_in(card, cards, now)
+      if cards.size > 1 {
+        events.push(Event { club: @club, what: :straggler(card, cards.size - 1) })
+      }
+    }
+    :held => {
+      @take_in(card, [], now)
+      events.push(Event { club: @club, what: :held(card) })
+    }
+    :duplicate => events.push(Event { club: @club, what: :duplicate(card) })
+    :passed_on => return
+  }
+}
+
 // Each card that lands goes into orbit, even if it's only there for a moment.
-pub fn Clubhouse.take_in(edit self, card: Card, opened: [Card], now: F64) {
+fn Clubhouse.take_in(edit self, card: Card, opened: [Card], now: F64) {
   proved require not includes(cards_of(@orbit.satellites), card.id)
   claim identical(cards_of(@orbit.satellites), cards_of(old @orbit.satellites) + [card])
   claim identical(cards_in(@unread), cards_in(old @unread) + opened) and @club == old @club

@@ -3,17 +3,15 @@ import math { pi }
 import random { Rng }
 import shading { Vec2, direction, saturate, sin, smoothstep, vec2 }
 import ../rules/bag { Bag, is_signposted, legs_left }
-import ../rules/card { Card, includes }
 import ../rules/clubs { Club, all_clubs, club_count }
-import ../rules/logbook { Logbook, is_log_of }
-import ../rules/post { Outcome, Post, are_same_or_new, opened_by }
+import ../rules/logbook { Logbook, has_landed, is_log_of }
+import ../rules/post { Outcome, Post, are_same_or_new }
 import ../rules/routes { Network, Pair, Route, has_route }
 import ../rules/signposts { Signposts }
 import ./chart { Arc, Chart }
-import ./clubhouse { Clubhouse, cards_in, keeps_up_with, only_arrivals_orbit }
+import ./clubhouse { Clubhouse, keeps_up_with, only_arrivals_orbit }
 import ./events { Event }
 import ./holds { Holds }
-import ./orbit { cards_of }
 import ./sparks { Sparks }
 import ./squall { Squall }
 
@@ -169,16 +167,7 @@ pub fn World.deliver(edit self, number: Int, club: Club) {
   }
 
   at = @post.bags.find_where(bag => bag.number == number) else panic("that bag isn't out")
-  card = @post.bags[at].card
-  spec before = @post
-  proof only_arrivals_orbit(@clubhouses[club], @post.mailboxes[club], card.id)
-  outcome = @post.deliver(at, club, @network.signposts())
-  proof keep_to_routes(before.bags[..at] + before.bags[at + 1..], @post.bags, @network)
-  @logbook.note_landing(club, card.id, outcome, @time, @post, proof_only(before))
-  show_landing(edit @clubhouses[club], card, outcome, @time, edit @longest_cascade, edit @untold)
-
-  // Only this club's mailbox and orbit have changed, and by the same cards.
-  prove keeps_up_with(@clubhouses[club], @post.mailboxes[club])
+  @land(at, club, (edit post, ways) => post.deliver(at, club, ways))
   @holds.forget(number)
 }
 
@@ -212,7 +201,6 @@ pub fn World.step(edit self, seconds: F32) -> List<Event> {
     every next in clubhouse.unread { @time - next.opened_at < 2.8 }
   }
 
-  var events = replace(edit @untold, [])
   @time += seconds
   @squall.step(seconds)
   @carry_bags(seconds)
@@ -225,7 +213,8 @@ pub fn World.step(edit self, seconds: F32) -> List<Event> {
     stays_put(bag, carried.bags[at], seconds, old @holds)
   }
 
-  @land_bags(edit events)
+  @land_bags()
+  var events = replace(edit @untold, [])
   for edit clubhouse in @clubhouses { clubhouse.step(seconds, @time, edit events) }
   if not @is_backed_up() { @write_cards(edit events) }
   prove are_same_or_new(@post, carried) and keeps_flying(@post, carried)
@@ -281,7 +270,7 @@ fn World.speed_of(self, bag: Bag) -> F32 {
   @squall.pace_at(@leg_of(bag).at(saturate(bag.progress)), @chart) / @route_of(bag).delay()
 }
 
-fn World.land_bags(edit self, edit events: List<Event>) {
+fn World.land_bags(edit self) {
   spec signposts = old @network.signposts()
   claim identical(@network, old @network) and identical(@post.ledger, old @post.ledger)
   claim are_same_or_new(@post, old @post) and are_sent_by(signposts, @post, old @post)
@@ -303,57 +292,44 @@ fn World.land_bags(edit self, edit events: List<Event>) {
       legs_beyond(@post.bags, club, signposts) == legs_beyond(old @post.bags, club, signposts)
     }
 
-    (club, card) = (@post.bags[at].to, @post.bags[at].card)
-    spec before = @post
-    proof only_arrivals_orbit(@clubhouses[club], @post.mailboxes[club], card.id)
-    outcome = @post.land(at, @network.signposts())
-    proof keep_to_routes(before.bags[..at] + before.bags[at + 1..], @post.bags, @network)
-    proof one_fewer_has_arrived(before.bags, @post.bags, at)
-    @logbook.note_landing(club, card.id, outcome, @time, @post, proof_only(before))
-    show_landing(edit @clubhouses[club], card, outcome, @time, edit @longest_cascade, edit events)
+    @end_leg(at)
   }
 }
 
-fn show_landing(
-  edit clubhouse: Clubhouse,
-  card: Card,
-  outcome: Outcome,
-  now: F64,
-  edit longest_cascade: Int,
-  edit events: List<Event>,
-) {
-  spec is_new = outcome is :opened(_) | :held
-  proved require if outcome is :opened(_) | :held {
-    not includes(cards_of(clubhouse.orbit.satellites), card.id)
+// The bag at this position has finished its leg, and lands where it was bound.
+fn World.end_leg(edit self, at: Size) {
+  proved require at < @post.bags.size and has_arrived(@post.bags[at])
+  spec signposts = old @network.signposts()
+  claim identical(@network, old @network) and identical(@post.ledger, old @post.ledger)
+  claim are_same_or_new(@post, old @post) and are_sent_by(signposts, @post, old @post)
+  claim keeps_flying(@post, old @post)
+  claim @post.bags.count(has_arrived) == (old @post.bags).count(has_arrived) - 1
+  claim every club: Club {
+    legs_beyond(@post.bags, club, signposts) == legs_beyond(old @post.bags, club, signposts)
   }
 
-  claim clubhouse.club == old clubhouse.club
-  claim identical(cards_in(clubhouse.unread), cards_in(old clubhouse.unread) + opened_by(outcome))
-  claim if is_new {
-    identical(
-      cards_of(clubhouse.orbit.satellites),
-      cards_of(old clubhouse.orbit.satellites) + [card],
-    )
-  } else {
-    identical(clubhouse, old clubhouse)
-  }
+  claim terminates
 
-  club = clubhouse.club
-  match outcome {
-    :opened(cards) => {
-      clubhouse.take_in(card, cards, now)
-      longest_cascade = max(longest_cascade, cards.size - 1)
-      if cards.size > 1 {
-        events.push(Event { club, what: :straggler(card, cards.size - 1) })
-      }
-    }
-    :held => {
-      clubhouse.take_in(card, [], now)
-      events.push(Event { club, what: :held(card) })
-    }
-    :duplicate => events.push(Event { club, what: :duplicate(card) })
-    :passed_on => return
-  }
+  @land(at, @post.bags[at].to, (edit post, ways) => post.land(at, ways))
+  proof one_fewer_has_arrived(old @post.bags, @post.bags, at)
+}
+
+// The bag at this position lands at the club, and the logbook and the picture follow suit.
+// `set_down` tells the post how it came. It's passed in so that only a delivery by hand has any way
+// to reach `Post.deliver`, as app.stet claims.
+fn World.land(edit self, at: Size, club: Club, set_down: fn(edit Post, Signposts) -> Outcome) {
+  card = @post.bags[at].card
+  spec before = @post
+  proof only_arrivals_orbit(@clubhouses[club], @post.mailboxes[club], card.id)
+  outcome = set_down(edit @post, @network.signposts())
+  proved require has_landed(club, card.id, outcome, @post, before)
+  proof keep_to_routes(before.bags[..at] + before.bags[at + 1..], @post.bags, @network)
+  @logbook.note_landing(club, card.id, outcome, @time, @post, proof_only(before))
+  @clubhouses[club].show_landing(card, outcome, @time, edit @untold)
+  if outcome is :opened(cards) { @longest_cascade = max(@longest_cascade, cards.size - 1) }
+
+  // Only this club's mailbox and orbit have changed, and by the same cards.
+  prove keeps_up_with(@clubhouses[club], @post.mailboxes[club])
 }
 
 fn has_arrived(bag: Bag) -> Bool { bag.progress >= 1 }

@@ -18,7 +18,8 @@ pub fn settle(edit world: World) -> List<Event> {
     world.time += 0.1
     world.squall.step(0.1)
     world.carry_bags(0.1)
-    world.land_bags(edit events)
+    world.land_bags()
+    events.append(replace(edit world.untold, []))
     for edit clubhouse in world.clubhouses { clubhouse.step(0.1, world.time, edit events) }
   }
 
@@ -31,8 +32,7 @@ pub fn fly_home(edit world: World, number: Int) {
     world.post.bags.find_where(bag => bag.number == number) else panic("it's out"),
     2,
   )
-  var events = List<Event>()
-  world.land_bags(edit events)
+  world.land_bags()
 }
 
 // Checks the three rules against the events that a viewer sees. The order isn't judged by the
@@ -190,12 +190,12 @@ test "a bag on the slowest route gets there, even with the squall held over it a
   ends = Pair { low: 2, high: 4 }
   world.stretch(ends, vec2(0, pull_for(24)))
   _ = world.post.write(4, :greeting, world.network.signposts())
-  var seconds = 0, events = List<Event>()
+  var seconds = 0
   while world.post.bags.first_where(bag => bag.from == 4 and bag.to == 2) is some(bag) {
     expect seconds <= 500
     world.squall.spot = world.leg_of(bag).at(bag.progress) / world.chart.radius
     world.carry_bags(1)
-    world.land_bags(edit events)
+    world.land_bags()
     seconds += 1
   }
 
