@@ -13,8 +13,13 @@ cp -R site/src site/index.html site/style.css "$copy/site"
 
 look_after() {
   seconds=$1 least_count=$2
-  sed -e "s/while world.time < 30 or/while world.time < $seconds or/" \
-    -e "s/world.step(0.05)/world.step(0.2)/" site/src/world/world.stet > "$copy/site/src/world/world.stet"
+  world=site/src/world/world.stet
+  sed -e "s/^const least_head_start = .*/const least_head_start = $seconds/" \
+    -e "s/^const head_start_step: F32 = .*/const head_start_step: F32 = 0.2/" $world > "$copy/$world"
+  if [ "$(diff $world "$copy/$world" | grep -c '^>')" != 2 ]; then
+    echo "$world no longer has the two constants that this rewrites" >&2
+    exit 1
+  fi
 
   cat > "$copy/site/src/long_sitting.tests" <<TEST
 import test_tabs

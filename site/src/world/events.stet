@@ -1,4 +1,4 @@
-// What happens in the world, for the sparks, the captions and the chimes to tell of.
+// What happens in the world, for the sparks and the chimes to tell of.
 import shading { Vec2 }
 import ../rules/card { Card }
 import ../rules/clubs { Club }

@@ -29,6 +29,9 @@ pub fn Satellite.offset(self) -> Vec2 {
   inner.mix(on_outer_ring(@angle), saturate((@radius - inner_radius) / ring_gap))
 }
 
+// A card nears its ring ever more slowly, so this allows it to be a little short.
+pub fn Satellite.has_spiraled_out(self) -> Bool { @radius > inner_radius - 4 }
+
 // The club's boards are just below the inner ring. So the outer one is a horseshoe, whose cards go
 // over the top by its outside lane and come back by its inside one.
 fn on_outer_ring(angle: F32) -> Vec2 {

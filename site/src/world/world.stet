@@ -58,20 +58,31 @@ pub fn World.new(seed: Int) -> World {
   World { clubhouses: all_clubs.map(club => Clubhouse(club)), rng: random.new(seed) }
 }
 
-// The world that the page opens on, which has run until there's plenty to see.
+// The page opens on a world that has had a head start, in seconds. The least lets the games get
+// going, and the most keeps the page from taking long to open if few cards are ever held.
+// test/long-sitting.sh rewrites the lines for `least_head_start` and `head_start_step` in a copy of
+// this file, so keep it in step with them.
+const least_head_start = 30
+const most_head_start = 120
+const head_start_step: F32 = 0.05
+
+// The head start goes on until there are this many held cards to look at.
+const cards_to_open_on = 8
+
 pub fn World.under_way() -> World {
   var world = World(1)
-  while world.time < 30 or (world.time < 120 and world.cards_in_orbit() < 8) {
-    _ = world.step(0.05)
+  while world.time < least_head_start
+      or (world.time < most_head_start and world.count_spiraled_out() < cards_to_open_on) {
+    _ = world.step(head_start_step)
   }
 
   world.sparks = Sparks()
   world
 }
 
-// Only those that have had time to spiral out are counted.
-fn World.cards_in_orbit(self) -> Int {
-  @clubhouses.sum(clubhouse => clubhouse.orbit.satellites.count(satellite => satellite.radius > 62))
+// How many of the cards in orbit have had time to reach a ring.
+fn World.count_spiraled_out(self) -> Int {
+  @clubhouses.sum(clubhouse => clubhouse.orbit.satellites.count(one => one.has_spiraled_out()))
 }
 
 // Sparks don't follow the islands when those move, so they're put out.
