@@ -1,20 +1,21 @@
 // The card in the spotlight, with its counts set above its reader's.
 import ../livery
 import ../rules/clubs { Club, Counts, all_clubs }
+import ../rules/status
 import ../world/spotlight { Subject }
 import ./labels { InLivery, are_long, digits }
 import ./session
 import ./words
 
 pub view Postcard(subject: Subject) {
-  live status = subject.status(session.world)
+  live fate = status.at_club(session.world.post, subject.card, subject.reader)
   live read = session.world.post.mailboxes[subject.reader].diary.counts
   live writer = subject.card.id.writer
   live longest = max(digits(@read), digits(subject.card.counts))
 
   <article
     class="postcard"
-    class.opened={@status == :opened}
+    class.opened={@fate == :opened}
     class.brief={not session.layout.wording.has_message}
     class.upright={session.layout.chart.is_upright}
     style.font-size="{session.layout.postcard_type()}px"
@@ -35,7 +36,7 @@ pub view Postcard(subject: Subject) {
       needed={subject.card.counts}
       longest={@longest}
     />
-    <p class="fate">{words.status(@status)}</p>
+    <p class="fate">{words.status(@fate)}</p>
   </article>
 }
 

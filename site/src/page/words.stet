@@ -3,8 +3,8 @@ import ../livery
 import ../rules/card { Card, CardId }
 import ../rules/clubs { Club }
 import ../rules/comparison { Side, Verdict }
+import ../rules/status as statuses { Status }
 import ../world/fates { Fate }
-import ../world/spotlight { Status }
 
 const greetings: List<Text> = [
   "Wish you were here!",

@@ -2,7 +2,6 @@ import ../rules/clubs { others }
 import ../rules/comparison { Order }
 import ../rules/game { Cell, Move }
 import ../rules/mailbox { Mailbox }
-import ../world/spotlight { Subject }
 import ../world/world { World }
 
 fn id(writer: Int, number: Int) -> CardId { CardId { writer, number } }
@@ -22,7 +21,7 @@ test "with Delft 7 pinned, Delft 9 is said to wait for it, and for six that are 
   beryl = world.post.mailboxes[1]
   card = beryl.held.first_where(one => one.id == id(3, 9)) else panic("Beryl holds it")
   expect card.counts == [9, 8, 10, 8, 10, 8] and beryl.diary.counts == [9, 12, 8, 6, 8, 7]
-  expect status(Subject { card, reader: 1 }.status(world))
+  expect status(statuses.at_club(world.post, card, 1))
     == "Held, waiting for Delft 7. Coral 9 and 5 more have come, but are held too."
 }
 
@@ -46,8 +45,7 @@ test "each held card's sentences go through its short counts by club, and then b
     for _ in 0..5 { _ = world.step(0.2) }
     for mailbox in world.post.mailboxes {
       for card in mailbox.held {
-        expect status(Subject { card, reader: mailbox.club }.status(world))
-          == plain_fate(card, mailbox)
+        expect status(statuses.at_club(world.post, card, mailbox.club)) == plain_fate(card, mailbox)
         checked += 1
       }
     }

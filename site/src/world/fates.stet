@@ -1,7 +1,7 @@
 // What has become of a card in the logbook, at each club that it's addressed to.
 import ../rules/card { Card, CardId, includes }
 import ../rules/clubs { Club }
-import ./spotlight { Subject }
+import ../rules/status
 import ./world { World }
 
 // `seconds` run from the card's first landing until the mailbox opened it.
@@ -16,7 +16,7 @@ pub fn at_club(world: World, card: Card, reader: Club) -> Fate {
   claim (result is :opened_as_it_landed | :freed(_, _)) == includes(mailbox.diary.entries, card.id)
   claim (result is :held(_)) == includes(mailbox.held, card.id)
 
-  match Subject { card, reader }.status(world) {
+  match status.at_club(world.post, card, reader) {
     :on_its_way(_) => return :on_its_way
     :held(missing, _) => return :held(missing)
     :opened => {}

@@ -3,10 +3,9 @@
 // it opens.
 import shading { Vec2 }
 import ../rules/bag { Bag }
-import ../rules/card { Card, CardId, includes }
+import ../rules/card { Card }
 import ../rules/clubs { Club }
-import ../rules/mailbox { Mailbox }
-import ../rules/post { every_missing_card_is_in_a_bag, is_missing }
+import ../rules/status
 import ./targets { Target }
 import ./world { World }
 
@@ -15,13 +14,6 @@ const lingering_seconds: F32 = 2.5
 // A card has several addressees, and its story is different for each. It can be in several bags at
 // once, so `chosen_bag` has the number of the one that the learner chose it in, if they did.
 pub data Subject { card: Card, reader: Club, chosen_bag: Int? = none }
-
-// `keeps_waiting` counts the reader's held cards that need this one. `held_too` has the cards that
-// this one needs which have come, but are held in the same mailbox.
-pub type Status =
-  | on_its_way(keeps_waiting: Int)
-  | held(missing: List<CardId>, held_too: List<CardId>)
-  | opened
 
 pub type Spotlight { pub readonly subject: Subject? = none, lingered: F32 = 0 }
 
@@ -71,8 +63,8 @@ fn Subject.position(self, world: World) -> Int? {
 }
 
 pub fn Spotlight.step(edit self, world: World, seconds: F32) {
-  if @subject?.status(world) == Status.opened and @subject?.bag(world) is none {
-    @lingered += seconds
+  if @subject is some(subject) and subject.bag(world) is none {
+    if status.at_club(world.post, subject.card, subject.reader) == :opened { @lingered += seconds }
   }
 
   if @subject is none or @lingered > lingering_seconds {
@@ -119,79 +111,6 @@ fn last_in_line(world: World) -> Subject? {
   mailbox = try world.post.mailboxes.max_by(one => one.held.size)
   Subject { card: try mailbox.held.last(), reader: mailbox.club }
 }
-
-pub fn Subject.status(self, world: World) -> Status {
-  spec reader = world.post.mailboxes[@reader]
-  claim (result is :opened) == includes(reader.diary.entries, @card.id)
-  claim (result is :held(_, _)) == includes(reader.held, @card.id)
-
-  claim if result is :on_its_way(waiting) {
-    waiting == reader.held.count(card => card.past.has(@card.id))
-  }
-
-  // A held card is said to wait for just the cards that are missing, and names each of them once.
-  claim if result is :held(named, _) and reader.held.has(@card) {
-    every id: CardId {
-      named.count(other => other == id) == if is_missing(id, @card, reader) { 1 } else { 0 }
-    }
-  }
-
-  // The two lists account once for each card by which the reader's counts fall short, and no other.
-  claim if result is :held(named, held_too) and reader.held.has(@card) {
-    every id: CardId {
-      named.count(other => other == id) + held_too.count(other => other == id)
-        == if reader.diary.counts[id.writer] < id.number <= @card.counts[id.writer] { 1 } else { 0 }
-    }
-  }
-
-  mailbox = world.post.mailboxes[@reader]
-  if mailbox.diary.has(@card.id) { return :opened }
-  if not mailbox.has_received(@card.id) {
-    return :on_its_way(mailbox.held.count(waiting => waiting.follows(@card.id)))
-  }
-
-  var missing = List<CardId>()
-  for at, bag in world.post.bags {
-    invariant every id in missing { is_missing(id, @card, reader) }
-    invariant every id: CardId { missing.count(other => other == id) <= 1 }
-    invariant every seen in world.post.bags[..at] {
-      if world.post.is_awaited(seen, @reader, @card) { missing.has(seen.card.id) }
-    }
-
-    is_new = not missing.has(bag.card.id)
-    if is_new and world.post.is_awaited(bag, @reader, @card) { missing.push(bag.card.id) }
-  }
-
-  prove if reader.held.has(@card) {
-    every id: CardId { missing.has(id) == is_missing(id, @card, reader) }
-  } by {
-    every_missing_card_is_in_a_bag(world.post, @reader, @card)
-  }
-
-  :held(in_order(missing), in_order(held_before(@card, mailbox)))
-}
-
-// The mailbox's held cards that came before this one.
-fn held_before(card: Card, mailbox: Mailbox) -> List<CardId> {
-  claim every id: CardId {
-    result.count(other => other == id)
-      == if card.past.has(id) and includes(mailbox.held, id) { 1 } else { 0 }
-  }
-
-  var found = List<CardId>()
-  for at, waiting in mailbox.held {
-    invariant every id: CardId {
-      found.count(other => other == id)
-        == if card.past.has(id) and includes(mailbox.held[..at], id) { 1 } else { 0 }
-    }
-
-    if card.follows(waiting.id) { found.push(waiting.id) }
-  }
-
-  found
-}
-
-fn in_order(ids: [CardId]) -> List<CardId> { ids.sorted_by(id => (id.writer, id.number)) }
 
 // Where it is on the chart, which is nowhere once it has been read and its chosen bag has gone.
 pub fn Subject.place(self, world: World) -> Vec2? {

@@ -1,22 +1,28 @@
 import ../kit/names { bag_with }
+import ../rules/card { CardId }
 import ../rules/routes { Pair }
+import ../rules/status { Status }
 import ./world { run_for }
+
+fn status_of(subject: Subject, world: World) -> Status {
+  status.at_club(world.post, subject.card, subject.reader)
+}
 
 test "by itself it follows a held card until it opens, and then finds another" {
   var world = World.under_way(), spotlight = Spotlight(world)
   first = copy (spotlight.subject else panic("some cards are held"))
-  expect first.status(world) is :held(missing, _) and not missing.is_empty()
+  expect status_of(first, world) is :held(missing, _) and not missing.is_empty()
 
   var seconds_open = 0.0
   while spotlight.subject?.card.id == first.card.id and spotlight.subject?.reader == first.reader {
     expect world.time < 200
     _ = world.step(0.1)
     spotlight.step(world, 0.1)
-    if first.status(world) == :opened { seconds_open += 0.1 }
+    if status_of(first, world) == :opened { seconds_open += 0.1 }
   }
 
   expect seconds_open > 2 and first.place(world) is none
-  expect spotlight.subject?.status(world) is some(:held(_, _))
+  expect spotlight.subject is some(next) and status_of(next, world) is :held(_, _)
 }
 
 test "a bag that's pointed at is followed, and it counts the cards that wait for it" {
@@ -34,7 +40,7 @@ test "a bag that's pointed at is followed, and it counts the cards that wait for
   waiting = world.post.mailboxes[bag.to].held.count(
     card => card.counts[bag.card.id.writer] >= bag.card.id.number
   )
-  expect waiting > 5 and subject.status(world) == :on_its_way(waiting)
+  expect waiting > 5 and status_of(subject, world) == :on_its_way(waiting)
   expect subject.card.id == bag.card.id and subject.place(world) == world.place_of(bag)
 }
 
@@ -68,7 +74,7 @@ test "a pinned bag is shown for the club that still waits for it, once the other
 
   spotlight.point_at(world, :bag(bag.number))
   subject = spotlight.subject else panic("it was pointed at")
-  expect subject.status(world) == :on_its_way(world.post.mailboxes[4].held.size)
+  expect status_of(subject, world) == :on_its_way(world.post.mailboxes[4].held.size)
   expect subject.reader == 4 and subject.place(world) == world.place_of(bag)
 }
 
