@@ -21,7 +21,7 @@ import ./weather
 pub fn draw(canvas: HTMLCanvasElement, world: World, hand: Hand, spotlight: Spotlight) {
   var frame = Frame.new(canvas)
   light = Light(world.time, world.chart.size.y / F32(frame.height))
-  target = hand.target(world)
+  (target, framed) = (hand.target(world), spotlight.framed(world))
   scene = frame.render_to_texture(frame.width, frame.height, transparent, (edit pass) => {
     pass.camera = world.chart.camera()
     sea.draw(edit pass, world.chart, light)
@@ -32,10 +32,10 @@ pub fn draw(canvas: HTMLCanvasElement, world: World, hand: Hand, spotlight: Spot
     // A thick bundle of threads would hide the boards if it lay over them.
     postcards.draw_threads(edit pass, world, light)
     boards.draw(edit pass, world, light)
-    postcards.draw(edit pass, world, spotlight.subject, light)
+    postcards.draw(edit pass, world, framed, light)
     if hand.delivery(world) is some(delivery) { ring.draw(edit pass, delivery, world.chart, light) }
     bags.draw(edit pass, world, target, light)
-    if spotlight.subject?.place(world) is some(place) { marker.draw(edit pass, place, light) }
+    if framed?.place is some(place) { marker.draw(edit pass, place, light) }
     sparks.draw(edit pass, world.sparks, light)
   })
 

@@ -5,7 +5,8 @@ import shading { Quad, Rgb, Vec2, abs, cos, direction, fract, sin, smoothstep, v
 import ../livery
 import ../rules/clubs { Club, all_clubs, club_count }
 import ../world/orbit { Satellite }
-import ../world/spotlight { Subject }
+import ../world/spotlight { Framed }
+import ../world/targets { Target }
 import ../world/threads
 import ../world/world { World }
 import ./light { Light, ink, lamplight, paper }
@@ -30,17 +31,14 @@ data Sprite {
 }
 
 // The card in the frame lies on top, and the others are shaded as they pass it.
-pub fn draw(edit pass: RenderPass, world: World, framed: Subject?, light: Light) {
-  // The frame may be on a second copy of a card that's in orbit.
-  framed_card = if framed?.bag(world) is none { framed } else { none }
+pub fn draw(edit pass: RenderPass, world: World, framed: Framed?, light: Light) {
   sprites = world.clubhouses.flat_map(
     clubhouse => clubhouse.orbit.satellites.map(
-      satellite => sprite_of(satellite, clubhouse.club, world, framed_card)
+      satellite => sprite_of(satellite, clubhouse.club, world, framed)
     )
   )
 
-  frame = framed?.place(world)
-  (has_frame, frame_at) = (frame is not none, frame else Vec2.zero())
+  (has_frame, frame_at) = (framed is not none, framed?.place else Vec2.zero())
   pass.draw_quads(
     gpu.Buffer.of(sprites.sorted_by(sprite => (sprite.is_framed, sprite.at.y))),
     :premultiplied,
@@ -54,7 +52,7 @@ pub fn draw(edit pass: RenderPass, world: World, framed: Subject?, light: Light)
   )
 }
 
-fn sprite_of(satellite: Satellite, club: Club, world: World, framed: Subject?) -> Sprite {
+fn sprite_of(satellite: Satellite, club: Club, world: World, framed: Framed?) -> Sprite {
   (card, read) = (satellite.card, world.post.mailboxes[club].diary.counts)
   behind = all_clubs.filter(writer => card.counts[writer] > read[writer])
   var lacking = [ink; club_count]
@@ -67,7 +65,7 @@ fn sprite_of(satellite: Satellite, club: Club, world: World, framed: Subject?) -
     numeral: Numeral(card.id.number),
     lacking,
     lacks: F32(behind.size),
-    is_framed: framed is some(subject) and subject.reader == club and subject.card.id == card.id,
+    is_framed: framed?.target == Target.card(club, card.id),
   }
 }
 

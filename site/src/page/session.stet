@@ -67,14 +67,14 @@ pub fn toggle_pin() {
 pub fn skip_spotlight(steps: Int) { @spotlight.skip(@world, steps) }
 
 pub fn toggle_pin_in_spotlight() {
-  bag = @spotlight.subject?.bag(@world) else return ask_for_a_bag()
+  bag = @spotlight.bag(@world) else return ask_for_a_bag()
   @world.holds.toggle_pin(bag.number)
   acknowledge(:held_bag)
 }
 
 pub fn deliver_in_spotlight() {
   subject = @spotlight.subject else return ask_for_a_bag()
-  bag = subject.bag(@world) else return ask_for_a_bag()
+  bag = @spotlight.bag(@world) else return ask_for_a_bag()
   @hand.deliver(edit @world, Delivery { bag, club: subject.reader })
 }
 

@@ -116,11 +116,11 @@ fn Learner.act(edit self, meddling: Meddling) {
     :toggle_pin => @world.toggle_pin()
     :skip_and_pin(steps) => {
       @spotlight.skip(@world, steps)
-      if @spotlight.subject?.bag(@world) is some(bag) { @world.holds.toggle_pin(bag.number) }
+      if @spotlight.bag(@world) is some(bag) { @world.holds.toggle_pin(bag.number) }
     }
     :skip_and_deliver(steps) => {
       @spotlight.skip(@world, steps)
-      if @spotlight.subject is some(subject) and subject.bag(@world) is some(bag) {
+      if @spotlight.subject is some(subject) and @spotlight.bag(@world) is some(bag) {
         @hand.deliver(edit @world, Delivery { bag, club: subject.reader })
       }
     }

@@ -1,5 +1,4 @@
 import ../kit/names { bag_with }
-import ../rules/card { CardId }
 import ../rules/routes { Pair }
 import ../rules/status { Status }
 import ./world { run_for }
@@ -13,6 +12,7 @@ test "by itself it follows a held card until it opens, and then finds another" {
   first = copy (spotlight.subject else panic("some cards are held"))
   expect status_of(first, world) is :held(missing, _) and not missing.is_empty()
 
+  unmoved = copy spotlight
   var seconds_open = 0.0
   while spotlight.subject?.card.id == first.card.id and spotlight.subject?.reader == first.reader {
     expect world.time < 200
@@ -21,7 +21,7 @@ test "by itself it follows a held card until it opens, and then finds another" {
     if status_of(first, world) == :opened { seconds_open += 0.1 }
   }
 
-  expect seconds_open > 2 and first.place(world) is none
+  expect seconds_open > 2 and unmoved.framed(world) is none
   expect spotlight.subject is some(next) and status_of(next, world) is :held(_, _)
 }
 
@@ -41,7 +41,7 @@ test "a bag that's pointed at is followed, and it counts the cards that wait for
     card => card.counts[bag.card.id.writer] >= bag.card.id.number
   )
   expect waiting > 5 and status_of(subject, world) == :on_its_way(waiting)
-  expect subject.card.id == bag.card.id and subject.place(world) == world.place_of(bag)
+  expect subject.card.id == bag.card.id and spotlight.framed(world)?.place == world.place_of(bag)
 }
 
 test "a bag is shown as its next stop will get it, or its addressee if it's only passing through" {
@@ -75,7 +75,7 @@ test "a pinned bag is shown for the club that still waits for it, once the other
   spotlight.point_at(world, :bag(bag.number))
   subject = spotlight.subject else panic("it was pointed at")
   expect status_of(subject, world) == :on_its_way(world.post.mailboxes[4].held.size)
-  expect subject.reader == 4 and subject.place(world) == world.place_of(bag)
+  expect subject.reader == 4 and spotlight.framed(world)?.place == world.place_of(bag)
 }
 
 test "skipping does nothing if there are no cards" {
@@ -101,7 +101,7 @@ test "once a chosen spare has gone, the frame follows its card, and skipping goe
 
   world.deliver(airship.number, 3)
   expect framed_bag(spotlight, world) is none
-  expect spotlight.subject?.place(world) == world.chart.mailbox(3)
+  expect spotlight.framed(world)?.place == world.chart.mailbox(3)
 }
 
 // Pins some bags and opens some routes, a second apart, which leaves second copies in the air.
@@ -118,9 +118,9 @@ fn with_spares(meddlings: [(u8, Pair)]) -> World {
 
 // The bag that H and D would act on, which has to be where the frame is.
 fn framed_bag(spotlight: Spotlight, world: World) -> Int? {
-  subject = try spotlight.subject
-  bag = try subject.bag(world)
-  expect subject.place(world) == world.place_of(bag) and subject.card.id == bag.card.id
+  (bag, framed) = (try spotlight.bag(world), spotlight.framed(world))
+  expect framed == Framed { target: :bag(bag.number), place: world.place_of(bag) }
+  expect spotlight.subject?.card.id == bag.card.id
   bag.number
 }
 
