@@ -6,13 +6,15 @@ import shading { Vec2, vec2 }
 import ../draw/picture
 import ../rules/clubs { Club }
 import ../rules/routes { Pair }
-import ../world/hand { Deed, Delivery, Hand, toggle }
+import ../world/hand { Deed, Hand, Refusal, toggle }
+import ../world/keys
 import ../world/reading { Reading }
 import ../world/spotlight { Spotlight }
 import ../world/world { World }
 import ./chimes
 import ./delays
 import ./layout { Layout }
+import ./words
 
 pub table Pace | factor: F32 | label: Str {
   usual        | 1           | "1×"
@@ -40,10 +42,10 @@ pub var deeds = Set<Deed>()
 // There's one passing message at a time, so a new one takes the place of the last.
 pub var message: Text? = none
 
-action say(words: Text) {
+action say(sentence: Text) {
   restart if running
 
-  @message = words
+  @message = sentence
   await sleep(5s)
   @message = none
 }
@@ -67,20 +69,15 @@ pub fn toggle_pin() {
 pub fn skip_spotlight(steps: Int) { @spotlight.skip(@world, steps) }
 
 pub fn toggle_pin_in_spotlight() {
-  bag = @spotlight.bag(@world) else return ask_for_a_bag()
-  @world.holds.toggle_pin(bag.number)
+  keys.toggle_pin(edit @world, @spotlight) catch refusal { return explain(refusal) }
   acknowledge(:held_bag)
 }
 
 pub fn deliver_in_spotlight() {
-  subject = @spotlight.subject else return ask_for_a_bag()
-  bag = @spotlight.bag(@world) else return ask_for_a_bag()
-  @hand.deliver(edit @world, Delivery { bag, club: subject.reader })
+  keys.deliver(edit @world, edit @hand, @spotlight) catch refusal { explain(refusal) }
 }
 
-fn ask_for_a_bag() {
-  say("That card isn’t in a bag. Press N until a bag is framed.")
-}
+fn explain(refusal: Refusal) { say(words.refusal(refusal)) }
 
 pub fn greet(club: Club) {
   @world.greet(club)

@@ -5,6 +5,7 @@ import ../rules/clubs { Club }
 import ../rules/comparison { Side, Verdict }
 import ../rules/status as statuses { Status }
 import ../world/fates { Fate }
+import ../world/hand { Refusal }
 
 const greetings: List<Text> = [
   "Wish you were here!",
@@ -45,6 +46,10 @@ fn also_held(ids: [CardId]) -> Text {
 fn listed(ids: [CardId]) -> Text {
   if ids.size > 2 { return "{title(ids[0])} and {ids.size - 1} more" }
   ids.map(id => title(id)).join(" and ")
+}
+
+pub table refusal(of: Refusal) -> Str {
+  :no_bag => "That card isn’t in a bag. Press N until a bag is framed."
 }
 
 // Which cards the logbook has.

@@ -47,6 +47,9 @@ pub type Deed =
   | moved_squall
   | compared_cards
 
+// Why something that a learner tried wasn't done.
+pub type Refusal = no_bag
+
 // `at` is none while the pointer is off the chart.
 pub type Hand { pub readonly at: Vec2? = none, pub readonly grip: Grip? = none }
 

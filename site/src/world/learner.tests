@@ -9,7 +9,8 @@ import ../rules/routes { Pair }
 import ./cascade { Stopwatch }
 import ./events { Event }
 import ./fates
-import ./hand { Deed, Delivery, Hand, Pointer, toggle }
+import ./hand { Deed, Hand, Pointer, Refusal, toggle }
+import ./keys
 import ./reading { Reading }
 import ./spotlight { Spotlight }
 import ./squall
@@ -65,6 +66,7 @@ type Learner {
   events: List<Event> = [],
   stopwatch: Stopwatch = Stopwatch {},
   deeds: Set<Deed> = Set(),
+  refusals: Set<Refusal> = Set(),
   has_filled_a_mailbox: Bool = false,
 }
 
@@ -116,13 +118,11 @@ fn Learner.act(edit self, meddling: Meddling) {
     :toggle_pin => @world.toggle_pin()
     :skip_and_pin(steps) => {
       @spotlight.skip(@world, steps)
-      if @spotlight.bag(@world) is some(bag) { @world.holds.toggle_pin(bag.number) }
+      keys.toggle_pin(edit @world, @spotlight) catch refusal { @refusals.add(refusal) }
     }
     :skip_and_deliver(steps) => {
       @spotlight.skip(@world, steps)
-      if @spotlight.subject is some(subject) and @spotlight.bag(@world) is some(bag) {
-        @hand.deliver(edit @world, Delivery { bag, club: subject.reader })
-      }
+      keys.deliver(edit @world, edit @hand, @spotlight) catch refusal { @refusals.add(refusal) }
     }
     :push_squall(angle) => @world.squall.push(direction(F32(angle)), @world.chart)
     :resize(window) => {
@@ -263,5 +263,6 @@ test "the same goes for a long sitting, in which every kind of deed is done and 
   for _ in 0..1000 { learner.meddle(any_meddling(edit rng)) }
   learner.let_go()
   expect learner.deeds.size == Deed.all.size and learner.has_filled_a_mailbox
+  expect learner.refusals.size == Refusal.all.size
   expect learner.events.any(event => event.what is :duplicate(_))
 }
