@@ -54,39 +54,40 @@ pub fn toggle_pause() { @is_paused = not @is_paused }
 
 pub fn change_pace() { @pace = Pace.all[(Int(@pace) + 1) % Pace.all.size] }
 
-pub fn toggle_route(ends: Pair) { acknowledge(toggle(edit @world, ends)) }
+pub fn toggle_route(ends: Pair) {
+  deed = toggle(edit @world, ends) catch refusal { return explain(refusal) }
+  @deeds.add(deed)
+}
 
 pub fn set_delay(ends: Pair, seconds: F32) {
   delays.set(edit @world, ends, seconds, @layout)
-  acknowledge(:stretched_route)
+  @deeds.add(:stretched_route)
 }
 
 pub fn toggle_pin() {
   @world.toggle_pin()
-  acknowledge(:held_bag)
+  @deeds.add(:held_bag)
 }
 
 pub fn skip_spotlight(steps: Int) { @spotlight.skip(@world, steps) }
 
 pub fn toggle_pin_in_spotlight() {
   keys.toggle_pin(edit @world, @spotlight) catch refusal { return explain(refusal) }
-  acknowledge(:held_bag)
+  @deeds.add(:held_bag)
 }
 
 pub fn deliver_in_spotlight() {
   keys.deliver(edit @world, edit @hand, @spotlight) catch refusal { explain(refusal) }
 }
 
-fn explain(refusal: Refusal) { say(words.refusal(refusal)) }
-
 pub fn greet(club: Club) {
   @world.greet(club)
-  acknowledge(:greeted)
+  @deeds.add(:greeted)
 }
 
 pub fn push_squall(toward: Vec2) {
   @world.squall.push(toward, @world.chart)
-  acknowledge(:moved_squall)
+  @deeds.add(:moved_squall)
 }
 
 pub fn open_logbook() {
@@ -97,14 +98,9 @@ pub fn open_logbook() {
 
 pub fn close_logbook() { @bookmark = none }
 
-pub fn note_verdict() { acknowledge(:compared_cards) }
+pub fn note_verdict() { @deeds.add(:compared_cards) }
 
-fn acknowledge(deed: Deed) {
-  @deeds.add(deed)
-  if deed == :kept_last_route {
-    say("That route has to stay, or some clubs would be cut off.")
-  }
-}
+fn explain(refusal: Refusal) { say(words.refusal(refusal)) }
 
 // The hand follows the first finger that comes down, and no other until that one is lifted.
 var finger: Int? = none
@@ -126,7 +122,8 @@ pub fn move(event: PointerEvent) {
 pub fn release(event: PointerEvent) {
   if @finger != event.id { return }
   @finger = none
-  if @hand.release(edit @world) is some(deed) { acknowledge(deed) }
+  done = @hand.release(edit @world) catch refusal { return explain(refusal) }
+  if done is some(deed) { @deeds.add(deed) }
 }
 
 // The pointer has left the chart, or the browser has taken it over.

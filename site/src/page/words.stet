@@ -49,7 +49,8 @@ fn listed(ids: [CardId]) -> Text {
 }
 
 pub table refusal(of: Refusal) -> Str {
-  :no_bag => "That card isn’t in a bag. Press N until a bag is framed."
+  :no_bag     => "That card isn’t in a bag. Press N until a bag is framed."
+  :last_route => "That route has to stay, or some clubs would be cut off."
 }
 
 // Which cards the logbook has.

@@ -36,19 +36,18 @@ pub data Sketch { arc: Arc, ends: Pair? }
 // A bag, and the club that it's to be handed to.
 pub data Delivery { bag: Bag, club: Club }
 
-// What a learner has just done, or tried to.
+// What a learner has just done.
 pub type Deed =
   | held_bag
   | stretched_route
   | opened_route
   | closed_route
-  | kept_last_route
   | greeted
   | moved_squall
   | compared_cards
 
 // Why something that a learner tried wasn't done.
-pub type Refusal = no_bag
+pub type Refusal = no_bag | last_route
 
 // `at` is none while the pointer is off the chart.
 pub type Hand { pub readonly at: Vec2? = none, pub readonly grip: Grip? = none }
@@ -161,7 +160,8 @@ pub fn toggle(edit world: World, ends: Pair) -> Deed {
     return :opened_route
   }
 
-  if world.close_route(ends) { :closed_route } else { :kept_last_route }
+  if not world.close_route(ends) { fail Refusal.last_route }
+  :closed_route
 }
 
 // The pointer has gone, so whatever it had is dropped.

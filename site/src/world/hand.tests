@@ -107,7 +107,7 @@ test "a line between two clubs opens a route, and another closes it" {
   expect join(edit world, 1, 4) == :closed_route and not world.network.is_open(ends)
   expect drag(edit world, world.chart.mailbox(1), vec2(0, -100)) is none
   expect join(edit world, 0, 1) == :closed_route and join(edit world, 0, 3) == :closed_route
-  expect join(edit world, 0, 5) == :kept_last_route
+  expect join(edit world, 0, 5) fails Refusal.last_route
 }
 
 test "a tap on a club has it write at once" {

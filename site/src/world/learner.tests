@@ -96,6 +96,14 @@ fn Learner.place_of(self, aim: Aim) -> Vec2 {
 fn one_of<T: Copy>(items: [T], pick: u8) -> T? { items.get(Int(pick) % max(items.size, 1)) }
 
 fn Learner.act(edit self, meddling: Meddling) {
+  @attempt(meddling) catch refusal { @refusals.add(refusal) }
+  @spotlight.point_at(@world, @hand.target(@world))
+
+  // A delivery by hand opens cards between frames, and they're timed from then.
+  @stopwatch.expect_none_late(@world, [])
+}
+
+fn Learner.attempt(edit self, meddling: Meddling) fails Refusal {
   match meddling {
     :press(aim, pointer) => @hand.press(edit @world, @place_of(aim), pointer: pointer)
     :move_to(aim) => @hand.move_to(edit @world, @place_of(aim))
@@ -118,11 +126,11 @@ fn Learner.act(edit self, meddling: Meddling) {
     :toggle_pin => @world.toggle_pin()
     :skip_and_pin(steps) => {
       @spotlight.skip(@world, steps)
-      keys.toggle_pin(edit @world, @spotlight) catch refusal { @refusals.add(refusal) }
+      keys.toggle_pin(edit @world, @spotlight)
     }
     :skip_and_deliver(steps) => {
       @spotlight.skip(@world, steps)
-      keys.deliver(edit @world, edit @hand, @spotlight) catch refusal { @refusals.add(refusal) }
+      keys.deliver(edit @world, edit @hand, @spotlight)
     }
     :push_squall(angle) => @world.squall.push(direction(F32(angle)), @world.chart)
     :resize(window) => {
@@ -134,11 +142,6 @@ fn Learner.act(edit self, meddling: Meddling) {
     :look_away => for _ in 0..100 { @play(0.2) }
     :pause => @hand.step(edit @world, 0.5)
   }
-
-  @spotlight.point_at(@world, @hand.target(@world))
-
-  // A delivery by hand opens cards between frames, and they're timed from then.
-  @stopwatch.expect_none_late(@world, [])
 }
 
 // Opens the logbook, reads the first card's fates, and compares it with another.
