@@ -1,10 +1,14 @@
 // The page: a canvas that fills the window, with the words and controls that lie over it.
 import browser
+import ./page/dialogs { Dialog }
 import ./page/guide { Guide }
+import ./page/help { Help }
 import ./page/labels { Labels }
 import ./page/logbook { LogbookDialog }
+import ./page/message
 import ./page/postcard { Postcard }
 import ./page/session
+import ./page/timetable { Timetable }
 import ./page/toolbar { Toolbar }
 import ./rules/post { Post }
 import ./world/hand { Hand }
@@ -35,7 +39,7 @@ view Page() {
       <Labels/>
       if session.spotlight.subject is some(subject) { <Postcard subject={subject}/> }
     }
-    if session.has_gpu == true or session.message is not none { <Guide/> }
+    if session.has_gpu == true or message.is_showing { <Guide/> }
     <hgroup class="masthead">
       <h1>"The Reply Came First"</h1>
       if session.layout.wording.has_subtitle {
@@ -43,14 +47,20 @@ view Page() {
       }
     </hgroup>
     <Toolbar/>
-    if session.bookmark is some(start) {
-      <LogbookDialog
-        world={session.world}
-        start={start}
-        on.verdict={session.note_verdict()}
-        on.close={session.close_logbook()}
-      />
-    }
+    if dialogs.current is some(dialog) { <OpenDialog dialog={dialog}/> }
     if session.has_gpu == false { <p class="no-gpu" role="alert">"This page needs WebGPU."</p> }
   </main>
+}
+
+view OpenDialog(dialog: Dialog) {
+  match dialog {
+    :routes => <Timetable on.close={dialogs.close()}/>
+    :help => <Help on.close={dialogs.close()}/>
+    :logbook(start) => <LogbookDialog
+      world={session.world}
+      start={start}
+      on.verdict={session.note_verdict()}
+      on.close={dialogs.close()}
+    />
+  }
 }

@@ -15,7 +15,7 @@ li { display: flex; align-items: center; gap: 0.55em; margin: 0.2em 0; transitio
 li :global(svg) { flex: none; width: 1.05em; height: 1.05em; color: var(--gold); }
 li.done { color: var(--faded); }
 p { margin: 0.4em 0 0; }
-.message { margin: 0 0 0 -0.4em; padding: 0 0.4em; }
+.guide :global(.message) { margin: 0 0 0 -0.4em; padding: 0 0.4em; }
 .record { color: var(--faded); }
 .record b { color: var(--gold); }
 .backlog { order: -1; margin: 0 0 0.5em; color: #ff9d8f; font-weight: 600; }
@@ -26,6 +26,6 @@ p { margin: 0.4em 0 0; }
 /* In a tall window it's under the title. */
 .guide.upright { inset: 57px 13px auto; max-width: none; line-height: 1.2; }
 .upright li, .upright .backlog { margin: 0; }
-.upright .message { align-self: start; }
+.upright :global(.message) { align-self: start; }
 .upright .backlog { order: 1; }
 .upright .record { display: none; }

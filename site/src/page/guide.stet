@@ -2,8 +2,8 @@
 // place.
 import icons { Icon }
 import ../world/hand { Deed }
+import ./message { Message }
 import ./session
-import ./toolbar
 
 table Suggestion | deed: Deed       | words: Str {
   hold           | :held_bag        | "Hold a bag back, or tap to pin it"
@@ -21,9 +21,8 @@ pub view Guide() {
     style.font-size="{session.layout.guide_type()}px"
     aria-label="Things to try"
   >
-    // The list of routes can cover all this, so while that's open it has the message.
-    if session.message is some(message) and not toolbar.shows_routes {
-      <p class="message" role="alert">{message}</p>
+    if message.is_in_guide {
+      <Message/>
     } else {
       <ul>
         for suggestion in Suggestion.all {

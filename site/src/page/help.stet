@@ -1,7 +1,10 @@
 // How the post works, for anyone who asks.
 import widgets/dialog
+import widgets/shortcuts
+import ./logbook
+import ./toolbar
 
-pub view Help(on.close, children: view()) {
+pub view Help(on.close) {
   <dialog.Dialog aria-label="How it works" class="help" on.close={on.close()}>
     // Otherwise the button would get the focus, and a small window would scroll down to it.
     <h2 tabindex="-1" autofocus>"How it works"</h2>
@@ -54,7 +57,9 @@ pub view Help(on.close, children: view()) {
       </li>
     </ul>
     <h3>"Keys"</h3>
-    children()
+    <shortcuts.Sheet commands={toolbar.commands}/>
+    <h3>"Keys in the logbook"</h3>
+    <shortcuts.Sheet commands={logbook.commands}/>
     <footer><button class="primary" on.click={on.close()}>"Back to the post"</button></footer>
   </dialog.Dialog>
 }

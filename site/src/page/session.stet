@@ -13,7 +13,9 @@ import ../world/spotlight { Spotlight }
 import ../world/world { World }
 import ./chimes
 import ./delays
+import ./dialogs
 import ./layout { Layout }
+import ./message
 import ./words
 
 pub table Pace | factor: F32 | label: Str {
@@ -32,23 +34,8 @@ pub var has_gpu: Bool? = none
 pub var is_paused = window.match_media("(prefers-reduced-motion: reduce)").matches
 pub var pace = Pace.usual
 
-// Where the logbook was opened. While it's open the world waits, whether or not it's paused.
-pub var bookmark: Reading? = none
-pub live is_logbook_open = @bookmark is not none
-
 // What the learner has done so far.
 pub var deeds = Set<Deed>()
-
-// There's one passing message at a time, so a new one takes the place of the last.
-pub var message: Text? = none
-
-action say(sentence: Text) {
-  restart if running
-
-  @message = sentence
-  await sleep(5s)
-  @message = none
-}
 
 pub fn toggle_pause() { @is_paused = not @is_paused }
 
@@ -90,17 +77,17 @@ pub fn push_squall(toward: Vec2) {
   @deeds.add(:moved_squall)
 }
 
+// While it's open the world waits, whether or not it's paused.
 pub fn open_logbook() {
-  @bookmark = Reading.begin(@world.logbook, @spotlight.subject?.card.id)
+  start = Reading.begin(@world.logbook, @spotlight.subject?.card.id)
+  if start is some(reading) { dialogs.open(:logbook(reading)) }
   @finger = none
   @hand.withdraw(edit @world)
 }
 
-pub fn close_logbook() { @bookmark = none }
-
 pub fn note_verdict() { @deeds.add(:compared_cards) }
 
-fn explain(refusal: Refusal) { say(words.refusal(refusal)) }
+fn explain(refusal: Refusal) { message.say(words.refusal(refusal)) }
 
 // The hand follows the first finger that comes down, and no other until that one is lifted.
 var finger: Int? = none
@@ -114,7 +101,7 @@ pub fn press(event: PointerEvent) {
 
 // A drag that began on the chart goes on sending it moves, even under the logbook.
 pub fn move(event: PointerEvent) {
-  if @is_logbook_open or (@finger is not none and @finger != event.id) { return }
+  if dialogs.is_logbook_open or (@finger is not none and @finger != event.id) { return }
   @hand.move_to(edit @world, place_of(event))
   @spotlight.point_at(@world, @hand.target(@world))
 }
@@ -151,7 +138,7 @@ pub fn play(canvas: HTMLCanvasElement) {
     seconds = F32((now - last_frame).clamp(0, 100) / 1000)
     last_frame = now
     fit_to(size_of(F64(canvas.client_width), F64(canvas.client_height)))
-    if @has_gpu != true or @is_logbook_open { continue }
+    if @has_gpu != true or dialogs.is_logbook_open { continue }
     graphics.resize_to_display(canvas)
     if not @is_paused { advance(seconds * @pace.factor) }
     @hand.step(edit @world, seconds)

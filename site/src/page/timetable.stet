@@ -4,6 +4,7 @@ import ../livery
 import ../rules/clubs { club_count }
 import ../rules/routes { Pair, longest_delay, shortest_delay }
 import ./labels { InLivery }
+import ./message { Message }
 import ./session
 
 pub view Timetable(on.close) {
@@ -16,7 +17,7 @@ pub view Timetable(on.close) {
         }
       }
     </ul>
-    if session.message is some(message) { <p class="message" role="alert">{message}</p> }
+    <Message/>
     <footer><button on.click={on.close()}>"Done"</button></footer>
   </dialog.Sheet>
 }

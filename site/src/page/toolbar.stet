@@ -6,12 +6,10 @@ import widgets/tooltips
 import ../livery
 import ../rules/clubs { Club, all_clubs }
 import ./chimes
-import ./help { Help }
-import ./logbook
+import ./dialogs
 import ./session
-import ./timetable { Timetable }
 
-type Action =
+pub type Action =
   | pause
   | change_pace
   | pin
@@ -25,7 +23,7 @@ type Action =
   | push_squall(Vec2)
   | greet(Club)
 
-const commands: List<Command<Action>> = [
+pub const commands: List<Command<Action>> = [
   Command { id: Action.pause, label: "Pause or play", keys: "p" },
   Command { id: Action.change_pace, label: "Change the speed", keys: "s" },
   Command { id: Action.pin, label: "Pin a bag, or let them all go", keys: "b" },
@@ -49,12 +47,10 @@ const commands: List<Command<Action>> = [
   })
 
 var listener = shortcuts.Listener()
-var shows_help = false
-pub var shows_routes = false
 
 // A key that's held down acts once, unless it's pushing the squall.
 pub fn press(event: KeyEvent) {
-  if session.is_logbook_open { return }
+  if dialogs.is_logbook_open { return }
   chosen = @listener.press(event, commands) else return
   if not event.repeat or chosen is :push_squall(_) { run(chosen) }
 }
@@ -64,10 +60,10 @@ fn run(chosen: Action) {
     :pause => session.toggle_pause()
     :change_pace => session.change_pace()
     :pin => session.toggle_pin()
-    :edit_routes => @shows_routes = true
+    :edit_routes => dialogs.open(:routes)
     :open_logbook => session.open_logbook()
     :toggle_sound => chimes.toggle()
-    :explain => @shows_help = true
+    :explain => dialogs.open(:help)
     :skip_spotlight(steps) => session.skip_spotlight(steps)
     :pin_in_spotlight => session.toggle_pin_in_spotlight()
     :deliver_in_spotlight => session.deliver_in_spotlight()
@@ -98,14 +94,6 @@ pub view Toolbar() {
     <Tool does={:explain} label="How it works"><Icon name={icons.circle_question_mark}/></Tool>
   </div>
   <tooltips.Tooltips/>
-  if @shows_routes { <Timetable on.close={@shows_routes = false}/> }
-  if @shows_help {
-    <Help on.close={@shows_help = false}>
-      <shortcuts.Sheet commands={commands}/>
-      <h3>"Keys in the logbook"</h3>
-      <shortcuts.Sheet commands={logbook.commands}/>
-    </Help>
-  }
 }
 
 view Tool(does: Action, label: Str, children: view()) {
