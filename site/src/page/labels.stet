@@ -1,9 +1,7 @@
 // The words on the chart: each route's delay, and each club's name and counts.
-import shading { vec2 }
 import ../livery
 import ../rules/clubs { Club, Counts, all_clubs }
 import ./delays { Delay }
-import ./layout { name_drop, tally_rise }
 import ./session
 
 pub view Labels() {
@@ -28,7 +26,7 @@ view RouteLabel(delay: Delay) {
 }
 
 view ClubLabel(club: Club) {
-  live place = session.world.chart.to_window(session.world.chart.mailbox(club) + vec2(0, name_drop))
+  live place = session.world.chart.to_window(session.world.chart.name_of(club))
   live counts = session.world.post.mailboxes[club].diary.counts
 
   <div
@@ -58,8 +56,7 @@ pub fn are_long(longest: Int) -> Bool { longest >= 4 }
 pub fn digits(counts: Counts) -> Int { "{counts.max() else 0}".size }
 
 view Tally(club: Club) {
-  live place =
-    session.world.chart.to_window(session.world.chart.mailbox(club) - vec2(0, tally_rise))
+  live place = session.world.chart.to_window(session.world.chart.tally_of(club))
 
   <div
     class="tally"

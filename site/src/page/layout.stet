@@ -8,11 +8,6 @@ import ../world/chart { Chart }
 import ../world/orbit
 import ../world/world { widest_swerve }
 
-// How far below its mailbox a club's name is on the chart, and how far above it a cascade's count
-// is.
-pub const name_drop: F32 = 89
-pub const tally_rise: F32 = 105
-
 // A club's mailbox and boards lie within this much of the chart, from its name up to its flag.
 const club_size = vec2(138, 119)
 
@@ -183,7 +178,7 @@ pub fn Layout.pixel_of(self, at: Vec2) -> Vec2 { @chart.to_window(at) * @window 
 // How many pixels a unit of the chart takes.
 pub fn Layout.scale(self) -> F32 { @window.y / @chart.size.y }
 
-fn Layout.name_of(self, club: Club) -> Vec2 { @pixel_of(@chart.mailbox(club) + vec2(0, name_drop)) }
+fn Layout.name_of(self, club: Club) -> Vec2 { @pixel_of(@chart.name_of(club)) }
 
 pub fn Layout.club(self, club: Club) -> Area {
   Area(@name_of(club), club_size * @scale(), vec2(0.5, 1))
@@ -209,7 +204,7 @@ fn Layout.framed(self, low: Vec2, high: Vec2) -> Area {
 }
 
 fn Layout.tally(self, club: Club) -> Area {
-  at = @pixel_of(@chart.mailbox(club) - vec2(0, tally_rise))
+  at = @pixel_of(@chart.tally_of(club))
   Area(at, vec2(5, 1.2) * @tally_type(), vec2(0.5, 0.5))
 }
 

@@ -20,7 +20,11 @@ fn expect_room(width: Int, height: Int) {
     }
   }
 
-  expect Network().routes.all(route => layout.chart.shows(layout.chart.arc(route).at(0.5)))
+  // Each buoy begins at least a fiftieth of the window in from its edges.
+  for route in Network().routes {
+    buoy = layout.chart.to_window(layout.chart.arc(route).at(0.5))
+    expect (buoy - 0.5).max_abs_component() < 0.48
+  }
 }
 
 test "there's room for everything in each small window that the owner asks for" {

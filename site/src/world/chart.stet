@@ -51,14 +51,18 @@ pub fn Chart.from_window(self, uv: Vec2) -> Vec2 { (uv - @middle) * @size }
 
 pub fn Chart.to_window(self, at: Vec2) -> Vec2 { at / @size + @middle }
 
-pub fn Chart.shows(self, at: Vec2) -> Bool { (@to_window(at) - 0.5).max_abs_component() < 0.48 }
-
 // The ring sits a little high, since each club's boards and name are below its mailbox. In a tall
 // window, the postcard is below those.
 pub fn Chart.mailbox(self, club: Club) -> Vec2 {
   spot = if @is_upright { spots[club].perpendicular() } else { spots[club] }
   spot * @radius - vec2(0, if @is_upright { 72 } else { 28 })
 }
+
+// The top of a club's name, which is just below its boards.
+pub fn Chart.name_of(self, club: Club) -> Vec2 { @mailbox(club) + vec2(0, 89) }
+
+// The middle of a cascade's count, which is above the fullest orbit.
+pub fn Chart.tally_of(self, club: Club) -> Vec2 { @mailbox(club) - vec2(0, 105) }
 
 // The middle of a club's own copy of one of the games.
 pub fn Chart.board(self, club: Club, table: Int) -> Vec2 {

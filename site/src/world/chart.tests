@@ -36,5 +36,5 @@ test "a chart that has shrunk keeps its islands, and the picture and the pointer
   expect chart.camera().top_left == vec2(-400, -500) and chart.camera().size == vec2(1600, 1000)
   expect chart.to_window(vec2(400, 250)) == vec2(0.5, 0.75)
   expect chart.from_window(vec2(0.5, 0.75)) == vec2(400, 250)
-  expect chart.shows(vec2(1100, 0)) and not chart.shows(vec2(-410, 0))
+  expect chart.to_window(vec2(1100, 0)).x < 0.98 and chart.to_window(vec2(-410, 0)).x < 0
 }
