@@ -21,7 +21,7 @@ canvas { position: absolute; inset: 0; width: 100%; height: 100%; touch-action: 
 canvas.grabbable { cursor: grab; }
 canvas.grabbable:active { cursor: grabbing; }
 
-/* src/page/layout.stet keeps room for the masthead, the toolbar and the clubs' labels, in pixels. */
+/* src/page/rooms.stet keeps room for the masthead and the toolbar, and sights.stet for the clubs' labels, by the sizes here. */
 .masthead { position: absolute; top: 16px; left: 20px; width: 250px; pointer-events: none; text-shadow: var(--halo); }
 .masthead h1 { margin: 0; font: italic 400 24.8px/1.15 var(--font-heading); color: var(--paper); white-space: nowrap; }
 .masthead p { margin: 5.6px 0 0; max-width: 240px; font-size: 12.8px; line-height: 1.4; color: var(--faded); }

@@ -5,6 +5,7 @@ import shading { Vec2, vec2 }
 import test_tabs { TestColor, BrowserTab, css, wait }
 import ../livery
 import ../page/delays
+import ../page/fitting
 import ../page/layout { Layout }
 import ../rules/bag { Bag }
 import ../rules/clubs { Club }
@@ -19,16 +20,18 @@ pub data Scene { tab: BrowserTab, twin: World, layout: Layout, pointer: Pointer 
 
 pub fn Scene.new(window: WindowSize = small_laptop, pointer: Pointer = :mouse) -> Scene {
   tab = open_paused(window: window, has_touch_screen: pointer == :finger)
-  var scene = Scene { tab, twin: World.under_way(), layout: layout_for(window), pointer }
+  var scene = Scene { tab, twin: World.under_way(), layout: layout_in(window), pointer }
   scene.twin.resize(scene.layout.chart)
   scene
 }
 
-fn layout_for(window: WindowSize) -> Layout { Layout(vec2(F32(window.0), F32(window.1))) }
+fn layout_in(window: WindowSize) -> Layout {
+  fitting.layout_for(vec2(F32(window.0), F32(window.1)))
+}
 
 pub fn Scene.resize(edit self, window: WindowSize) {
   set_window(@tab, window)
-  @layout = layout_for(window)
+  @layout = layout_in(window)
   @twin.resize(@layout.chart)
 }
 

@@ -5,7 +5,11 @@ import shading { Vec2, direction, vec2 }
 import ../rules/clubs { all_clubs }
 import ../rules/routes { Pair, Route, pull_for }
 import ../world/world { World }
-import ./layout { Area, Layout }
+import ./area { Area }
+import ./layout { Layout }
+import ./rooms
+import ./sights
+import ./type_size
 
 // How far a delay is from its buoy, on the chart.
 const from_buoy = vec2(27, 19)
@@ -35,8 +39,8 @@ pub fn set(edit world: World, ends: Pair, seconds: F32, layout: Layout) {
 }
 
 fn hidden_parts(route: Route, layout: Layout) -> Int {
-  parts = layout.bags_on(route) + [beside_buoy(route, layout, turn: 0, reach: 1).area]
-  parts.count(area => not layout.shows(area))
+  parts = sights.bags_on(layout, route) + [beside_buoy(route, layout, turn: 0, reach: 1).area]
+  parts.count(area => not rooms.leave_clear(layout, area))
 }
 
 pub fn placed(world: World, layout: Layout) -> List<Delay> {
@@ -48,7 +52,7 @@ pub fn placed(world: World, layout: Layout) -> List<Delay> {
   usual = open.map(route => beside_buoy(route, layout, turn: 0, reach: 1))
 
   // One that moves keeps off the words, the mailboxes, the boards and the other delays too.
-  var taken = all_clubs.map(club => layout.club(club)), found = List<Delay>()
+  var taken = all_clubs.map(club => sights.island(layout, club)), found = List<Delay>()
   taken.append(usual.filter(delay => is_clear(delay, kept_clear)).map(delay => delay.area))
   for at, route in open {
     invariant every delay in found { is_clear(delay, kept_clear) }
@@ -62,7 +66,9 @@ pub fn placed(world: World, layout: Layout) -> List<Delay> {
       reach => turns.map(turn => beside_buoy(route, layout, turn, F32(reach)))
     )
     moved = others.first_where(
-      delay => is_clear(delay, kept_clear) and is_clear(delay, taken) and layout.shows(delay.area)
+      delay => is_clear(delay, kept_clear)
+        and is_clear(delay, taken)
+        and rooms.leave_clear(layout, delay.area)
     ) else continue
     taken.push(moved.area)
     found.push(moved)
@@ -77,7 +83,7 @@ fn is_clear(delay: Delay, areas: [Area]) -> Bool {
 
 fn numbers(world: World, layout: Layout) -> List<Area> {
   held_up = world.post.bags.filter(bag => world.holds.stops(bag.number))
-  all_clubs.map(club => layout.label_with(club, world.post.mailboxes[club].diary.counts))
+  all_clubs.map(club => sights.label_with(layout, club, world.post.mailboxes[club].diary.counts))
     + held_up.map(
       bag => Area(
         layout.pixel_of(world.place_of(bag)),
@@ -94,6 +100,6 @@ fn beside_buoy(route: Route, layout: Layout, turn: F32, reach: F32) -> Delay {
   outward = across * (if across.dot(arc.bow) < 0 { -1 } else { 1 })
   at = layout.pixel_of(arc.at(0.5) + outward.rotate(direction(turn * tau)) * from_buoy * reach)
   words = "{route.delay().to_fixed(0)} s"
-  size = vec2(F32(words.size) * 0.5, 1.45) * layout.delay_type()
+  size = vec2(F32(words.size) * 0.5, 1.45) * type_size.delay(layout)
   Delay { ends: route.ends, words, area: Area(at, size, vec2(0.5, 0.5)) }
 }

@@ -1,9 +1,10 @@
 import ../kit/frames { half_frame }
 import ../rules/bag { Bag }
 import ../rules/clubs { club_count }
+import ./fitting
 
 fn expect_in_sight(area: Area, layout: Layout) {
-  expect (layout.window, layout.words().first_where(cover => cover.overlaps(area)))
+  expect (layout.window, rooms.for_words(layout).first_where(cover => cover.overlaps(area)))
     == (layout.window, none)
   expect area.low.x >= 0 and area.high.x <= layout.window.x
   expect area.low.y >= 0 and area.high.y <= layout.window.y
@@ -45,7 +46,7 @@ test "in small windows, any route stays in sight as its slider goes up and down"
   for width in [320, 390, 483, 500, 600, 667, 760, 844, 960, 1024, 1280] {
     for height in [360, 375, 430, 480, 568, 600, 720, 800] {
       if width < 667 and height < 568 { continue }
-      layout = Layout(vec2(F32(width), F32(height)))
+      layout = fitting.layout_for(vec2(F32(width), F32(height)))
       for high in 0..club_count {
         for low in 0..high {
           var world = copy opening
@@ -70,7 +71,9 @@ test "and so it does in any window, wherever its buoy had been pulled" (
 ) {
   set_time_limit(8m)
   least = if is_on_its_side { vec2(667, 360) } else { vec2(320, 568) }
-  layout = Layout(least + vec2(F32(wider), F32(taller)).map(more => (more * more / 40).floor()))
+  layout = fitting.layout_for(
+    least + vec2(F32(wider), F32(taller)).map(more => (more * more / 40).floor())
+  )
   var opening = World.under_way()
   opening.resize(layout.chart)
   for (ends, along, across, seconds) in changes {
@@ -87,7 +90,8 @@ test "a delay that moves off a pinned bag's number doesn't go under any words" (
   delays: [Seconds; 9],
 ) {
   set_time_limit(8m)
-  layout = Layout((if is_on_its_side { vec2(667, 360) } else { vec2(320, 568) }) + F32(wider))
+  layout =
+    fitting.layout_for((if is_on_its_side { vec2(667, 360) } else { vec2(320, 568) }) + F32(wider))
   var world = World.under_way()
   world.resize(layout.chart)
   for at, route in copy world.network.routes {
@@ -103,7 +107,7 @@ test "a delay that moves off a pinned bag's number doesn't go under any words" (
 }
 
 test "a route goes on bowing the same way while there's room for it" {
-  layout = Layout(vec2(1280, 800))
+  layout = fitting.layout_for(vec2(1280, 800))
   var world = World(1)
   world.resize(layout.chart)
   (ends, pulled) = (Pair { low: 1, high: 4 }, each(vec2(30, -40), vec2(0, 50)))

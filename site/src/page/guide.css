@@ -1,4 +1,4 @@
-/* layout.stet keeps room for it, and sets its type. */
+/* rooms.stet keeps room for it by the sizes here, and type_size.stet sets its type. */
 .guide {
   position: absolute;
   left: 20px;

@@ -4,6 +4,7 @@ import icons { Icon }
 import ../world/hand { Deed }
 import ./message { Message }
 import ./session
+import ./type_size
 
 table Suggestion | deed: Deed       | words: Str {
   hold           | :held_bag        | "Hold a bag back, or tap to pin it"
@@ -18,7 +19,7 @@ pub view Guide() {
     class="guide"
     class.brief={not session.layout.wording.has_every_suggestion}
     class.upright={session.layout.chart.is_upright}
-    style.font-size="{session.layout.guide_type()}px"
+    style.font-size="{type_size.guide(session.layout)}px"
     aria-label="Things to try"
   >
     if message.is_in_guide {

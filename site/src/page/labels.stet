@@ -3,6 +3,7 @@ import ../livery
 import ../rules/clubs { Club, Counts, all_clubs }
 import ./delays { Delay }
 import ./session
+import ./type_size
 
 pub view Labels() {
   for delay in delays.placed(session.world, session.layout) { <RouteLabel delay={delay}/> }
@@ -19,7 +20,7 @@ view RouteLabel(delay: Delay) {
     class="delay"
     style.left="{@place.x}px"
     style.top="{@place.y}px"
-    style.font-size="{session.layout.delay_type()}px"
+    style.font-size="{type_size.delay(session.layout)}px"
   >
     {delay.words}
   </div>
@@ -33,7 +34,7 @@ view ClubLabel(club: Club) {
     class="club"
     style.left="{@place.x * 100}%"
     style.top="{@place.y * 100}%"
-    style.font-size="{session.layout.label_type()}px"
+    style.font-size="{type_size.label(session.layout)}px"
   >
     <b><InLivery club={club}>{livery.name(club)}</InLivery></b>
     <span
@@ -62,7 +63,7 @@ view Tally(club: Club) {
     class="tally"
     style.left="{@place.x * 100}%"
     style.top="{@place.y * 100}%"
-    style.font-size="{session.layout.tally_type()}px"
+    style.font-size="{type_size.tally(session.layout)}px"
   >
     "{session.world.clubhouses[club].tally} opened"
   </div>

@@ -1,5 +1,5 @@
 /* It's sized in ems, so that the whole card shrinks with the window. It widens if its counts need more room.
-   layout.stet keeps room for it, and sets its type. */
+   rooms.stet keeps room for it by the sizes here, and type_size.stet sets its type. */
 .postcard {
   --ink: #1d2440;
   position: absolute;

@@ -5,6 +5,7 @@ import ../rules/status
 import ../world/spotlight { Subject }
 import ./labels { InLivery, are_long, digits }
 import ./session
+import ./type_size
 import ./words
 
 pub view Postcard(subject: Subject) {
@@ -18,7 +19,7 @@ pub view Postcard(subject: Subject) {
     class.opened={@fate == :opened}
     class.brief={not session.layout.wording.has_message}
     class.upright={session.layout.chart.is_upright}
-    style.font-size="{session.layout.postcard_type()}px"
+    style.font-size="{type_size.postcard(session.layout)}px"
     aria-label="The card in the spotlight"
   >
     <h2>"{words.title(subject.card.id)}, to {livery.name(subject.reader)}"</h2>

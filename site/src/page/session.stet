@@ -14,7 +14,7 @@ import ../world/world { World }
 import ./chimes
 import ./delays
 import ./dialogs
-import ./layout { Layout }
+import ./fitting
 import ./message
 import ./words
 
@@ -25,7 +25,7 @@ pub table Pace | factor: F32 | label: Str {
 }
 
 pub var world = World.under_way()
-pub var layout = Layout(size_of(window.inner_width, window.inner_height))
+pub var layout = fitting.layout_for(size_of(window.inner_width, window.inner_height))
 pub var hand = Hand()
 pub var spotlight = Spotlight(@world)
 pub var has_gpu: Bool? = none
@@ -149,7 +149,7 @@ pub fn play(canvas: HTMLCanvasElement) {
 fn size_of(width: F64, height: F64) -> Vec2 { vec2(F32(max(width, 1)), F32(max(height, 1))) }
 
 fn fit_to(size: Vec2) {
-  if size != @layout.window { @layout = Layout(size) }
+  if size != @layout.window { @layout = fitting.layout_for(size) }
   @world.resize(@layout.chart)
 }
 

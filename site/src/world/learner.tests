@@ -3,6 +3,7 @@
 import random { Rng }
 import shading { Vec2, direction, vec2 }
 import ../page/delays
+import ../page/fitting
 import ../page/layout { Layout }
 import ../rules/clubs { Club, all_clubs, club_count, others }
 import ../rules/routes { Pair }
@@ -61,7 +62,7 @@ type Meddling =
 type Learner {
   world: World,
   spotlight: Spotlight,
-  layout: Layout = Layout(vec2(1920, 1200)),
+  layout: Layout = fitting.layout_for(vec2(1920, 1200)),
   hand: Hand = Hand(),
   events: List<Event> = [],
   stopwatch: Stopwatch = Stopwatch {},
@@ -134,7 +135,7 @@ fn Learner.attempt(edit self, meddling: Meddling) fails Refusal {
     }
     :push_squall(angle) => @world.squall.push(direction(F32(angle)), @world.chart)
     :resize(window) => {
-      @layout = Layout(vec2(window.width, window.height))
+      @layout = fitting.layout_for(vec2(window.width, window.height))
       @world.resize(@layout.chart)
     }
     :watch(frame) => for _ in 0..5 { @play(frame.seconds) }
