@@ -1,7 +1,7 @@
 // The page as a whole: how it starts, pauses and keeps playing. The other page tests are beside
 // this file, one for each subject, and kit/ has their helpers.
 import shading { vec2 }
-import test_tabs { becomes_true, css, open_blank_tab, open_tab, role, wait }
+import test_tabs { BrowserTab, becomes_true, css, open_blank_tab, open_tab, role, wait }
 import ./kit/colors { brightness }
 import ./kit/names { delft, full_mailbox_notice }
 import ./kit/page { cards_read, draw, open_paused }
@@ -9,6 +9,27 @@ import ./kit/scene { Scene }
 import ./world/world { World }
 
 with test_tabs
+
+// A cascade's count has reached this many.
+fn shows_tally(tab: BrowserTab, least: Int) -> Bool {
+  tab.count(css(".tally")) > 0
+    and tab.texts(css(".tally")).any(tally => tally.cut(' ').0.to_int() is some(n) and n >= least)
+}
+
+test "README.md's example makes a cascade on a page that has never been paused" {
+  set_time_limit(8m)
+  tab = open_blank_tab()
+  tab.add_gpu()
+  tab.resize(960, 600)
+  tab.visit("/")
+  tab.set_gpu_drawing(false)
+  tab.set_frame_rate(10)
+  wait(each(1300ms, 9s))
+  tab.press("b")
+  expect becomes_true(60s, () => tab.is_visible(full_mailbox_notice))
+  tab.press("b")
+  expect becomes_true(15s, () => shows_tally(tab, 20))
+}
 
 test "the world can be paused, and run faster or slower" {
   set_time_limit(8m)

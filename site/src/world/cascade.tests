@@ -73,3 +73,28 @@ test "with every club tapped four times a second, no opened card orbits for over
 
   expect world.longest_cascade > 26
 }
+
+// This is README.md's example, begun at each second of the first two minutes.
+test "whenever a bag is pinned, a mailbox fills, and letting it go sets off a long cascade" {
+  set_time_limit(8m)
+  frame: F32 = each(1.0 / 60, 0.1)
+  var untouched = World.under_way()
+  for _ in 0..120 {
+    var world = copy untouched
+    world.toggle_pin()
+    while not world.is_backed_up() {
+      expect world.time < untouched.time + 90
+      _ = world.step(frame)
+    }
+
+    world.toggle_pin()
+    let_go_at = copy world.time
+    while not world.clubhouses.any(clubhouse => clubhouse.tally >= 12) {
+      expect world.time < let_go_at + 30
+      _ = world.step(frame)
+    }
+
+    next = untouched.time + 1
+    while untouched.time < next { _ = untouched.step(frame) }
+  }
+}
